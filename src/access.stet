@@ -1,0 +1,70 @@
+// Who is calling, and which rows they may reach. A statement takes each table from a method of its
+// caller, so a handler can't forget the rule.
+import keys
+import sql { Row, Rows }
+import server/auth
+import server/http { MaybeStaff, Staff }
+import server/tables
+import server/verbs { NoDatabase }
+
+// In order of rank, since the library knows a role by its number.
+pub type Role = member | administrator
+
+data TokenOwner is Row { id: Int }
+
+// The administrator's token is a setting. A member's is stored, as its hash.
+pub fn sign_in(request: http.SignInRequest, admin_token: keys.Key) -> auth.SignIn<Text> {
+  proof = auth.verify_key("ADMIN_TOKEN", request.bearer(), admin_token) catch e {
+    return auth.key_unavailable(e)
+  }
+
+  if proof is not none {
+    return auth.by_proof_lookup(proof, _ => :found("administrator", Int(Role.administrator)))
+  }
+
+  auth.by_hash(request.bearer(), hash => {
+    owner = Members.whole().find_by_token<TokenOwner>("token_hash", hash) else return :unknown
+    :found("{owner.id}", Int(Role.member))
+  })
+}
+
+fn member_id_of(caller: http.SignedIn<Text>) -> Int {
+  caller.id.to_int() else panic("sign_in names a member by its id")
+}
+
+// ## Callers
+
+// The administrator, who keeps the books.
+pub check Admin {}
+
+pub Admin is verbs.Caller<Text> {
+  checks = ["administrator"]
+  fn admit(take _by: Staff<Text>, _given: (), edit _tx: NoDatabase) -> Admin { Admin {} }
+}
+
+// Someone who only reads: a member, or the administrator if `member_id` is none.
+pub check Viewer { member_id: Int? }
+
+pub Viewer is verbs.Caller<Text> {
+  checks = []
+  may_write = false
+
+  fn admit(take by: MaybeStaff<Text>, _given: (), edit _tx: NoDatabase) -> Viewer {
+    Viewer { member_id: if by.staff is none { member_id_of(by.caller) } else { none } }
+  }
+}
+
+// ## Tables
+// The administrator reaches every row. Each of Viewer's methods says which of them a member sees.
+
+pub type Table<T> = sql.Writable<T, sql.Everyone>
+
+pub type Members {}
+Members is tables.Shared { name = "member" }
+
+pub fn Admin.members(self) -> Table<Members> { Members.rows() }
+
+pub fn Viewer.members(self) -> Rows<Members> {
+  me = @member_id else return Members.rows().read_only()
+  Members.rows().where("id = {me}").read_only()
+}

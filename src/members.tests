@@ -1,0 +1,34 @@
+import keys
+import server/scenarios { anonymous }
+import ./scenes { admin, is_refused, with_server }
+
+with scenarios, Keys, keys.KeyChecks = scenes.test_keys()
+
+test "only the administrator hands out tokens, and a new token ends the last one" {
+  with_server(() => {
+    ann = scenes.add_member("ann")
+    expect ann.client.get("/members").status() == 200
+    expect anonymous().get("/members").status() == 401
+    expect ann.client.post("/members/{ann.id}/token", "").status() == 403
+    expect admin().post("/members/99/token", "").status() == 404
+    expect admin().post("/members/{ann.id}/token", "").status() == 201
+    expect ann.client.get("/members").status() == 401
+  })
+}
+
+test "the administrator sees every member, and a member only itself" {
+  with_server(() => {
+    (_, bo) = (scenes.add_member("ann"), scenes.add_member("bo"))
+    expect admin().get("/members").int_at("items.size") == 2
+    expect bo.client.get("/members").json_at("items") == `[{"id":2,"name":"bo"}]`
+  })
+}
+
+test "a name is used once" {
+  with_server(() => {
+    _ = scenes.add_member("ann")
+    expect is_refused(admin().post("/members", `{"name":"ann"}`), 409, "name_taken")
+    expect admin().post("/members", `{"name":"ann "}`).status() == 400
+    expect admin().post("/members", `{"name":""}`).status() == 400
+  })
+}
