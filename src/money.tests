@@ -1,0 +1,13 @@
+test split {
+  100, [1, 1, 1]                   => [33.34, 33.33, 33.33]
+  0.01, [1, 2]                     => [0, 0.01]
+  0.02, [0, 1, 1, 1]               => [0, 0.01, 0.01, 0]
+  0, [3, 4]                        => [0, 0]
+  100_000_000_000, [99_999_999, 1] => [99_999_999_000, 1_000]
+}
+
+test "shares that don't add up to 100% divide the whole amount" {
+  shares = [Share { member_id: 7, percent: 30 }, Share { member_id: 9, percent: 20 }]
+  expect apportion(10.01, shares)
+    == [Portion { member_id: 7, amount: 6.01 }, Portion { member_id: 9, amount: 4 }]
+}
