@@ -68,3 +68,33 @@ pub fn Viewer.members(self) -> Rows<Members> {
   me = @member_id else return Members.rows().read_only()
   Members.rows().where("id = {me}").read_only()
 }
+
+// A member and those with whom it shares a segment.
+pub fn Viewer.co_owners(self) -> Rows<Members> {
+  if @member_id is none { return Members.rows().read_only() }
+  Members.rows().where("id in (select share.member_id from {@shares()})").read_only()
+}
+
+pub type Segments {}
+Segments is tables.Shared { name = "segment" }
+
+pub fn Admin.segments(self) -> Table<Segments> { Segments.rows() }
+
+pub fn Viewer.segments(self) -> Rows<Segments> {
+  me = @member_id else return Segments.rows().read_only()
+  Segments.rows().where("id in (select held.segment_id from {held_by(me)} held)").read_only()
+}
+
+pub type Shares {}
+Shares is tables.Shared { name = "share" }
+
+pub fn Admin.shares(self) -> Table<Shares> { Shares.rows() }
+
+pub fn Viewer.shares(self) -> Rows<Shares> {
+  me = @member_id else return Shares.rows().read_only()
+  Shares.rows().where("segment_id in (select held.segment_id from {held_by(me)} held)").read_only()
+}
+
+fn held_by(member_id: Int) -> Rows<Shares> {
+  Shares.rows().where("member_id = {member_id}").read_only()
+}

@@ -1,5 +1,6 @@
 // The tables, and the rules that Postgres checks whichever route writes to them.
 import server/db
+import server/db_rules
 import server/idempotency_sql
 
 pub type Migrations {}
@@ -19,5 +20,29 @@ pub Migrations is db.Schema {
           token_hash bytea unique)
         """,
     ),
+    db.step(
+      "create_segment",
+      """
+        create table segment (
+          id bigserial primary key,
+          name text not null unique,
+          kind text not null);
+        create table share (
+          segment_id bigint not null references segment,
+          member_id bigint not null references member,
+          percent numeric(9, 6) not null check (percent > 0),
+          primary key (segment_id, member_id));
+        create index share_by_member on share (member_id, segment_id)
+        """,
+    ),
+    db_rules.always(
+      "shares_are_whole",
+      "segment",
+      """
+        100 = (select sum(percent) from share where segment_id = segment.id)
+        """,
+    ),
+    // Every call works out the owners' portions of earlier budget lines again, from these shares.
+    db_rules.on_update("share_is_fixed", "share", "false"),
   ]
 }

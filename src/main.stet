@@ -10,9 +10,11 @@ import server/http
 import ./access { Role }
 import ./database
 import ./members
+import ./segments
 
 fn add_routes(edit router: http.Router<Text>) {
   members.add_routes(edit router)
+  segments.add_routes(edit router)
   router.health("/healthz", () => true)
 }
 

@@ -1,12 +1,13 @@
 // Helpers for the scenes, which run the real server beside an empty database, on a simulated
 // network. The clock starts on 2027-03-01.
-import json
+import json { Json }
 import keys { FakeKeys }
 import server/db { Schema }
 import server/scenarios { Reply, TestClient, as_user }
 import server/test_db
 import ./database
 import ./main
+import ./money { Percent }
 
 const admin_token: Str = "the administrator's token for tests"
 
@@ -32,4 +33,22 @@ pub data Member { id: Int, client: TestClient }
 pub fn add_member(name: Str) -> Member {
   id = admin().post("/members", json.object().put("name", name).finish()).int_at("id")
   Member { id, client: with_token(name, admin().post("/members/{id}/token", "").text_at("token")) }
+}
+
+data SentShare is Json { member_id: Int, percent: Percent }
+
+pub fn post_segment(name: Str, shares: [(Int, Percent)], kind: Str = "cable") -> Reply {
+  sent = shares.map(((member_id, percent)) => SentShare { member_id, percent })
+  body = json.object().put("name", name).put("kind", kind).put("shares", sent)
+  admin().post("/segments", body.finish())
+}
+
+pub data Cable { ann: Member, bo: Member, cy: Member, di: Member, trunk: Int, station: Int }
+
+// The trunk is 50% ann's, 30% bo's and 20% cy's. The station is 25% bo's and 75% di's.
+pub fn set_up_cable() -> Cable {
+  (ann, bo, cy, di) = (add_member("ann"), add_member("bo"), add_member("cy"), add_member("di"))
+  trunk = post_segment("trunk", [(ann.id, 50), (bo.id, 30), (cy.id, 20)]).int_at("id")
+  station = post_segment("station", [(bo.id, 25), (di.id, 75)], "landing_station").int_at("id")
+  Cable { ann, bo, cy, di, trunk, station }
 }
