@@ -98,3 +98,19 @@ pub fn Viewer.shares(self) -> Rows<Shares> {
 fn held_by(member_id: Int) -> Rows<Shares> {
   Shares.rows().where("member_id = {member_id}").read_only()
 }
+
+pub type BudgetLines {}
+
+BudgetLines is tables.Shared {
+  name = "budget_line"
+  fixed = ["segment_id", "amount"]
+}
+
+pub fn Admin.budget_lines(self) -> Table<BudgetLines> { BudgetLines.rows() }
+
+pub fn Viewer.budget_lines(self) -> Rows<BudgetLines> {
+  me = @member_id else return BudgetLines.rows().read_only()
+  BudgetLines.rows()
+    .where("segment_id in (select held.segment_id from {held_by(me)} held)")
+    .read_only()
+}

@@ -9,6 +9,8 @@ pub type Name = Text
   where 1 <= it.char_count() <= 100 and it == unicode.trim(it),
     "must be 1 to 100 characters, with no space at either end"
 
+pub type Description = Text where 1 <= it.char_count() <= 1000
+
 // Reads a list's `after` and `limit` from the query string.
 pub type Paging = owned.Wanted<100>
 

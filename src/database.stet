@@ -44,5 +44,18 @@ pub Migrations is db.Schema {
     ),
     // Every call works out the owners' portions of earlier budget lines again, from these shares.
     db_rules.on_update("share_is_fixed", "share", "false"),
+    db.step(
+      "create_budget_line",
+      """
+        create table budget_line (
+          id bigserial primary key,
+          segment_id bigint not null references segment,
+          description text not null,
+          amount numeric(18, 2) not null check (amount >= 0),
+          needed_on date not null,
+          is_closed boolean not null default false,
+          unique (segment_id, id))
+        """,
+    ),
   ]
 }

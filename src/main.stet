@@ -8,6 +8,7 @@ import server/config
 import server/db { Db }
 import server/http
 import ./access { Role }
+import ./budget
 import ./database
 import ./members
 import ./segments
@@ -15,6 +16,7 @@ import ./segments
 fn add_routes(edit router: http.Router<Text>) {
   members.add_routes(edit router)
   segments.add_routes(edit router)
+  budget.add_routes(edit router)
   router.health("/healthz", () => true)
 }
 

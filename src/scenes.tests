@@ -7,7 +7,7 @@ import server/scenarios { Reply, TestClient, as_user }
 import server/test_db
 import ./database
 import ./main
-import ./money { Percent }
+import ./money { Money, Percent }
 
 const admin_token: Str = "the administrator's token for tests"
 
@@ -51,4 +51,17 @@ pub fn set_up_cable() -> Cable {
   trunk = post_segment("trunk", [(ann.id, 50), (bo.id, 30), (cy.id, 20)]).int_at("id")
   station = post_segment("station", [(bo.id, 25), (di.id, 75)], "landing_station").int_at("id")
   Cable { ann, bo, cy, di, trunk, station }
+}
+
+pub fn post_budget(segment_id: Int, amount: Money, needed_on: Str = "2027-04-01") -> Reply {
+  body = json.object().put("segment_id", segment_id).put("description", "Repair ship")
+  admin().post("/budget-lines", body.put("amount", amount).put("needed_on", needed_on).finish())
+}
+
+pub fn budget(segment_id: Int, amount: Money) -> Int {
+  post_budget(segment_id, amount).int_at("id")
+}
+
+pub fn close(budget_line_id: Int) {
+  expect admin().post("/budget-lines/{budget_line_id}/close", "").status() == 204
 }
