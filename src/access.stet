@@ -54,6 +54,8 @@ pub Viewer is verbs.Caller<Text> {
   }
 }
 
+pub fn Admin.viewer(self) -> Viewer { Viewer { member_id: none } }
+
 // ## Tables
 // The administrator reaches every row. Each of Viewer's methods says which of them a member sees.
 
@@ -111,6 +113,55 @@ pub fn Admin.budget_lines(self) -> Table<BudgetLines> { BudgetLines.rows() }
 pub fn Viewer.budget_lines(self) -> Rows<BudgetLines> {
   me = @member_id else return BudgetLines.rows().read_only()
   BudgetLines.rows()
+    .where("segment_id in (select held.segment_id from {held_by(me)} held)")
+    .read_only()
+}
+
+pub type Invoices {}
+
+Invoices is tables.Shared {
+  name = "invoice"
+  fixed = ["total"]
+}
+
+pub fn Admin.invoices(self) -> Table<Invoices> { Invoices.rows() }
+
+pub fn Viewer.invoices(self) -> Rows<Invoices> {
+  if @member_id is none { return Invoices.rows().read_only() }
+  Invoices.rows()
+    .where("id in (select invoice_line.invoice_id from {@invoice_lines()})")
+    .read_only()
+}
+
+pub type InvoiceLines {}
+
+InvoiceLines is tables.Shared {
+  name = "invoice_line"
+  fixed = ["amount"]
+}
+
+pub fn Admin.invoice_lines(self) -> Table<InvoiceLines> { InvoiceLines.rows() }
+
+pub fn Viewer.invoice_lines(self) -> Rows<InvoiceLines> {
+  me = @member_id else return InvoiceLines.rows().read_only()
+  InvoiceLines.rows()
+    .where("segment_id in (select held.segment_id from {held_by(me)} held)")
+    .read_only()
+}
+
+pub type Portions {}
+
+Portions is tables.Shared {
+  name = "portion"
+  fixed = ["member_id", "amount"]
+}
+
+pub fn Admin.portions(self) -> Table<Portions> { Portions.rows() }
+
+// A member sees its co-owners' portions too, so that it can check that they add up.
+pub fn Viewer.portions(self) -> Rows<Portions> {
+  me = @member_id else return Portions.rows().read_only()
+  Portions.rows()
     .where("segment_id in (select held.segment_id from {held_by(me)} held)")
     .read_only()
 }

@@ -57,5 +57,52 @@ pub Migrations is db.Schema {
           unique (segment_id, id))
         """,
     ),
+    db.step(
+      "create_invoice",
+      """
+        create table invoice (
+          id bigserial primary key,
+          supplier text not null,
+          supplier_key text not null,
+          reference text not null,
+          reference_key text not null,
+          issued_on date not null,
+          total numeric(18, 2) not null,
+          unique (supplier_key, reference_key));
+        create table invoice_line (
+          id bigserial primary key,
+          invoice_id bigint not null references invoice,
+          budget_line_id bigint not null,
+          segment_id bigint not null,
+          description text not null,
+          amount numeric(18, 2) not null check (amount > 0),
+          unique (segment_id, id),
+          foreign key (segment_id, budget_line_id) references budget_line (segment_id, id));
+        create index invoice_line_by_invoice on invoice_line (invoice_id);
+        create table portion (
+          invoice_line_id bigint not null,
+          segment_id bigint not null,
+          member_id bigint not null,
+          amount numeric(18, 2) not null check (amount >= 0),
+          primary key (invoice_line_id, member_id),
+          foreign key (segment_id, invoice_line_id) references invoice_line (segment_id, id),
+          constraint portion_is_an_owners foreign key (segment_id, member_id) references share);
+        create index portion_by_member on portion (member_id)
+        """,
+    ),
+    db_rules.always(
+      "lines_make_invoice",
+      "invoice",
+      """
+        total = (select sum(amount) from invoice_line where invoice_id = invoice.id)
+        """,
+    ),
+    db_rules.always(
+      "portions_make_line",
+      "invoice_line",
+      """
+        amount = (select sum(amount) from portion where invoice_line_id = invoice_line.id)
+        """,
+    ),
   ]
 }

@@ -10,6 +10,7 @@ import server/http
 import ./access { Role }
 import ./budget
 import ./database
+import ./invoices
 import ./members
 import ./segments
 
@@ -17,6 +18,7 @@ fn add_routes(edit router: http.Router<Text>) {
   members.add_routes(edit router)
   segments.add_routes(edit router)
   budget.add_routes(edit router)
+  invoices.add_routes(edit router)
   router.health("/healthz", () => true)
 }
 

@@ -65,3 +65,26 @@ pub fn budget(segment_id: Int, amount: Money) -> Int {
 pub fn close(budget_line_id: Int) {
   expect admin().post("/budget-lines/{budget_line_id}/close", "").status() == 204
 }
+
+data SentLine is Json { budget_line_id: Int, description: Text = "Splice", amount: Money }
+
+// Each line is a budget line's id and an amount.
+pub fn post_invoice(reference: Str, lines: [(Int, Money)], total: Money? = none) -> Reply {
+  body = json.object()
+    .put("supplier", "Deep Marine")
+    .put("reference", reference)
+    .put("issued_on", "2027-03-01")
+    .put("total", total else lines.sum(((_, amount)) => amount))
+    .put("lines", lines.map(((budget_line_id, amount)) => SentLine { budget_line_id, amount }))
+
+  admin().post("/invoices", body.finish())
+}
+
+pub fn money_at(reply: Reply, path: Str) -> Money { json.decode<Money>(reply.json_at(path)) }
+
+// Returns the member's id and one amount, for each item of a list in a reply.
+pub fn amounts(reply: Reply, list: Str, field: Str = "amount") -> List<(Int, Money)> {
+  List.filled_by(reply.int_at("{list}.size"), i => {
+    (reply.int_at("{list}.{i}.member_id"), money_at(reply, "{list}.{i}.{field}"))
+  })
+}

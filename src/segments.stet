@@ -67,3 +67,10 @@ fn show_segment(viewer: Viewer, edit tx: Tx, id: Int) -> OwnedSegment {
 
   OwnedSegment { id, name: segment.name, kind: segment.kind, shares }
 }
+
+// They're in the order of their members' ids, which decides who gets an odd cent in a tie.
+pub fn shares_of(viewer: Viewer, edit tx: Tx, segment_id: Int) -> List<Share> {
+  tx.all<Share>(
+    "select * from {viewer.shares()} where segment_id = {segment_id} order by member_id"
+  )
+}

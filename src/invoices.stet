@@ -1,0 +1,116 @@
+// Suppliers' invoices. Each line is a cost of one budget line, and is divided among the owners of
+// that line's segment as it's entered.
+import error
+import format
+import json { Json }
+import sql { Row }
+import time { Date }
+import unicode
+import server/db { Page, Tx }
+import server/http { Created }
+import server/row
+import server/verbs { Verbs }
+import ./access { Admin, Viewer }
+import ./api { Description, Name, Paging }
+import ./money { Amount, Money, Portion }
+import ./segments
+
+pub fn add_routes(edit router: http.Router<Text>) {
+  router.change("POST /invoices", add_invoice)
+  router.read("GET /invoices", list_invoices)
+  router.query("GET /invoices/:id", show_invoice)
+}
+
+data NewLine is Json { budget_line_id: Int, description: Description, amount: Amount }
+type NewLines = List<NewLine> where 1 <= it.size <= 200
+
+data NewInvoice is Json {
+  supplier: Name,
+  reference: Name,
+  issued_on: Date,
+  total: Amount,
+  lines: NewLines,
+}
+
+data AddedInvoice is Json { id: Int, line_ids: List<Int> }
+
+fn add_invoice(admin: Admin, edit tx: Tx, new: NewInvoice) -> Created<AddedInvoice> {
+  if new.lines.sum(line => line.amount) != new.total {
+    fail error.bad_request("the lines don't add up to the total", code: "total_differs")
+  }
+
+  id = tx.execute_one<Int>("""
+    insert into {admin.invoices()}
+      (supplier, supplier_key, reference, reference_key, issued_on, total)
+    values (
+      {new.supplier}, {unicode.name_key(new.supplier)},
+      {new.reference}, {unicode.name_key(new.reference)},
+      {new.issued_on}, {new.total})
+    on conflict do nothing returning id
+    """)
+    else fail error.conflict("that invoice has been entered", code: "duplicate_invoice")
+
+  var line_ids = List<Int>()
+  for line in new.lines { line_ids.push(add_line(admin, edit tx, id, line)) }
+  Created(AddedInvoice { id, line_ids })
+}
+
+data PortionRow is Row { invoice_line_id: Int, segment_id: Int, portion: Portion }
+
+fn add_line(admin: Admin, edit tx: Tx, invoice_id: Int, line: NewLine) -> Int {
+  segment_id = tx.one<Int>(
+    "select segment_id from {admin.budget_lines()} where id = {line.budget_line_id}"
+  ) else fail error.not_found("a line's budget line wasn't found")
+
+  id = row.required(tx.execute_one<Int>("""
+    insert into {admin.invoice_lines()} (invoice_id, budget_line_id, segment_id, description, amount)
+    values ({invoice_id}, {line.budget_line_id}, {segment_id}, {line.description}, {line.amount})
+    returning id
+    """))
+
+  portions = money.apportion(line.amount, segments.shares_of(admin.viewer(), edit tx, segment_id))
+  rows = portions.map(portion => PortionRow { invoice_line_id: id, segment_id, portion })
+  _ = tx.insert_all(admin.portions(), rows)
+  id
+}
+
+data Heading is Json, Row { id: Int, supplier: Text, reference: Text, issued_on: Date }
+
+fn list_invoices(viewer: Viewer, paging: Paging) -> Page<Heading> {
+  db.page<Heading>(viewer.invoices(), "id", paging.page())
+}
+
+data Line is Json, Row {
+  id: Int,
+  budget_line_id: Int,
+  segment_id: Int,
+  description: Text,
+  amount: Money,
+}
+
+data DividedLine is Json { line: format.Flat<Line>, portions: List<Portion> }
+
+// `total` is that of the lines shown, since a member doesn't see other segments' costs.
+data Invoice is Json { heading: format.Flat<Heading>, total: Money, lines: List<DividedLine> }
+
+fn show_invoice(viewer: Viewer, edit tx: Tx, id: Int) -> Invoice {
+  heading = error.found(tx.find<Heading>(viewer.invoices(), id))
+  var portions = Map<Int, List<Portion>>()
+  for stored in tx.all<PortionRow>("""
+    select portion.*
+    from {viewer.portions()} join {viewer.invoice_lines()} on invoice_line.id = invoice_line_id
+    where invoice_id = {id} order by member_id
+    """) {
+    portions.get_or_insert(stored.invoice_line_id, []).push(stored.portion)
+  }
+
+  lines = tx.all<Line>("select * from {viewer.invoice_lines()} where invoice_id = {id} order by id")
+  Invoice {
+    heading: format.Flat(heading),
+    total: lines.sum(line => line.amount),
+    lines: lines.map(line => DividedLine {
+      line: format.Flat(line),
+      portions: portions.get(line.id) else panic("every line has portions"),
+    }),
+  }
+}

@@ -1,0 +1,52 @@
+import keys
+import tasks
+import server/scenarios
+import ./scenes { admin, budget, is_refused, post_invoice, with_server }
+
+with scenarios, Keys, KeyChecks = scenes.test_keys()
+
+test "each line is divided to the cent among the owners of its own segment" {
+  with_server(() => {
+    cable = scenes.set_up_cable()
+    (ship, power) = (budget(cable.trunk, 0), budget(cable.station, 0))
+    id = post_invoice("A-1", [(ship, 100.01), (power, 0.03)]).int_at("id")
+
+    invoice = admin().get("/invoices/{id}")
+    expect invoice.json_at("total") == "100.04"
+    expect scenes.amounts(invoice, "lines.0.portions") == [(1, 50.01), (2, 30), (3, 20)]
+    expect scenes.amounts(invoice, "lines.1.portions") == [(2, 0.01), (4, 0.02)]
+  })
+}
+
+test "a member sees only the lines for its own segments" {
+  with_server(() => {
+    cable = scenes.set_up_cable()
+    (ship, power) = (budget(cable.trunk, 0), budget(cable.station, 0))
+    both = post_invoice("A-1", [(ship, 100), (power, 40)]).int_at("id")
+    trunk_only = post_invoice("A-2", [(ship, 7)]).int_at("id")
+
+    seen = cable.di.client.get("/invoices/{both}")
+    expect seen.int_at("lines.size") == 1 and seen.json_at("total") == "40.00"
+    expect cable.di.client.get("/invoices/{trunk_only}").status() == 404
+    expect cable.di.client.get("/invoices").int_at("items.size") == 1
+  })
+}
+
+test "an invoice is entered once, even if it's sent twice at once or in another case" {
+  with_server(() => {
+    ship = budget(scenes.set_up_cable().trunk, 0)
+    statuses = tasks.map_index(2, _ => post_invoice("A-1", [(ship, 100)]).status())
+    expect statuses.sorted() == [201, 409]
+    expect is_refused(post_invoice("a-1", [(ship, 100)]), 409, "duplicate_invoice")
+  })
+}
+
+test "an invoice with a bad line or total leaves nothing behind" {
+  with_server(() => {
+    ship = budget(scenes.set_up_cable().trunk, 0)
+    expect post_invoice("A-1", [(ship, 100), (99, 1)]).status() == 404
+    expect post_invoice("A-1", [(ship, 100), (ship, -1)]).status() == 400
+    expect is_refused(post_invoice("A-1", [(ship, 100)], total: 100.01), 400, "total_differs")
+    expect admin().get("/invoices").json_at("items") == "[]"
+  })
+}
