@@ -165,3 +165,31 @@ pub fn Viewer.portions(self) -> Rows<Portions> {
     .where("segment_id in (select held.segment_id from {held_by(me)} held)")
     .read_only()
 }
+
+pub type Calls {}
+
+Calls is tables.Shared {
+  name = "cash_call"
+  fixed = ["due_on"]
+}
+
+pub fn Admin.calls(self) -> Table<Calls> { Calls.rows() }
+
+pub fn Viewer.calls(self) -> Rows<Calls> {
+  if @member_id is none { return Calls.rows().read_only() }
+  Calls.rows().where("id in (select call_line.call_id from {@call_lines()})").read_only()
+}
+
+pub type CallLines {}
+
+CallLines is tables.Shared {
+  name = "call_line"
+  fixed = ["member_id", "segment_id", "amount"]
+}
+
+pub fn Admin.call_lines(self) -> Table<CallLines> { CallLines.rows() }
+
+pub fn Viewer.call_lines(self) -> Rows<CallLines> {
+  me = @member_id else return CallLines.rows().read_only()
+  CallLines.rows().where("member_id = {me}").read_only()
+}

@@ -1,6 +1,7 @@
 // What the routes' requests and replies have in common.
 import json { Json }
 import sql { Row }
+import time { Date }
 import unicode
 import server/owned
 
@@ -15,3 +16,6 @@ pub type Description = Text where 1 <= it.char_count() <= 1000
 pub type Paging = owned.Wanted<100>
 
 pub data Added is Json, Row { id: Int }
+
+// Due dates go by UTC, wherever a member is.
+pub fn today() -> Date { time.date(Clock.now()) }

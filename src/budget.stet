@@ -42,6 +42,7 @@ data BudgetLine is Json, Row {
   description: Text,
   amount: Money,
   needed_on: Date,
+  call_id: Int?,
   is_closed: Bool,
 }
 

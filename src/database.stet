@@ -104,5 +104,28 @@ pub Migrations is db.Schema {
         amount = (select sum(amount) from portion where invoice_line_id = invoice_line.id)
         """,
     ),
+    db.step(
+      "create_call",
+      """
+        create table cash_call (
+          id bigserial primary key,
+          issued_on date not null,
+          due_on date not null);
+        create table call_line (
+          id bigserial primary key,
+          call_id bigint not null references cash_call,
+          member_id bigint not null,
+          segment_id bigint not null,
+          budget numeric(18, 2) not null,
+          adjustment numeric(18, 2) not null,
+          amount numeric(18, 2) not null check (amount >= 0),
+          constraint call_line_is_an_owners foreign key (segment_id, member_id) references share);
+        create index call_line_by_call on call_line (call_id, id);
+        create index call_line_by_member on call_line (member_id, id);
+        alter table budget_line add call_id bigint references cash_call;
+        alter table budget_line add is_reserved boolean not null
+          generated always as (call_id is not null and not is_closed) stored
+        """,
+    ),
   ]
 }

@@ -9,6 +9,7 @@ import server/db { Db }
 import server/http
 import ./access { Role }
 import ./budget
+import ./calls
 import ./database
 import ./invoices
 import ./members
@@ -19,6 +20,7 @@ fn add_routes(edit router: http.Router<Text>) {
   segments.add_routes(edit router)
   budget.add_routes(edit router)
   invoices.add_routes(edit router)
+  calls.add_routes(edit router)
   router.health("/healthz", () => true)
 }
 

@@ -5,6 +5,7 @@ import keys { FakeKeys }
 import server/db { Schema }
 import server/scenarios { Reply, TestClient, as_user }
 import server/test_db
+import ./api
 import ./database
 import ./main
 import ./money { Money, Percent }
@@ -79,6 +80,28 @@ pub fn post_invoice(reference: Str, lines: [(Int, Money)], total: Money? = none)
 
   admin().post("/invoices", body.finish())
 }
+
+// Enters an invoice of one line, and returns that line's id.
+pub fn invoice(budget_line_id: Int, amount: Money) -> Int {
+  count = admin().get("/invoices").int_at("items.size")
+  post_invoice("N-{count}", [(budget_line_id, amount)]).int_at("line_ids.0")
+}
+
+pub fn post_call(through: Str = "2027-12-31", due_on: Str? = none) -> Reply {
+  admin().post(
+    "/calls",
+    json.object().put("through", through).put("due_on", due_on else today()).finish(),
+  )
+}
+
+// Issues a call that's due today.
+pub fn call() -> Reply {
+  reply = post_call()
+  expect reply.status() == 201
+  reply
+}
+
+pub fn today() -> Text { "{api.today()}" }
 
 pub fn money_at(reply: Reply, path: Str) -> Money { json.decode<Money>(reply.json_at(path)) }
 

@@ -1,0 +1,101 @@
+// Cash calls. A call has a line for each member and segment that it concerns.
+import error
+import format
+import json { Json }
+import sql { Row }
+import time { Date }
+import server/db { Page, Tx }
+import server/http { Created }
+import server/row
+import server/verbs { Verbs }
+import ./access { Admin, Viewer }
+import ./api { Paging }
+import ./money { Money }
+import ./positions
+
+pub fn add_routes(edit router: http.Router<Text>) {
+  router.change("POST /calls", issue_call)
+  router.read("GET /calls", list_calls)
+  router.query("GET /calls/:id", show_call)
+}
+
+// The call takes every open budget line that's needed by `through` and hasn't been called.
+data NewCall is Json { through: Date, due_on: Date }
+
+data NewLine is Row {
+  call_id: Int,
+  member_id: Int,
+  segment_id: Int,
+  budget: Money,
+  adjustment: Money,
+  amount: Money,
+}
+
+fn issue_call(admin: Admin, edit tx: Tx, new: NewCall) -> Created<Call> {
+  call_id = add_call(admin, edit tx, new.due_on)
+  tx.execute("""
+    update {admin.budget_lines()} set call_id = {call_id}
+    where call_id is null and not is_closed and needed_on <= {new.through}
+    """)
+
+  member_ids = tx.all<Int>("select id from {admin.members()}")
+  var lines = List<NewLine>()
+  for standing in positions.load(admin.viewer(), edit tx, member_ids) {
+    budget = standing.budget_by_call.get(call_id) else 0
+    amount = standing.position.to_call()
+    if budget == 0 and amount == 0 { continue }
+
+    lines.push(NewLine {
+      call_id,
+      member_id: standing.position.member_id,
+      segment_id: standing.position.segment_id,
+      budget,
+      adjustment: amount - budget,
+      amount,
+    })
+  }
+
+  if lines.is_empty() {
+    fail error.conflict("there's nothing to call", code: "nothing_to_call")
+  }
+
+  _ = tx.insert_all(admin.call_lines(), lines)
+  Created(show_call(admin.viewer(), edit tx, call_id))
+}
+
+fn add_call(admin: Admin, edit tx: Tx, due_on: Date) -> Int {
+  today = api.today()
+  if due_on < today {
+    fail error.bad_request("that due date has passed", code: "due_in_the_past")
+  }
+
+  row.required(
+    tx.execute_one<Int>(
+      "insert into {admin.calls()} (issued_on, due_on) values ({today}, {due_on}) returning id"
+    )
+  )
+}
+
+data Heading is Json, Row { id: Int, issued_on: Date, due_on: Date }
+
+fn list_calls(viewer: Viewer, paging: Paging) -> Page<Heading> {
+  db.page<Heading>(viewer.calls(), "id", paging.page())
+}
+
+data ShownLine is Json, Row {
+  id: Int,
+  member_id: Int,
+  segment_id: Int,
+  budget: Money,
+  adjustment: Money,
+  amount: Money,
+}
+
+// `total` is that of the lines shown, since a member sees only its own.
+data Call is Json { heading: format.Flat<Heading>, total: Money, lines: List<ShownLine> }
+
+fn show_call(viewer: Viewer, edit tx: Tx, id: Int) -> Call {
+  heading = error.found(tx.find<Heading>(viewer.calls(), id))
+  lines = tx.all<ShownLine>("select * from {viewer.call_lines()} where call_id = {id} order by id")
+  Call { heading: format.Flat(heading), total: lines.sum(line => line.amount), lines }
+}
