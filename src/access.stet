@@ -193,3 +193,17 @@ pub fn Viewer.call_lines(self) -> Rows<CallLines> {
   me = @member_id else return CallLines.rows().read_only()
   CallLines.rows().where("member_id = {me}").read_only()
 }
+
+pub type Transfers {}
+
+Transfers is tables.Shared {
+  name = "transfer"
+  fixed = ["member_id", "amount"]
+}
+
+pub fn Admin.transfers(self) -> Table<Transfers> { Transfers.rows() }
+
+pub fn Viewer.transfers(self) -> Rows<Transfers> {
+  me = @member_id else return Transfers.rows().read_only()
+  Transfers.rows().where("member_id = {me}").read_only()
+}

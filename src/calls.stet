@@ -10,6 +10,7 @@ import server/row
 import server/verbs { Verbs }
 import ./access { Admin, Viewer }
 import ./api { Paging }
+import ./books
 import ./money { Money }
 import ./positions
 
@@ -60,6 +61,7 @@ fn issue_call(admin: Admin, edit tx: Tx, new: NewCall) -> Created<Call> {
   }
 
   _ = tx.insert_all(admin.call_lines(), lines)
+  books.settle(admin, edit tx)
   Created(show_call(admin.viewer(), edit tx, call_id))
 }
 
@@ -89,6 +91,8 @@ data ShownLine is Json, Row {
   budget: Money,
   adjustment: Money,
   amount: Money,
+  paid: Money,
+  owed: Money,
 }
 
 // `total` is that of the lines shown, since a member sees only its own.
@@ -96,6 +100,8 @@ data Call is Json { heading: format.Flat<Heading>, total: Money, lines: List<Sho
 
 fn show_call(viewer: Viewer, edit tx: Tx, id: Int) -> Call {
   heading = error.found(tx.find<Heading>(viewer.calls(), id))
-  lines = tx.all<ShownLine>("select * from {viewer.call_lines()} where call_id = {id} order by id")
+  lines = tx.all<ShownLine>(
+    "select *, amount - paid as owed from {viewer.call_lines()} where call_id = {id} order by id"
+  )
   Call { heading: format.Flat(heading), total: lines.sum(line => line.amount), lines }
 }

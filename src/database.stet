@@ -127,5 +127,33 @@ pub Migrations is db.Schema {
           generated always as (call_id is not null and not is_closed) stored
         """,
     ),
+    db.step(
+      "create_transfer",
+      """
+        create table transfer (
+          id bigserial primary key,
+          member_id bigint not null references member,
+          kind text not null,
+          amount numeric(18, 2) not null check (amount > 0),
+          reference text not null,
+          reference_key text not null,
+          recorded_on date not null,
+          unique (kind, reference_key));
+        create index transfer_by_member on transfer (member_id, id);
+        alter table member add credit numeric(18, 2) not null default 0 check (credit >= 0);
+        alter table call_line
+          add paid numeric(18, 2) not null default 0,
+          add check (0 <= paid and paid <= amount)
+        """,
+    ),
+    db_rules.always(
+      "credit_adds_up",
+      "member",
+      """
+        credit + (select coalesce(sum(paid), 0) from call_line where member_id = member.id)
+          = (select coalesce(sum(case when kind = 'payment' then amount else -amount end), 0)
+            from transfer where member_id = member.id)
+        """,
+    ),
   ]
 }

@@ -14,6 +14,7 @@ import ./database
 import ./invoices
 import ./members
 import ./segments
+import ./transfers
 
 fn add_routes(edit router: http.Router<Text>) {
   members.add_routes(edit router)
@@ -21,6 +22,7 @@ fn add_routes(edit router: http.Router<Text>) {
   budget.add_routes(edit router)
   invoices.add_routes(edit router)
   calls.add_routes(edit router)
+  transfers.add_routes(edit router)
   router.health("/healthz", () => true)
 }
 

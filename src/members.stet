@@ -39,3 +39,9 @@ fn replace_token(admin: Admin, edit tx: Tx, id: Int) -> http.Response {
   tx.must_change("update {admin.members()} set token_hash = {token.hash} where id = {id}")
   http.json_with_token(201, "token", token)
 }
+
+pub fn must_exist(admin: Admin, edit tx: Tx, id: Int) {
+  if tx.find<Member>(admin.members(), id) is none {
+    fail error.not_found("that member wasn't found")
+  }
+}

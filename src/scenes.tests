@@ -101,6 +101,18 @@ pub fn call() -> Reply {
   reply
 }
 
+pub fn post_transfer(path: Str, member_id: Int, amount: Money, reference: Str) -> Reply {
+  body = json.object().put("member_id", member_id).put("amount", amount).put("reference", reference)
+  admin().post(path, body.finish())
+}
+
+pub fn pay(member: Member, amount: Money) -> Reply {
+  count = admin().get("/transfers").int_at("items.size")
+  reply = post_transfer("/payments", member.id, amount, "N-{count}")
+  expect reply.status() == 201
+  reply
+}
+
 pub fn today() -> Text { "{api.today()}" }
 
 pub fn money_at(reply: Reply, path: Str) -> Money { json.decode<Money>(reply.json_at(path)) }

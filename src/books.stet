@@ -1,0 +1,45 @@
+// Keeps the ledger in the database.
+import sql { Row, Rows }
+import server/db { Tx }
+import ./access { Admin, Viewer }
+import ./ledger { Ledger, Line }
+import ./money { Money }
+
+data Credit is Row { id: Int, credit: Money }
+
+// The viewer's call lines, as the ledger knows them.
+pub fn lines(viewer: Viewer) -> Rows<Line> {
+  """
+    select call_line.id, member_id, segment_id, due_on, amount, paid
+    from {viewer.call_lines()} join {viewer.calls()} on cash_call.id = call_line.call_id
+    """
+}
+
+// Every movement of money goes through this. It loads the ledger, changes it, settles it and saves
+// the difference. It returns the ledger as it was saved.
+pub fn update<E>(admin: Admin, edit tx: Tx, change: fn(edit Ledger) fails E) -> Ledger {
+  credits = tx.all<Credit>("select id, credit from {admin.members()} order by id")
+  live = tx.all<Line>("select * from {lines(admin.viewer())} line where paid < amount")
+  before = Ledger.new(Map.of(credits, member => (member.id, member.credit)), live)
+
+  var after = copy before
+  change(edit after)
+  after.settle()
+
+  for id, credit in after.credits {
+    if credit == before.credits[id] { continue }
+    tx.must_change("update {admin.members()} set credit = {credit} where id = {id}")
+  }
+
+  for id, line in after.lines {
+    if line == before.lines[id] { continue }
+    tx.must_change("update {admin.call_lines()} set paid = {line.paid} where id = {id}")
+  }
+
+  after
+}
+
+// Uses members' credit to pay lines that have just been added.
+pub fn settle(admin: Admin, edit tx: Tx) {
+  _ = update(admin, edit tx, _ => {})
+}
