@@ -45,3 +45,33 @@ pub fn apportion(amount: Money, shares: [Share]) -> List<Portion> {
   parts = split(amount, shares.map(share => share.percent.units))
   List.filled_by(shares.size, i => Portion { member_id: shares[i].member_id, amount: parts[i] })
 }
+
+// Divides an amount among the holders of these shares, apart from those who are excused. It's empty
+// if they all are.
+pub fn apportion_without(amount: Money, shares: [Share], excused: Set<Int>) -> List<Portion> {
+  require amount >= 0
+  claim result.is_empty() == shares.all(share => excused.has(share.member_id))
+  claim result.is_empty() or result.sum(portion => portion.amount) == amount
+  claim every portion in result {
+    not excused.has(portion.member_id) and shares.any(share => share.member_id == portion.member_id)
+  }
+
+  others = shares.filter(share => not excused.has(share.member_id))
+  if others.is_empty() { [] } else { apportion(amount, others) }
+}
+
+// Returns how much of `amount` goes to paying off each balance, in proportion to their sizes.
+// What's over their total is left out.
+pub fn pay_off(amount: Money, balances: [Money]) -> List<Money> {
+  require amount >= 0, balances.all(balance => balance >= 0)
+  claim result.size == balances.size and result.sum() == min(amount, balances.sum())
+  claim every i in 0..balances.size { 0 <= result[i] <= balances[i] }
+  claim if amount < balances.sum() {
+    every i in 0..balances.size {
+      is_pro_rata(result[i], amount, balances[i].units, balances.sum().units)
+    }
+  }
+
+  if amount >= balances.sum() { return copy balances }
+  split(amount, balances.map(balance => balance.units))
+}

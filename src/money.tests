@@ -11,3 +11,17 @@ test "shares that don't add up to 100% divide the whole amount" {
   expect apportion(10.01, shares)
     == [Portion { member_id: 7, amount: 6.01 }, Portion { member_id: 9, amount: 4 }]
 }
+
+test "an excused owner's part goes to the others, if there are any" {
+  shares = [Share { member_id: 7, percent: 30 }, Share { member_id: 9, percent: 70 }]
+  expect apportion_without(5, shares, Set.of([9])) == [Portion { member_id: 7, amount: 5 }]
+  expect apportion_without(5, shares, Set.of([7, 9])).is_empty()
+}
+
+test pay_off {
+  50, [60, 40]             => [30, 20]
+  50, [60, 0]              => [50, 0]
+  500, [60, 40]            => [60, 40]
+  0.02, [0.01, 0.01, 0.01] => [0.01, 0.01, 0]
+  5, []                    => []
+}
