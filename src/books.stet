@@ -10,7 +10,7 @@ data Credit is Row { id: Int, credit: Money }
 // The viewer's call lines, as the ledger knows them.
 pub fn lines(viewer: Viewer) -> Rows<Line> {
   """
-    select call_line.id, member_id, segment_id, due_on, amount, paid
+    select call_line.*, due_on
     from {viewer.call_lines()} join {viewer.calls()} on cash_call.id = call_line.call_id
     """
 }
@@ -19,7 +19,11 @@ pub fn lines(viewer: Viewer) -> Rows<Line> {
 // the difference. It returns the ledger as it was saved.
 pub fn update<E>(admin: Admin, edit tx: Tx, change: fn(edit Ledger) fails E) -> Ledger {
   credits = tx.all<Credit>("select id, credit from {admin.members()} order by id")
-  live = tx.all<Line>("select * from {lines(admin.viewer())} line where paid < amount")
+  live = tx.all<Line>("""
+    select * from {lines(admin.viewer())} line
+    where paid + released < amount or (covers_line_id is not null and returned < paid)
+    order by id
+    """)
   before = Ledger.new(Map.of(credits, member => (member.id, member.credit)), live)
 
   var after = copy before
@@ -33,7 +37,12 @@ pub fn update<E>(admin: Admin, edit tx: Tx, change: fn(edit Ledger) fails E) -> 
 
   for id, line in after.lines {
     if line == before.lines[id] { continue }
-    tx.must_change("update {admin.call_lines()} set paid = {line.paid} where id = {id}")
+    tx.must_change("""
+      update {admin.call_lines()}
+      set paid = {line.paid}, returned = {line.returned}, released = {line.released},
+        is_defaulted = {line.is_defaulted}
+      where id = {id}
+      """)
   }
 
   after

@@ -100,8 +100,6 @@ data Call is Json { heading: format.Flat<Heading>, total: Money, lines: List<Sho
 
 fn show_call(viewer: Viewer, edit tx: Tx, id: Int) -> Call {
   heading = error.found(tx.find<Heading>(viewer.calls(), id))
-  lines = tx.all<ShownLine>(
-    "select *, amount - paid as owed from {viewer.call_lines()} where call_id = {id} order by id"
-  )
+  lines = tx.all<ShownLine>("select * from {viewer.call_lines()} where call_id = {id} order by id")
   Call { heading: format.Flat(heading), total: lines.sum(line => line.amount), lines }
 }

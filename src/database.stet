@@ -155,5 +155,43 @@ pub Migrations is db.Schema {
             from transfer where member_id = member.id)
         """,
     ),
+    db.step(
+      "add_cover",
+      """
+        alter table cash_call add defaulter_id bigint references member;
+        alter table call_line
+          add covers_line_id bigint,
+          add returned numeric(18, 2) not null default 0,
+          add released numeric(18, 2) not null default 0,
+          add is_defaulted boolean not null default false,
+          add check (0 <= returned and returned <= paid),
+          add check (0 <= released and paid + released <= amount),
+          add unique (segment_id, id),
+          add foreign key (segment_id, covers_line_id) references call_line (segment_id, id);
+        alter table call_line
+          add owed numeric(18, 2) not null generated always as (amount - paid - released) stored;
+        create index call_line_by_covered on call_line (covers_line_id)
+        """,
+    ),
+    db_rules.drop("credit_adds_up"),
+    db_rules.always(
+      "funds_add_up",
+      "member",
+      """
+        credit + (select coalesce(sum(paid - returned), 0) from call_line where member_id = member.id)
+          = (select coalesce(sum(case when kind = 'payment' then amount else -amount end), 0)
+            from transfer where member_id = member.id)
+        """,
+    ),
+    db_rules.always(
+      "cover_makes_default",
+      "call_line",
+      """
+        owed = coalesce(
+          (select sum(cover.owed + cover.paid - cover.returned)
+            from call_line cover where cover.covers_line_id = call_line.id),
+          owed)
+        """,
+    ),
   ]
 }

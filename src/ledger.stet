@@ -1,42 +1,65 @@
 // Where the members' money is. Each cent is either a member's credit, or paid on one of its lines.
+//
+// A line in default is covered by lines of the segment's other owners. One of those can be
+// defaulted on and covered in turn, so the cover for a line is a tree. What's owed on a covered
+// line always equals what's owed plus what's held on the lines directly under it.
 import sql { Row }
 import time { Date }
 import ./money { Money }
 
-// A line of a call.
+// A line of a call. Of its amount, part is paid, part is released and the rest is owed.
 pub data Line {
   id: Int,
   member_id: Int,
   segment_id: Int,
   due_on: Date,
   amount: Money,
+  covers_line_id: Int? = none,
   paid: Money = 0,
-} where 0 <= paid <= amount
+  returned: Money = 0,  // the part of `paid` that has gone back to the member's credit
+  released: Money = 0,  // what the member no longer has to pay
+  is_defaulted: Bool = false,
+} where 0 <= returned <= paid and 0 <= released and paid + released <= amount
 
 pub Line is Row
 
-pub fn Line.owed(self) -> Money { @amount - @paid }
+pub fn Line.owed(self) -> Money { @amount - @paid - @released }
 
-// It needs only the lines that can still change.
+// The member's money that's still in this line.
+pub fn Line.held(self) -> Money { @paid - @returned }
+
+pub fn Line.is_overdue(self, today: Date) -> Bool { @owed() > 0 and @due_on < today }
+
+pub fn Line.is_in_default(self) -> Bool { @is_defaulted and @owed() > 0 }
+
+// It needs only the lines that can still change: those that are owed, and cover that's still held.
 pub type Ledger {
   pub readonly credits: Map<Int, Money>,
   pub readonly lines: Map<Int, Line>,
   line_ids_by_member: Map<Int, List<Int>>,  // in the order that they're paid
+  cover_ids_by_line: Map<Int, List<Int>>,
 }
 
 pub fn Ledger.new(take credits: Map<Int, Money>, lines: [Line]) -> Ledger {
-  var line_ids_by_member = Map<Int, List<Int>>()
+  var line_ids_by_member = Map<Int, List<Int>>(), cover_ids_by_line = Map<Int, List<Int>>()
   for line in lines.sorted_by(line => (line.due_on, line.id)) {
     line_ids_by_member.get_or_insert(line.member_id, []).push(line.id)
+    if line.covers_line_id is some(id) { cover_ids_by_line.get_or_insert(id, []).push(line.id) }
   }
 
-  Ledger { credits, lines: Map.of(lines, line => (line.id, line)), line_ids_by_member }
+  Ledger {
+    credits,
+    lines: Map.of(lines, line => (line.id, line)),
+    line_ids_by_member,
+    cover_ids_by_line,
+  }
 }
 
 // All the cents that a member has in the consortium.
 spec fn Ledger.funds(self, member_id: Int) -> Int {
   (@credits.get(member_id) else 0).units
-    + @lines.values().sum(line => if line.member_id == member_id { line.paid.units } else { 0 })
+    + @lines.values()
+      .sum(line => if line.member_id == member_id { (line.paid - line.returned).units } else { 0 })
 }
 
 pub fn Ledger.receive(edit self, member_id: Int, amount: Money) {
@@ -66,16 +89,104 @@ pub fn Ledger.pay_out(edit self, member_id: Int, amount: Money) -> Bool {
 pub fn Ledger.settle(edit self) {
   claim every member: Int { @funds(member) == (old self).funds(member) }
 
-  for line_ids in @line_ids_by_member.values() {
-    for id in line_ids { @pay(id) }
+  // A defaulter's payment gives credit to members whose turn may have passed. Every round but the
+  // last lowers what's owed, so this ends.
+  var has_paid = true
+  while has_paid {
+    has_paid = false
+    for line_ids in @line_ids_by_member.values() {
+      for id in line_ids {
+        if @pay(id) { has_paid = true }
+      }
+    }
   }
 }
 
-fn Ledger.pay(edit self, id: Int) {
+// Returns false if there was nothing to pay, or nothing to pay it with.
+fn Ledger.pay(edit self, id: Int) -> Bool {
   claim every member: Int { @funds(member) == (old self).funds(member) }
 
   line = @lines[id]
   amount = min(@credits[line.member_id], line.owed())
+  if amount == 0 { return false }
+
   @credits[line.member_id] -= amount
   @lines[id].paid += amount
+  @repay_cover(id, amount)
+  true
+}
+
+// ## Defaults
+
+pub fn Ledger.declare_default(edit self, member_id: Int, today: Date) {
+  claim every member: Int { @funds(member) == (old self).funds(member) }
+
+  for id in @lines.keys() {
+    edit line = @lines[id]
+    if line.member_id == member_id and line.is_overdue(today) { line.is_defaulted = true }
+  }
+}
+
+pub fn Ledger.defaulters(self) -> Set<Int> {
+  Set.of(@lines.values().filter(line => line.is_in_default()).map(line => line.member_id))
+}
+
+pub fn Ledger.lines_to_cover(self, member_id: Int) -> List<Line> {
+  @lines.values().filter(line => {
+    line.member_id == member_id and line.is_in_default() and not @cover_ids_by_line.has(line.id)
+  })
+}
+
+fn Ledger.direct_cover(self, id: Int) -> List<Int> { @cover_ids_by_line.get(id) else [] }
+
+fn Ledger.all_cover(self, id: Int) -> List<Int> {
+  // allow(may-not-terminate): a line covers an earlier one, and each level has another member
+  @direct_cover(id).flat_map(cover_id => [cover_id] + @all_cover(cover_id))
+}
+
+// `amount` has been paid on this line. It goes back to those whose money is in the line's cover, at
+// any depth. Only once they have all of it back does it reduce cover that was never paid.
+fn Ledger.repay_cover(edit self, id: Int, amount: Money) {
+  claim every member: Int { @funds(member) == (old self).funds(member) }
+
+  cover_ids = @all_cover(id)
+  refunds = money.pay_off(amount, cover_ids.map(cover_id => @lines[cover_id].held()))
+  for i, cover_id in cover_ids {
+    @give_back(cover_id, refunds[i])
+
+    // If this was cover for a member who failed to cover, that member no longer owes it.
+    var above = @lines[cover_id].covers_line_id
+    while above is some(above_id) and above_id != id {
+      @release(above_id, refunds[i])
+      above = @lines[above_id].covers_line_id
+    }
+  }
+
+  @release_cover(id, amount - refunds.sum())
+}
+
+fn Ledger.release_cover(edit self, id: Int, amount: Money) {
+  claim every member: Int { @funds(member) == (old self).funds(member) }
+
+  cover_ids = @direct_cover(id)
+  parts = money.pay_off(amount, cover_ids.map(cover_id => @lines[cover_id].owed()))
+  for i, cover_id in cover_ids {
+    @release(cover_id, parts[i])
+
+    // allow(may-not-terminate): a line covers an earlier one, and each level has another member
+    @release_cover(cover_id, parts[i])
+  }
+}
+
+fn Ledger.give_back(edit self, id: Int, amount: Money) {
+  claim every member: Int { @funds(member) == (old self).funds(member) }
+
+  @lines[id].returned += amount
+  @credits[@lines[id].member_id] += amount
+}
+
+fn Ledger.release(edit self, id: Int, amount: Money) {
+  claim every member: Int { @funds(member) == (old self).funds(member) }
+
+  @lines[id].released += amount
 }
