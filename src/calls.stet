@@ -11,7 +11,7 @@ import server/verbs { Verbs }
 import ./access { Admin, Viewer }
 import ./api { Paging }
 import ./books
-import ./money { Money }
+import ./money { Money, Portion }
 import ./positions
 
 pub fn add_routes(edit router: http.Router<Text>) {
@@ -65,20 +65,41 @@ fn issue_call(admin: Admin, edit tx: Tx, new: NewCall) -> Created<Call> {
   Created(show_call(admin.viewer(), edit tx, call_id))
 }
 
-fn add_call(admin: Admin, edit tx: Tx, due_on: Date) -> Int {
-  today = api.today()
-  if due_on < today {
-    fail error.bad_request("that due date has passed", code: "due_in_the_past")
-  }
+pub data Cover is Row { covers_line_id: Int, segment_id: Int, portion: Portion }
+data CoverLine is Row { call_id: Int, budget: Money = 0, adjustment: Money = 0, cover: Cover }
 
-  row.required(
-    tx.execute_one<Int>(
-      "insert into {admin.calls()} (issued_on, due_on) values ({today}, {due_on}) returning id"
-    )
-  )
+// Returns the call's id, or none if there's no cover to ask for.
+pub fn call_for_cover(
+  admin: Admin,
+  edit tx: Tx,
+  defaulter_id: Int,
+  due_on: Date,
+  covers: [Cover],
+) -> Int? {
+  if covers.is_empty() { return none }
+  call_id = add_call(admin, edit tx, due_on, defaulter_id)
+  _ = tx.insert_all(admin.call_lines(), covers.map(cover => CoverLine { call_id, cover }))
+  books.settle(admin, edit tx)
+  call_id
 }
 
-data Heading is Json, Row { id: Int, issued_on: Date, due_on: Date }
+// Nobody should be overdue on a call before they could have seen it.
+pub fn check_due_date(due_on: Date) {
+  if due_on < api.today() {
+    fail error.bad_request("that due date has passed", code: "due_in_the_past")
+  }
+}
+
+fn add_call(admin: Admin, edit tx: Tx, due_on: Date, defaulter_id: Int? = none) -> Int {
+  check_due_date(due_on)
+  row.required(tx.execute_one<Int>("""
+    insert into {admin.calls()} (issued_on, due_on, defaulter_id)
+    values ({api.today()}, {due_on}, {defaulter_id}) returning id
+    """))
+}
+
+// A call for cover has a `defaulter_id`.
+data Heading is Json, Row { id: Int, issued_on: Date, due_on: Date, defaulter_id: Int? }
 
 fn list_calls(viewer: Viewer, paging: Paging) -> Page<Heading> {
   db.page<Heading>(viewer.calls(), "id", paging.page())
@@ -92,7 +113,11 @@ data ShownLine is Json, Row {
   adjustment: Money,
   amount: Money,
   paid: Money,
+  returned: Money,
+  released: Money,
   owed: Money,
+  covers_line_id: Int?,
+  is_defaulted: Bool,
 }
 
 // `total` is that of the lines shown, since a member sees only its own.

@@ -11,6 +11,7 @@ import ./access { Role }
 import ./budget
 import ./calls
 import ./database
+import ./defaults
 import ./invoices
 import ./members
 import ./segments
@@ -23,6 +24,7 @@ fn add_routes(edit router: http.Router<Text>) {
   invoices.add_routes(edit router)
   calls.add_routes(edit router)
   transfers.add_routes(edit router)
+  defaults.add_routes(edit router)
   router.health("/healthz", () => true)
 }
 

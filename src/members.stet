@@ -8,6 +8,7 @@ import server/http { Created }
 import server/verbs { Verbs }
 import ./access { Admin, Viewer }
 import ./api { Added, Name, Paging }
+import ./money { Money }
 
 pub fn add_routes(edit router: http.Router<Text>) {
   router.change("POST /members", add_member)
@@ -27,7 +28,7 @@ fn add_member(admin: Admin, edit tx: Tx, new: NewMember) -> Created<Added> {
   Created(added)
 }
 
-data Member is Json, Row { id: Int, name: Text }
+data Member is Json, Row { id: Int, name: Text, credit: Money }
 
 fn list_members(viewer: Viewer, paging: Paging) -> Page<Member> {
   db.page<Member>(viewer.members(), "id", paging.page())

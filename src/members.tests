@@ -20,7 +20,7 @@ test "the administrator sees every member, and a member only itself" {
   with_server(() => {
     (_, bo) = (scenes.add_member("ann"), scenes.add_member("bo"))
     expect admin().get("/members").int_at("items.size") == 2
-    expect bo.client.get("/members").json_at("items") == `[{"id":2,"name":"bo"}]`
+    expect bo.client.get("/members").json_at("items") == `[{"id":2,"name":"bo","credit":0.00}]`
   })
 }
 

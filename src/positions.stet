@@ -51,10 +51,11 @@ pub fn load(viewer: Viewer, edit tx: Tx, member_ids: [Int]) -> List<Standing> {
   standings.values()
 }
 
+// Cover is a loan to the defaulter, and not an advance on the member's own costs.
 fn load_called(viewer: Viewer, edit tx: Tx, member_ids: [Int]) -> List<Called> {
   tx.all<Called>("""
     select member_id, segment_id, sum(amount) as amount
-    from {viewer.call_lines()} where member_id = any({member_ids})
+    from {viewer.call_lines()} where member_id = any({member_ids}) and covers_line_id is null
     group by member_id, segment_id
     """)
 }

@@ -113,6 +113,29 @@ pub fn pay(member: Member, amount: Money) -> Reply {
   reply
 }
 
+// Every member's, in the order that they were added.
+pub fn credits() -> List<Money> {
+  members = admin().get("/members")
+  List.filled_by(members.int_at("items.size"), i => money_at(members, "items.{i}.credit"))
+}
+
+pub fn post_default(member: Member, due_on: Str? = none) -> Reply {
+  body = json.object().put("member_id", member.id).put("due_on", due_on else today())
+  admin().post("/defaults", body.finish())
+}
+
+// Declares a put_in_default, and returns the call for its cover, which is due today.
+pub fn put_in_default(member: Member) -> Reply {
+  admin().get("/calls/{post_default(member).int_at("call_id")}")
+}
+
+// Time passes quickest while the server is off.
+pub fn next_day() {
+  scenarios.kill()
+  scenarios.wait(24h)
+  scenarios.start([])
+}
+
 pub fn today() -> Text { "{api.today()}" }
 
 pub fn money_at(reply: Reply, path: Str) -> Money { json.decode<Money>(reply.json_at(path)) }

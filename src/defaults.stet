@@ -1,0 +1,61 @@
+// The administrator declares a member in default, and the other owners are called for its lines.
+import error
+import json { Json }
+import time { Date }
+import server/db { Tx }
+import server/http { Created }
+import server/verbs { Verbs }
+import ./access { Admin }
+import ./books
+import ./calls { Cover }
+import ./ledger { Line }
+import ./members
+import ./money { Money }
+import ./segments
+import ./api
+
+pub fn add_routes(edit router: http.Router<Text>) {
+  router.change("POST /defaults", declare_default)
+}
+
+// `due_on` is when the cover is due.
+data NewDefault is Json { member_id: Int, due_on: Date }
+
+// There's no call if nobody could cover any of it.
+data Declared is Json { call_id: Int?, spread: Money, uncovered: Money }
+
+fn declare_default(admin: Admin, edit tx: Tx, new: NewDefault) -> Created<Declared> {
+  members.must_exist(admin, edit tx, new.member_id)
+  calls.check_due_date(new.due_on)
+
+  today = api.today()
+  saved = books.update(admin, edit tx, ledger => ledger.declare_default(new.member_id, today))
+  lines = saved.lines_to_cover(new.member_id)
+  if lines.is_empty() {
+    fail error.conflict("that member has nothing overdue to spread", code: "nothing_overdue")
+  }
+
+  defaulters = saved.defaulters()
+  var cover = List<Cover>()
+  for line in lines {
+    cover.append(spread(admin, edit tx, line, line.owed(), defaulters))
+  }
+
+  call_id = calls.call_for_cover(admin, edit tx, new.member_id, new.due_on, cover)
+  total = cover.sum(each => each.portion.amount)
+  Created(Declared { call_id, spread: total, uncovered: lines.sum(line => line.owed()) - total })
+}
+
+// Divides an amount of cover for this line among the owners of its segment who aren't excused.
+pub fn spread(
+  admin: Admin,
+  edit tx: Tx,
+  line: Line,
+  amount: Money,
+  excused: Set<Int>,
+) -> List<Cover> {
+  shares = segments.shares_of(admin.viewer(), edit tx, line.segment_id)
+  money.apportion_without(amount, shares, excused)
+    .filter(portion => portion.amount > 0)
+    .map(portion => Cover { covers_line_id: line.id, segment_id: line.segment_id, portion })
+}
