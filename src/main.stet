@@ -15,6 +15,7 @@ import ./defaults
 import ./invoices
 import ./members
 import ./segments
+import ./statements
 import ./transfers
 
 fn add_routes(edit router: http.Router<Text>) {
@@ -25,6 +26,7 @@ fn add_routes(edit router: http.Router<Text>) {
   calls.add_routes(edit router)
   transfers.add_routes(edit router)
   defaults.add_routes(edit router)
+  statements.add_routes(edit router)
   router.health("/healthz", () => true)
 }
 

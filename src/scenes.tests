@@ -129,6 +129,8 @@ pub fn put_in_default(member: Member) -> Reply {
   admin().get("/calls/{post_default(member).int_at("call_id")}")
 }
 
+pub fn statement(member: Member) -> Reply { member.client.get("/members/{member.id}/statement") }
+
 // Time passes quickest while the server is off.
 pub fn next_day() {
   scenarios.kill()
@@ -139,6 +141,11 @@ pub fn next_day() {
 pub fn today() -> Text { "{api.today()}" }
 
 pub fn money_at(reply: Reply, path: Str) -> Money { json.decode<Money>(reply.json_at(path)) }
+
+// Returns several amounts, whose names have spaces between them.
+pub fn figures(reply: Reply, names: Str, prefix: Str = "") -> List<Money> {
+  names.words().map(name => money_at(reply, "{prefix}{name}"))
+}
 
 // Returns the member's id and one amount, for each item of a list in a reply.
 pub fn amounts(reply: Reply, list: Str, field: Str = "amount") -> List<(Int, Money)> {
