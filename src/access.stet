@@ -166,6 +166,22 @@ pub fn Viewer.portions(self) -> Rows<Portions> {
     .read_only()
 }
 
+pub type CreditNotes {}
+
+CreditNotes is tables.Shared {
+  name = "credit_note"
+  fixed = ["amount"]
+}
+
+pub fn Admin.credit_notes(self) -> Table<CreditNotes> { CreditNotes.rows() }
+
+pub fn Viewer.credit_notes(self) -> Rows<CreditNotes> {
+  if @member_id is none { return CreditNotes.rows().read_only() }
+  CreditNotes.rows()
+    .where("invoice_line_id in (select invoice_line.id from {@invoice_lines()})")
+    .read_only()
+}
+
 pub type Calls {}
 
 Calls is tables.Shared {

@@ -193,5 +193,28 @@ pub Migrations is db.Schema {
           owed)
         """,
     ),
+    db.step(
+      "create_credit_note",
+      """
+        create table credit_note (
+          id bigserial primary key,
+          invoice_line_id bigint not null references invoice_line,
+          reference text not null,
+          reference_key text not null,
+          amount numeric(18, 2) not null check (amount > 0),
+          unique (invoice_line_id, reference_key));
+        alter table portion
+          add credited numeric(18, 2) not null default 0,
+          add check (0 <= credited and credited <= amount)
+        """,
+    ),
+    db_rules.always(
+      "portions_make_credit",
+      "invoice_line",
+      """
+        (select sum(credited) from portion where invoice_line_id = invoice_line.id)
+          = (select coalesce(sum(amount), 0) from credit_note where invoice_line_id = invoice_line.id)
+        """,
+    ),
   ]
 }

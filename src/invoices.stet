@@ -88,29 +88,33 @@ data Line is Json, Row {
   amount: Money,
 }
 
-data DividedLine is Json { line: format.Flat<Line>, portions: List<Portion> }
+data ShownPortion is Json, Row { member_id: Int, amount: Money, credited: Money }
+data CreditNote is Json, Row { id: Int, reference: Text, amount: Money }
+
+data DividedLine is Json {
+  line: format.Flat<Line>,
+  portions: List<ShownPortion>,
+  credit_notes: List<CreditNote>,
+}
 
 // `total` is that of the lines shown, since a member doesn't see other segments' costs.
 data Invoice is Json { heading: format.Flat<Heading>, total: Money, lines: List<DividedLine> }
 
 fn show_invoice(viewer: Viewer, edit tx: Tx, id: Int) -> Invoice {
   heading = error.found(tx.find<Heading>(viewer.invoices(), id))
-  var portions = Map<Int, List<Portion>>()
-  for stored in tx.all<PortionRow>("""
-    select portion.*
-    from {viewer.portions()} join {viewer.invoice_lines()} on invoice_line.id = invoice_line_id
-    where invoice_id = {id} order by member_id
-    """) {
-    portions.get_or_insert(stored.invoice_line_id, []).push(stored.portion)
+  lines = tx.all<Line>("select * from {viewer.invoice_lines()} where invoice_id = {id} order by id")
+  var divided = List<DividedLine>()
+  for line in lines {
+    divided.push(DividedLine {
+      line: format.Flat(line),
+      portions: tx.all<ShownPortion>(
+        "select * from {viewer.portions()} where invoice_line_id = {line.id} order by member_id"
+      ),
+      credit_notes: tx.all<CreditNote>(
+        "select * from {viewer.credit_notes()} where invoice_line_id = {line.id} order by id"
+      ),
+    })
   }
 
-  lines = tx.all<Line>("select * from {viewer.invoice_lines()} where invoice_id = {id} order by id")
-  Invoice {
-    heading: format.Flat(heading),
-    total: lines.sum(line => line.amount),
-    lines: lines.map(line => DividedLine {
-      line: format.Flat(line),
-      portions: portions.get(line.id) else panic("every line has portions"),
-    }),
-  }
+  Invoice { heading: format.Flat(heading), total: lines.sum(line => line.amount), lines: divided }
 }

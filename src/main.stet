@@ -10,6 +10,7 @@ import server/http
 import ./access { Role }
 import ./budget
 import ./calls
+import ./credit_notes
 import ./database
 import ./defaults
 import ./invoices
@@ -27,6 +28,7 @@ fn add_routes(edit router: http.Router<Text>) {
   transfers.add_routes(edit router)
   defaults.add_routes(edit router)
   statements.add_routes(edit router)
+  credit_notes.add_routes(edit router)
   router.health("/healthz", () => true)
 }
 

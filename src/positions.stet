@@ -71,7 +71,7 @@ fn load_costs(viewer: Viewer, edit tx: Tx, member_ids: [Int]) -> List<Cost> {
   tx.all<Cost>("""
     select member_id, portion.segment_id,
       case when is_reserved then budget_line.id end as open_line_id,
-      sum(portion.amount) as amount
+      sum(portion.amount - credited) as amount
     from {viewer.portions()}
       join {viewer.invoice_lines()} on invoice_line.id = portion.invoice_line_id
       join {viewer.budget_lines()} on budget_line.id = invoice_line.budget_line_id

@@ -87,6 +87,11 @@ pub fn invoice(budget_line_id: Int, amount: Money) -> Int {
   post_invoice("N-{count}", [(budget_line_id, amount)]).int_at("line_ids.0")
 }
 
+pub fn post_credit_note(line_id: Int, reference: Str, amount: Money) -> Reply {
+  body = json.object().put("reference", reference).put("amount", amount).finish()
+  admin().post("/invoice-lines/{line_id}/credit-notes", body)
+}
+
 pub fn post_call(through: Str = "2027-12-31", due_on: Str? = none) -> Reply {
   admin().post(
     "/calls",
