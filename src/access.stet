@@ -1,5 +1,6 @@
 // Who is calling, and which rows they may reach. A statement takes each table from a method of its
 // caller, so a handler can't forget the rule.
+import error
 import keys
 import sql { Row, Rows }
 import server/auth
@@ -42,6 +43,18 @@ pub Admin is verbs.Caller<Text> {
   fn admit(take _by: Staff<Text>, _given: (), edit _tx: NoDatabase) -> Admin { Admin {} }
 }
 
+// One of the cable's owners. The administrator can't act as one.
+pub check Member { pub id: Int }
+
+pub Member is verbs.Caller<Text> {
+  checks = ["member"]
+
+  fn admit(take by: MaybeStaff<Text>, _given: (), edit _tx: NoDatabase) -> Member {
+    if by.staff is not none { fail error.forbidden("only a member may do that") }
+    Member { id: member_id_of(by.caller) }
+  }
+}
+
 // Someone who only reads: a member, or the administrator if `member_id` is none.
 pub check Viewer { member_id: Int? }
 
@@ -55,6 +68,8 @@ pub Viewer is verbs.Caller<Text> {
 }
 
 pub fn Admin.viewer(self) -> Viewer { Viewer { member_id: none } }
+
+pub fn Member.viewer(self) -> Viewer { Viewer { member_id: @id } }
 
 // ## Tables
 // The administrator reaches every row. Each of Viewer's methods says which of them a member sees.
@@ -222,4 +237,20 @@ pub fn Admin.transfers(self) -> Table<Transfers> { Transfers.rows() }
 pub fn Viewer.transfers(self) -> Rows<Transfers> {
   me = @member_id else return Transfers.rows().read_only()
   Transfers.rows().where("member_id = {me}").read_only()
+}
+
+pub type Disputes {}
+
+Disputes is tables.Shared {
+  name = "dispute"
+  fixed = ["member_id", "reason"]
+}
+
+pub fn Admin.disputes(self) -> Table<Disputes> { Disputes.rows() }
+
+pub fn Member.disputes(self) -> Table<Disputes> { Disputes.rows().restrict_to("member_id = {@id}") }
+
+pub fn Viewer.disputes(self) -> Rows<Disputes> {
+  me = @member_id else return Disputes.rows().read_only()
+  Disputes.rows().where("member_id = {me}").read_only()
 }

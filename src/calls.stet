@@ -43,7 +43,7 @@ fn issue_call(admin: Admin, edit tx: Tx, new: NewCall) -> Created<Call> {
   var lines = List<NewLine>()
   for standing in positions.load(admin.viewer(), edit tx, member_ids) {
     budget = standing.budget_by_call.get(call_id) else 0
-    amount = standing.position.to_call()
+    amount = standing.position.to_call(budget)
     if budget == 0 and amount == 0 { continue }
 
     lines.push(NewLine {

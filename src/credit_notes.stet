@@ -22,7 +22,7 @@ fn add_credit_note(admin: Admin, edit tx: Tx, id: Int, new: NewCreditNote) -> Cr
 
 // The credit is divided by what each member is still charged for the line, and not by the shares.
 // So however many there are, each member ends at exactly zero when the whole line is credited.
-pub fn credit(admin: Admin, edit tx: Tx, line_id: Int, reference: Str, amount: Amount) -> Added {
+pub fn credit(admin: Admin, edit tx: Tx, line_id: Int, reference: Str, amount: Money) -> Added {
   charged = tx.all<Portion>("""
     select member_id, amount - credited as amount
     from {admin.portions()} where invoice_line_id = {line_id} order by member_id

@@ -216,5 +216,22 @@ pub Migrations is db.Schema {
           = (select coalesce(sum(amount), 0) from credit_note where invoice_line_id = invoice_line.id)
         """,
     ),
+    db.step(
+      "create_dispute",
+      """
+        create table dispute (
+          id bigserial primary key,
+          member_id bigint not null references member,
+          invoice_line_id bigint,
+          reason text not null,
+          raised_on date not null,
+          status text not null default 'open',
+          response text,
+          decided_on date,
+          unique (invoice_line_id, member_id),
+          foreign key (invoice_line_id, member_id) references portion);
+        create index dispute_by_member on dispute (member_id, id)
+        """,
+    ),
   ]
 }

@@ -13,6 +13,7 @@ import ./calls
 import ./credit_notes
 import ./database
 import ./defaults
+import ./disputes
 import ./invoices
 import ./members
 import ./segments
@@ -29,6 +30,7 @@ fn add_routes(edit router: http.Router<Text>) {
   defaults.add_routes(edit router)
   statements.add_routes(edit router)
   credit_notes.add_routes(edit router)
+  disputes.add_routes(edit router)
   router.health("/healthz", () => true)
 }
 

@@ -2,30 +2,44 @@
 import ./money { Money }
 
 // A member's part in one budget line. `reserved` is its portion of the budget from when the line is
-// called until it's closed, and otherwise zero.
-pub data Work { reserved: Money = 0, cost: Money = 0 }
-
-// An overrun counts at once, but a saving doesn't while more invoices may come.
-fn Work.needs(self) -> Money { max(@reserved, @cost) }
+// called until it's closed, and otherwise zero. `disputed` is the part of `cost` that it disputes.
+pub data Work { reserved: Money = 0, cost: Money = 0, disputed: Money = 0 } where disputed >= 0
 
 // Everything since the segment was entered, so a difference can't be missed or carried twice.
 pub data Position { member_id: Int, segment_id: Int, called: Money = 0, work: List<Work> = [] }
 
 pub fn Position.cost(self) -> Money { @work.sum(work => work.cost) }
 
-// It's negative if the member has been called for more than is needed.
-pub fn Position.difference(self) -> Money { @work.sum(work => work.needs()) - @called }
+pub fn Position.disputed(self) -> Money { @work.sum(work => work.disputed) }
+
+// What's still to be called, which is negative for a surplus. An overrun counts at once, but a
+// saving doesn't while more invoices may come.
+//
+// Open disputes make that a range, and this is the amount in it that's nearest to the `new_budget`
+// being called. So a disputed cost adds nothing to a call, and takes nothing off one either.
+pub fn Position.difference(self, new_budget: Money = 0) -> Money {
+  if_upheld = @work.sum(work => max(work.reserved, work.cost - work.disputed)) - @called
+  if_rejected = @work.sum(work => max(work.reserved, work.cost)) - @called
+  max(if_upheld, min(new_budget, if_rejected))
+}
 
 // A surplus that this call can't use up is left for the next one.
-pub fn Position.to_call(self) -> Money {
+pub fn Position.to_call(self, new_budget: Money) -> Money {
   claim result >= 0
 
-  // The advances are enough for every cost, and for every open budget.
-  claim @called + result >= @work.sum(work => work.cost)
+  // The advances are enough for every undisputed cost, and for every open budget.
+  claim @called + result >= @work.sum(work => work.cost - work.disputed)
   claim @called + result >= @work.sum(work => work.reserved)
 
-  // Nobody is called for a cent more than is needed.
-  claim result == 0 or @called + result == @work.sum(work => max(work.reserved, work.cost))
+  // Nobody is called for a cent more than could be needed.
+  spec needed = @work.sum(work => max(work.reserved, work.cost))
+  claim result == 0 or @called + result <= needed
+  claim if result > 0 and @work.all(work => work.disputed == 0) { @called + result == needed }
 
-  max(@difference(), 0)
+  // Nothing is added to the budget for a disputed cost.
+  claim if result > max(new_budget, 0) {
+    @called + result == @work.sum(work => max(work.reserved, work.cost - work.disputed))
+  }
+
+  max(@difference(new_budget), 0)
 }

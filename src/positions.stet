@@ -10,7 +10,13 @@ data Called is Row { member_id: Int, segment_id: Int, amount: Money }
 data OpenLine is Row { id: Int, segment_id: Int, amount: Money, call_id: Int }
 
 // The costs of budget lines that reserve nothing are added together, with no `open_line_id`.
-data Cost is Row { member_id: Int, segment_id: Int, open_line_id: Int?, amount: Money }
+data Cost is Row {
+  member_id: Int,
+  segment_id: Int,
+  open_line_id: Int?,
+  amount: Money,
+  disputed: Money,
+}
 
 // A position, and how much of it is the member's portion of the budget lines in each call.
 pub data Standing { position: Position, budget_by_call: Map<Int, Money> = Map() }
@@ -32,7 +38,7 @@ pub fn load(viewer: Viewer, edit tx: Tx, member_ids: [Int]) -> List<Standing> {
 
   var open_work = Map<(Int, Int), Work>()
   for cost in load_costs(viewer, edit tx, member_ids) {
-    work = Work { cost: cost.amount }
+    work = Work { cost: cost.amount, disputed: cost.disputed }
     match cost.open_line_id {
       some(line_id) => open_work[(cost.member_id, line_id)] = work
       none => standings[(cost.member_id, cost.segment_id)].position.work.push(work)
@@ -69,13 +75,16 @@ fn load_open_lines(viewer: Viewer, edit tx: Tx) -> List<OpenLine> {
 
 fn load_costs(viewer: Viewer, edit tx: Tx, member_ids: [Int]) -> List<Cost> {
   tx.all<Cost>("""
-    select member_id, portion.segment_id,
+    select portion.member_id, portion.segment_id,
       case when is_reserved then budget_line.id end as open_line_id,
-      sum(portion.amount - credited) as amount
+      sum(portion.amount - credited) as amount,
+      coalesce(sum(portion.amount - credited) filter (where dispute.status = 'open'), 0) as disputed
     from {viewer.portions()}
       join {viewer.invoice_lines()} on invoice_line.id = portion.invoice_line_id
       join {viewer.budget_lines()} on budget_line.id = invoice_line.budget_line_id
-    where member_id = any({member_ids})
-    group by member_id, portion.segment_id, open_line_id
+      left join {viewer.disputes()}
+        on dispute.invoice_line_id = invoice_line.id and dispute.member_id = portion.member_id
+    where portion.member_id = any({member_ids})
+    group by portion.member_id, portion.segment_id, open_line_id
     """)
 }

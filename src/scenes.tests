@@ -134,6 +134,19 @@ pub fn put_in_default(member: Member) -> Reply {
   admin().get("/calls/{post_default(member).int_at("call_id")}")
 }
 
+// `kind` says whose line it is: an "invoice" or a "call".
+pub fn post_dispute(client: TestClient, kind: Str, line_id: Int) -> Reply {
+  client.post("/{kind}-lines/{line_id}/disputes", `{"reason":"Not agreed"}`)
+}
+
+pub fn dispute(member: Member, kind: Str, line_id: Int) -> Int {
+  post_dispute(member.client, kind, line_id).int_at("id")
+}
+
+pub fn post_decision(dispute_id: Int, verb: Str, more_fields: Str = "") -> Reply {
+  admin().post("/disputes/{dispute_id}/{verb}", `{"response":"Checked"` + more_fields + "}")
+}
+
 pub fn statement(member: Member) -> Reply { member.client.get("/members/{member.id}/statement") }
 
 // Time passes quickest while the server is off.

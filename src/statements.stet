@@ -35,6 +35,7 @@ data SegmentAccount is Json {
   called: Money,
   advanced: Money,
   cost: Money,
+  disputed_cost: Money,
   unspent: Money,
   carried_forward: Money,
   owed: Money,
@@ -102,6 +103,7 @@ fn account(position: Position, paid: Paid, unpaid: [Line], today: Date) -> Segme
     called: position.called,
     advanced: paid.advanced,
     cost: position.cost(),
+    disputed_cost: position.disputed(),
     unspent: max(paid.advanced - position.cost(), 0),
     carried_forward: position.difference(),
     owed: unpaid.sum(line => line.owed()),
