@@ -10,22 +10,28 @@ data Credit is Row { id: Int, credit: Money }
 // The viewer's call lines, as the ledger knows them.
 pub fn lines(viewer: Viewer) -> Rows<Line> {
   """
-    select call_line.*, due_on
-    from {viewer.call_lines()} join {viewer.calls()} on cash_call.id = call_line.call_id
+    select call_line.*, due_on, coalesce(dispute.status = 'open', false) as is_disputed
+    from {viewer.call_lines()}
+      join {viewer.calls()} on cash_call.id = call_line.call_id
+      left join {viewer.disputes()} on dispute.call_line_id = call_line.id
     """
+}
+
+pub fn load(admin: Admin, edit tx: Tx) -> Ledger {
+  credits = tx.all<Credit>("select id, credit from {admin.members()} order by id")
+  live = tx.all<Line>("""
+    select * from {lines(admin.viewer())} line
+    where paid + released < amount or (covers_line_id is not null and returned < paid) or is_disputed
+    order by id
+    """)
+
+  Ledger.new(Map.of(credits, member => (member.id, member.credit)), live)
 }
 
 // Every movement of money goes through this. It loads the ledger, changes it, settles it and saves
 // the difference. It returns the ledger as it was saved.
 pub fn update<E>(admin: Admin, edit tx: Tx, change: fn(edit Ledger) fails E) -> Ledger {
-  credits = tx.all<Credit>("select id, credit from {admin.members()} order by id")
-  live = tx.all<Line>("""
-    select * from {lines(admin.viewer())} line
-    where paid + released < amount or (covers_line_id is not null and returned < paid)
-    order by id
-    """)
-  before = Ledger.new(Map.of(credits, member => (member.id, member.credit)), live)
-
+  before = load(admin, edit tx)
   var after = copy before
   change(edit after)
   after.settle()
@@ -48,7 +54,7 @@ pub fn update<E>(admin: Admin, edit tx: Tx, change: fn(edit Ledger) fails E) -> 
   after
 }
 
-// Uses members' credit to pay lines that have just been added.
+// Uses members' credit to pay lines that have just become payable.
 pub fn settle(admin: Admin, edit tx: Tx) {
   _ = update(admin, edit tx, _ => {})
 }

@@ -68,7 +68,7 @@ fn issue_call(admin: Admin, edit tx: Tx, new: NewCall) -> Created<Call> {
 pub data Cover is Row { covers_line_id: Int, segment_id: Int, portion: Portion }
 data CoverLine is Row { call_id: Int, budget: Money = 0, adjustment: Money = 0, cover: Cover }
 
-// Returns the call's id, or none if there's no cover to ask for.
+// Returns the call's id, or none if there's no cover to ask for. The books then need settling.
 pub fn call_for_cover(
   admin: Admin,
   edit tx: Tx,
@@ -79,7 +79,6 @@ pub fn call_for_cover(
   if covers.is_empty() { return none }
   call_id = add_call(admin, edit tx, due_on, defaulter_id)
   _ = tx.insert_all(admin.call_lines(), covers.map(cover => CoverLine { call_id, cover }))
-  books.settle(admin, edit tx)
   call_id
 }
 

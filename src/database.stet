@@ -233,5 +233,16 @@ pub Migrations is db.Schema {
         create index dispute_by_member on dispute (member_id, id)
         """,
     ),
+    db.step(
+      "add_call_line_disputes",
+      """
+        alter table call_line add unique (member_id, id);
+        drop index call_line_by_member;
+        alter table dispute
+          add call_line_id bigint unique,
+          add foreign key (member_id, call_line_id) references call_line (member_id, id),
+          add check (num_nonnulls(invoice_line_id, call_line_id) = 1)
+        """,
+    ),
   ]
 }

@@ -42,6 +42,7 @@ fn declare_default(admin: Admin, edit tx: Tx, new: NewDefault) -> Created<Declar
   }
 
   call_id = calls.call_for_cover(admin, edit tx, new.member_id, new.due_on, cover)
+  books.settle(admin, edit tx)
   total = cover.sum(each => each.portion.amount)
   Created(Declared { call_id, spread: total, uncovered: lines.sum(line => line.owed()) - total })
 }

@@ -8,11 +8,16 @@ import server/http { Created }
 import server/verbs { Verbs }
 import ./access { Admin, Member, Viewer }
 import ./api { Added, Description, Paging }
+import ./books
+import ./calls
 import ./credit_notes
+import ./defaults
+import ./ledger { Line }
 import ./money { Amount, Money }
 
 pub fn add_routes(edit router: http.Router<Text>) {
   router.change("POST /invoice-lines/:id/disputes", dispute_invoice_line)
+  router.change("POST /call-lines/:id/disputes", dispute_call_line)
   router.read("GET /disputes", list_disputes)
   router.change("POST /disputes/:id/reject", reject)
   router.change("POST /disputes/:id/uphold", uphold)
@@ -29,16 +34,26 @@ fn dispute_invoice_line(member: Member, edit tx: Tx, id: Int, new: NewDispute) -
   raise(member, edit tx, new, invoice_line_id: id)
 }
 
+fn dispute_call_line(member: Member, edit tx: Tx, id: Int, new: NewDispute) -> Created<Added> {
+  line = error.found(tx.find<Line>(books.lines(member.viewer()), id))
+  if line.is_defaulted {
+    fail error.conflict("that line has been declared in default", code: "line_defaulted")
+  }
+
+  raise(member, edit tx, new, call_line_id: id)
+}
+
 // A member has one try at each line, or it could hold a charge off for ever.
 fn raise(
   member: Member,
   edit tx: Tx,
   new: NewDispute,
   invoice_line_id: Int? = none,
+  call_line_id: Int? = none,
 ) -> Created<Added> {
   added = tx.execute_one<Added>("""
-    insert into {member.disputes()} (member_id, invoice_line_id, reason, raised_on)
-    values ({member.id}, {invoice_line_id}, {new.reason}, {api.today()})
+    insert into {member.disputes()} (member_id, invoice_line_id, call_line_id, reason, raised_on)
+    values ({member.id}, {invoice_line_id}, {call_line_id}, {new.reason}, {api.today()})
     on conflict do nothing returning id
     """)
     else fail error.conflict("you've disputed that line before", code: "already_disputed")
@@ -50,6 +65,7 @@ data Dispute is Json, Row {
   id: Int,
   member_id: Int,
   invoice_line_id: Int?,
+  call_line_id: Int?,
   reason: Text,
   raised_on: Date,
   status: Status,
@@ -65,34 +81,78 @@ fn list_disputes(viewer: Viewer, filter: Filter, paging: Paging) -> Page<Dispute
   db.page<Dispute>(disputes, "id", paging.page())
 }
 
-fn decide(admin: Admin, edit tx: Tx, id: Int, status: Status, response: Str) -> Dispute {
+fn find_open(admin: Admin, edit tx: Tx, id: Int) -> Dispute {
   dispute = error.found(tx.find<Dispute>(admin.disputes(), id))
   if dispute.status != :open {
     fail error.conflict("that dispute has been decided", code: "already_decided")
   }
 
-  tx.must_change("""
-    update {admin.disputes()}
-    set status = {status}, response = {response}, decided_on = {api.today()} where id = {id}
-    """)
-
   dispute
+}
+
+fn decide(admin: Admin, edit tx: Tx, dispute: Dispute, status: Status, response: Str) {
+  tx.must_change("""
+    update {admin.disputes()} set status = {status}, response = {response}, decided_on = {api.today()}
+    where id = {dispute.id}
+    """)
 }
 
 data Rejection is Json { response: Description }
 
 fn reject(admin: Admin, edit tx: Tx, id: Int, rejection: Rejection) {
-  _ = decide(admin, edit tx, id, :rejected, rejection.response)
+  dispute = find_open(admin, edit tx, id)
+  decide(admin, edit tx, dispute, :rejected, rejection.response)
+  books.settle(admin, edit tx)
 }
 
 // `credit` is how much of an invoice's line is taken back, and is all that's left of it by default.
-data Remedy is Json { response: Description, credit: Amount? = none }
+// `due_on` is for a line of cover, and is when the other owners have to pay it instead.
+data Remedy is Json { response: Description, credit: Amount? = none, due_on: Date? = none }
 
 fn uphold(admin: Admin, edit tx: Tx, id: Int, remedy: Remedy) {
-  dispute = decide(admin, edit tx, id, :upheld, remedy.response)
+  dispute = find_open(admin, edit tx, id)
   if dispute.invoice_line_id is some(line_id) {
     credit_invoice_line(admin, edit tx, dispute, line_id, remedy.credit)
   }
+
+  if dispute.call_line_id is some(line_id) {
+    if remedy.credit is not none {
+      fail error.bad_request("a call's line is withdrawn whole", code: "credit_not_allowed")
+    }
+
+    pass_on_cover(admin, edit tx, line_id, remedy.due_on)
+    _ = books.update(admin, edit tx, ledger => ledger.withdraw(line_id))
+  }
+
+  // This comes last, since the ledger has a line that's been paid only while it's disputed.
+  decide(admin, edit tx, dispute, :upheld, remedy.response)
+}
+
+// If this line is cover, the default has to stay covered, so the remaining owners are called for
+// it.
+fn pass_on_cover(admin: Admin, edit tx: Tx, line_id: Int, due_on: Date?) {
+  current = books.load(admin, edit tx)
+  line = current.lines[line_id]
+  covered_id = line.covers_line_id else return
+  amount = line.owed() + line.held()
+  if amount == 0 { return }
+
+  var excused = current.defaulters()
+  excused.add(line.member_id)
+  excused.extend(tx.all<Int>("""
+    select dispute.member_id
+    from {admin.disputes()} join {admin.call_lines()} on call_line.id = dispute.call_line_id
+    where covers_line_id = {covered_id} and status = 'upheld'
+    """))
+
+  covered = current.lines[covered_id]
+  cover = defaults.spread(admin, edit tx, covered, amount, excused)
+  if cover.is_empty() {
+    fail error.conflict("no other owner can take over that cover", code: "nobody_to_cover")
+  }
+
+  due = error.check_field("due_on", due_on, "is needed for a line of cover")
+  _ = calls.call_for_cover(admin, edit tx, covered.member_id, due, cover)
 }
 
 // Every owner is credited. If only the one who disputed were, the others would be paying its share.

@@ -54,3 +54,61 @@ test "only a member who's charged for a line disputes it, once, and the decision
     expect is_refused(post_dispute(cable.ann.client, "invoice", line), 409, "already_disputed")
   })
 }
+
+test "a disputed call line isn't paid, overdue or in default until the dispute is rejected" {
+  with_server(() => {
+    cable = scenes.set_up_cable()
+    _ = (budget(cable.trunk, 1000), budget(cable.station, 400))
+    line = call().int_at("lines.1.id")
+    expect post_dispute(cable.ann.client, "call", line).status() == 404
+
+    id = dispute(cable.bo, "call", line)
+    _ = scenes.pay(cable.bo, 110)
+    scenes.next_day()
+    expect figures(statement(cable.bo), "credit owed overdue") == [10, 300, 0]
+    expect is_refused(scenes.post_default(cable.bo), 409, "nothing_overdue")
+
+    expect post_decision(id, "reject").status() == 204
+    expect figures(statement(cable.bo), "credit owed overdue") == [0, 290, 290]
+  })
+}
+
+test "an upheld call line is withdrawn, and is called again only if it's still needed" {
+  with_server(() => {
+    cable = scenes.set_up_cable()
+    power = budget(cable.station, 400)
+    line = call().int_at("lines.0.id")
+    _ = (scenes.pay(cable.bo, 100), invoice(power, 40))
+    id = dispute(cable.bo, "call", line)
+    expect is_refused(post_decision(id, "uphold", `,"credit":1`), 400, "credit_not_allowed")
+    expect post_decision(id, "uphold").status() == 204
+    expect figures(statement(cable.bo), "credit owed unspent") == [100, 0, 0]
+
+    scenes.close(power)
+    expect amounts(call(), "lines") == [(2, 10)]
+  })
+}
+
+test "cover that's withdrawn goes to the remaining owners, and a default can't be disputed" {
+  with_server(() => {
+    cable = scenes.set_up_cable()
+    _ = (budget(cable.trunk, 1000), call(), scenes.pay(cable.ann, 500), scenes.pay(cable.bo, 310))
+    scenes.next_day()
+    cover = scenes.put_in_default(cable.cy)
+    defaulted = cover.int_at("lines.0.covers_line_id")
+    expect is_refused(post_dispute(cable.cy.client, "call", defaulted), 409, "line_defaulted")
+
+    id = dispute(cable.bo, "call", cover.int_at("lines.1.id"))
+    due = `,"due_on":"2027-04-01"`
+    expect post_decision(id, "uphold").text_at("field") == "due_on"
+    expect post_decision(id, "uphold", due).status() == 204
+    expect figures(statement(cable.bo), "credit owed") == [10, 0]
+    expect amounts(admin().get("/calls/3"), "lines") == [(1, 75)]
+
+    last = dispute(cable.ann, "call", cover.int_at("lines.0.id"))
+    expect is_refused(post_decision(last, "uphold", due), 409, "nobody_to_cover")
+    _ = scenes.pay(cable.cy, 200)
+    expect post_decision(last, "uphold").status() == 204
+    expect figures(statement(cable.ann), "credit owed") == [0, 0]
+  })
+}

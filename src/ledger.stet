@@ -19,6 +19,7 @@ pub data Line {
   returned: Money = 0,  // the part of `paid` that has gone back to the member's credit
   released: Money = 0,  // what the member no longer has to pay
   is_defaulted: Bool = false,
+  is_disputed: Bool = false,
 } where 0 <= returned <= paid and 0 <= released and paid + released <= amount
 
 pub Line is Row
@@ -28,11 +29,17 @@ pub fn Line.owed(self) -> Money { @amount - @paid - @released }
 // The member's money that's still in this line.
 pub fn Line.held(self) -> Money { @paid - @returned }
 
-pub fn Line.is_overdue(self, today: Date) -> Bool { @owed() > 0 and @due_on < today }
+// A member needn't pay a line while it disputes it.
+pub fn Line.payable(self) -> Money {
+  if @is_disputed { 0 } else { @owed() }
+}
+
+pub fn Line.is_overdue(self, today: Date) -> Bool { @payable() > 0 and @due_on < today }
 
 pub fn Line.is_in_default(self) -> Bool { @is_defaulted and @owed() > 0 }
 
-// It needs only the lines that can still change: those that are owed, and cover that's still held.
+// It needs only the lines that can still change: those that are owed, cover that's still held, and
+// those that are disputed.
 pub type Ledger {
   pub readonly credits: Map<Int, Money>,
   pub readonly lines: Map<Int, Line>,
@@ -107,13 +114,22 @@ fn Ledger.pay(edit self, id: Int) -> Bool {
   claim every member: Int { @funds(member) == (old self).funds(member) }
 
   line = @lines[id]
-  amount = min(@credits[line.member_id], line.owed())
+  amount = min(@credits[line.member_id], line.payable())
   if amount == 0 { return false }
 
   @credits[line.member_id] -= amount
   @lines[id].paid += amount
   @repay_cover(id, amount)
   true
+}
+
+// Gives the member back what it has paid on this line, and lets it off the rest.
+pub fn Ledger.withdraw(edit self, id: Int) {
+  claim every member: Int { @funds(member) == (old self).funds(member) }
+  claim @lines[id].owed() == 0 and @lines[id].held() == 0
+
+  @give_back(id, @lines[id].held())
+  @release(id, @lines[id].owed())
 }
 
 // ## Defaults

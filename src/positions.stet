@@ -60,7 +60,7 @@ pub fn load(viewer: Viewer, edit tx: Tx, member_ids: [Int]) -> List<Standing> {
 // Cover is a loan to the defaulter, and not an advance on the member's own costs.
 fn load_called(viewer: Viewer, edit tx: Tx, member_ids: [Int]) -> List<Called> {
   tx.all<Called>("""
-    select member_id, segment_id, sum(amount) as amount
+    select member_id, segment_id, sum(amount - released - returned) as amount
     from {viewer.call_lines()} where member_id = any({member_ids}) and covers_line_id is null
     group by member_id, segment_id
     """)

@@ -44,7 +44,14 @@ data SegmentAccount is Json {
   cover_repaid: Money,
 }
 
-data UnpaidLine is Json { id: Int, segment_id: Int, due_on: Date, owed: Money, is_overdue: Bool }
+data UnpaidLine is Json {
+  id: Int,
+  segment_id: Int,
+  due_on: Date,
+  owed: Money,
+  is_overdue: Bool,
+  is_disputed: Bool,
+}
 
 data Paid is Row {
   segment_id: Int,
@@ -83,6 +90,7 @@ fn show_statement(viewer: Viewer, edit tx: Tx, id: Int) -> Statement {
       due_on: line.due_on,
       owed: line.owed(),
       is_overdue: line.is_overdue(today),
+      is_disputed: line.is_disputed,
     }),
   }
 }

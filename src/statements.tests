@@ -19,7 +19,8 @@ test "a statement shows what's unspent and overdue in each segment" {
     expect figures(late, columns, "segments.0.") == [300, 300, 180, 120, -120, 0]
     expect figures(late, columns, "segments.1.") == [100, 40, 120, 0, 20, 60]
     expect late.json_at("unpaid_lines")
-      == `[{"id":3,"segment_id":2,"due_on":"2027-03-01","owed":60.00,"is_overdue":true}]`
+      == `[{"id":3,"segment_id":2,"due_on":"2027-03-01","owed":60.00,`
+        + `"is_overdue":true,"is_disputed":false}]`
   })
 }
 
