@@ -1,3 +1,5 @@
+import ./money { Percent, Share }
+
 fn march(day: Int) -> Date { Date.of(2027, 3, day) else panic("that's a date") }
 
 fn line(id: Int, member_id: Int, amount: Money, due_day: Int = 1) -> Line {
@@ -92,4 +94,97 @@ test "a repayment to a member who has since defaulted goes on to those who cover
 
   ledger.take_payment(1, 80)
   expect ledger.credits.values() == [0, 30, 50, 0] and ledger.defaulters().is_empty()
+}
+
+// ## Random histories
+// Five members own one segment, and each owes one line. They pay and default in any order.
+
+type MemberId = Int where 1 <= it <= 5
+type Cents = Int where 1 <= it <= 400
+type Step = pays(MemberId, Cents) | defaults(MemberId) | is_paid_out(MemberId)
+
+fn with_default(take ledger: Ledger, member_id: Int) -> Ledger {
+  ledger.declare_default(member_id, march(2))
+  shares = [35, 25, 20, 13, 7].map(percent => Percent(percent))
+  owners = List.filled_by(5, i => Share { member_id: i + 1, percent: shares[i] })
+  var lines = ledger.lines.values()
+  for unpaid in ledger.lines_to_cover(member_id) {
+    for portion in money.apportion_without(unpaid.owed(), owners, ledger.defaulters()) {
+      lines.push(cover(lines.size + 1, portion.member_id, portion.amount, of: unpaid.id))
+    }
+  }
+
+  var covered = Ledger.new(ledger.credits, lines)
+  covered.settle()
+  covered
+}
+
+fn is_under(ledger: Ledger, lower: Line, id: Int) -> Bool {
+  var above = lower.covers_line_id
+  while above is some(above_id) and above_id != id { above = ledger.lines[above_id].covers_line_id }
+  above is not none
+}
+
+// Pays one line and nothing else, to see where that money goes.
+fn expect_fair_repayment(before: Ledger, unpaid: Line, amount: Money) {
+  var after = copy before
+  after.receive(unpaid.member_id, amount)
+  _ = after.pay(unpaid.id)
+
+  put_in = before.lines.values().filter(each => is_under(before, each, unpaid.id))
+  whole = put_in.sum(each => each.held().units)
+  due_back = min(amount.units, whole)
+  expect after.credits.values().sum().units - before.credits.values().sum().units == due_back
+  for id, each in before.lines {
+    back = (after.lines[id].returned - each.returned).units
+    if whole > 0 and put_in.has(each) {
+      expect (back * whole - due_back * each.held().units).abs() < whole
+    } else {
+      expect back == 0
+    }
+  }
+}
+
+fn expect_in_order(ledger: Ledger) {
+  for id, each in ledger.lines {
+    expect each.owed() == 0 or ledger.credits[each.member_id] == 0
+    under = ledger.lines.values().filter(other => other.covers_line_id == id)
+    expect under.is_empty() or under.sum(other => other.owed() + other.held()) == each.owed()
+    if each.owed() > 0 and not under.is_empty() {
+      expect_fair_repayment(ledger, each, each.owed().div(3, :ceiling))
+    }
+  }
+}
+
+test "once everyone has paid, each has paid just its own line" (steps: List<Step>) {
+  amounts = List.filled_by(5, i => Money.units(701 - i * 97))
+  var ledger = Ledger.new(
+    Map.of_pairs(List.filled_by(5, i => (i + 1, Money(0)))),
+    List.filled_by(5, i => line(i + 1, i + 1, amounts[i])),
+  )
+
+  var spent = List.filled(5, Money(0))
+  for step in steps {
+    match step {
+      :pays(member_id, cents) => {
+        ledger.take_payment(member_id, Money.units(cents))
+        spent[member_id - 1] += Money.units(cents)
+      }
+      :defaults(member_id) => ledger = with_default(ledger, member_id)
+      :is_paid_out(member_id) => {
+        credit = ledger.credits[member_id]
+        if credit > 0 and ledger.pay_out(member_id, credit) { spent[member_id - 1] -= credit }
+      }
+    }
+
+    expect_in_order(ledger)
+  }
+
+  for member_id in 1..=5 {
+    ledger.take_payment(member_id, 100)
+    expect_in_order(ledger)
+  }
+
+  expect ledger.owed().all(owed => owed == 0)
+  for i in 0..5 { expect spent[i] + 100 - ledger.credits[i + 1] == amounts[i] }
 }
