@@ -20,7 +20,11 @@ pub data Line {
   released: Money = 0,  // what the member no longer has to pay
   is_defaulted: Bool = false,
   is_disputed: Bool = false,
-} where 0 <= returned <= paid and 0 <= released and paid + released <= amount
+}
+  where 0 <= returned <= paid
+    and 0 <= released
+    and paid + released <= amount
+    and (covers_line_id is none or covers_line_id is some(covered) and covered < id)
 
 pub Line is Row
 
@@ -38,6 +42,15 @@ pub fn Line.is_overdue(self, today: Date) -> Bool { @payable() > 0 and @due_on <
 
 pub fn Line.is_in_default(self) -> Bool { @is_defaulted and @owed() > 0 }
 
+fn Line.default_if_overdue(edit self, today: Date) {
+  // It forgives nothing, and spares a line that's paid, disputed or not yet late.
+  claim self == Line { ..old self, is_defaulted: @is_defaulted }
+  claim @is_defaulted
+    == (old @is_defaulted or (@paid + @released < @amount and not @is_disputed and @due_on < today))
+
+  if @is_overdue(today) { @is_defaulted = true }
+}
+
 // It needs only the lines that can still change: those that are owed, cover that's still held, and
 // those that are disputed.
 pub type Ledger {
@@ -46,6 +59,12 @@ pub type Ledger {
   line_ids_by_member: Map<Int, List<Int>>,  // in the order that they're paid
   cover_ids_by_line: Map<Int, List<Int>>,
 }
+  claim every id, line in @lines { line.id == id }
+
+  // Cover comes after what it covers, so it can't go round in a circle.
+  claim every id, cover_ids in @cover_ids_by_line {
+    every cover_id in cover_ids { cover_id > id }
+  }
 
 pub fn Ledger.new(take credits: Map<Int, Money>, lines: [Line]) -> Ledger {
   var line_ids_by_member = Map<Int, List<Int>>(), cover_ids_by_line = Map<Int, List<Int>>()
@@ -138,8 +157,7 @@ pub fn Ledger.declare_default(edit self, member_id: Int, today: Date) {
   claim every member: Int { @funds(member) == (old self).funds(member) }
 
   for id in @lines.keys() {
-    edit line = @lines[id]
-    if line.member_id == member_id and line.is_overdue(today) { line.is_defaulted = true }
+    if @lines[id].member_id == member_id { @lines[id].default_if_overdue(today) }
   }
 }
 
