@@ -14,7 +14,10 @@ test "a call asks each owner for its share of the budget, and shows a member onl
 
     seen = cable.bo.client.get("/calls/{issued.int_at("id")}")
     expect amounts(seen, "lines") == [(2, 300), (2, 50)] and seen.json_at("total") == "350.00"
-    expect scenes.add_member("ed").client.get("/calls").json_at("items") == "[]"
+
+    outsider = scenes.add_member("ed").client
+    expect outsider.get("/calls").json_at("items") == "[]"
+      and outsider.get("/calls/1").status() == 404
   })
 }
 

@@ -1,6 +1,8 @@
 // Tests of the service as a whole. Each feature's own scenes are beside its module.
 import keys
 import random
+import server/access_test { Customer }
+import server/request_search
 import server/scenarios { Reply }
 import ./money { Money }
 import ./scenes { Cable, Member, admin, figures, money_at, statement, with_server }
@@ -141,4 +143,53 @@ test "after any history is wound up, each member has paid its own costs and no c
       expect accounted_for == (history.paid_in.get(member.id) else 0)
     }
   })
+}
+
+// ## Every route
+
+// Each customer is a member with a segment of its own, and one of every kind of record.
+fn set_up_member(name: Str) -> Customer {
+  (member, partner) = (scenes.add_member(name), scenes.add_member("partner of {name}"))
+  segment_id =
+    scenes.post_segment(name, [(member.id, 60), (partner.id, 40)], "landing_station").int_at("id")
+  budget_line_id = scenes.budget(segment_id, 100)
+  invoice = scenes.post_invoice(name, [(budget_line_id, 10), (budget_line_id, 20)])
+  _ = scenes.post_credit_note(invoice.int_at("line_ids.0"), name, 1)
+  call_line_id = scenes.call().int_at("lines.0.id")
+  _ = scenes.pay(member, 5)
+  _ = scenes.post_decision(
+    scenes.dispute(member, "invoice", invoice.int_at("line_ids.0")),
+    "reject",
+  )
+  _ = scenes.dispute(member, "call", call_line_id)
+  _ = statement(member)
+
+  Customer {
+    people: [member.client],
+    staff: [admin()],
+    staff_only: [
+      "POST /members",
+      "POST /members/:id/token",
+      "POST /segments",
+      "POST /budget-lines/*",
+      "POST /invoices",
+      "POST /invoice-lines/:id/credit-notes",
+      "POST /calls",
+      "POST /payments",
+      "POST /payouts",
+      "POST /defaults",
+      "POST /disputes/*",
+    ],
+  }
+}
+
+// This finds each route by itself, including any that's added later.
+test "each route keeps members apart" {
+  set_time_limit(5m)
+  access_test.run(with_server, set_up_member)
+}
+
+test "no request gets a 500" (seed: request_search.Seed) {
+  set_time_limit(5m)
+  request_search.run(with_server, seed, set_up_member, requests: 250)
 }
