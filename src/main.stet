@@ -44,7 +44,9 @@ pub fn main() {
     fail config.invalid("ADMIN_TOKEN", "it's under 16 bytes, so it could be guessed")
   }
 
-  http_config = http.Config { max_body: 65_536, staff_role: Int(Role.administrator) }
+  // A call goes through every owner of every open budget line, which can outlast the usual CPU
+  // limit.
+  http_config = http.Config { cpu: 5s, staff_role: Int(Role.administrator) }
 
   // Check the settings first, since a migration can't be undone.
   http_config.validate(host)

@@ -1,0 +1,126 @@
+#!/usr/bin/env python3
+"""Runs two copies of the built server on one database, with a large consortium and racing writes.
+
+The sizes can be given as arguments: members, segments and an invoice's lines.
+"""
+import json
+import os
+import secrets
+import subprocess
+import sys
+import time
+import urllib.error
+import urllib.request
+from concurrent.futures import ThreadPoolExecutor
+from datetime import datetime, timedelta, timezone
+from decimal import Decimal
+
+MEMBERS, SEGMENTS, LINES = map(int, sys.argv[1:] or (40, 25, 200))
+LARGEST = 100_000_000_000
+BUDGET = min(LARGEST, LARGEST * MEMBERS // SEGMENTS * 2 // 3)  # so that one payment clears a member
+TOKEN = secrets.token_hex(16)
+PORTS = [int(os.environ["PORT"]), int(os.environ["PORT"]) + 1]
+DUE = str(datetime.now(timezone.utc).date() + timedelta(days=30))
+
+
+def send(path, body=None, copy=0):
+    request = urllib.request.Request(
+        f"http://127.0.0.1:{PORTS[copy]}{path}",
+        data=None if body is None else json.dumps(body, default=float).encode(),
+        headers={"Authorization": f"Bearer {TOKEN}", "Content-Type": "application/json"},
+    )
+    try:
+        with urllib.request.urlopen(request, timeout=60) as reply:
+            return json.loads(reply.read() or "null", parse_float=Decimal)
+    except urllib.error.HTTPError as refusal:
+        raise SystemExit(f"{path}: {refusal.code} {refusal.read().decode()}")
+
+
+def timed(name, work):
+    start = time.monotonic()
+    result = work()
+    print(f"{name}: {time.monotonic() - start:.2f} s", flush=True)
+    return result
+
+
+def wait_until_up(port):
+    for _ in range(600):
+        try:
+            return urllib.request.urlopen(f"http://127.0.0.1:{port}/healthz").close()
+        except OSError:
+            time.sleep(0.1)
+    raise SystemExit("the server didn't start")
+
+
+def statement(member):
+    return send(f"/members/{member}/statement")
+
+
+def pay_at_once(amounts):
+    def pay(member):
+        body = {"member_id": member, "amount": amounts[member], "reference": secrets.token_hex(8)}
+        send("/payments", body, copy=member % 2)
+
+    with ThreadPoolExecutor(16) as pool:
+        list(pool.map(pay, amounts))
+
+
+def run():
+    members = [send("/members", {"name": f"Carrier {n}"})["id"] for n in range(MEMBERS)]
+    percents = [Decimal(100_000_000 // MEMBERS - n) / 1_000_000 for n in range(MEMBERS)]
+    percents[0] += 100 - sum(percents)
+    shares = [{"member_id": m, "percent": p} for m, p in zip(members, percents)]
+
+    budget_lines = []
+    for n in range(SEGMENTS):
+        segment = send("/segments", {"name": f"S{n}", "kind": "cable", "shares": shares})["id"]
+        line = {"segment_id": segment, "description": "Ship", "amount": BUDGET, "needed_on": DUE}
+        budget_lines.append(send("/budget-lines", line)["id"])
+
+    call = timed("call", lambda: send("/calls", {"through": DUE, "due_on": DUE}))
+    assert call["total"] == BUDGET * SEGMENTS
+
+    amount = Decimal(LARGEST // LINES) - Decimal("0.01")
+    lines = [
+        {"budget_line_id": budget_lines[n % SEGMENTS], "description": "é" * 1000, "amount": amount}
+        for n in range(LINES)
+    ]
+    invoice = {"supplier": "Marine", "reference": "1", "issued_on": DUE, "total": amount * LINES}
+    added = timed("invoice", lambda: send("/invoices", {**invoice, "lines": lines}))
+    shown = timed("show invoice", lambda: send(f"/invoices/{added['id']}"))
+    assert sum(p["amount"] for line in shown["lines"] for p in line["portions"]) == amount * LINES
+
+    # The real clock can't be moved, so the due date is.
+    backdate = "update cash_call set due_on = current_date - 2"
+    subprocess.run(["psql", "-qc", backdate, os.environ["DATABASE_URL"]], check=True)
+
+    defaulter, others = members[0], members[1:]
+    cover = timed("default", lambda: send("/defaults", {"member_id": defaulter, "due_on": DUE}))
+    debt = statement(defaulter)["overdue"]
+    assert cover["spread"] == debt
+
+    owed = timed("statements", lambda: {member: statement(member)["owed"] for member in others})
+    timed("payments", lambda: pay_at_once(owed))
+    timed("repayment", lambda: pay_at_once({defaulter: debt}))
+    for member in others:
+        account = statement(member)
+        assert account["owed"] == 0
+        assert account["credit"] == sum(segment["cover_paid"] for segment in account["segments"])
+        debt -= account["credit"]
+    assert debt == 0
+
+
+servers = [
+    subprocess.Popen(
+        [os.environ["PROGRAM"]], env={**os.environ, "PORT": str(port), "ADMIN_TOKEN": TOKEN}
+    )
+    for port in PORTS
+]
+try:
+    for port in PORTS:
+        wait_until_up(port)
+    run()
+finally:
+    for server in servers:
+        server.terminate()
+        server.wait()
