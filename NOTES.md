@@ -7,6 +7,9 @@ SPEC.md is a short brief. These are the answers that the program gives until the
 - **Who "covered" a default: those who were asked, or those who paid?** Those who paid. They get the defaulter's money first, and only what's left reduces the cover that was asked for and never paid.
 - **What if a segment has no other owner who can cover?** The line stays uncovered, since nobody else may be charged for that segment.
 - **Can shares change hands?** No. A segment's shares are fixed when it's entered.
+- **Can a recorded payment be reversed?** No. Only the part that's still credit can be taken back, as a payout.
+- **Is a segment's surplus ever paid out?** No. It's only taken off that segment's later calls.
+- **Must a member pay what it disputes?** Not until the dispute is rejected. The administrator's decision is final.
 - **Is there interest on late payments, or more than one currency?** No.
 
 ## Rules that must always hold
@@ -17,3 +20,22 @@ SPEC.md is a short brief. These are the answers that the program gives until the
 5. When a defaulter pays, the money goes back to those who covered it, in the proportions in which they did, and nobody gets back more than they put in.
 6. No cent that I pay is lost or counted twice, and no invoice is charged twice.
 7. No other member sees my account, or disputes a line in my name.
+
+## Other rules
+- An odd cent goes to whoever lost most in rounding down, and in a tie to the member who was added first, or for cover, to the line that's due first.
+- A call's line is never negative. A surplus that's larger than the new budget lasts for several calls.
+- A call is adjusted by what was called before, and not by what was paid. An unpaid line stays owed on its own call, even if its budget turns out not to be needed.
+- A budget line that's closed before it's called is never called. An invoice is still accepted on a closed line, or on one that hasn't been called, and its cost goes on the next call.
+- A due date can't be in the past. A line is overdue from the day after it's due, in UTC.
+- Credit pays a member's undisputed lines as soon as they exist, even before they're due. That includes money that comes back from a defaulter.
+- A member is in default from the administrator's declaration until the lines that it named are paid. Until then it isn't asked for new cover in any segment, but it still owes cover that it was asked for earlier.
+- Cover is divided by the remaining owners' shares. Declaring the default again spreads lines that have since become overdue, and any that nobody could cover before.
+- A member can be in default on cover. Those who cover for it are repaid by whichever of the two defaulters pays.
+- A defaulter's payment is returned line by line, in proportion to the cover that each member has paid on that line and not yet had back.
+- A member disputes a line at most once, and can't dispute a call's line that has been declared in default.
+- While an invoice's line is disputed, that member's portion is neither added to its calls nor taken off them, so a surplus in that segment is held against it. If the dispute is upheld, every owner of the segment is credited.
+- While a call's line is disputed, it isn't paid from credit, overdue or put in default. If the dispute is rejected, its first due date stands.
+- When a call's line is withdrawn, what was paid on it goes back to credit. The next call asks again for whatever the segment still needs from that member, so a wrong budget line has to be closed too.
+- A dispute about cover can't be upheld if no other owner can take that cover over.
+- A credit note is divided in proportion to what each member is still charged for the line.
+- Suppliers' names and all references are compared without regard to case.

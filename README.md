@@ -1,3 +1,83 @@
 # Cable Consortium Cash Calls
 
-An HTTP service on Postgres that matches members' advance payments to a cable's actual costs, segment by segment.
+An HTTP service on Postgres that keeps the books of one undersea cable's consortium. The administrator enters budget lines, invoices and payments. The service divides each cost among the owners of its segment, matches it to their advances, adjusts the next cash call, spreads a default among the other owners, and repays them when the defaulter pays. Members see their own accounts and dispute lines. NOTES.md has the rules, and the choices made where the brief is silent.
+
+## Running it
+Build it with `stet build`, and give it a database on Postgres 14 or later. It creates its own tables, and any number of copies can share them.
+
+    export ADMIN_TOKEN=$(openssl rand -hex 16)
+    DATABASE_URL=postgres://app:secret@localhost/cable tmp/main
+
+To try it on a development database, run `kit/bin/with-database tmp/main` instead. It listens on 127.0.0.1:8080 unless HOST or PORT is set, and HOSTS lists any other names that it answers to.
+
+## An example
+Two members own a segment 60:40. They're called for 1,000, the work costs 900, and the next call is 100 less.
+
+    post() { curl -s 127.0.0.1:8080$1 -H "Authorization: Bearer $ADMIN_TOKEN" --json "$2"; echo; }
+    post /members '{"name": "Atlantic"}'
+    post /members '{"name": "Boreal"}'
+    post /segments '{"name": "Trunk", "kind": "cable", "shares": [{"member_id": 1, "percent": 60}, {"member_id": 2, "percent": 40}]}'
+    post /budget-lines '{"segment_id": 1, "description": "Ship, Q1", "amount": 1000, "needed_on": "2030-01-01"}'
+    post /calls '{"through": "2030-03-31", "due_on": "2029-12-15"}'
+    post /payments '{"member_id": 1, "amount": 600, "reference": "WIRE-1"}'
+    post /invoices '{"supplier": "Deep Marine", "reference": "A-17", "issued_on": "2030-02-01", "total": 900, "lines": [{"budget_line_id": 1, "description": "Standby", "amount": 900}]}'
+    post /budget-lines/1/close ''
+    post /budget-lines '{"segment_id": 1, "description": "Ship, Q2", "amount": 1000, "needed_on": "2030-04-01"}'
+    post /calls '{"through": "2030-06-30", "due_on": "2030-03-15"}'    # asks for 540.00 and 360.00
+    curl -s 127.0.0.1:8080/members/1/statement -H "Authorization: Bearer $ADMIN_TOKEN"    # 60.00 is unspent
+
+## The API
+Every request needs a bearer token, apart from `GET /healthz`. An amount is a JSON number with at most two decimal places, up to 100,000,000,000. A refusal has an `error`, and usually a `code` or the `field` at fault. A write that's repeated with the same `Idempotency-Key` header is done once, so send one, and retry after a 503.
+
+| The administrator sends POST | With | To |
+|-|-|-|
+| `/members` | `name` | Add a member |
+| `/members/:id/token` | | Get the member a token, which ends its last one |
+| `/segments` | `name`, `kind`, `shares` | Add a `cable` or a `landing_station`. Its 1 to 200 shares each have a `member_id` and a `percent`, to six places, and add up to 100 |
+| `/budget-lines` | `segment_id`, `description`, `amount`, `needed_on` | Budget for some work. For work that nobody foresaw, the amount is 0 |
+| `/budget-lines/:id/close` | | Say that no more invoices are expected, so that its saving is carried forward |
+| `/calls` | `through`, `due_on` | Call the open budget lines that are needed by `through` and haven't been called, adjusted by the differences so far |
+| `/invoices` | `supplier`, `reference`, `issued_on`, `total`, `lines` | Enter an invoice. Its 1 to 200 lines each have a `budget_line_id`, a `description` and an `amount` |
+| `/invoice-lines/:id/credit-notes` | `reference`, `amount` | Take back part or all of a line |
+| `/payments` | `member_id`, `amount`, `reference` | Record money received. It pays the member's lines, earliest due first, and the rest is credit |
+| `/payouts` | `member_id`, `amount`, `reference` | Record that credit was sent back to the member |
+| `/defaults` | `member_id`, `due_on` | Put the member's overdue lines in default, and call each segment's other owners for cover |
+| `/disputes/:id/reject` | `response` | Let the line stand |
+| `/disputes/:id/uphold` | `response`, and maybe `credit` or `due_on` | Credit an invoice's line, wholly or by `credit`, or withdraw a call's line. Withdrawn cover is called from the remaining owners, for `due_on` |
+
+A member sends POST `/invoice-lines/:id/disputes` or `/call-lines/:id/disputes`, with a `reason`.
+
+| Anyone signed in sends GET | The administrator sees everything, and a member sees |
+|-|-|
+| `/members`, `/members/:id/statement`, `/transfers`, `/disputes?status=` | Its own |
+| `/calls`, `/calls/:id` | Its own lines, and for cover, who the defaulter is |
+| `/segments`, `/segments/:id`, `/budget-lines?segment_id=` | Those of the segments in which it holds a share |
+| `/invoices`, `/invoices/:id` | The lines for those segments, with every owner's portion |
+
+A list has up to 100 `items`. Pass its `next` as `?after=` for more.
+
+A statement has the member's `credit`, its `unpaid_lines`, and totals of what's `unspent`, `owed` and `overdue`. For each segment it has:
+
+| Field | Meaning |
+|-|-|
+| `called`, `advanced` | The advances that the member was asked for, and those that it has paid |
+| `cost`, `disputed_cost` | Its portions of the invoices, less credit notes, and how much of that it disputes |
+| `unspent` | What it has advanced beyond that cost |
+| `carried_forward` | The difference that later calls will add, or take off if it's negative |
+| `owed`, `overdue` | What's unpaid on its lines, including cover, and how much of that is late |
+| `cover_paid`, `cover_repaid` | What it has paid for defaulters, and how much of that has come back |
+
+## What's proved, checked and tested
+**Proved,** for the arithmetic on any amounts:
+- When an amount is divided by shares, the portions add up to it exactly, go only to those shares' holders, and are each less than a cent from the exact share.
+- Cover adds up to the amount being spread, and goes only to holders who aren't excused. None is asked for only if they all are.
+- A repayment is divided in proportion to the amounts put in, to within a cent, and none gets back more than it put in. Finding the cover that a payment repays is only tested.
+- A call brings a member's advances in a segment up to its undisputed costs and open budgets, and never asks for more than its costs and open budgets need. Adding those up from the database is only tested.
+- A member's money in the ledger changes only by its own payments and payouts, whatever is paid, repaid, withdrawn or defaulted on. A payout is refused exactly when it's over the member's credit.
+- A line that's paid, disputed or not yet late isn't put in default, and a default forgives nothing.
+
+**Checked by Postgres at every commit:** a portion or a call's line belongs to an owner of its segment. Portions add up to their line, and lines to their invoice. A covered line's cover equals what's still owed on it. A member's credit and paid lines add up to its transfers. An invoice or a bank reference is entered once.
+
+**Only tested:** who may see and do what, the order in which lines are paid, who is excused from cover, credit notes, disputes, statements, and retried or simultaneous requests. Random histories are wound up to check that each member ends by paying its own costs and no cover. test/large.py runs two copies of the built server with 40 members on 25 segments.
+
+Writes that move money take turns, and each reads all the unpaid lines. With 200 members on each of 200 segments, a payment took about 0.3 s and the slowest request 7 s, but 16 payments at once made some get a 503.
