@@ -22,7 +22,7 @@ SPEC.md is a short brief. These are the answers that the program gives until the
 7. No other member sees my account, or disputes a line in my name.
 
 ## Other rules
-- An odd cent goes to whoever lost most in rounding down, and in a tie to the member who was added first, or for cover, to the line that's due first.
+- An odd cent goes to whoever lost most in rounding down, and in a tie to the member who was added first, or in a repayment, to the earlier cover.
 - A call's line is never negative. A surplus that's larger than the new budget lasts for several calls.
 - A call is adjusted by what was called before, and not by what was paid. An unpaid line stays owed on its own call, even if its budget turns out not to be needed.
 - A budget line that's closed before it's called is never called. An invoice is still accepted on a closed line, or on one that hasn't been called, and its cost goes on the next call.

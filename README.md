@@ -70,7 +70,7 @@ A statement has the member's `credit`, its `unpaid_lines`, and totals of what's 
 ## What's proved, checked and tested
 **Proved,** for the arithmetic on any amounts:
 - When an amount is divided by shares, the portions add up to it exactly, go only to those shares' holders, and are each less than a cent from the exact share.
-- Cover adds up to the amount being spread, and goes only to holders who aren't excused. None is asked for only if they all are.
+- Cover goes only to holders who aren't excused, and adds up to the amount being spread unless they all are.
 - A repayment is divided in proportion to the amounts put in, to within a cent, and none gets back more than it put in. Finding the cover that a payment repays is only tested.
 - A call brings a member's advances in a segment up to its undisputed costs and open budgets, and never asks for more than its costs and open budgets need. Adding those up from the database is only tested.
 - A member's money in the ledger changes only by its own payments and payouts, whatever is paid, repaid, withdrawn or defaulted on. A payout is refused exactly when it's over the member's credit.
