@@ -189,7 +189,10 @@ test "each route keeps members apart" {
   access_test.run(with_server, set_up_member)
 }
 
-test "no request gets a 500" (seed: request_search.Seed) {
+// A search takes about 20 s, so all 128 of the library's seeds would make the tests too slow.
+type SearchSeed = request_search.Seed where it < 16
+
+test "no request gets a 500" (seed: SearchSeed) {
   set_time_limit(5m)
   request_search.run(with_server, seed, set_up_member, requests: 250)
 }
