@@ -41,5 +41,29 @@ pub fn Position.to_call(self, new_budget: Money) -> Money {
     @called + result == @work.sum(work => max(work.reserved, work.cost - work.disputed))
   }
 
+  // Nor is anything taken off it for one: the only surplus that lowers a call is one that would be
+  // left if every dispute were rejected.
+  claim result >= new_budget or @called + result >= needed
+
+  // A dispute never lets a member off an overrun that it doesn't dispute.
+  claim @called + result >= @work.sum(work => max(work.reserved, work.cost - work.disputed))
+
   max(@difference(new_budget), 0)
+}
+
+// Once a call has been made, another with no new budget asks for nothing.
+pub proof fn a_difference_is_called_once(before: Position, after: Position, new_budget: Money) {
+  require after.work == before.work
+  claim if before.to_call(new_budget) returns first and after.called == before.called + first {
+    if after.to_call(0) returns second { second == 0 }
+  }
+}
+
+// When every line is closed and no dispute is open, a member has been called for its costs, apart
+// from the difference that its statement shows.
+pub proof fn only_costs_are_left(position: Position) {
+  require position.work.all(work => work.reserved == 0 and work.disputed == 0 and work.cost >= 0)
+  claim if position.difference() returns difference {
+    position.called + difference == position.work.sum(work => work.cost)
+  }
 }

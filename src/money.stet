@@ -56,6 +56,16 @@ pub fn apportion_without(amount: Money, shares: [Share], excused: Set<Int>) -> L
     not excused.has(portion.member_id) and shares.any(share => share.member_id == portion.member_id)
   }
 
+  // Each of the others has a portion, which follows its share of what they hold between them.
+  spec remaining = shares.filter(share => not excused.has(share.member_id))
+  spec whole = remaining.sum(share => share.percent.units)
+  claim result.size == remaining.size
+  claim every i in 0..remaining.size {
+    result[i].member_id == remaining[i].member_id
+      and result[i].amount >= 0
+      and is_pro_rata(result[i].amount, amount, remaining[i].percent.units, whole)
+  }
+
   others = shares.filter(share => not excused.has(share.member_id))
   if others.is_empty() { [] } else { apportion(amount, others) }
 }
