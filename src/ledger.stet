@@ -5,6 +5,7 @@
 // line always equals what's owed plus what's held on the lines directly under it.
 import sql { Row }
 import time { Date }
+import ./cover_tree { CoverTree }
 import ./money { Money }
 
 // A line of a call. Of its amount, part is paid, part is released and the rest is owed.
@@ -57,28 +58,33 @@ pub type Ledger {
   pub readonly credits: Map<Int, Money>,
   pub readonly lines: Map<Int, Line>,
   line_ids_by_member: Map<Int, List<Int>>,  // in the order that they're paid
-  cover_ids_by_line: Map<Int, List<Int>>,
+  cover: CoverTree,
 }
   claim every id, line in @lines { line.id == id }
 
-  // Cover comes after what it covers, so it can't go round in a circle.
-  claim every id, cover_ids in @cover_ids_by_line {
-    every cover_id in cover_ids { cover_id > id }
-  }
+  // The tree has all the lines of cover, and nothing else.
+  claim every id: Int { @cover.above(id) == @lines.get(id)?.covers_line_id }
 
 pub fn Ledger.new(take credits: Map<Int, Money>, lines: [Line]) -> Ledger {
-  var line_ids_by_member = Map<Int, List<Int>>(), cover_ids_by_line = Map<Int, List<Int>>()
-  for line in lines.sorted_by(line => (line.due_on, line.id)) {
-    line_ids_by_member.get_or_insert(line.member_id, []).push(line.id)
-    if line.covers_line_id is some(id) { cover_ids_by_line.get_or_insert(id, []).push(line.id) }
+  claim identical(result.credits, credits)
+  claim result.lines.values() == lines
+
+  var lines_by_id = Map<Int, Line>(), cover = CoverTree()
+  for at, line in lines {
+    invariant lines_by_id.values() == lines[..at]
+    invariant every id, each in lines_by_id { each.id == id }
+    invariant every id: Int { cover.above(id) == lines_by_id.get(id)?.covers_line_id }
+
+    if lines_by_id.put(line.id, line) is not none { panic("a line's id is its primary key") }
+    if line.covers_line_id is some(covered_id) { cover.add(line.id, covered_id) }
   }
 
-  Ledger {
-    credits,
-    lines: Map.of(lines, line => (line.id, line)),
-    line_ids_by_member,
-    cover_ids_by_line,
+  var line_ids_by_member = Map<Int, List<Int>>()
+  for line in lines.sorted_by(line => (line.due_on, line.id)) {
+    line_ids_by_member.get_or_insert(line.member_id, []).push(line.id)
   }
+
+  Ledger { credits, lines: lines_by_id, line_ids_by_member, cover }
 }
 
 // All the cents that a member has in the consortium.
@@ -167,47 +173,54 @@ pub fn Ledger.defaulters(self) -> Set<Int> {
 
 pub fn Ledger.lines_to_cover(self, member_id: Int) -> List<Line> {
   @lines.values().filter(line => {
-    line.member_id == member_id and line.is_in_default() and not @cover_ids_by_line.has(line.id)
+    line.member_id == member_id
+      and line.is_in_default()
+      and @cover.directly_under(line.id).is_empty()
   })
-}
-
-fn Ledger.direct_cover(self, id: Int) -> List<Int> { @cover_ids_by_line.get(id) else [] }
-
-fn Ledger.all_cover(self, id: Int) -> List<Int> {
-  // allow(may-not-terminate): a line covers an earlier one, and each level has another member
-  @direct_cover(id).flat_map(cover_id => [cover_id] + @all_cover(cover_id))
 }
 
 // `amount` has been paid on this line. It goes back to those whose money is in the line's cover, at
 // any depth. Only once they have all of it back does it reduce cover that was never paid.
 fn Ledger.repay_cover(edit self, id: Int, amount: Money) {
   claim every member: Int { @funds(member) == (old self).funds(member) }
+  claim terminates
 
-  cover_ids = @all_cover(id)
+  cover_ids = @cover.all_under(id)
   refunds = money.pay_off(amount, cover_ids.map(cover_id => @lines[cover_id].held()))
-  for i, cover_id in cover_ids {
-    @give_back(cover_id, refunds[i])
-
-    // If this was cover for a member who failed to cover, that member no longer owes it.
-    var above = @lines[cover_id].covers_line_id
-    while above is some(above_id) and above_id != id {
-      @release(above_id, refunds[i])
-      above = @lines[above_id].covers_line_id
-    }
-  }
-
+  for i, cover_id in cover_ids { @refund(cover_id, refunds[i], id) }
   @release_cover(id, amount - refunds.sum())
+}
+
+// Gives back money that was paid on a line of cover, at any depth under the line that's been paid.
+fn Ledger.refund(edit self, cover_id: Int, amount: Money, paid_id: Int) {
+  proved require @cover.is_under(cover_id, paid_id)
+  claim every member: Int { @funds(member) == (old self).funds(member) }
+  claim terminates
+
+  @give_back(cover_id, amount)
+
+  // If this was cover for a member who failed to cover, that member no longer owes it.
+  var lower = cover_id
+  while @cover.above(lower) is some(above) and above != paid_id {
+    invariant @cover.is_under(lower, paid_id)
+    decreases lower - paid_id
+
+    @release(above, amount)
+    lower = above
+  }
 }
 
 fn Ledger.release_cover(edit self, id: Int, amount: Money) {
   claim every member: Int { @funds(member) == (old self).funds(member) }
+  claim terminates
+  decreases Int.max_value() - id
 
-  cover_ids = @direct_cover(id)
+  cover_ids = copy @cover.directly_under(id)
   parts = money.pay_off(amount, cover_ids.map(cover_id => @lines[cover_id].owed()))
   for i, cover_id in cover_ids {
     @release(cover_id, parts[i])
 
-    // allow(may-not-terminate): a line covers an earlier one, and each level has another member
+    // allow(deep-input): each level is another of the segment's owners, who are at most 200
     @release_cover(cover_id, parts[i])
   }
 }

@@ -84,6 +84,18 @@ test "cover for a member who failed to cover is repaid by whichever of the two p
   expect ledger.credits.values() == [0, 36, 75, 25] and ledger.defaulters().is_empty()
 }
 
+test "in a tie, a repayment's odd cent goes to the cover that was called first" {
+  var ledger = ledger_of([
+    defaulted(line(1, 1, 20)),
+    defaulted(cover(2, 2, 10, of: 1)),
+    cover(3, 3, 10, of: 1, paid: 10),
+    cover(4, 4, 10, of: 2, paid: 10),
+  ])
+
+  ledger.take_payment(1, 0.01)
+  expect ledger.credits.values() == [0, 0, 0.01, 0]
+}
+
 test "a repayment to a member who has since defaulted goes on to those who covered that" {
   var ledger = ledger_of([
     defaulted(line(1, 2, 50)),
