@@ -10,7 +10,7 @@ import ./books
 import ./calls { Cover }
 import ./ledger { Line }
 import ./members
-import ./money { Money }
+import ./money { Money, Share }
 import ./segments
 import ./api
 
@@ -55,7 +55,32 @@ pub fn spread(
   amount: Money,
   excused: Set<Int>,
 ) -> List<Cover> {
-  shares = segments.shares_of(admin.viewer(), edit tx, line.segment_id)
+  divide(line, amount, segments.shares_of(admin.viewer(), edit tx, line.segment_id), excused)
+}
+
+fn divide(line: Line, amount: Money, shares: [Share], excused: Set<Int>) -> List<Cover> {
+  require amount > 0
+
+  // It's all spread, unless every owner is excused.
+  claim if shares.all(share => excused.has(share.member_id)) {
+    result.is_empty()
+  } else {
+    result.sum(cover => cover.portion.amount) == amount
+  }
+
+  // Each part is for this line, and is asked of an owner who isn't excused, by its share.
+  spec whole =
+    shares.filter(share => not excused.has(share.member_id)).sum(share => share.percent.units)
+  claim every cover in result {
+    cover.covers_line_id == line.id
+      and cover.segment_id == line.segment_id
+      and not excused.has(cover.portion.member_id)
+      and any share in shares {
+        share.member_id == cover.portion.member_id
+          and money.is_pro_rata(cover.portion.amount, amount, share.percent.units, whole)
+      }
+  }
+
   money.apportion_without(amount, shares, excused)
     .filter(portion => portion.amount > 0)
     .map(portion => Cover { covers_line_id: line.id, segment_id: line.segment_id, portion })

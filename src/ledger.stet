@@ -39,15 +39,26 @@ pub fn Line.payable(self) -> Money {
   if @is_disputed { 0 } else { @owed() }
 }
 
-pub fn Line.is_overdue(self, today: Date) -> Bool { @payable() > 0 and @due_on < today }
+pub fn Line.is_overdue(self, today: Date) -> Bool {
+  claim result == @is_late(today)
+
+  @payable() > 0 and @due_on < today
+}
 
 pub fn Line.is_in_default(self) -> Bool { @is_defaulted and @owed() > 0 }
 
+// It isn't paid or disputed, and the day that it was due has passed.
+spec fn Line.is_late(self, today: Date) -> Bool {
+  @paid + @released < @amount and not @is_disputed and @due_on < today
+}
+
+spec fn Line.marked_if(self, is_declared: Bool) -> Line {
+  Line { ..self, is_defaulted: @is_defaulted or is_declared }
+}
+
 fn Line.default_if_overdue(edit self, today: Date) {
   // It forgives nothing, and spares a line that's paid, disputed or not yet late.
-  claim self == Line { ..old self, is_defaulted: @is_defaulted }
-  claim @is_defaulted
-    == (old @is_defaulted or (@paid + @released < @amount and not @is_disputed and @due_on < today))
+  claim self == (old self).marked_if((old self).is_late(today))
 
   if @is_overdue(today) { @is_defaulted = true }
 }
@@ -162,21 +173,71 @@ pub fn Ledger.withdraw(edit self, id: Int) {
 pub fn Ledger.declare_default(edit self, member_id: Int, today: Date) {
   claim every member: Int { @funds(member) == (old self).funds(member) }
 
-  for id in @lines.keys() {
+  // It marks all of that member's overdue lines, and changes nothing else.
+  claim identical(@credits, old @credits) and @lines.size == old @lines.size
+  claim every id, line in old @lines {
+    @lines.get(id) == line.marked_if(line.member_id == member_id and line.is_late(today))
+  }
+
+  ids = @lines.keys()
+  for at, id in ids {
+    invariant every other, line in old @lines {
+      @lines.get(other) == line.marked_if(
+        ids[..at].has(other) and line.member_id == member_id and line.is_late(today)
+      )
+    }
+
     if @lines[id].member_id == member_id { @lines[id].default_if_overdue(today) }
   }
 }
 
+// The members who still owe something on a line that was declared in default.
 pub fn Ledger.defaulters(self) -> Set<Int> {
+  claim every member: Int {
+    result.has(member) == any _, line in @lines {
+      line.member_id == member and line.is_defaulted and line.paid + line.released < line.amount
+    }
+  }
+
   Set.of(@lines.values().filter(line => line.is_in_default()).map(line => line.member_id))
 }
 
+// The member's lines in default that have no cover yet. So none is spread twice, or left out.
 pub fn Ledger.lines_to_cover(self, member_id: Int) -> List<Line> {
+  claim result == @lines.values().filter(line => {
+    line.member_id == member_id
+      and line.is_defaulted
+      and line.paid + line.released < line.amount
+      and not @is_covered(line.id)
+  })
+
+  prove every id: Int { @cover.directly_under(id).is_empty() != @is_covered(id) } by {
+    covered_if_listed(self, id)
+  }
+
   @lines.values().filter(line => {
     line.member_id == member_id
       and line.is_in_default()
       and @cover.directly_under(line.id).is_empty()
   })
+}
+
+spec fn Ledger.is_covered(self, id: Int) -> Bool {
+  any _, line in @lines { line.covers_line_id == id }
+}
+
+proof fn covered_if_listed(ledger: Ledger, id: Int) {
+  claim ledger.cover.directly_under(id).is_empty() != ledger.is_covered(id)
+
+  direct = ledger.cover.directly_under(id)
+  if direct.size > 0 {
+    prove direct.count_of(direct[0]) > 0
+    prove ledger.lines.get(direct[0])?.covers_line_id == id
+  }
+
+  prove every lower, line in ledger.lines {
+    if line.covers_line_id == id { direct.count_of(lower) == 1 }
+  }
 }
 
 // `amount` has been paid on this line. It goes back to those whose money is in the line's cover, at
