@@ -44,6 +44,15 @@ pub spec fn CoverTree.is_under(self, lower: Int, id: Int) -> Bool {
   next == id or (next > id and @is_under(next, id))
 }
 
+// All the lines that are under this one, in no particular order.
+pub spec fn CoverTree.lines_under(self, id: Int) -> [Int] {
+  claim every lower: Int {
+    result.count_of(lower) == if @is_under(lower, id) { 1 } else { 0 }
+  }
+
+  @covered_by_cover.keys().filter(lower => @is_under(lower, id))
+}
+
 pub fn CoverTree.directly_under(self, id: Int) -> [Int] {
   claim every lower: Int {
     result.count_of(lower) == if @above(lower) == id { 1 } else { 0 }
@@ -59,7 +68,7 @@ pub fn CoverTree.all_under(self, id: Int) -> List<Int> {
     result.count_of(lower) == if @is_under(lower, id) { 1 } else { 0 }
   }
 
-  claim result.is_sorted()
+  claim result.is_sorted() and is_permutation(result, @lines_under(id))
 
   var ids = @gather_under(id)
   spec unsorted = ids
@@ -95,6 +104,8 @@ fn CoverTree.gather_under(self, id: Int) -> List<Int> {
     }
 
     ids.push(cover_id)
+
+    // allow(deep-input): each level is another of the segment's owners, who are at most 200
     ids.append(@gather_under(cover_id))
   }
 
@@ -119,4 +130,12 @@ proof fn branch_is_above(tree: CoverTree, lower: Int, top: Int, id: Int) {
   if tree.covered_by_cover.get(lower) is some(next) and next > id {
     branch_is_above(tree, next, top, id)
   }
+}
+
+// What's under a line of cover is under the line that it covers too.
+pub proof fn cover_is_passed_up(tree: CoverTree, lower: Int, top: Int, id: Int) {
+  require tree.above(top) == id, tree.is_under(lower, top)
+  claim tree.is_under(lower, id)
+
+  branch_is_above(tree, lower, top, id)
 }

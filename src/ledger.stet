@@ -3,6 +3,8 @@
 // A line in default is covered by lines of the segment's other owners. One of those can be
 // defaulted on and covered in turn, so the cover for a line is a tree. What's owed on a covered
 // line always equals what's owed plus what's held on the lines directly under it.
+part ledger_rules
+
 import sql { Row }
 import time { Date }
 import ./cover_tree { CoverTree }
@@ -148,6 +150,8 @@ pub fn Ledger.settle(edit self) {
 // Returns false if there was nothing to pay, or nothing to pay it with.
 fn Ledger.pay(edit self, id: Int) -> Bool {
   claim every member: Int { @funds(member) == (old self).funds(member) }
+  claim is_payment(old self, self, id)
+  claim result == (@owed_on(id) < (old self).owed_on(id))
 
   line = @lines[id]
   amount = min(@credits[line.member_id], line.payable())
@@ -163,6 +167,8 @@ fn Ledger.pay(edit self, id: Int) -> Bool {
 pub fn Ledger.withdraw(edit self, id: Int) {
   claim every member: Int { @funds(member) == (old self).funds(member) }
   claim @lines[id].owed() == 0 and @lines[id].held() == 0
+  claim @lines[id].has_terms_of((old @lines)[id]) and @lines[id].paid == (old @lines)[id].paid
+  claim every other: Int { other == id or @lines.get(other) == (old @lines).get(other) }
 
   @give_back(id, @lines[id].held())
   @release(id, @lines[id].owed())
@@ -226,36 +232,44 @@ spec fn Ledger.is_covered(self, id: Int) -> Bool {
   any _, line in @lines { line.covers_line_id == id }
 }
 
-proof fn covered_if_listed(ledger: Ledger, id: Int) {
-  claim ledger.cover.directly_under(id).is_empty() != ledger.is_covered(id)
-
-  direct = ledger.cover.directly_under(id)
-  if direct.size > 0 {
-    prove direct.count_of(direct[0]) > 0
-    prove ledger.lines.get(direct[0])?.covers_line_id == id
-  }
-
-  prove every lower, line in ledger.lines {
-    if line.covers_line_id == id { direct.count_of(lower) == 1 }
-  }
-}
-
 // `amount` has been paid on this line. It goes back to those whose money is in the line's cover, at
 // any depth. Only once they have all of it back does it reduce cover that was never paid.
 fn Ledger.repay_cover(edit self, id: Int, amount: Money) {
   claim every member: Int { @funds(member) == (old self).funds(member) }
+  claim is_repayment(old self, self, id, amount.units)
+  claim changes_only_cover(old self, self, id)
   claim terminates
 
   cover_ids = @cover.all_under(id)
   refunds = money.pay_off(amount, cover_ids.map(cover_id => @lines[cover_id].held()))
-  for i, cover_id in cover_ids { @refund(cover_id, refunds[i], id) }
+  for i, cover_id in cover_ids {
+    invariant changes_only_cover(old self, self, id)
+    invariant every j in 0..cover_ids.size {
+      @held_in(cover_ids[j])
+        == (old self).held_in(cover_ids[j]) - if j < i { refunds[j].units } else { 0 }
+    }
+
+    prove every j in 0..cover_ids.size { j == i or cover_ids[j] != cover_id } by {
+      if j < i and cover_ids[j] == cover_id { count_of_repeated(cover_ids, j, i) }
+      if i < j and cover_ids[j] == cover_id { count_of_repeated(cover_ids, i, j) }
+    }
+
+    @refund(cover_id, refunds[i], id)
+  }
+
   @release_cover(id, amount - refunds.sum())
+  proof repaid_in_proportion(old self, self, id, amount, cover_ids, refunds)
 }
 
 // Gives back money that was paid on a line of cover, at any depth under the line that's been paid.
 fn Ledger.refund(edit self, cover_id: Int, amount: Money, paid_id: Int) {
-  proved require @cover.is_under(cover_id, paid_id)
+  proved require @cover.is_under(cover_id, paid_id), amount >= 0
   claim every member: Int { @funds(member) == (old self).funds(member) }
+  claim every id: Int {
+    @held_in(id) == (old self).held_in(id) - if id == cover_id { amount.units } else { 0 }
+  }
+
+  claim changes_only_cover(old self, self, paid_id)
   claim terminates
 
   @give_back(cover_id, amount)
@@ -264,6 +278,7 @@ fn Ledger.refund(edit self, cover_id: Int, amount: Money, paid_id: Int) {
   var lower = cover_id
   while @cover.above(lower) is some(above) and above != paid_id {
     invariant @cover.is_under(lower, paid_id)
+    invariant changes_only_cover(old self, self, paid_id)
     decreases lower - paid_id
 
     @release(above, amount)
@@ -273,12 +288,23 @@ fn Ledger.refund(edit self, cover_id: Int, amount: Money, paid_id: Int) {
 
 fn Ledger.release_cover(edit self, id: Int, amount: Money) {
   claim every member: Int { @funds(member) == (old self).funds(member) }
+  claim every other: Int { @held_in(other) == (old self).held_in(other) }
+  claim changes_only_cover(old self, self, id)
   claim terminates
   decreases Int.max_value() - id
 
   cover_ids = copy @cover.directly_under(id)
   parts = money.pay_off(amount, cover_ids.map(cover_id => @lines[cover_id].owed()))
   for i, cover_id in cover_ids {
+    invariant changes_only_cover(old self, self, id)
+
+    prove @cover.above(cover_id) == id
+    prove every lower: Int {
+      if @cover.is_under(lower, cover_id) { @cover.is_under(lower, id) }
+    } by {
+      cover_tree.cover_is_passed_up(@cover, lower, cover_id, id)
+    }
+
     @release(cover_id, parts[i])
 
     // allow(deep-input): each level is another of the segment's owners, who are at most 200

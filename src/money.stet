@@ -76,6 +76,7 @@ pub fn pay_off(amount: Money, balances: [Money]) -> List<Money> {
   require amount >= 0, balances.all(balance => balance >= 0)
   claim result.size == balances.size and result.sum() == min(amount, balances.sum())
   claim every i in 0..balances.size { 0 <= result[i] <= balances[i] }
+  claim if amount >= balances.sum() { result == balances }
   claim if amount < balances.sum() {
     every i in 0..balances.size {
       is_pro_rata(result[i], amount, balances[i].units, balances.sum().units)
