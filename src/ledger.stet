@@ -151,6 +151,7 @@ pub fn Ledger.settle(edit self) {
 fn Ledger.pay(edit self, id: Int) -> Bool {
   claim every member: Int { @funds(member) == (old self).funds(member) }
   claim is_payment(old self, self, id)
+  claim if (old self).is_covered_exactly() { @is_covered_exactly() }
   claim result == (@owed_on(id) < (old self).owed_on(id))
 
   line = @lines[id]
@@ -159,6 +160,7 @@ fn Ledger.pay(edit self, id: Int) -> Bool {
 
   @credits[line.member_id] -= amount
   @lines[id].paid += amount
+  proof one_line_changed(old self, self, id)
   @repay_cover(id, amount)
   true
 }
@@ -238,12 +240,30 @@ fn Ledger.repay_cover(edit self, id: Int, amount: Money) {
   claim every member: Int { @funds(member) == (old self).funds(member) }
   claim is_repayment(old self, self, id, amount.units)
   claim changes_only_cover(old self, self, id)
+  spec is_due = every other: Int {
+    (old self).excess(other)
+      == if other == id and (old self).has_cover(id) { amount.units } else { 0 }
+  }
+
+  claim if is_due { @is_covered_exactly() }
   claim terminates
 
   cover_ids = @cover.all_under(id)
-  refunds = money.pay_off(amount, cover_ids.map(cover_id => @lines[cover_id].held()))
+  held = cover_ids.map(cover_id => @lines[cover_id].held())
+  refunds = money.pay_off(amount, held)
+
+  // These spare the prover a long search.
+  prove every j in 0..cover_ids.size { held[j].units == @held_in(cover_ids[j]) }
+  prove held.sum().units == cover_ids.sum(cover_id => @held_in(cover_id))
+  prove is_divided_fairly(old self, amount, cover_ids, refunds)
+
   for i, cover_id in cover_ids {
     invariant changes_only_cover(old self, self, id)
+    invariant every other: Int {
+      @excess(other)
+        == (old self).excess(other) - if other == id { refunds[..i].sum().units } else { 0 }
+    }
+
     invariant every j in 0..cover_ids.size {
       @held_in(cover_ids[j])
         == (old self).held_in(cover_ids[j]) - if j < i { refunds[j].units } else { 0 }
@@ -257,6 +277,11 @@ fn Ledger.repay_cover(edit self, id: Int, amount: Money) {
     @refund(cover_id, refunds[i], id)
   }
 
+  prove every lower: Int {
+    if @cover.is_under(lower, id) { cover_ids.has(lower) }
+  }
+
+  prove if is_due { @awaits_release(id, (amount - refunds.sum()).units) }
   @release_cover(id, amount - refunds.sum())
   proof repaid_in_proportion(old self, self, id, amount, cover_ids, refunds)
 }
@@ -270,6 +295,10 @@ fn Ledger.refund(edit self, cover_id: Int, amount: Money, paid_id: Int) {
   }
 
   claim changes_only_cover(old self, self, paid_id)
+  claim every id: Int {
+    @excess(id) == (old self).excess(id) - if id == paid_id { amount.units } else { 0 }
+  }
+
   claim terminates
 
   @give_back(cover_id, amount)
@@ -279,8 +308,14 @@ fn Ledger.refund(edit self, cover_id: Int, amount: Money, paid_id: Int) {
   while @cover.above(lower) is some(above) and above != paid_id {
     invariant @cover.is_under(lower, paid_id)
     invariant changes_only_cover(old self, self, paid_id)
+    invariant every id: Int {
+      @excess(id)
+        == (old self).excess(id) - if @cover.above(lower) == id { amount.units } else { 0 }
+    }
+
     decreases lower - paid_id
 
+    prove @cover.directly_under(above).count_of(lower) == 1
     @release(above, amount)
     lower = above
   }
@@ -290,13 +325,31 @@ fn Ledger.release_cover(edit self, id: Int, amount: Money) {
   claim every member: Int { @funds(member) == (old self).funds(member) }
   claim every other: Int { @held_in(other) == (old self).held_in(other) }
   claim changes_only_cover(old self, self, id)
+  claim if (old self).awaits_release(id, amount.units) { @is_exact_from(old self, id) }
   claim terminates
   decreases Int.max_value() - id
 
   cover_ids = copy @cover.directly_under(id)
   parts = money.pay_off(amount, cover_ids.map(cover_id => @lines[cover_id].owed()))
+  spec is_due = @awaits_release(id, amount.units)
+  prove every cover_id in cover_ids {
+    @cover.above(cover_id) == id and @cover.is_under(cover_id, id)
+  }
+
+  prove if is_due and amount > 0 {
+    cover_ids.sum(cover_id => @stake(cover_id)) == cover_ids.sum(cover_id => @owed_on(cover_id))
+  }
+
+  prove if is_due and @has_cover(id) { parts.sum() == amount }
   for i, cover_id in cover_ids {
     invariant changes_only_cover(old self, self, id)
+    invariant every other: Int { @held_in(other) == (old self).held_in(other) }
+    invariant if is_due {
+      every other: Int {
+        @excess(other)
+          == (old self).excess(other) - if other == id { parts[..i].sum().units } else { 0 }
+      }
+    }
 
     prove @cover.above(cover_id) == id
     prove every lower: Int {
@@ -305,7 +358,9 @@ fn Ledger.release_cover(edit self, id: Int, amount: Money) {
       cover_tree.cover_is_passed_up(@cover, lower, cover_id, id)
     }
 
+    prove 0 <= parts[i] <= amount
     @release(cover_id, parts[i])
+    prove if is_due { @awaits_release(cover_id, parts[i].units) }
 
     // allow(deep-input): each level is another of the segment's owners, who are at most 200
     @release_cover(cover_id, parts[i])
@@ -314,13 +369,25 @@ fn Ledger.release_cover(edit self, id: Int, amount: Money) {
 
 fn Ledger.give_back(edit self, id: Int, amount: Money) {
   claim every member: Int { @funds(member) == (old self).funds(member) }
+  claim every other: Int {
+    @excess(other)
+      == (old self).excess(other) - if @cover.above(id) == other { amount.units } else { 0 }
+  }
 
   @lines[id].returned += amount
   @credits[@lines[id].member_id] += amount
+  proof one_line_changed(old self, self, id)
 }
 
 fn Ledger.release(edit self, id: Int, amount: Money) {
   claim every member: Int { @funds(member) == (old self).funds(member) }
+  claim every other: Int {
+    @excess(other)
+      == (old self).excess(other)
+        - (if @cover.above(id) == other { amount.units } else { 0 })
+        + (if other == id and @has_cover(id) { amount.units } else { 0 })
+  }
 
   @lines[id].released += amount
+  proof one_line_changed(old self, self, id)
 }

@@ -69,7 +69,95 @@ spec fn Ledger.payable_on(self, id: Int) -> Int {
   if @lines.get(id) is some(line) and line.is_disputed { 0 } else { @owed_on(id) }
 }
 
+// ## Cover stays equal to the default
+
+// Whether what's owed on each covered line equals what's owed and held on the cover directly under
+// it. Postgres checks the same at every commit.
+spec fn Ledger.is_covered_exactly(self) -> Bool {
+  every id: Int { @excess(id) == 0 }
+}
+
+// How much more cover a line has than is owed on it. It's zero for a line that has none.
+spec fn Ledger.excess(self, id: Int) -> Int {
+  opaque
+
+  cover_ids = @cover.directly_under(id)
+  if cover_ids.is_empty() { 0 } else { cover_ids.sum(cover_id => @stake(cover_id)) - @owed_on(id) }
+}
+
+// How much of the line above it a line covers.
+spec fn Ledger.stake(self, id: Int) -> Int { @owed_on(id) + @held_in(id) }
+
+// Whether this line's cover is `amount` too large, and there's no money left in it to give back.
+spec fn Ledger.awaits_release(self, id: Int, amount: Int) -> Bool {
+  (not @has_cover(id) or @excess(id) == amount) and every lower: Int {
+    if @cover.is_under(lower, id) {
+      @excess(lower) == 0 and (amount == 0 or @held_in(lower) == 0)
+    }
+  }
+}
+
+// Whether this line's cover is now exact, and every other's excess is as it was.
+spec fn Ledger.is_exact_from(self, before: Ledger, id: Int) -> Bool {
+  every other: Int {
+    @excess(other) == if other == id { 0 } else { before.excess(other) }
+  }
+}
+
+// Once a defaulter has paid a line, nobody is out of pocket for it, or still asked to cover it.
+pub proof fn a_paid_line_has_no_cover_left(ledger: Ledger, id: Int, lower: Int) {
+  require ledger.is_covered_exactly(), ledger.owed_on(id) == 0, ledger.cover.is_under(lower, id)
+  claim ledger.held_in(lower) == 0 and ledger.owed_on(lower) == 0
+  decreases max(lower - id, 0)
+
+  if ledger.cover.above(lower) is some(above) {
+    if above != id { a_paid_line_has_no_cover_left(ledger, id, above) }
+    prove ledger.cover.directly_under(above).count_of(lower) == 1
+    prove ledger.excess(above) == 0
+    prove ledger.cover.directly_under(above).sum(cover_id => ledger.stake(cover_id)) == 0
+  }
+}
+
 // ## Lemmas
+
+// A change to one line alters only its own excess, and that of the line that it covers.
+proof fn one_line_changed(before: Ledger, after: Ledger, id: Int) {
+  require identical(before.cover, after.cover)
+  require every other: Int {
+    other == id or after.lines.get(other) == before.lines.get(other)
+  }
+
+  claim every other: Int {
+    after.excess(other)
+      == before.excess(other)
+        + (if before.cover.above(id) == other { after.stake(id) - before.stake(id) } else { 0 })
+        + (if other == id and before.has_cover(id) {
+          before.owed_on(id) - after.owed_on(id)
+        } else {
+          0
+        })
+  } by {
+    stakes_differ_at(before, after, id, before.cover.directly_under(other))
+  }
+}
+
+spec fn Ledger.has_cover(self, id: Int) -> Bool { not @cover.directly_under(id).is_empty() }
+
+proof fn stakes_differ_at(before: Ledger, after: Ledger, id: Int, ids: [Int]) {
+  require every other: Int {
+    other == id or after.lines.get(other) == before.lines.get(other)
+  }
+
+  require ids.count_of(id) <= 1, every x in ids { Int.min_value() <= x <= Int.max_value() }
+  claim ids.sum(x => after.stake(x))
+    == ids.sum(x => before.stake(x))
+      + if ids.count_of(id) == 1 { after.stake(id) - before.stake(id) } else { 0 }
+
+  if ids.size > 0 {
+    count_of_last(ids, id)
+    stakes_differ_at(before, after, id, ids[..ids.size - 1])
+  }
+}
 
 proof fn covered_if_listed(ledger: Ledger, id: Int) {
   claim ledger.cover.directly_under(id).is_empty() != ledger.is_covered(id)
@@ -85,6 +173,23 @@ proof fn covered_if_listed(ledger: Ledger, id: Int) {
   }
 }
 
+spec fn is_divided_fairly(ledger: Ledger, amount: Money, ids: [Int], refunds: [Money]) -> Bool {
+  opaque
+
+  put_in = ids.sum(id => ledger.held_in(id))
+  refunds.size == ids.size
+    and refunds.sum().units == min(amount.units, put_in)
+    and every i in 0..ids.size {
+      held = ledger.held_in(ids[i])
+      0 <= refunds[i].units <= held
+        and if amount.units < put_in {
+          money.is_pro_rata(refunds[i], amount, held, put_in)
+        } else {
+          refunds[i].units == held
+        }
+    }
+}
+
 proof fn repaid_in_proportion(
   before: Ledger,
   after: Ledger,
@@ -94,18 +199,9 @@ proof fn repaid_in_proportion(
   refunds: [Money],
 ) {
   require is_permutation(ids, before.cover.lines_under(id)), refunds.size == ids.size
-
-  spec put_in = ids.sum(x => before.held_in(x))
-
-  require refunds.sum().units == min(amount.units, put_in)
-  require every j in 0..ids.size {
-    after.held_in(ids[j]) == before.held_in(ids[j]) - refunds[j].units
-      and 0 <= refunds[j].units <= before.held_in(ids[j])
-      and if amount.units < put_in {
-        money.is_pro_rata(refunds[j], amount, before.held_in(ids[j]), put_in)
-      } else {
-        refunds[j].units == before.held_in(ids[j])
-      }
+  require is_divided_fairly(before, amount, ids, refunds)
+  require every i in 0..ids.size {
+    after.held_in(ids[i]) == before.held_in(ids[i]) - refunds[i].units
   }
 
   claim is_repayment(before, after, id, amount.units)
