@@ -28,6 +28,7 @@ SPEC.md is a short brief. These are the answers that the program gives until the
 - A budget line that's closed before it's called is never called. An invoice is still accepted on a closed line, or on one that hasn't been called, and its cost goes on the next call.
 - A due date can't be in the past. A line is overdue from the day after it's due, in UTC.
 - Credit pays a member's undisputed lines as soon as they exist, even before they're due. That includes money that comes back from a defaulter.
+- When several members have credit at once, their lines are paid in the order that the members were added.
 - A member is in default from the administrator's declaration until the lines that it named are paid. Until then it isn't asked for new cover in any segment, but it still owes cover that it was asked for earlier.
 - Cover is divided by the remaining owners' shares. Declaring the default again spreads lines that have since become overdue, and any that nobody could cover before.
 - A member can be in default on cover. Those who cover for it are repaid by whichever of the two defaulters pays.

@@ -70,10 +70,10 @@ fn Line.default_if_overdue(edit self, today: Date) {
 pub type Ledger {
   pub readonly credits: Map<Int, Money>,
   pub readonly lines: Map<Int, Line>,
-  line_ids_by_member: Map<Int, List<Int>>,  // in the order that they're paid
+  ids_in_paying_order: List<Int>,
   cover: CoverTree,
 }
-  claim every id, line in @lines { line.id == id }
+  claim every id, line in @lines { line.id == id and @ids_in_paying_order.has(id) }
 
   // The tree has all the lines of cover, and nothing else.
   claim every id: Int { @cover.above(id) == @lines.get(id)?.covers_line_id }
@@ -92,12 +92,9 @@ pub fn Ledger.new(take credits: Map<Int, Money>, lines: [Line]) -> Ledger {
     if line.covers_line_id is some(covered_id) { cover.add(line.id, covered_id) }
   }
 
-  var line_ids_by_member = Map<Int, List<Int>>()
-  for line in lines.sorted_by(line => (line.due_on, line.id)) {
-    line_ids_by_member.get_or_insert(line.member_id, []).push(line.id)
-  }
-
-  Ledger { credits, lines: lines_by_id, line_ids_by_member, cover }
+  ids_in_paying_order =
+    lines.sorted_by(line => (line.member_id, line.due_on, line.id)).map(line => line.id)
+  Ledger { credits, lines: lines_by_id, ids_in_paying_order, cover }
 }
 
 // All the cents that a member has in the consortium.
@@ -133,18 +130,43 @@ pub fn Ledger.pay_out(edit self, member_id: Int, amount: Money) -> Bool {
 // Uses each member's credit to pay its lines, beginning with the one that's due first.
 pub fn Ledger.settle(edit self) {
   claim every member: Int { @funds(member) == (old self).funds(member) }
+  claim terminates
 
-  // A defaulter's payment gives credit to members whose turn may have passed. Every round but the
-  // last lowers what's owed, so this ends.
+  // All that it does is make payments, each of which goes back to the line's cover in proportion.
+  claim follows_by_payments(old self, self)
+  claim if (old self).is_covered_exactly() { @is_covered_exactly() }
+
+  // It leaves nobody with both credit and a line to pay.
+  claim every id, _ in @lines { @is_settled(id) }
+
+  // A defaulter's payment gives credit to members whose turn may have passed.
+  spec var steps = Steps { ledgers: [self], ids: [] }
   var has_paid = true
   while has_paid {
+    invariant steps.lead(old self, self)
+    invariant if (old self).is_covered_exactly() { @is_covered_exactly() }
+    invariant has_paid or every id, _ in @lines { @is_settled(id) }
+    decreases @total_owed() + if has_paid { 1 } else { 0 }
+
+    spec at_start = self
     has_paid = false
-    for line_ids in @line_ids_by_member.values() {
-      for id in line_ids {
-        if @pay(id) { has_paid = true }
+    for at, id in copy @ids_in_paying_order {
+      invariant steps.lead(old self, self)
+      invariant if (old self).is_covered_exactly() { @is_covered_exactly() }
+      invariant if has_paid {
+        @total_owed() < at_start.total_owed()
+      } else {
+        identical(self, at_start) and every i in 0..at { @is_settled(@ids_in_paying_order[i]) }
       }
+
+      spec before = self
+      if @pay(id) { has_paid = true }
+      proof one_more_payment(steps, old self, before, self, id)
+      spec steps = steps.then(id, self)
     }
   }
+
+  proof steps_are_enough(steps, old self, self)
 }
 
 // Returns false if there was nothing to pay, or nothing to pay it with.
@@ -152,16 +174,26 @@ fn Ledger.pay(edit self, id: Int) -> Bool {
   claim every member: Int { @funds(member) == (old self).funds(member) }
   claim is_payment(old self, self, id)
   claim if (old self).is_covered_exactly() { @is_covered_exactly() }
-  claim result == (@owed_on(id) < (old self).owed_on(id))
+  claim if result {
+    @total_owed() < (old self).total_owed()
+  } else {
+    identical(self, old self) and @is_settled(id)
+  }
 
   line = @lines[id]
   amount = min(@credits[line.member_id], line.payable())
-  if amount == 0 { return false }
+  if amount == 0 {
+    prove is_repayment(self, self, id, 0)
+    return false
+  }
 
   @credits[line.member_id] -= amount
   @lines[id].paid += amount
   proof one_line_changed(old self, self, id)
+  prove @total_owed() == (old self).total_owed() - amount.units
+  spec once_paid = self
   @repay_cover(id, amount)
+  proof same_repayment(old self, once_paid, self, id, amount.units)
   true
 }
 
@@ -237,9 +269,11 @@ spec fn Ledger.is_covered(self, id: Int) -> Bool {
 // `amount` has been paid on this line. It goes back to those whose money is in the line's cover, at
 // any depth. Only once they have all of it back does it reduce cover that was never paid.
 fn Ledger.repay_cover(edit self, id: Int, amount: Money) {
+  require amount > 0
   claim every member: Int { @funds(member) == (old self).funds(member) }
   claim is_repayment(old self, self, id, amount.units)
   claim changes_only_cover(old self, self, id)
+  claim @total_owed() <= (old self).total_owed()
   spec is_due = every other: Int {
     (old self).excess(other)
       == if other == id and (old self).has_cover(id) { amount.units } else { 0 }
@@ -259,6 +293,7 @@ fn Ledger.repay_cover(edit self, id: Int, amount: Money) {
 
   for i, cover_id in cover_ids {
     invariant changes_only_cover(old self, self, id)
+    invariant @total_owed() <= (old self).total_owed()
     invariant every other: Int {
       @excess(other)
         == (old self).excess(other) - if other == id { refunds[..i].sum().units } else { 0 }
@@ -295,6 +330,7 @@ fn Ledger.refund(edit self, cover_id: Int, amount: Money, paid_id: Int) {
   }
 
   claim changes_only_cover(old self, self, paid_id)
+  claim @total_owed() <= (old self).total_owed()
   claim every id: Int {
     @excess(id) == (old self).excess(id) - if id == paid_id { amount.units } else { 0 }
   }
@@ -308,6 +344,7 @@ fn Ledger.refund(edit self, cover_id: Int, amount: Money, paid_id: Int) {
   while @cover.above(lower) is some(above) and above != paid_id {
     invariant @cover.is_under(lower, paid_id)
     invariant changes_only_cover(old self, self, paid_id)
+    invariant @total_owed() <= (old self).total_owed()
     invariant every id: Int {
       @excess(id)
         == (old self).excess(id) - if @cover.above(lower) == id { amount.units } else { 0 }
@@ -325,6 +362,7 @@ fn Ledger.release_cover(edit self, id: Int, amount: Money) {
   claim every member: Int { @funds(member) == (old self).funds(member) }
   claim every other: Int { @held_in(other) == (old self).held_in(other) }
   claim changes_only_cover(old self, self, id)
+  claim @total_owed() <= (old self).total_owed()
   claim if (old self).awaits_release(id, amount.units) { @is_exact_from(old self, id) }
   claim terminates
   decreases Int.max_value() - id
@@ -343,6 +381,7 @@ fn Ledger.release_cover(edit self, id: Int, amount: Money) {
   prove if is_due and @has_cover(id) { parts.sum() == amount }
   for i, cover_id in cover_ids {
     invariant changes_only_cover(old self, self, id)
+    invariant @total_owed() <= (old self).total_owed()
     invariant every other: Int { @held_in(other) == (old self).held_in(other) }
     invariant if is_due {
       every other: Int {
@@ -374,6 +413,8 @@ fn Ledger.give_back(edit self, id: Int, amount: Money) {
       == (old self).excess(other) - if @cover.above(id) == other { amount.units } else { 0 }
   }
 
+  claim @total_owed() == (old self).total_owed()
+
   @lines[id].returned += amount
   @credits[@lines[id].member_id] += amount
   proof one_line_changed(old self, self, id)
@@ -387,6 +428,8 @@ fn Ledger.release(edit self, id: Int, amount: Money) {
         - (if @cover.above(id) == other { amount.units } else { 0 })
         + (if other == id and @has_cover(id) { amount.units } else { 0 })
   }
+
+  claim @total_owed() == (old self).total_owed() - amount.units
 
   @lines[id].released += amount
   proof one_line_changed(old self, self, id)

@@ -14,12 +14,15 @@ spec fn is_payment(before: Ledger, after: Ledger, id: Int) -> Bool {
     and now.paid.units == was.paid.units + amount
     and (now.returned, now.released) == (was.returned, was.released)
     and is_repayment(before, after, id, amount)
+    and (every member: Int { after.funds(member) == before.funds(member) })
     and every other: Int { other == id or is_at_most_repaid(before, after, other, id) }
 }
 
 // Whether `amount` has gone back to those whose money was in this line's cover, at any depth. Each
 // has had its proportion to within a cent, and none has had more than it put in.
 spec fn is_repayment(before: Ledger, after: Ledger, id: Int, amount: Int) -> Bool {
+  opaque
+
   cover_ids = before.cover.lines_under(id)
   put_in = cover_ids.sum(cover_id => before.held_in(cover_id))
   due_back = min(amount, put_in)
@@ -52,7 +55,10 @@ spec fn changes_only_cover(before: Ledger, after: Ledger, id: Int) -> Bool {
 
 // Whether they differ only in what's been paid, returned and released.
 spec fn Line.has_terms_of(self, other: Line) -> Bool {
-  self == Line { ..other, paid: @paid, returned: @returned, released: @released }
+  (@id, @member_id, @segment_id, @due_on)
+      == (other.id, other.member_id, other.segment_id, other.due_on)
+    and (@amount, @covers_line_id) == (other.amount, other.covers_line_id)
+    and (@is_defaulted, @is_disputed) == (other.is_defaulted, other.is_disputed)
 }
 
 spec fn Ledger.credit_of(self, member_id: Int) -> Int { (@credits.get(member_id) else 0).units }
@@ -67,6 +73,42 @@ spec fn Ledger.owed_on(self, id: Int) -> Int {
 
 spec fn Ledger.payable_on(self, id: Int) -> Int {
   if @lines.get(id) is some(line) and line.is_disputed { 0 } else { @owed_on(id) }
+}
+
+// ## Settling
+
+// A run of payments. Paying line `ids[i]` leads from `ledgers[i]` to `ledgers[i + 1]`.
+spec data Steps { ledgers: List<Ledger>, ids: List<Int> }
+
+spec fn Steps.lead(self, first: Ledger, last: Ledger) -> Bool {
+  opaque
+
+  @ledgers.size == @ids.size + 1
+    and identical(@ledgers[0], first)
+    and identical(@ledgers[@ids.size], last)
+    and every i in 0..@ids.size { is_payment(@ledgers[i], @ledgers[i + 1], @ids[i]) }
+}
+
+spec fn Steps.then(self, id: Int, next: Ledger) -> Steps {
+  Steps { ledgers: @ledgers + [next], ids: @ids + [id] }
+}
+
+spec fn follows_by_payments(before: Ledger, after: Ledger) -> Bool {
+  any steps: Steps { steps.lead(before, after) }
+}
+
+// Whether there's nothing to pay on this line, or nothing to pay it with.
+spec fn Ledger.is_settled(self, id: Int) -> Bool {
+  line = @lines.get(id) else return true
+  @payable_on(id) == 0 or @credit_of(line.member_id) == 0
+}
+
+spec fn Ledger.total_owed(self) -> Int {
+  opaque
+
+  claim result >= 0
+
+  @lines.values().sum(line => (line.amount - line.paid - line.released).units)
 }
 
 // ## Cover stays equal to the default
@@ -209,4 +251,33 @@ proof fn repaid_in_proportion(
   permutation_sum(ids, before.cover.lines_under(id), x => before.held_in(x))
   permutation_sum(ids, before.cover.lines_under(id), x => before.held_in(x) - after.held_in(x))
   prove ids.sum(x => before.held_in(x) - after.held_in(x)) == refunds.sum().units
+}
+
+// A repayment is judged only by what the line's cover held.
+proof fn same_repayment(before: Ledger, other: Ledger, after: Ledger, id: Int, amount: Int) {
+  require identical(before.cover, other.cover), is_repayment(other, after, id, amount)
+  require every lower in before.cover.lines_under(id) {
+    before.held_in(lower) == other.held_in(lower)
+  }
+
+  claim is_repayment(before, after, id, amount)
+
+  // These spare the prover a long search.
+  ids = before.cover.lines_under(id)
+  sum_same(ids, lower => before.held_in(lower), lower => other.held_in(lower))
+  sum_same(
+    ids,
+    lower => before.held_in(lower) - after.held_in(lower),
+    lower => other.held_in(lower) - after.held_in(lower),
+  )
+}
+
+proof fn one_more_payment(steps: Steps, first: Ledger, before: Ledger, after: Ledger, id: Int) {
+  require steps.lead(first, before), is_payment(before, after, id)
+  claim steps.then(id, after).lead(first, after)
+}
+
+proof fn steps_are_enough(steps: Steps, first: Ledger, last: Ledger) {
+  require steps.lead(first, last)
+  claim follows_by_payments(first, last)
 }
