@@ -41,17 +41,26 @@ pub fn update<E>(admin: Admin, edit tx: Tx, change: fn(edit Ledger) fails E) -> 
     tx.must_change("update {admin.members()} set credit = {credit} where id = {id}")
   }
 
-  for id, line in after.lines {
-    if line == before.lines[id] { continue }
-    tx.must_change("""
-      update {admin.call_lines()}
-      set paid = {line.paid}, returned = {line.returned}, released = {line.released},
-        is_defaulted = {line.is_defaulted}
-      where id = {id}
-      """)
-  }
-
+  save(admin, edit tx, after.lines.values().filter(line => line != before.lines[line.id]))
   after
+}
+
+// Postgres prepares all of a table's rules for each statement, so one for each line would be slow.
+// Each line searches its statement's lists, so those are kept short.
+fn save(admin: Admin, edit tx: Tx, changed: [Line]) {
+  for lines in changed.chunks(100) {
+    ids = lines.map(line => line.id)
+    count = tx.execute_and_count("""
+      update {admin.call_lines()}
+      set paid = ({lines.map(line => line.paid)}::numeric[])[array_position({ids}::bigint[], id)],
+        returned = ({lines.map(line => line.returned)}::numeric[])[array_position({ids}::bigint[], id)],
+        released = ({lines.map(line => line.released)}::numeric[])[array_position({ids}::bigint[], id)],
+        is_defaulted = id = any({lines.filter(line => line.is_defaulted).map(line => line.id)})
+      where id = any({ids})
+      """)
+
+    if count != ids.size { panic("these lines were loaded in this transaction") }
+  }
 }
 
 // Uses members' credit to pay lines that have just become payable.
