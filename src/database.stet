@@ -244,5 +244,65 @@ pub Migrations is db.Schema {
           add check (num_nonnulls(invoice_line_id, call_line_id) = 1)
         """,
     ),
+    db.step(
+      "index_lines_in_default",
+      """
+        create index concurrently if not exists call_line_in_default on call_line (member_id)
+        where is_defaulted and owed > 0
+        """,
+    ),
+    // Every line above a new line of cover is in default, so nobody covers for itself at any depth.
+    db_rules.on_insert(
+      "cover_is_for_another",
+      "call_line",
+      """
+        not new.is_defaulted and (new.covers_line_id is null or (
+          exists (
+            select 1 from call_line covered
+            where covered.id = new.covers_line_id and covered.is_defaulted
+              and covered.member_id <> new.member_id)
+          and not exists (
+            select 1 from call_line own
+            where own.member_id = new.member_id and own.is_defaulted and own.owed > 0)))
+        """,
+    ),
+    // `cover_makes_default` says how much cover there is, but it accepts none at all. That's only
+    // right if every owner of the segment is in default.
+    db_rules.on_update(
+      "default_is_spread",
+      "call_line",
+      """
+        old.is_defaulted or not new.is_defaulted
+          or exists (select 1 from call_line cover where cover.covers_line_id = new.id)
+          or not exists (
+            select 1 from share where share.segment_id = new.segment_id and not exists (
+              select 1 from call_line own
+              where own.member_id = share.member_id and own.is_defaulted and own.owed > 0))
+        """,
+    ),
+    // Those two are checked when cover is called, and these keep it as it was then.
+    db_rules.on_update(
+      "call_line_keeps_its_terms",
+      "call_line",
+      """
+        (new.call_id, new.member_id, new.segment_id, new.amount, new.covers_line_id)
+            is not distinct from
+            (old.call_id, old.member_id, old.segment_id, old.amount, old.covers_line_id)
+          and new.paid >= old.paid and new.returned >= old.returned and new.released >= old.released
+          and (new.is_defaulted or not old.is_defaulted)
+        """,
+    ),
+    db_rules.on_delete("call_line_is_kept", "call_line", "false"),
+    db_rules.always(
+      "portions_follow_shares",
+      "invoice_line",
+      """
+        not exists (
+          select 1 from portion
+            join share on share.segment_id = portion.segment_id and share.member_id = portion.member_id
+          where portion.invoice_line_id = invoice_line.id
+            and abs(portion.amount * 100 - invoice_line.amount * share.percent) >= 1)
+        """,
+    ),
   ]
 }
