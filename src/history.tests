@@ -1,0 +1,459 @@
+// Random histories, which are played on the server and on the model, and compared at every step.
+import json { Json }
+import keys
+import random
+import time { Date }
+import server/scenarios { Reply }
+import ./api
+import ./model { Action, CallLine, Model, member_ids }
+import ./money { Money }
+import ./scenes { Member, admin, with_server }
+
+with scenarios, Keys, KeyChecks = scenes.test_keys()
+
+// ## Choosing what happens
+// It looks at the model, since blind choices would seldom get as far as a default on cover.
+
+fn any_amount(edit rng: random.Rng) -> Money {
+  Money.units(1 + rng.below(if rng.below(8) == 0 { 5 } else { 9999 }))
+}
+
+// All of it, a cent too much, or more often a part.
+fn part_of(edit rng: random.Rng, whole: Money) -> Money {
+  match rng.below(6) {
+    0 => max(whole, 0.01)
+    1 => whole + 0.01
+    else => Money.units(1 + rng.below(max(whole.units, 1)))
+  }
+}
+
+fn any_id(edit rng: random.Rng, count: Int) -> Int? {
+  if count == 0 { none } else { 1 + rng.below(count) }
+}
+
+// Returns none if there's nothing to do it to.
+fn choose(edit rng: random.Rng, books: Model) -> Action? {
+  due_on = books.in_days(rng.below(3) / 2)
+  unpaid = books.lines.filter(line => line.owed() > 0)
+  open = List
+    .filled_by(books.disputes.size, i => i + 1)
+    .filter(id => books.disputes[id - 1].status == :open)
+  match rng.below(32) {
+    0 | 1 => :budget(
+      1 + rng.below(4) % 3,
+      if rng.below(6) == 0 { 0 } else { any_amount(edit rng) },
+      due_on,
+    )
+    2 => :close(try any_id(edit rng, books.budget_lines.size))
+    3 | 4 => {
+      var lines = List<(Int, Money)>()
+      for _ in 0..=rng.below(3) {
+        lines.push((try any_id(edit rng, books.budget_lines.size), any_amount(edit rng)))
+      }
+
+      :invoice(lines)
+    }
+    5 => {
+      id = try any_id(edit rng, books.invoice_lines.size)
+      :credit_note(id, part_of(edit rng, books.invoice_lines[id - 1].charged().sum()))
+    }
+    6..=8 => :call(books.in_days(rng.below(2)), due_on)
+    9..=11 => {
+      line = try rng.choice(unpaid.filter(line => line.is_defaulted))
+      :payment(line.member_id, part_of(edit rng, line.owed()))
+    }
+    12..=15 => {
+      member_id = (try rng.choice(unpaid)).member_id
+      :payment(
+        member_id,
+        part_of(edit rng, books.in_paying_order(member_id).sum(line => line.owed())),
+      )
+    }
+    16 => {
+      member_id = 1 + rng.below(5)
+      :payout(member_id, part_of(edit rng, books.credits[member_id - 1]))
+    }
+    17..=19 => :next_day
+    20..=22 => :declare_default((try rng.choice(unpaid)).member_id, due_on)
+    23 | 24 => {
+      id = try any_id(edit rng, books.invoice_lines.size)
+      segment_id = books.budget_lines[books.invoice_lines[id - 1].budget_line_id - 1].segment_id
+      :dispute(
+        try rng.choice(member_ids.filter(each => model.owns(each, segment_id))),
+        :invoice_line(id),
+      )
+    }
+    25..=27 => {
+      wants_cover = rng.below(3) > 0
+      line = try rng.choice(books.lines.filter(line => (line.covers is not none) == wants_cover))
+      :dispute(line.member_id, :call_line(line.id))
+    }
+    28 => :reject(try (rng.choice(open) else any_id(edit rng, books.disputes.size)))
+    else => {
+      id = try rng.choice(open)
+      :invoice_line(line_id) = books.disputes[id - 1].subject else return :uphold(id, none, due_on)
+      credit = part_of(edit rng, books.invoice_lines[line_id - 1].charged().sum())
+      :uphold(id, if rng.below(2) == 0 { credit } else { none }, due_on)
+    }
+  }
+}
+
+fn random_actions(seed: u64, today: Date) -> List<Action> {
+  var rng = random.new(seed), books = Model { today }, actions = List<Action>()
+  for segment_id in 1..=3 {
+    actions.push(:budget(segment_id, any_amount(edit rng), today))
+  }
+
+  actions.extend([:call(today, today), :next_day])
+  for action in actions { _ = books.refusal_of(action) }
+
+  while actions.size < 50 {
+    action = choose(edit rng, books) else continue
+    _ = books.refusal_of(action)
+    actions.push(action)
+  }
+
+  actions
+}
+
+// Names the states that are hard to reach, if this step is in one.
+fn rare_events(before: Model, action: Action, after: Model, refusal: Text?) -> List<Text> {
+  var events = List<Text>()
+  if refusal is some(code) { return [code] }
+  for was in before.lines {
+    covered = before.lines[(was.covers else continue) - 1]
+    now = after.lines[was.id - 1]
+    is_repaid = action is :payment(_, _) and now.returned > was.returned
+    if is_repaid and now.held() > 0 { events.push("cover is partly repaid") }
+    if is_repaid and was.is_defaulted { events.push("cover that's in default is repaid") }
+    if is_repaid and covered.covers is not none { events.push("cover for cover is repaid") }
+    if now != was and before.is_disputed(was) and after.is_disputed(now) {
+      events.push("disputed cover is reduced")
+    }
+
+    if action is :uphold(_, _, _) and now.returned > was.returned {
+      events.push("paid cover is withdrawn")
+    }
+  }
+
+  if action is :reject(_) and after.lines != before.lines { events.push("a rejected line is paid") }
+  if action is :declare_default(_, _) and after.call_count == before.call_count {
+    events.push("nobody can cover")
+  }
+
+  if action is :call(_, _)
+      and before.disputes.any(each => each.status == :open and each.subject is :invoice_line(_)) {
+    events.push("a call is made while a cost is disputed")
+  }
+
+  events
+}
+
+test "the random histories reach the hard states" {
+  var reached = Map<Text, Int>()
+  for seed in 0..100 {
+    var books = Model { today: api.today() }, events = Set<Text>()
+    for action in random_actions(u64(seed), api.today()) {
+      before = copy books
+      refusal = books.refusal_of(action)
+      events.extend(rare_events(before, action, books, refusal))
+    }
+
+    for event in events { reached.increment(event) }
+  }
+
+  expect reached.size == 16 and reached.all((_, histories) => histories >= 3)
+}
+
+// ## Playing it
+
+// The model numbers its calls and disputes without gaps, so these lists have the server's ids.
+data History {
+  books: Model,
+  members: List<Member>,
+  call_ids: List<Int> = [],
+  dispute_ids: List<Int> = [],
+  invoice_ids: List<Int> = [],
+  paid_in: List<Money> = [0, 0, 0, 0, 0],
+  step_count: Int = 0,
+}
+
+fn History.set_up() -> History {
+  members = ["ann", "bo", "cy", "di", "ed"].map(name => scenes.add_member(name))
+  for at, percents in model.shares {
+    owners = member_ids.filter(id => model.owns(id, at + 1)).reversed()
+    expect scenes.post_segment("S{at}", owners.map(id => (id, percents[id - 1]))).status() == 201
+  }
+
+  History { books: Model { today: api.today() }, members }
+}
+
+fn History.send(self, action: Action) -> Reply {
+  reference = "N-{@step_count}"
+  match action {
+    :next_day => {
+      scenes.next_day()
+      admin().get("/healthz")
+    }
+    :budget(segment_id, amount, needed_on) => scenes.post_budget(segment_id, amount, "{needed_on}")
+    :close(id) => admin().post("/budget-lines/{id}/close", "")
+    :invoice(lines) => scenes.post_invoice(reference, lines)
+    :credit_note(id, amount) => scenes.post_credit_note(id, reference, amount)
+    :call(through, due_on) => scenes.post_call("{through}", "{due_on}")
+    :payment(member_id, amount) => scenes.post_transfer("/payments", member_id, amount, reference)
+    :payout(member_id, amount) => scenes.post_transfer("/payouts", member_id, amount, reference)
+    :declare_default(member_id, due_on) => scenes.post_default(@members[member_id - 1], "{due_on}")
+    :dispute(member_id, subject) => match subject {
+      :invoice_line(id) => scenes.post_dispute(@members[member_id - 1].client, "invoice", id)
+      :call_line(id) => scenes.post_dispute(@members[member_id - 1].client, "call", id)
+    }
+    :reject(id) => scenes.post_decision(@dispute_ids[id - 1], "reject")
+    :uphold(id, credit, due_on) => {
+      part = if credit is some(amount) { ",\"credit\":{amount}" } else { "" }
+      scenes.post_decision(@dispute_ids[id - 1], "uphold", ",\"due_on\":\"{due_on}\"{part}")
+    }
+  }
+}
+
+fn History.play(edit self, action: Action) {
+  @step_count += 1
+  reply = @send(action)
+  if @books.refusal_of(action) is some(code) {
+    expect scenes.is_refused(reply, 409, code)
+  } else {
+    expect reply.status() is 200 | 201 | 204
+    match action {
+      :payment(member_id, amount) => @paid_in[member_id - 1] += amount
+      :payout(member_id, amount) => @paid_in[member_id - 1] -= amount
+      :invoice(_) => @invoice_ids.push(reply.int_at("id"))
+      :dispute(_, _) => @dispute_ids.push(reply.int_at("id"))
+      else => {}
+    }
+  }
+
+  if @books.call_count > @call_ids.size {
+    @call_ids.push(admin().get("/calls").int_at("items.{@call_ids.size}.id"))
+    @expect_call(@call_ids.size)
+  }
+
+  for member in @members {
+    expect json.decode_strict<Statement>(scenes.statement(member).body)
+      == statement_of(@books, member.id)
+  }
+}
+
+// ## What the server should show
+
+data Statement is Json {
+  member_id: Int,
+  as_of: Date,
+  credit: Money,
+  unspent: Money,
+  owed: Money,
+  overdue: Money,
+  is_in_default: Bool,
+  segments: List<Account>,
+  unpaid_lines: List<UnpaidLine>,
+}
+
+data Account is Json {
+  segment_id: Int,
+  called: Money,
+  advanced: Money,
+  cost: Money,
+  disputed_cost: Money,
+  unspent: Money,
+  carried_forward: Money,
+  owed: Money,
+  overdue: Money,
+  cover_paid: Money,
+  cover_repaid: Money,
+}
+
+data UnpaidLine is Json {
+  id: Int,
+  segment_id: Int,
+  due_on: Date,
+  owed: Money,
+  is_overdue: Bool,
+  is_disputed: Bool,
+}
+
+fn statement_of(books: Model, member_id: Int) -> Statement {
+  unpaid = books.in_paying_order(member_id)
+  segments =
+    [1, 2, 3].filter(id => model.owns(member_id, id)).map(id => account_of(books, member_id, id))
+  Statement {
+    member_id,
+    as_of: books.today,
+    credit: books.credits[member_id - 1],
+    unspent: segments.sum(account => account.unspent),
+    owed: unpaid.sum(line => line.owed()),
+    overdue: unpaid.filter(line => books.is_overdue(line)).sum(line => line.owed()),
+    is_in_default: books.defaulters().has(member_id),
+    segments,
+    unpaid_lines: unpaid.map(line => UnpaidLine {
+      id: line.id,
+      segment_id: line.segment_id,
+      due_on: line.due_on,
+      owed: line.owed(),
+      is_overdue: books.is_overdue(line),
+      is_disputed: books.is_disputed(line),
+    }),
+  }
+}
+
+fn account_of(books: Model, member_id: Int, segment_id: Int) -> Account {
+  (lines, parts) = (books.lines_of(member_id, segment_id), books.parts(member_id, segment_id))
+  cover = lines.filter(line => line.covers is not none)
+  advanced = lines.filter(line => line.covers is none).sum(line => line.held())
+  cost = parts.sum(part => part.cost)
+  Account {
+    segment_id,
+    called: books.called(member_id, segment_id),
+    advanced,
+    cost,
+    disputed_cost: parts.sum(part => part.disputed),
+    unspent: max(advanced - cost, 0),
+    carried_forward: books.adjustment(member_id, segment_id, 0),
+    owed: lines.sum(line => line.owed()),
+    overdue: lines.filter(line => books.is_overdue(line)).sum(line => line.owed()),
+    cover_paid: cover.sum(line => line.paid),
+    cover_repaid: cover.sum(line => line.returned),
+  }
+}
+
+data ShownLine is Json {
+  id: Int,
+  member_id: Int,
+  segment_id: Int,
+  budget: Money,
+  adjustment: Money,
+  amount: Money,
+  paid: Money,
+  returned: Money,
+  released: Money,
+  owed: Money,
+  covers_line_id: Int?,
+  is_defaulted: Bool,
+}
+
+fn shown(line: CallLine) -> ShownLine {
+  CallLine {
+    id,
+    member_id,
+    segment_id,
+    budget,
+    amount,
+    paid,
+    returned,
+    released,
+    is_defaulted,
+    ..,
+  } = line
+
+  ShownLine {
+    id,
+    member_id,
+    segment_id,
+    budget,
+    amount,
+    paid,
+    returned,
+    released,
+    is_defaulted,
+    adjustment: if line.covers is none { amount - budget } else { 0 },
+    owed: line.owed(),
+    covers_line_id: line.covers,
+  }
+}
+
+// The administrator sees all of a call's lines, and a member sees only its own.
+fn History.expect_call(self, id: Int, member: Member? = none) {
+  lines = @books.lines.filter(
+    line => line.call_id == id and (member is none or member?.id == line.member_id)
+  )
+  reply = (member?.client else admin()).get("/calls/{@call_ids[id - 1]}")
+  if lines.is_empty() {
+    expect reply.status() == 404
+    return
+  }
+
+  expect json.decode_strict<List<ShownLine>>(reply.json_at("lines")) == lines.map(shown)
+  expect scenes.money_at(reply, "total") == lines.sum(line => line.amount)
+  if lines[0].covers is some(covered_id) {
+    expect reply.int_at("defaulter_id") == @books.lines[covered_id - 1].member_id
+  }
+}
+
+fn History.expect_invoices(self) {
+  for id in @invoice_ids {
+    invoice = admin().get("/invoices/{id}")
+    var total = Money(0)
+    for i in 0..invoice.int_at("lines.size") {
+      line = @books.invoice_lines[invoice.int_at("lines.{i}.id") - 1]
+      segment_id = @books.budget_lines[line.budget_line_id - 1].segment_id
+      owners = member_ids.filter(each => model.owns(each, segment_id))
+      path = "lines.{i}.portions"
+      expect scenes.amounts(invoice, path) == owners.map(each => (each, line.portions[each - 1]))
+      expect scenes.amounts(invoice, path, "credited")
+        == owners.map(each => (each, line.credited[each - 1]))
+      total += line.portions.sum()
+    }
+
+    expect scenes.money_at(invoice, "total") == total
+  }
+}
+
+// ## Winding up
+// This checks the outcome without the model's rules for calls and cover, in case those are wrong
+// too.
+
+fn History.wind_up(edit self) {
+  for id in 1..=@books.disputes.size {
+    if @books.disputes[id - 1].status == :open { @play(:reject(id)) }
+  }
+
+  for id in 1..=@books.budget_lines.size {
+    if not @books.budget_lines[id - 1].is_closed { @play(:close(id)) }
+  }
+
+  @play(:call(@books.today, @books.today))
+  for member_id in member_ids {
+    owed = scenes.money_at(scenes.statement(@members[member_id - 1]), "owed")
+    if owed > 0 { @play(:payment(member_id, owed)) }
+  }
+}
+
+fn History.expect_only_own_costs(self, member: Member) {
+  last = json.decode<Statement>(scenes.statement(member).body)
+  expect last.owed == 0 and last.overdue == 0
+  var accounted_for = last.credit
+  for account in last.segments {
+    cost = @books.parts(member.id, account.segment_id).sum(part => part.cost)
+    expect account.advanced == cost + account.unspent
+      and account.carried_forward == -account.unspent
+    expect account.cover_paid == account.cover_repaid
+    accounted_for += cost + account.unspent
+  }
+
+  expect accounted_for == @paid_in[member.id - 1]
+}
+
+test "the server agrees with the model, and in the end each member has paid its own costs and no cover" (
+  seed: u64,
+) {
+  set_time_limit(120s)
+  with_server(() => {
+    var history = History.set_up()
+    for action in random_actions(seed, history.books.today) { history.play(action) }
+    history.expect_invoices()
+    for id in 1..=history.call_ids.size {
+      history.expect_call(id)
+      for member in history.members { history.expect_call(id, member) }
+    }
+
+    history.wind_up()
+    for member in history.members { history.expect_only_own_costs(member) }
+  })
+}
