@@ -109,26 +109,123 @@ test "a repayment to a member who has since defaulted goes on to those who cover
 }
 
 // ## Random histories
-// Five members own one segment, and each owes one line. They pay and default in any order.
+// Five members own one segment, and each starts with one line. They're called for more, and pay,
+// dispute and default in any order.
 
 type MemberId = Int where 1 <= it <= 5
 type Cents = Int where 1 <= it <= 400
-type Step = pays(MemberId, Cents) | defaults(MemberId) | is_paid_out(MemberId)
+type DueDay = Int where 1 <= it <= 3
 
-fn with_default(take ledger: Ledger, member_id: Int) -> Ledger {
-  ledger.declare_default(member_id, march(2))
+// A step about a line takes a number, which picks one of the lines that it could apply to.
+type Step =
+  | is_called(MemberId, Cents, DueDay)
+  | pays(MemberId, Cents)
+  | defaults(MemberId)
+  | is_paid_out(MemberId)
+  | disputes(u8)
+  | is_rejected(u8)
+  | is_upheld(u8)
+
+// It counts from the latest, which are the likeliest to be cover.
+fn pick(lines: [Line], number: u8) -> Line? {
+  if lines.is_empty() { none } else { lines[lines.size - 1 - Int(number) % lines.size] }
+}
+
+fn Ledger.with_line(edit self, changed: Line) {
+  var lines = copy @lines
+  lines[changed.id] = changed
+  self = Ledger.new(@credits, lines.values())
+}
+
+// Returns false if every owner is excused.
+fn Ledger.call_for_cover(edit self, id: Int, amount: Money, excused: Set<Int>) -> Bool {
   shares = [35, 25, 20, 13, 7].map(percent => Percent(percent))
   owners = List.filled_by(5, i => Share { member_id: i + 1, percent: shares[i] })
-  var lines = ledger.lines.values()
-  for unpaid in ledger.lines_to_cover(member_id) {
-    for portion in money.apportion_without(unpaid.owed(), owners, ledger.defaulters()) {
-      lines.push(cover(lines.size + 1, portion.member_id, portion.amount, of: unpaid.id))
+  portions = money.apportion_without(amount, owners, excused)
+  for portion in portions {
+    @with_line(cover(@lines.size + 1, portion.member_id, portion.amount, of: id))
+  }
+
+  not portions.is_empty()
+}
+
+// Returns false if it's cover that nobody can take over.
+fn Ledger.uphold(edit self, disputed: Line) -> Bool {
+  amount = disputed.owed() + disputed.held()
+  if disputed.covers_line_id is some(id) and amount > 0 {
+    if not @call_for_cover(id, amount, @defaulters().union(Set.of([disputed.member_id]))) {
+      return false
     }
   }
 
-  var covered = Ledger.new(ledger.credits, lines)
-  covered.settle()
-  covered
+  @withdraw(disputed.id)
+  @with_line(Line { ..@lines[disputed.id], is_disputed: false })
+  true
+}
+
+// What each member has paid in, and what its own lines have asked for.
+data Tally {
+  ledger: Ledger,
+  spent: List<Money> = [0, 0, 0, 0, 0],
+  called: List<Money> = [0, 0, 0, 0, 0],
+}
+
+fn Tally.take_step(edit self, step: Step) {
+  lines = @ledger.lines.values()
+  disputed = lines.filter(each => each.is_disputed)
+  match step {
+    :is_called(member_id, cents, due_day) => {
+      @ledger.with_line(line(lines.size + 1, member_id, Money.units(cents), due_day))
+      @called[member_id - 1] += Money.units(cents)
+    }
+    :pays(member_id, cents) => @pay(member_id, Money.units(cents))
+    :defaults(member_id) => {
+      @ledger.declare_default(member_id, march(3))
+      for unpaid in @ledger.lines_to_cover(member_id) {
+        _ = @ledger.call_for_cover(unpaid.id, unpaid.owed(), @ledger.defaulters())
+      }
+    }
+    :is_paid_out(member_id) => {
+      credit = @ledger.credits[member_id]
+      if credit > 0 and @ledger.pay_out(member_id, credit) { @spent[member_id - 1] -= credit }
+    }
+    :disputes(number) => if pick(lines.filter(each => not each.is_defaulted), number)
+        is some(chosen) {
+      @ledger.with_line(Line { ..chosen, is_disputed: true })
+    }
+    :is_rejected(number) => if pick(disputed, number) is some(chosen) {
+      @ledger.with_line(Line { ..chosen, is_disputed: false })
+    }
+    :is_upheld(number) => if pick(disputed, number) is some(chosen) {
+      if @ledger.uphold(chosen) and chosen.covers_line_id is none {
+        @called[chosen.member_id - 1] -= chosen.owed() + chosen.held()
+      }
+    }
+  }
+
+  @settle()
+}
+
+fn Tally.pay(edit self, member_id: Int, amount: Money) {
+  @ledger.receive(member_id, amount)
+  @spent[member_id - 1] += amount
+}
+
+// No line is paid while it's disputed, or ahead of one of its member's that's due sooner.
+fn Tally.settle(edit self) {
+  before = copy @ledger
+  @ledger.settle()
+  expect_in_order(@ledger)
+  for id, paid in @ledger.lines {
+    if paid.paid == before.lines[id].paid { continue }
+    expect not paid.is_disputed
+    expect @ledger.lines.all((_, other) => {
+      other.member_id != paid.member_id
+        or other.is_disputed
+        or other.owed() == 0
+        or (other.due_on, other.id) >= (paid.due_on, id)
+    })
+  }
 }
 
 fn is_under(ledger: Ledger, lower: Line, id: Int) -> Bool {
@@ -159,7 +256,7 @@ fn expect_fair_repayment(before: Ledger, unpaid: Line, amount: Money) {
 
 fn expect_in_order(ledger: Ledger) {
   for id, each in ledger.lines {
-    expect each.owed() == 0 or ledger.credits[each.member_id] == 0
+    expect each.owed() == 0 or each.is_disputed or ledger.credits[each.member_id] == 0
     under = ledger.lines.values().filter(other => other.covers_line_id == id)
     expect under.is_empty() or under.sum(other => other.owed() + other.held()) == each.owed()
     if each.owed() > 0 and not under.is_empty() {
@@ -168,35 +265,53 @@ fn expect_in_order(ledger: Ledger) {
   }
 }
 
-test "once everyone has paid, each has paid just its own line" (steps: List<Step>) {
-  amounts = List.filled_by(5, i => Money.units(701 - i * 97))
-  var ledger = Ledger.new(
-    Map.of_pairs(List.filled_by(5, i => (i + 1, Money(0)))),
-    List.filled_by(5, i => line(i + 1, i + 1, amounts[i])),
-  )
-
-  var spent = List.filled(5, Money(0))
-  for step in steps {
-    match step {
-      :pays(member_id, cents) => {
-        ledger.take_payment(member_id, Money.units(cents))
-        spent[member_id - 1] += Money.units(cents)
-      }
-      :defaults(member_id) => ledger = with_default(ledger, member_id)
-      :is_paid_out(member_id) => {
-        credit = ledger.credits[member_id]
-        if credit > 0 and ledger.pay_out(member_id, credit) { spent[member_id - 1] -= credit }
-      }
-    }
-
-    expect_in_order(ledger)
+fn expect_own_lines_paid_in_the_end(steps: [Step]) {
+  var tally = Tally {
+    ledger: Ledger.new(Map.of_pairs(List.filled_by(5, i => (i + 1, Money(0)))), []),
   }
 
+  for i in 0..5 {
+    tally.ledger.with_line(line(i + 1, i + 1, Money.units(701 - i * 97)))
+    tally.called[i] = Money.units(701 - i * 97)
+  }
+
+  for step in steps { tally.take_step(step) }
+  while tally.ledger.lines.any((_, each) => each.is_disputed) { tally.take_step(:is_rejected(0)) }
   for member_id in 1..=5 {
-    ledger.take_payment(member_id, 100)
-    expect_in_order(ledger)
+    tally.pay(member_id, tally.called.sum() + 1)
+    tally.settle()
   }
 
-  expect ledger.owed().all(owed => owed == 0)
-  for i in 0..5 { expect spent[i] + 100 - ledger.credits[i + 1] == amounts[i] }
+  expect tally.ledger.owed().all(owed => owed == 0)
+  for i in 0..5 {
+    expect tally.spent[i] - tally.ledger.credits[i + 1] == tally.called[i]
+  }
+}
+
+test "once everyone has paid, each has paid just its own lines" (steps: List<Step>) {
+  expect_own_lines_paid_in_the_end(steps)
+}
+
+// Member 1 has two lines in default. Member 2 has paid some cover, and member 3 is in default on
+// its own.
+test "that's so after a default on cover too" (steps: List<Step>) {
+  opening: List<Step> = [
+    :is_called(1, 400, 2),
+    :defaults(1),
+    :pays(2, 400),
+    :pays(2, 400),
+    :defaults(3),
+    :disputes(0),
+  ]
+  expect_own_lines_paid_in_the_end(opening + steps)
+}
+
+test "and after paid cover is disputed, partly repaid and withdrawn" {
+  expect_own_lines_paid_in_the_end([
+    :defaults(1),
+    :pays(5, 350),
+    :disputes(0),
+    :pays(1, 20),
+    :is_upheld(0),
+  ])
 }
