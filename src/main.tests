@@ -4,7 +4,7 @@ import keys
 import server/access_test { Customer }
 import server/request_search
 import server/scenarios
-import ./scenes { admin, statement, with_server }
+import ./scenes { admin, statement, with_long_ids }
 
 with scenarios, Keys, KeyChecks = scenes.test_keys()
 
@@ -47,7 +47,7 @@ fn set_up_member(name: Str) -> Customer {
 // This finds each route by itself, including any that's added later.
 test "each route keeps members apart" {
   set_time_limit(5m)
-  access_test.run(with_server, set_up_member)
+  access_test.run(with_long_ids, set_up_member)
 }
 
 // A search takes about 20 s, so all 128 of the library's seeds would make the tests too slow.
@@ -55,5 +55,5 @@ type SearchSeed = request_search.Seed where it < 16
 
 test "no request gets a 500" (seed: SearchSeed) {
   set_time_limit(5m)
-  request_search.run(with_server, seed, set_up_member, requests: 250)
+  request_search.run(with_long_ids, seed, set_up_member, requests: 250)
 }

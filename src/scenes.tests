@@ -2,6 +2,7 @@
 // network. The clock starts on 2027-03-01.
 import json { Json }
 import keys { FakeKeys }
+import sql
 import server/db { Schema }
 import server/scenarios { Reply, TestClient, as_user }
 import server/test_db
@@ -18,6 +19,17 @@ pub fn test_keys() -> FakeKeys {
 }
 
 pub fn with_server(scene: fn()) { test_db.run(main.main, database.Migrations.steps, scene) }
+
+// The access test knows a record by its id only if that's long, and a call or a statement has no
+// text to know it by. Each table's ids start far from the others'.
+pub fn with_long_ids(scene: fn()) {
+  start_ids: Sql = """
+    select setval(oid, 100000000000 * (10 + rank() over (order by relname)))
+    from pg_class where relkind = 'S' and relname like '%_id_seq' and relname not like 'st_%'
+    """
+
+  test_db.run(main.main, database.Migrations.steps, inserts: [start_ids], scene)
+}
 
 fn with_token(name: Str, token: Str) -> TestClient {
   as_user(name).with_header("authorization", "Bearer {token}")
