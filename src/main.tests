@@ -8,8 +8,9 @@ import ./scenes { admin, statement, with_long_ids }
 
 with scenarios, Keys, KeyChecks = scenes.test_keys()
 
-// Each customer is a member with a segment of its own, and one of every kind of record.
-fn set_up_member(name: Str) -> Customer {
+// Each customer is a member with a segment of its own, and one of every kind of record. A default
+// takes a day, which the access test would see as one customer changing another's statement.
+fn set_up_member(name: Str, has_default: Bool) -> Customer {
   (member, partner) = (scenes.add_member(name), scenes.add_member("partner of {name}"))
   segment_id =
     scenes.post_segment(name, [(member.id, 60), (partner.id, 40)], "landing_station").int_at("id")
@@ -23,6 +24,19 @@ fn set_up_member(name: Str) -> Customer {
     "reject",
   )
   _ = scenes.dispute(member, "call", call_line_id)
+  _ = (scenes.pay(member, 500), scenes.post_transfer("/payouts", member.id, 1, name))
+
+  // A line can be disputed only once, so these leave some for the request search.
+  for _ in 0..3 { _ = (scenes.budget(segment_id, 10), scenes.call()) }
+  if has_default {
+    scenarios.move_clock(24h)
+    _ = scenes.post_default(partner, due_on: "2040-01-01")
+
+    // The search can only repeat that if its date is still ahead, and more is overdue.
+    _ = (scenes.budget(segment_id, 10), scenes.call())
+    scenarios.move_clock(24h)
+  }
+
   _ = statement(member)
 
   Customer {
@@ -47,7 +61,7 @@ fn set_up_member(name: Str) -> Customer {
 // This finds each route by itself, including any that's added later.
 test "each route keeps members apart" {
   set_time_limit(5m)
-  access_test.run(with_long_ids, set_up_member)
+  access_test.run(with_long_ids, name => set_up_member(name, has_default: false))
 }
 
 // A search takes about 20 s, so all 128 of the library's seeds would make the tests too slow.
@@ -55,5 +69,10 @@ type SearchSeed = request_search.Seed where it < 16
 
 test "no request gets a 500" (seed: SearchSeed) {
   set_time_limit(5m)
-  request_search.run(with_long_ids, seed, set_up_member, requests: 250)
+  request_search.run(
+    with_long_ids,
+    seed,
+    name => set_up_member(name, has_default: true),
+    requests: 250,
+  )
 }
