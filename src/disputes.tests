@@ -112,3 +112,24 @@ test "cover that's withdrawn goes to the remaining owners, and a default can't b
     expect figures(statement(cable.ann), "credit owed") == [0, 0]
   })
 }
+
+test "of a line's dispute and its default at once, only one takes effect" {
+  with_server(() => {
+    cable = scenes.set_up_cable()
+    _ = budget(cable.trunk, 1000)
+    line = call().int_at("lines.2.id")
+    scenes.next_day()
+    statuses = simulate(only: [], () => tasks.map_index(2, i => {
+      if i == 0 {
+        post_dispute(cable.cy.client, "call", line).status()
+      } else {
+        scenes.post_default(cable.cy).status()
+      }
+    }))
+
+    expect statuses.sorted() == [201, 409]
+    is_disputed = statuses[0] == 201
+    expect figures(statement(cable.cy), "owed overdue") == [200, if is_disputed { 0 } else { 200 }]
+    expect figures(statement(cable.ann), "owed") == [if is_disputed { 500 } else { 625 }]
+  })
+}
