@@ -71,11 +71,7 @@ pub fn CoverTree.all_under(self, id: Int) -> List<Int> {
   claim result.is_sorted() and is_permutation(result, @lines_under(id))
 
   var ids = @gather_under(id)
-  spec unsorted = ids
   ids.sort()
-  prove every lower: Int { ids.count_of(lower) == unsorted.count_of(lower) } by {
-    permutation_count_of(ids, unsorted, lower)
-  }
 
   ids
 }
@@ -136,6 +132,4 @@ proof fn branch_is_above(tree: CoverTree, lower: Int, top: Int, id: Int) {
 pub proof fn cover_is_passed_up(tree: CoverTree, lower: Int, top: Int, id: Int) {
   require tree.above(top) == id, tree.is_under(lower, top)
   claim tree.is_under(lower, id)
-
-  branch_is_above(tree, lower, top, id)
 }

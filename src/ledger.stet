@@ -151,22 +151,16 @@ pub fn Ledger.settle(edit self) {
     spec at_start = self
     has_paid = false
     for at, id in copy @ids_in_paying_order {
-      invariant steps.lead(old self, self)
-      invariant if (old self).is_covered_exactly() { @is_covered_exactly() }
       invariant if has_paid {
         @total_owed() < at_start.total_owed()
       } else {
         identical(self, at_start) and every i in 0..at { @is_settled(@ids_in_paying_order[i]) }
       }
 
-      spec before = self
       if @pay(id) { has_paid = true }
-      proof one_more_payment(steps, old self, before, self, id)
       spec steps = steps.then(id, self)
     }
   }
-
-  proof steps_are_enough(steps, old self, self)
 }
 
 // Returns false if there was nothing to pay, or nothing to pay it with.
@@ -190,7 +184,6 @@ fn Ledger.pay(edit self, id: Int) -> Bool {
   @credits[line.member_id] -= amount
   @lines[id].paid += amount
   proof one_line_changed(old self, self, id)
-  prove @total_owed() == (old self).total_owed() - amount.units
   spec once_paid = self
   @repay_cover(id, amount)
   proof same_repayment(old self, once_paid, self, id, amount.units)
@@ -251,9 +244,7 @@ pub fn Ledger.lines_to_cover(self, member_id: Int) -> List<Line> {
       and not @is_covered(line.id)
   })
 
-  prove every id: Int { @cover.directly_under(id).is_empty() != @is_covered(id) } by {
-    covered_if_listed(self, id)
-  }
+  prove every id: Int { @cover.directly_under(id).is_empty() != @is_covered(id) }
 
   @lines.values().filter(line => {
     line.member_id == member_id

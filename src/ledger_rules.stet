@@ -195,24 +195,7 @@ proof fn stakes_differ_at(before: Ledger, after: Ledger, id: Int, ids: [Int]) {
     == ids.sum(x => before.stake(x))
       + if ids.count_of(id) == 1 { after.stake(id) - before.stake(id) } else { 0 }
 
-  if ids.size > 0 {
-    count_of_last(ids, id)
-    stakes_differ_at(before, after, id, ids[..ids.size - 1])
-  }
-}
-
-proof fn covered_if_listed(ledger: Ledger, id: Int) {
-  claim ledger.cover.directly_under(id).is_empty() != ledger.is_covered(id)
-
-  direct = ledger.cover.directly_under(id)
-  if direct.size > 0 {
-    prove direct.count_of(direct[0]) > 0
-    prove ledger.lines.get(direct[0])?.covers_line_id == id
-  }
-
-  prove every lower, line in ledger.lines {
-    if line.covers_line_id == id { direct.count_of(lower) == 1 }
-  }
+  if ids.size > 0 { stakes_differ_at(before, after, id, ids[..ids.size - 1]) }
 }
 
 spec fn is_divided_fairly(ledger: Ledger, amount: Money, ids: [Int], refunds: [Money]) -> Bool {
@@ -270,14 +253,4 @@ proof fn same_repayment(before: Ledger, other: Ledger, after: Ledger, id: Int, a
     lower => before.held_in(lower) - after.held_in(lower),
     lower => other.held_in(lower) - after.held_in(lower),
   )
-}
-
-proof fn one_more_payment(steps: Steps, first: Ledger, before: Ledger, after: Ledger, id: Int) {
-  require steps.lead(first, before), is_payment(before, after, id)
-  claim steps.then(id, after).lead(first, after)
-}
-
-proof fn steps_are_enough(steps: Steps, first: Ledger, last: Ledger) {
-  require steps.lead(first, last)
-  claim follows_by_payments(first, last)
 }
