@@ -81,6 +81,10 @@ fn divide(line: Line, amount: Money, shares: [Share], excused: Set<Int>) -> List
       }
   }
 
+  // No owner is left out or asked twice, though a part of zero needs no line.
+  claim result.map(cover => cover.portion)
+    == money.apportion_without(amount, shares, excused).filter(portion => portion.amount > 0)
+
   money.apportion_without(amount, shares, excused)
     .filter(portion => portion.amount > 0)
     .map(portion => Cover { covers_line_id: line.id, segment_id: line.segment_id, portion })

@@ -106,6 +106,7 @@ spec fn Ledger.funds(self, member_id: Int) -> Int {
 
 pub fn Ledger.receive(edit self, member_id: Int, amount: Money) {
   require amount > 0
+  claim identical(@lines, old @lines)
   claim every member: Int {
     @funds(member) == (old self).funds(member) + if member == member_id { amount.units } else { 0 }
   }
@@ -117,6 +118,7 @@ pub fn Ledger.receive(edit self, member_id: Int, amount: Money) {
 pub fn Ledger.pay_out(edit self, member_id: Int, amount: Money) -> Bool {
   require amount > 0
   claim result == (amount <= (old @credits)[member_id])
+  claim identical(@lines, old @lines)
   claim every member: Int {
     @funds(member)
       == (old self).funds(member) - if result and member == member_id { amount.units } else { 0 }
@@ -265,12 +267,14 @@ fn Ledger.repay_cover(edit self, id: Int, amount: Money) {
   claim is_repayment(old self, self, id, amount.units)
   claim changes_only_cover(old self, self, id)
   claim @total_owed() <= (old self).total_owed()
-  spec is_due = every other: Int {
+
+  // If all cover was exact until this line was paid, it's exact again.
+  spec was_exact = every other: Int {
     (old self).excess(other)
       == if other == id and (old self).has_cover(id) { amount.units } else { 0 }
   }
 
-  claim if is_due { @is_covered_exactly() }
+  claim if was_exact { @is_covered_exactly() }
   claim terminates
 
   cover_ids = @cover.all_under(id)
@@ -307,7 +311,7 @@ fn Ledger.repay_cover(edit self, id: Int, amount: Money) {
     if @cover.is_under(lower, id) { cover_ids.has(lower) }
   }
 
-  prove if is_due { @awaits_release(id, (amount - refunds.sum()).units) }
+  prove if was_exact { @awaits_release(id, (amount - refunds.sum()).units) }
   @release_cover(id, amount - refunds.sum())
   proof repaid_in_proportion(old self, self, id, amount, cover_ids, refunds)
 }
@@ -360,21 +364,21 @@ fn Ledger.release_cover(edit self, id: Int, amount: Money) {
 
   cover_ids = copy @cover.directly_under(id)
   parts = money.pay_off(amount, cover_ids.map(cover_id => @lines[cover_id].owed()))
-  spec is_due = @awaits_release(id, amount.units)
+  spec was_exact = @awaits_release(id, amount.units)
   prove every cover_id in cover_ids {
     @cover.above(cover_id) == id and @cover.is_under(cover_id, id)
   }
 
-  prove if is_due and amount > 0 {
+  prove if was_exact and amount > 0 {
     cover_ids.sum(cover_id => @stake(cover_id)) == cover_ids.sum(cover_id => @owed_on(cover_id))
   }
 
-  prove if is_due and @has_cover(id) { parts.sum() == amount }
+  prove if was_exact and @has_cover(id) { parts.sum() == amount }
   for i, cover_id in cover_ids {
     invariant changes_only_cover(old self, self, id)
     invariant @total_owed() <= (old self).total_owed()
     invariant every other: Int { @held_in(other) == (old self).held_in(other) }
-    invariant if is_due {
+    invariant if was_exact {
       every other: Int {
         @excess(other)
           == (old self).excess(other) - if other == id { parts[..i].sum().units } else { 0 }
@@ -390,7 +394,7 @@ fn Ledger.release_cover(edit self, id: Int, amount: Money) {
 
     prove 0 <= parts[i] <= amount
     @release(cover_id, parts[i])
-    prove if is_due { @awaits_release(cover_id, parts[i].units) }
+    prove if was_exact { @awaits_release(cover_id, parts[i].units) }
 
     // allow(deep-input): each level is another of the segment's owners, who are at most 200
     @release_cover(cover_id, parts[i])
