@@ -5,6 +5,7 @@ SPEC.md is a short brief. These are the answers that the program gives until the
 
 - **When is an unspent advance carried forward?** Once the administrator closes its budget line. Calls go out before the last period's invoices are all in, so giving it back sooner would leave nothing to pay them with. An overrun goes on the next call at once.
 - **Who "covered" a default: those who were asked, or those who paid?** Those who paid. They get the defaulter's money first, and only what's left reduces the cover that was asked for and never paid.
+- **Is a repayment's proportion kept for each payment, or over all of them?** For each payment, to within a cent. Many payments of a cent or two favor whoever has most in the cover, until the debt is paid and everyone has all of it back. Credit notes round in the same way.
 - **What if a segment has no other owner who can cover?** The line stays uncovered, since nobody else may be charged for that segment.
 - **Can shares change hands?** No. A segment's shares are fixed when it's entered.
 - **Can a recorded payment be reversed?** No. Only the part that's still credit can be taken back, as a payout.
@@ -22,7 +23,7 @@ SPEC.md is a short brief. These are the answers that the program gives until the
 7. No other member sees my account, or disputes a line in my name.
 
 ## Other rules
-- An odd cent goes to whoever lost most in rounding down, and in a tie to the member who was added first, or in a repayment, to the earlier cover.
+- An odd cent goes to whoever lost most in rounding down, and in a tie to the member who was added first, or in a repayment, to the cover that was called first.
 - A call's line is never negative. A surplus that's larger than the new budget lasts for several calls.
 - A call is adjusted by what was called before, and not by what was paid. An unpaid line stays owed on its own call, even if its budget turns out not to be needed.
 - A budget line that's closed before it's called is never called. An invoice is still accepted on a closed line, or on one that hasn't been called, and its cost goes on the next call.

@@ -68,16 +68,27 @@ A statement has the member's `credit`, its `unpaid_lines`, and totals of what's 
 | `cover_paid`, `cover_repaid` | What it has paid for defaulters, and how much of that has come back |
 
 ## What's proved, checked and tested
-**Proved,** for the arithmetic on any amounts:
-- When an amount is divided by shares, the portions add up to it exactly, go only to those shares' holders, and are each less than a cent from the exact share.
-- Cover goes only to holders who aren't excused, and adds up to the amount being spread unless they all are.
-- A repayment is divided in proportion to the amounts put in, to within a cent, and none gets back more than it put in. Finding the cover that a payment repays is only tested.
-- A call brings a member's advances in a segment up to its undisputed costs and open budgets, and never asks for more than its costs and open budgets need. Adding those up from the database is only tested.
-- A member's money in the ledger changes only by its own payments and payouts, whatever is paid, repaid, withdrawn or defaulted on. A payout is refused exactly when it's over the member's credit.
-- A line that's paid, disputed or not yet late isn't put in default, and a default forgives nothing.
+**Proved,** of the arithmetic and the ledger, for any amounts. The proofs cover calls that return: one that panics, as on an overflow, saves nothing. None of them sees the database or a reply, so loading rows, saving them and showing them are only tested.
 
-**Checked by Postgres at every commit:** a portion or a call's line belongs to an owner of its segment. Portions add up to their line, and lines to their invoice. A covered line's cover equals what's still owed on it. A member's credit and paid lines add up to its transfers. An invoice or a bank reference is entered once.
+| Rule in NOTES.md | What's proved | Where the proof stops |
+|-|-|-|
+| 1, 2 | When an amount is divided by shares, the portions add up to it exactly, go only to those shares' holders, and are each less than a cent from the exact share. | Finding the segment's shares, and who gets an odd cent, are only tested. |
+| 3 | A call brings a member's advances in a segment up to its undisputed costs and open budgets, and never asks for more than its costs and open budgets need. A disputed cost adds nothing to a call, and takes nothing off one. A second call with no new budget asks for nothing. | Adding up the advances, costs and budgets is only tested. |
+| 4 | A declaration marks all of that member's overdue lines and no others, and forgives nothing. The lines that it finds to spread are exactly the member's lines in default that have no cover. Each is divided in full among the owners who aren't excused, by their shares to within a cent, unless they all are. | That the routes spread each of those lines, and excuse the right owners, is tested, and partly checked by Postgres. |
+| 5 | What's paid on a line goes back to those whose money is in its cover, at any depth, until they have all of it. Each gets its proportion of that payment to within a cent, and never more than it put in. No line outside that cover changes. Settling does nothing but make such payments, always ends, and leaves nobody with both credit and an undisputed line to pay. | The cent is for each payment and each line of cover, so rounding can add up over many tiny payments. Which line is paid first, and how cover that was never paid is let off among its owners, are only tested. |
+| 4, 5 | If cover equals what's owed on the line that it covers, it still does after settling. So once that line is paid, nobody is out of pocket for it or still asked to cover it. | Postgres checks that it's equal to begin with. Passing on withdrawn cover is only tested. |
+| 6 | A member's money in the ledger changes only by its own payments and payouts, whatever is paid, repaid, withdrawn or defaulted on. A payout is refused exactly when it's over the member's credit. | Recording a transfer or an invoice once is left to Postgres. |
 
-**Only tested:** who may see and do what, the order in which lines are paid, who is excused from cover, credit notes, disputes, statements, and retried or simultaneous requests. Random histories are wound up to check that each member ends by paying its own costs and no cover. test/large.py runs two copies of the built server with 40 members on 25 segments.
+**Checked by Postgres at every commit:**
+- A portion or a call's line belongs to an owner of its segment, and a share is never updated.
+- Portions add up to their line, and lines to their invoice. Each portion is less than a cent from its share, before any credit note.
+- A line that's put in default gets cover, unless every owner of its segment is in default. Cover is only for a line that was declared in default, and isn't asked of a member who's in default. A covered line's cover equals what's still owed on it.
+- A call's line is never deleted, and keeps its member, its amount and what it covers.
+- A member's credit and paid lines add up to its transfers. An invoice or a bank reference is entered once.
 
-Writes that move money take turns, and each reads all the unpaid lines. With 200 members on each of 200 segments, a payment took about 0.3 s and the slowest request 7 s, but 16 payments at once made some get a 503.
+**Only tested:**
+- Rule 7, and who may do what. Every route is tried as another member. Three scenes are also played in two worlds, to see that no reply to another member depends on my payment, on my paying cover or on which line I dispute. Ids are in sequence, so their gaps do tell how many records the others have, and those who cover for me learn of my default and my repayments.
+- Credit notes, disputes and statements. Random histories are played on the server and on a plain model, src/model.tests, and every statement is compared at each step. They're then wound up, to check that each member ends by paying its own costs and no cover.
+- Retried and simultaneous requests, and that a valid request is accepted. test/large.py runs two copies of the built server with 40 members on 25 segments.
+
+Writes that move money take turns, and each reads all the unpaid lines. With 200 members on each of 200 segments, a payment took about 0.2 s and the slowest request 5 s, but 16 payments at once made some get a 503.
