@@ -50,3 +50,13 @@ test "an invoice with a bad line or total leaves nothing behind" {
     expect admin().get("/invoices").json_at("items") == "[]"
   })
 }
+
+test "an invoice isn't charged again when its reference is pasted with a no-break space" {
+  with_server(() => {
+    cable = scenes.set_up_cable()
+    ship = budget(cable.trunk, 0)
+    expect post_invoice("INV 17", [(ship, 100)]).status() == 201
+    expect is_refused(post_invoice("INV\u{a0}17", [(ship, 100)]), 409, "duplicate_invoice")
+    expect scenes.figures(scenes.statement(cable.ann), "cost", "segments.0.") == [50]
+  })
+}
