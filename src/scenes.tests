@@ -82,9 +82,14 @@ pub fn close(budget_line_id: Int) {
 data SentLine is Json { budget_line_id: Int, description: Text = "Splice", amount: Money }
 
 // Each line is a budget line's id and an amount.
-pub fn post_invoice(reference: Str, lines: [(Int, Money)], total: Money? = none) -> Reply {
+pub fn post_invoice(
+  reference: Str,
+  lines: [(Int, Money)],
+  total: Money? = none,
+  supplier: Str = "Deep Marine",
+) -> Reply {
   body = json.object()
-    .put("supplier", "Deep Marine")
+    .put("supplier", supplier)
     .put("reference", reference)
     .put("issued_on", "2027-03-01")
     .put("total", total else lines.sum(((_, amount)) => amount))
