@@ -40,4 +40,4 @@ SPEC.md is a short brief. These are the answers that the program gives until the
 - When a call's line is withdrawn, what was paid on it goes back to credit. The next call asks again for whatever the segment still needs from that member, so a wrong budget line has to be closed too.
 - A dispute about cover can't be upheld if no other owner can take that cover over.
 - A credit note is divided in proportion to what each member is still charged for the line.
-- Suppliers' names and all references are compared without regard to case.
+- Suppliers' names and all references are compared without regard to case, to characters that don't show, to how wide a space between words is, or to the kind of dash or apostrophe.

@@ -8,3 +8,6 @@ limits src/main.stet
   // One file says which rows a statement can reach, and who counts as what.
   only src/access may use server/tables
   nobody may use db.unchecked
+
+  // One function says when two names are the same.
+  only src/api may use unicode.name_key

@@ -2,7 +2,6 @@
 // an invoice never changes.
 import error
 import json { Json }
-import unicode
 import server/db { Tx }
 import server/http { Created }
 import server/verbs { Verbs }
@@ -31,7 +30,7 @@ pub fn credit(admin: Admin, edit tx: Tx, line_id: Int, reference: Str, amount: M
   if charged.is_empty() { fail error.not_found() }
   added = tx.execute_one<Added>("""
     insert into {admin.credit_notes()} (invoice_line_id, reference, reference_key, amount)
-    values ({line_id}, {reference}, {unicode.name_key(reference)}, {amount})
+    values ({line_id}, {reference}, {api.key_of(reference)}, {amount})
     on conflict do nothing returning id
     """)
     else fail error.conflict("that credit note has been entered", code: "duplicate_reference")

@@ -304,5 +304,37 @@ pub Migrations is db.Schema {
             and abs(portion.amount * 100 - invoice_line.amount * share.percent) >= 1)
         """,
     ),
+    // Brings stored keys up to `api.key_of`. If something was entered twice, both rows stay, and
+    // one of them has the key that refuses a third.
+    db.step(
+      "make_keys_plain",
+      """
+        create function plain_key(text) returns text language sql
+          return replace(btrim(regexp_replace(
+            regexp_replace(
+              translate($1, U&'\\2010\\2011\\2012\\2013\\2014\\2015\\2212\\2018\\2019\\0131', '-------''''i'),
+              U&'[\\0001-\\0008\\000E-\\001F\\007F-\\0084\\0086-\\009F\\00AD\\034F\\061C\\115F\\1160\\17B4'
+                '\\17B5\\180B-\\180F\\200B-\\200F\\202A-\\202E\\2060-\\206F\\3164\\FE00-\\FE0F\\FEFF\\FFA0'
+                '\\FFF0-\\FFF8\\+01BCA0-\\+01BCA3\\+01D173-\\+01D17A\\+0E0000-\\+0E0FFF]',
+              '', 'g'),
+            U&'[\\0009-\\000D \\0085\\00A0\\1680\\2000-\\200A\\2028\\2029\\202F\\205F\\3000]+',
+            ' ', 'g')), U&'i\\0307', 'i');
+        update invoice
+        set supplier_key = plain_key(supplier_key), reference_key = plain_key(reference_key)
+        where id in (
+          select min(id) from invoice group by plain_key(supplier_key), plain_key(reference_key)
+          having not bool_or(
+            supplier_key = plain_key(supplier_key) and reference_key = plain_key(reference_key)));
+        update transfer set reference_key = plain_key(reference_key)
+        where id in (
+          select min(id) from transfer group by kind, plain_key(reference_key)
+          having not bool_or(reference_key = plain_key(reference_key)));
+        update credit_note set reference_key = plain_key(reference_key)
+        where id in (
+          select min(id) from credit_note group by invoice_line_id, plain_key(reference_key)
+          having not bool_or(reference_key = plain_key(reference_key)));
+        drop function plain_key
+        """,
+    ),
   ]
 }

@@ -3,6 +3,7 @@ import keys
 import sql
 import server/scenarios
 import server/test_db
+import ./main
 import ./scenes { Cable, budget, with_server }
 
 with scenarios, Keys, KeyChecks = scenes.test_keys()
@@ -102,5 +103,45 @@ test "the database refuses a default with no cover, and cover that's asked of a 
     _ = scenes.put_in_default(cable.bo)
     expect refusal(new_cover(cable.ann.id, of: 5)) is none
     expect_refused("cover_is_for_another", new_cover(cable.cy.id, of: 5))
+  })
+}
+
+// These have the keys that they were given before `make_keys_plain`. One invoice and one payment
+// were entered twice. It's a single statement, since the rules only hold once it's all in.
+const entries_with_old_keys: Sql = """
+  do $$ begin
+  insert into member (name, credit) values ('ann', 3);
+  insert into segment (name, kind) values ('trunk', 'cable');
+  insert into share values (1, 1, 100);
+  insert into budget_line (segment_id, description, amount, needed_on) values (1, 'Ship', 0, '2027-01-01');
+  insert into invoice (supplier, supplier_key, reference, reference_key, issued_on, total) values
+    ('Işık  Kablo', 'işık  kablo', 'A\u{2013}1\u{200b}', 'a\u{2013}1\u{200b}', '2027-01-01', 5),
+    ('Deep Marine', 'deep marine', 'B\u{a0}2', 'b\u{a0}2', '2027-01-01', 5),
+    ('Deep Marine', 'deep marine', 'B 2', 'b 2', '2027-01-01', 5);
+  insert into invoice_line (invoice_id, budget_line_id, segment_id, description, amount)
+    select id, 1, 1, 'Splice', total from invoice order by id;
+  insert into portion select id, 1, 1, amount, case id when 1 then 1 else 0 end from invoice_line;
+  insert into credit_note (invoice_line_id, reference, reference_key, amount)
+    values (1, 'İ\u{2019}3', 'i\u{307}\u{2019}3', 1);
+  insert into transfer (member_id, kind, amount, reference, reference_key, recorded_on) values
+    (1, 'payment', 1, 'W\u{ad}1', 'w\u{ad}1', '2027-01-01'),
+    (1, 'payment', 1, 'W\u{3000}2', 'w\u{3000}2', '2027-01-01'),
+    (1, 'payment', 1, 'W\t2', 'w\t2', '2027-01-01');
+  end $$
+  """
+
+test "what an earlier build entered can't be entered again, in its own spelling or a plain one" {
+  earlier_steps = Migrations.steps[..27]
+  test_db.run(main.main, earlier_steps, inserts: [entries_with_old_keys], () => {
+    replies = [
+      scenes.post_invoice("A\u{2013}1\u{200b}", [(1, 5)], supplier: "Işık  Kablo"),
+      scenes.post_invoice("A-1", [(1, 5)], supplier: "IŞIK KABLO"),
+      scenes.post_invoice("B\u{a0}2", [(1, 5)]),
+      scenes.post_credit_note(1, "i'3", 1),
+      scenes.post_transfer("/payments", 1, 1, "W1"),
+      scenes.post_transfer("/payments", 1, 1, "W 2"),
+    ]
+
+    expect replies.map(reply => reply.status()) == [409, 409, 409, 409, 409, 409]
   })
 }

@@ -5,7 +5,6 @@ import format
 import json { Json }
 import sql { Row }
 import time { Date }
-import unicode
 import server/db { Page, Tx }
 import server/http { Created }
 import server/row
@@ -43,8 +42,8 @@ fn add_invoice(admin: Admin, edit tx: Tx, new: NewInvoice) -> Created<AddedInvoi
     insert into {admin.invoices()}
       (supplier, supplier_key, reference, reference_key, issued_on, total)
     values (
-      {new.supplier}, {unicode.name_key(new.supplier)},
-      {new.reference}, {unicode.name_key(new.reference)},
+      {new.supplier}, {api.key_of(new.supplier)},
+      {new.reference}, {api.key_of(new.reference)},
       {new.issued_on}, {new.total})
     on conflict do nothing returning id
     """)

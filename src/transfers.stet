@@ -4,7 +4,6 @@ import error
 import json { Json }
 import sql { Row }
 import time { Date }
-import unicode
 import server/db { Page, Tx }
 import server/http { Created }
 import server/verbs { Verbs }
@@ -53,7 +52,7 @@ fn record(admin: Admin, edit tx: Tx, kind: Kind, new: NewTransfer) -> Int {
     insert into {admin.transfers()} (member_id, kind, amount, reference, reference_key, recorded_on)
     values (
       {new.member_id}, {kind}, {new.amount},
-      {new.reference}, {unicode.name_key(new.reference)}, {api.today()})
+      {new.reference}, {api.key_of(new.reference)}, {api.today()})
     on conflict do nothing returning id
     """)
     else fail error.conflict("that reference has been recorded", code: "duplicate_reference")
