@@ -133,3 +133,21 @@ test "of a line's dispute and its default at once, only one takes effect" {
     expect figures(statement(cable.ann), "owed") == [if is_disputed { 500 } else { 625 }]
   })
 }
+
+test "a dispute that's already been made good is upheld with no more credit" {
+  with_server(() => {
+    cable = scenes.set_up_cable()
+    line = invoice(budget(cable.trunk, 0), 100)
+    ids = [cable.ann, cable.bo].map(member => dispute(member, "invoice", line))
+    expect scenes.post_credit_note(line, "Dispute {ids[0]}", 10).status() == 201
+    expect is_refused(post_decision(ids[0], "uphold", `,"credit":10`), 409, "duplicate_reference")
+
+    for id in ids {
+      expect post_decision(id, "uphold", `,"credit":0`).status() == 204
+    }
+
+    expect admin().get("/disputes?status=upheld").int_at("items.size") == 2
+    expect amounts(admin().get("/invoices/1"), "lines.0.portions", "credited")
+      == [(1, 5), (2, 3), (3, 2)]
+  })
+}
