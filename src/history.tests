@@ -93,7 +93,11 @@ fn choose(edit rng: random.Rng, books: Model) -> Action? {
       id = try rng.choice(open)
       :invoice_line(line_id) = books.disputes[id - 1].subject else return :uphold(id, none, due_on)
       credit = part_of(edit rng, books.invoice_lines[line_id - 1].charged().sum())
-      :uphold(id, if rng.below(2) == 0 { credit } else { none }, due_on)
+      match rng.below(3) {
+        0 => :uphold(id, credit, due_on)
+        1 => :uphold(id, some(0), due_on)
+        else => :uphold(id, none, due_on)
+      }
     }
   }
 }
@@ -410,8 +414,13 @@ fn History.expect_invoices(self) {
 // too.
 
 fn History.wind_up(edit self) {
-  for id in 1..=@books.disputes.size {
-    if @books.disputes[id - 1].status == :open { @play(:reject(id)) }
+  for at, dispute in copy @books.disputes {
+    if dispute.status != :open { continue }
+
+    // Whatever has happened to an invoice's line, a dispute about it can go either way at no cost.
+    is_upheld = dispute.subject is :invoice_line(_) and at % 2 == 0
+    @play(if is_upheld { :uphold(at + 1, some(0), @books.today) } else { :reject(at + 1) })
+    expect @books.disputes[at].status != :open
   }
 
   for id in 1..=@books.budget_lines.size {
