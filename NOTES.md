@@ -36,6 +36,7 @@ SPEC.md is a short brief. These are the answers that the program gives until the
 - A defaulter's payment is returned line by line, in proportion to the cover that each member has paid on that line and not yet had back.
 - A member disputes a line at most once, and can't dispute a call's line that has been declared in default.
 - While an invoice's line is disputed, that member's portion is neither added to its calls nor taken off them, so a surplus in that segment is held against it. If the dispute is upheld, every owner of the segment is credited.
+- An upheld dispute's credit is a credit note with the reference "Dispute" and its id, which the segment's other owners see. If that line already has a note of that name, the dispute is upheld only with a `credit` of 0.
 - While a call's line is disputed, it isn't paid from credit, overdue or put in default. If the dispute is rejected, its first due date stands.
 - When a call's line is withdrawn, what was paid on it goes back to credit. The next call asks again for whatever the segment still needs from that member, so a wrong budget line has to be closed too.
 - A dispute about cover can't be upheld if no other owner can take that cover over.

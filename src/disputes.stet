@@ -13,7 +13,7 @@ import ./calls
 import ./credit_notes
 import ./defaults
 import ./ledger { Line }
-import ./money { Amount, Money }
+import ./money { AmountOrZero, Money }
 
 pub fn add_routes(edit router: http.Router<Text>) {
   router.change("POST /invoice-lines/:id/disputes", dispute_invoice_line)
@@ -106,8 +106,9 @@ fn reject(admin: Admin, edit tx: Tx, id: Int, rejection: Rejection) {
 }
 
 // `credit` is how much of an invoice's line is taken back, and is all that's left of it by default.
+// It's zero if a credit note or another owner's dispute has already put the line right.
 // `due_on` is for a line of cover, and is when the other owners have to pay it instead.
-data Remedy is Json { response: Description, credit: Amount? = none, due_on: Date? = none }
+data Remedy is Json { response: Description, credit: AmountOrZero? = none, due_on: Date? = none }
 
 fn uphold(admin: Admin, edit tx: Tx, id: Int, remedy: Remedy) {
   dispute = find_open(admin, edit tx, id)
@@ -156,12 +157,12 @@ fn pass_on_cover(admin: Admin, edit tx: Tx, line_id: Int, due_on: Date?) {
 }
 
 // Every owner is credited. If only the one who disputed were, the others would be paying its share.
-fn credit_invoice_line(admin: Admin, edit tx: Tx, dispute: Dispute, line_id: Int, credit: Amount?) {
+fn credit_invoice_line(admin: Admin, edit tx: Tx, dispute: Dispute, line_id: Int, credit: Money?) {
   left = tx.all<Money>(
     "select amount - credited from {admin.portions()} where invoice_line_id = {line_id}"
   ).sum()
 
-  // Nothing is left if a credit note or another owner's dispute came first.
-  if credit is none and left == 0 { return }
-  _ = credit_notes.credit(admin, edit tx, line_id, "Dispute {dispute.id}", credit else left)
+  amount = credit else left
+  if amount == 0 { return }
+  _ = credit_notes.credit(admin, edit tx, line_id, "Dispute {dispute.id}", amount)
 }
