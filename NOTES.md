@@ -3,19 +3,24 @@
 ## Open questions
 SPEC.md is a short brief. These are the answers that the program gives until the owner says otherwise.
 
+- **Is a part payment shared over the whole default, or does it go line by line?** Line by line, earliest due first. Say bo defaults on 300 in one segment, where nobody has paid the cover yet, and on 100 in another, which di has covered. If bo pays 200, it all goes to the first line, and di gets nothing yet. The alternative is to repay all paid cover first, in any segment.
+- **Who "covered" a default: those who were asked, or those who paid?** Those who paid. On each line they get the defaulter's money first, and only what's left reduces the cover that was asked for and never paid.
+- **Can the administrator take back a call that was a mistake?** Only by upholding each member's dispute of its own line. Closing the budget line leaves the call owed, and the credit that it took spent. Once such a line is in default it can't be disputed, so the others have to cover money that nobody needs. The alternative is to let the administrator withdraw a line.
+- **Is a segment's surplus ever paid out?** Not directly, even when the segment is retired. It's taken off that segment's later calls, so rule 3 needs there to be some. The only other way back is to withdraw a call's line.
+- **Can a recorded payment be reversed?** No. Only the part that's still credit can be taken back, as a payout. So one that's put to the wrong member stays on that member's lines, and the bank's reference is used up. An invoice that's put to the wrong segment can be credited, but needs another reference to be entered again.
+- **Must a member pay what it disputes?** Not until the dispute is rejected, and the administrator's decision is final. But disputing an invoice doesn't hold up a call that has already asked for that cost. Unless the member disputes the call's line too, it can be put in default for it.
+- **Should upholding a dispute with no `credit` take back the whole line?** It does. So upholding a second owner's dispute about the same overcharge needs `credit` 0, or it takes back what's really owed, which can't be undone. The alternative is to require an amount.
 - **When is an unspent advance carried forward?** Once the administrator closes its budget line. Calls go out before the last period's invoices are all in, so giving it back sooner would leave nothing to pay them with. An overrun goes on the next call at once.
-- **Who "covered" a default: those who were asked, or those who paid?** Those who paid. They get the defaulter's money first, and only what's left reduces the cover that was asked for and never paid.
-- **Is a repayment's proportion kept for each payment, or over all of them?** For each payment, to within a cent. Many payments of a cent or two favor whoever has most in the cover, until the debt is paid and everyone has all of it back. Credit notes round in the same way.
-- **What if a segment has no other owner who can cover?** The line stays uncovered, since nobody else may be charged for that segment.
+- **Is a proportion kept for each repayment or credit note, or over all of them?** For each, to within a cent. A hundred repayments of a cent all go to whoever has most in the cover, which comes right once the debt is paid. A hundred credit notes of a cent all go to the largest owner, which comes right only if the whole line is credited.
+- **What if a segment has no other owner who can cover?** The line stays uncovered, since nobody else may be charged for that segment. When an owner comes out of default, the administrator has to declare the other's default again.
+- **Is a member whose cover was withdrawn excused from that whole default?** No, only from that line. If another owner then defaults on the cover, the member is asked for part of that, and has to dispute it again.
+- **How large can a consortium be?** Nothing limits it, but a default that needs some 200,000 lines of cover is too slow to be declared. README.md has the sizes that were tried.
 - **Can shares change hands?** No. A segment's shares are fixed when it's entered.
-- **Can a recorded payment be reversed?** No. Only the part that's still credit can be taken back, as a payout.
-- **Is a segment's surplus ever paid out?** No. It's only taken off that segment's later calls.
-- **Must a member pay what it disputes?** Not until the dispute is rejected. The administrator's decision is final.
 - **Is there interest on late payments, or more than one currency?** No.
 
 ## Rules that must always hold
 1. I'm charged only for segments in which I hold a share, even when I cover for someone else.
-2. The members' portions add up to each invoice, to the cent, and mine is within a cent of my share of each line.
+2. The members' portions add up to each invoice, to the cent, and mine is within a cent of my share of each line, before any credit note.
 3. In the end I pay what my segments really cost: a difference is carried forward once, and stays in its segment.
 4. A default is spread in full among the segment's other owners, and the defaulter still owes it.
 5. When a defaulter pays, the money goes back to those who covered it, in the proportions in which they did, and nobody gets back more than they put in.
@@ -41,4 +46,4 @@ SPEC.md is a short brief. These are the answers that the program gives until the
 - When a call's line is withdrawn, what was paid on it goes back to credit. The next call asks again for whatever the segment still needs from that member, so a wrong budget line has to be closed too.
 - A dispute about cover can't be upheld if no other owner can take that cover over.
 - A credit note is divided in proportion to what each member is still charged for the line.
-- Suppliers' names and all references are compared without regard to case, to characters that don't show, to how wide a space between words is, or to the kind of dash or apostrophe.
+- Suppliers' names and all references are compared without regard to case, to characters that don't show, to how wide a space between words is, or to the kind of dash or apostrophe. Any other difference, such as "Ltd" for "Ltd." or "A17" for "A-17", makes it another entry.
