@@ -27,7 +27,7 @@ Two members own a segment 60:40. They're called for 1,000, the work costs 900, a
     curl -s 127.0.0.1:8080/members/1/statement -H "Authorization: Bearer $ADMIN_TOKEN"    # 60.00 is unspent
 
 ## The API
-Every request needs a bearer token, apart from `GET /healthz`. An amount is a JSON number with at most two decimal places, up to 100,000,000,000. A refusal has an `error`, and usually a `code` or the `field` at fault. A write that's repeated with the same `Idempotency-Key` header is done once, so send one, and retry after a 503.
+Every request needs a bearer token, apart from `GET /healthz`. An amount is a JSON number with at most two decimal places, up to 100,000,000,000. A refusal has an `error`, and usually a `code` or the `field` at fault. A write that's repeated with the same `Idempotency-Key` header within a day is done once, so send one, and retry after a 503. The repeat gets the first reply, or 409 `already_done` if that was over 1 MiB.
 
 | The administrator sends POST | With | To |
 |-|-|-|
@@ -72,12 +72,12 @@ A statement has the member's `credit`, its `unpaid_lines`, and totals of what's 
 
 | Rule in NOTES.md | What's proved | Where the proof stops |
 |-|-|-|
-| 1, 2 | When an amount is divided by shares, the portions add up to it exactly, go only to those shares' holders, and are each less than a cent from the exact share. | Finding the segment's shares, and who gets an odd cent, are only tested. |
-| 3 | A call brings a member's advances in a segment up to its undisputed costs and open budgets, and never asks for more than its costs and open budgets need. A disputed cost adds nothing to a call, and takes nothing off one. A second call with no new budget asks for nothing. | Adding up the advances, costs and budgets is only tested. |
+| 1, 2 | When an amount is divided by shares, the portions add up to it exactly, go only to those shares' holders, and are each less than a cent from the exact share. | Finding the segment's shares, and who gets an odd cent, are only tested. Each credit note can move a portion by another cent. |
+| 3 | After a call, a member has been asked for enough to meet its undisputed costs and open budgets in that segment. It's never asked for more than all its costs and open budgets need. A disputed cost never raises a call above its new budget, and a surplus is taken off only if it would be left were every dispute rejected. A second call with no new budget asks for nothing. | So a member's surplus is held back while it disputes a cost. Adding up the earlier calls, costs and budgets is only tested. |
 | 4 | A declaration marks all of that member's overdue lines and no others, and forgives nothing. The lines that it finds to spread are exactly the member's lines in default that have no cover. Each is divided in full among the owners who aren't excused, by their shares to within a cent, unless they all are. | That the routes spread each of those lines, and excuse the right owners, is tested, and partly checked by Postgres. |
-| 5 | What's paid on a line goes back to those whose money is in its cover, at any depth, until they have all of it. Each gets its proportion of that payment to within a cent, and never more than it put in. No line outside that cover changes. Settling does nothing but make such payments, always ends, and leaves nobody with both credit and an undisputed line to pay. | The cent is for each payment and each line of cover, so rounding can add up over many tiny payments. Which line is paid first, and how cover that was never paid is let off among its owners, are only tested. |
+| 5 | What's paid on a line goes back to those whose money is in its cover, at any depth, until they have all of it. Each gets its proportion of that payment to within a cent, and never more than it put in. No line outside that cover changes. Settling does nothing but make such payments, always ends, and leaves nobody with both credit and an undisputed line to pay. | It's about one line at a time, so a defaulter's part payment can go to one line while those who covered another get nothing. The cent is for each payment and each line of cover, so rounding can add up. Which line is paid first, and how cover that was never paid is let off among its owners, are only tested. |
 | 4, 5 | If cover equals what's owed on the line that it covers, it still does after settling. So once that line is paid, nobody is out of pocket for it or still asked to cover it. | Postgres checks that it's equal to begin with. Passing on withdrawn cover is only tested. |
-| 6 | A member's money in the ledger changes only by its own payments and payouts, whatever is paid, repaid, withdrawn or defaulted on. A payout is refused exactly when it's over the member's credit. | Recording a transfer or an invoice once is left to Postgres. |
+| 6 | A member's money in the ledger changes only by its own payments and payouts, whatever is paid, repaid, withdrawn or defaulted on. A payout is refused exactly when it's over the member's credit. | Recording a transfer or an invoice once is left to Postgres. Telling when two references are the same is only tested. |
 
 **Checked by Postgres at every commit:**
 - A portion or a call's line belongs to an owner of its segment, and a share is never updated.
@@ -87,8 +87,17 @@ A statement has the member's `credit`, its `unpaid_lines`, and totals of what's 
 - A member's credit and paid lines add up to its transfers. An invoice or a bank reference is entered once.
 
 **Only tested:**
-- Rule 7, and who may do what. Every route is tried as another member. Three scenes are also played in two worlds, to see that no reply to another member depends on my payment, on my paying cover or on which line I dispute. Ids are in sequence, so their gaps do tell how many records the others have, and those who cover for me learn of my default and my repayments.
+- Rule 7, and who may do what. Every route is tried as another member. Three scenes are also played in two worlds, to see that no reply to another member depends on my payment, on my paying cover or on which line I dispute. Some things do show. Gaps in the ids tell how many records the others have. Those who cover for me learn of my default and my repayments, and the size of their cover can tell them who else is in default. My co-owners see the credit note when my dispute about an invoice is upheld.
 - Credit notes, disputes and statements. Random histories are played on the server and on a plain model, src/model.tests, and every statement is compared at each step. They're then wound up, to check that each member ends by paying its own costs and no cover.
 - Retried and simultaneous requests, and that a valid request is accepted. test/large.py runs two copies of the built server with 40 members on 25 segments.
 
-Writes that move money take turns, and each reads all the unpaid lines. With 200 members on each of 200 segments, a payment took about 0.2 s and the slowest request 5 s, but 16 payments at once made some get a 503.
+## Sizes
+Writes that move money take turns, and each reads all the unpaid lines. A default makes a line of cover for each overdue line and each other owner, and every further default on that cover about doubles them. A request has 30 s and 256 MiB. One that needs more saves nothing, and fails again if it's retried. These are single runs, in which every member owns part of every segment.
+
+| Members | Segments | What was done | Result |
+|-|-|-|-|
+| 20 | 30 | 300 calls, with 27,000 invoice lines | A call took about 1 s, and a payment or a statement 0.1 s |
+| 20 | 30 | Members with 4 overdue calls defaulted in turn, each on the others' cover too | The fifth took 4 s and the eighth 21 s. The ninth ran out of memory |
+| 90 | 30 | The same | The third took 5 s |
+| 200 | 200 | Calls and payments | A call took 5 to 14 s, and a payment 0.2 s. With 16 payments at once, some may get a 503 |
+| 200 | 200 | A default | It took 11 s with 2 overdue calls, and ran out of time with 6 |
