@@ -1,9 +1,10 @@
 import keys
 import tasks
 import server/scenarios
+import ./money { Money }
 import ./scenes {
-  Cable, admin, amounts, budget, call, credits, put_in_default, is_refused, money_at, next_day, pay,
-  post_default, with_server,
+  Cable, Member, admin, amounts, budget, call, credits, put_in_default, is_refused, money_at,
+  next_day, pay, post_default, statement, with_server,
 }
 
 with scenarios, Keys, KeyChecks = scenes.test_keys()
@@ -95,5 +96,76 @@ test "two declarations and the defaulter's payment may come at once" {
 
     expect statuses.sorted() == [201, 201, 409]
     expect credits() == [925, 955, 0, 0]
+  })
+}
+
+// ## A default in several segments
+
+data Owners { al: Member, bo: Member, cy: Member, di: Member }
+
+// bo defaults on 300 in East and 100 in West. With a station of its own, it also defaults on 200
+// there, which comes first and which nobody can cover.
+fn set_up_bo_in_default(has_station: Bool = false) -> Owners {
+  [al, bo, cy, di] =
+    ["al", "bo", "cy", "di"].map(name => scenes.add_member(name)) else panic("there are four")
+  if has_station {
+    _ = budget(scenes.post_segment("station", [(bo.id, 100)], "landing_station").int_at("id"), 200)
+  }
+
+  east = scenes.post_segment("East", [(al.id, 40), (bo.id, 50), (cy.id, 10)]).int_at("id")
+  west = scenes.post_segment("West", [(bo.id, 50), (di.id, 50)]).int_at("id")
+  _ = (budget(east, 600), budget(west, 200), call(), pay(al, 240), pay(cy, 60), pay(di, 100))
+  next_day()
+  expect amounts(put_in_default(bo), "lines") == [(al.id, 240), (cy.id, 60), (di.id, 100)]
+  Owners { al, bo, cy, di }
+}
+
+// What the member owes in each of its segments.
+fn owed(member: Member) -> List<Money> {
+  account = statement(member)
+  List.filled_by(account.int_at("segments.size"), i => money_at(account, "segments.{i}.owed"))
+}
+
+fn is_in_default(member: Member) -> Bool { statement(member).json_at("is_in_default") == "true" }
+
+test "cover that was paid in any segment is repaid before unpaid cover is reduced" {
+  with_server(() => {
+    Owners { al, bo, cy, di } = set_up_bo_in_default()
+    _ = (pay(di, 100), pay(bo, 200))
+    expect credits() == [0, 0, 0, 100]
+    expect owed(bo) == [200, 0] and owed(al) == [160] and owed(cy) == [40]
+  })
+}
+
+test "a part payment is divided among all the cover that was paid" {
+  with_server(() => {
+    Owners { al, bo, cy, di } = set_up_bo_in_default()
+    _ = (pay(al, 240), pay(cy, 60), pay(di, 100), pay(bo, 200))
+    expect credits() == [120, 0, 30, 50] and owed(bo) == [150, 50]
+
+    _ = pay(bo, 250)
+    expect credits() == [240, 50, 60, 100] and not is_in_default(bo)
+  })
+}
+
+test "paid cover comes ahead of an earlier line that nobody could cover" {
+  with_server(() => {
+    Owners { al, bo, cy, di } = set_up_bo_in_default(has_station: true)
+    _ = (pay(al, 240), pay(cy, 60), pay(di, 100), pay(bo, 400))
+    expect credits() == [240, 0, 60, 100]
+    expect owed(bo) == [200, 0, 0] and is_in_default(bo)
+  })
+}
+
+test "cover for a member who failed to cover has its proportion of a part payment too" {
+  with_server(() => {
+    Owners { al, bo, cy, di } = set_up_bo_in_default()
+    _ = (pay(al, 240), pay(di, 100))
+    next_day()
+    expect amounts(put_in_default(cy), "lines") == [(al.id, 60)]
+
+    _ = (pay(al, 60), pay(bo, 200))
+    expect credits() == [150, 0, 0, 50]
+    expect owed(cy) == [30] and owed(bo) == [150, 50]
   })
 }
