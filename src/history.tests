@@ -140,6 +140,19 @@ fn rare_events(before: Model, action: Action, after: Model, refusal: Text?) -> L
     }
   }
 
+  if action is :payment(member_id, amount) {
+    held = before.cover_for(member_id).filter(line => line.held() > 0)
+    if amount < held.sum(line => line.held())
+        and held.any(line => line.segment_id != held[0].segment_id) {
+      events.push("a part payment is divided among segments")
+    }
+
+    if not held.is_empty()
+        and not held.any(line => before.is_under(line, before.in_paying_order(member_id)[0].id)) {
+      events.push("cover is repaid ahead of an earlier line")
+    }
+  }
+
   if action is :reject(_) and after.lines != before.lines { events.push("a rejected line is paid") }
   if action is :declare_default(_, _) and after.call_count == before.call_count {
     events.push("nobody can cover")
@@ -166,7 +179,7 @@ test "the random histories reach the hard states" {
     for event in events { reached.increment(event) }
   }
 
-  expect reached.size == 16 and reached.all((_, histories) => histories >= 3)
+  expect reached.size == 18 and reached.all((_, histories) => histories >= 3)
 }
 
 // ## Playing it

@@ -254,7 +254,34 @@ fn expect_fair_repayment(before: Ledger, unpaid: Line, amount: Money) {
   }
 }
 
+fn all_cover_for(ledger: Ledger, member_id: Int) -> List<Line> {
+  own = ledger.lines.values().filter(each => each.member_id == member_id)
+  ledger.lines.values().filter(each => own.any(covered => is_under(ledger, each, covered.id)))
+}
+
+// Whatever else the member owes, nobody who paid cover for it is passed over. A line can get more
+// than its proportion, if it's cover for another defaulter who's repaid too.
+fn expect_nobody_passed_over(before: Ledger, member_id: Int, amount: Money) {
+  var after = copy before
+  after.take_payment(member_id, amount)
+
+  put_in = all_cover_for(before, member_id).filter(each => each.held() > 0)
+  whole = put_in.sum(each => each.held().units)
+  for each in put_in {
+    back = (after.lines[each.id].returned - each.returned).units
+    expect (back + 1) * whole > min(amount.units, whole) * each.held().units
+  }
+}
+
 fn expect_in_order(ledger: Ledger) {
+  for member_id in ledger.defaulters() {
+    debt =
+      ledger.lines.values().sum(each => if each.member_id == member_id { each.owed() } else { 0 })
+    for parts in [1, 3, 20] {
+      expect_nobody_passed_over(ledger, member_id, debt.div(parts, :ceiling))
+    }
+  }
+
   for id, each in ledger.lines {
     expect each.owed() == 0 or each.is_disputed or ledger.credits[each.member_id] == 0
     under = ledger.lines.values().filter(other => other.covers_line_id == id)

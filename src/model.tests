@@ -248,6 +248,7 @@ fn Model.settle(edit self) {
   loop {
     before = copy @lines
     for member_id in member_ids {
+      @repay(member_id)
       for line in @in_paying_order(member_id) {
         if not @is_disputed(line) { @pay(line.id, min(line.owed(), @credits[member_id - 1])) }
       }
@@ -263,23 +264,34 @@ pub fn Model.is_under(self, line: CallLine, id: Int) -> Bool {
   above is not none
 }
 
+// All the cover for a member's lines, on every call, in every segment and at any depth.
+pub fn Model.cover_for(self, member_id: Int) -> List<CallLine> {
+  own = @lines.filter(line => line.member_id == member_id)
+  @lines.filter(line => own.any(covered => @is_under(line, covered.id)))
+}
+
+// What goes back is paid on the member's line, and no longer owed on those in between.
+fn Model.repay(edit self, member_id: Int) {
+  cover = @cover_for(member_id)
+  repaid = min(@credits[member_id - 1], cover.sum(line => line.held()))
+  @credits[member_id - 1] -= repaid
+  for i, part in divide(repaid, cover.map(line => line.held().units)) {
+    @lines[cover[i].id - 1].returned += part
+    @credits[cover[i].member_id - 1] += part
+    for line in @lines.filter(line => @is_under(cover[i], line.id)) {
+      if line.member_id == member_id { @lines[line.id - 1].paid += part }
+      if cover.any(each => each.id == line.id) { @lines[line.id - 1].released += part }
+    }
+  }
+}
+
 fn Model.pay(edit self, id: Int, amount: Money) {
   @credits[@lines[id - 1].member_id - 1] -= amount
   @lines[id - 1].paid += amount
 
-  // First it repays what was put in.
+  // It lets off those who haven't paid their cover, a level at a time.
   cover = @lines.filter(line => @is_under(line, id))
-  repaid = min(amount, cover.sum(line => line.held()))
-  for i, part in divide(repaid, cover.map(line => line.held().units)) {
-    @lines[cover[i].id - 1].returned += part
-    @credits[cover[i].member_id - 1] += part
-    for line in cover {
-      if @is_under(cover[i], line.id) { @lines[line.id - 1].released += part }
-    }
-  }
-
-  // The rest lets off those who haven't paid, a level at a time.
-  var let_off = Map.of_pairs([(id, amount - repaid)])
+  var let_off = Map.of_pairs([(id, amount)])
   for covered_id in [id] + cover.map(line => line.id) {
     direct = @lines.filter(line => line.covers == covered_id)
     for i, part in divide(let_off[covered_id], direct.map(line => line.owed().units)) {
