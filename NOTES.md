@@ -3,8 +3,6 @@
 ## Open questions
 SPEC.md is a short brief. These are the answers that the program gives until the owner says otherwise.
 
-- **Is a part payment shared over the whole default, or does it go line by line?** Line by line, earliest due first. Say bo defaults on 300 in one segment, where nobody has paid the cover yet, and on 100 in another, which di has covered. If bo pays 200, it all goes to the first line, and di gets nothing yet. The alternative is to repay all paid cover first, in any segment.
-- **Who "covered" a default: those who were asked, or those who paid?** Those who paid. On each line they get the defaulter's money first, and only what's left reduces the cover that was asked for and never paid.
 - **Can the administrator take back a call that was a mistake?** Only by upholding each member's dispute of its own line. Closing the budget line leaves the call owed, and the credit that it took spent. Once such a line is in default it can't be disputed, so the others have to cover money that nobody needs. The alternative is to let the administrator withdraw a line.
 - **Is a segment's surplus ever paid out?** Not directly, even when the segment is retired. It's taken off that segment's later calls, so rule 3 needs there to be some. The only other way back is to withdraw a call's line.
 - **Can a recorded payment be reversed?** No. Only the part that's still credit can be taken back, as a payout. So one that's put to the wrong member stays on that member's lines, and the bank's reference is used up. An invoice that's put to the wrong segment can be credited, but needs another reference to be entered again.
@@ -23,7 +21,7 @@ SPEC.md is a short brief. These are the answers that the program gives until the
 2. The members' portions add up to each invoice, to the cent, and mine is within a cent of my share of each line, before any credit note.
 3. In the end I pay what my segments really cost: a difference is carried forward once, and stays in its segment.
 4. A default is spread in full among the segment's other owners, and the defaulter still owes it.
-5. When a defaulter pays, the money goes back to those who covered it, in the proportions in which they did, and nobody gets back more than they put in.
+5. A defaulter's money pays nothing else until everyone who paid cover for it has had that back. Each line of cover gets its proportion of a payment to within a cent, and never more than was put in.
 6. No cent that I pay is lost or counted twice, and no invoice is charged twice.
 7. No other member sees my account, or disputes a line in my name.
 
@@ -34,11 +32,12 @@ SPEC.md is a short brief. These are the answers that the program gives until the
 - A budget line that's closed before it's called is never called. An invoice is still accepted on a closed line, or on one that hasn't been called, and its cost goes on the next call.
 - A due date can't be in the past. A line is overdue from the day after it's due, in UTC.
 - Credit pays a member's undisputed lines as soon as they exist, even before they're due. That includes money that comes back from a defaulter.
-- When several members have credit at once, their lines are paid in the order that the members were added.
+- When several members have credit at once, it's spent in the order that the members were added.
 - A member is in default from the administrator's declaration until the lines that it named are paid. Until then it isn't asked for new cover in any segment, but it still owes cover that it was asked for earlier.
 - Cover is divided by the remaining owners' shares. Declaring the default again spreads lines that have since become overdue, and any that nobody could cover before.
 - A member can be in default on cover. Those who cover for it are repaid by whichever of the two defaulters pays.
-- A defaulter's payment is returned line by line, in proportion to the cover that each member has paid on that line and not yet had back.
+- A member's money, from a payment or any other credit, goes first to the cover that others have paid for it, on every call, in every segment and at any depth. If it isn't enough, it's divided in one go among those lines of cover, by what each has paid and not had back.
+- What goes back to a line of cover counts as paid on the defaulter's line that it covers. Only what's left pays the member's lines, earliest due first, and reduces the cover that was asked for and never paid.
 - A member disputes a line at most once, and can't dispute a call's line that has been declared in default.
 - While an invoice's line is disputed, that member's portion is neither added to its calls nor taken off them, so a surplus in that segment is held against it. If the dispute is upheld, every owner of the segment is credited.
 - An upheld dispute's credit is a credit note with the reference "Dispute" and its id, which the segment's other owners see. If that line already has a note of that name, the dispute is upheld only with a `credit` of 0.

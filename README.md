@@ -39,7 +39,7 @@ Every request needs a bearer token, apart from `GET /healthz`. An amount is a JS
 | `/calls` | `through`, `due_on` | Call the open budget lines that are needed by `through` and haven't been called, adjusted by the differences so far |
 | `/invoices` | `supplier`, `reference`, `issued_on`, `total`, `lines` | Enter an invoice. Its 1 to 200 lines each have a `budget_line_id`, a `description` and an `amount` |
 | `/invoice-lines/:id/credit-notes` | `reference`, `amount` | Take back part or all of a line |
-| `/payments` | `member_id`, `amount`, `reference` | Record money received. It pays the member's lines, earliest due first, and the rest is credit |
+| `/payments` | `member_id`, `amount`, `reference` | Record money received. It repays any cover that others have paid for the member, and then pays its lines, earliest due first. The rest is credit |
 | `/payouts` | `member_id`, `amount`, `reference` | Record that credit was sent back to the member |
 | `/defaults` | `member_id`, `due_on` | Put the member's overdue lines in default, and call each segment's other owners for cover |
 | `/disputes/:id/reject` | `response` | Let the line stand |
@@ -75,7 +75,7 @@ A statement has the member's `credit`, its `unpaid_lines`, and totals of what's 
 | 1, 2 | When an amount is divided by shares, the portions add up to it exactly, go only to those shares' holders, and are each less than a cent from the exact share. | Finding the segment's shares, and who gets an odd cent, are only tested. Each credit note can move a portion by another cent. |
 | 3 | After a call, a member has been asked for enough to meet its undisputed costs and open budgets in that segment. It's never asked for more than all its costs and open budgets need. A disputed cost never raises a call above its new budget, and a surplus is taken off only if it would be left were every dispute rejected. A second call with no new budget asks for nothing. | So a member's surplus is held back while it disputes a cost. Adding up the earlier calls, costs and budgets is only tested. |
 | 4 | A declaration marks all of that member's overdue lines and no others, and forgives nothing. The lines that it finds to spread are exactly the member's lines in default that have no cover. Each is divided in full among the owners who aren't excused, by their shares to within a cent, unless they all are. | That the routes spread each of those lines, and excuse the right owners, is tested, and partly checked by Postgres. |
-| 5 | What's paid on a line goes back to those whose money is in its cover, at any depth, until they have all of it. Each gets its proportion of that payment to within a cent, and never more than it put in. No line outside that cover changes. Settling does nothing but make such payments, always ends, and leaves nobody with both credit and an undisputed line to pay. | It's about one line at a time, so a defaulter's part payment can go to one line while those who covered another get nothing. The cent is for each payment and each line of cover, so rounding can add up. Which line is paid first, and how cover that was never paid is let off among its owners, are only tested. |
+| 5 | What's paid on a line goes back to those whose money is in its cover, at any depth, until they have all of it. Each gets its proportion of that payment to within a cent, and never more than it put in. No line outside that cover changes. Settling does nothing but make such payments, always ends, and leaves nobody with both credit and an undisputed line to pay. | The cent is for each payment and each line of cover, so rounding can add up. Which line is paid first, and how cover that was never paid is let off among its owners, are only tested. |
 | 4, 5 | If cover equals what's owed on the line that it covers, it still does after settling. So once that line is paid, nobody is out of pocket for it or still asked to cover it. | Postgres checks that it's equal to begin with. Passing on withdrawn cover is only tested. |
 | 6 | A member's money in the ledger changes only by its own payments and payouts, whatever is paid, repaid, withdrawn or defaulted on. A payout is refused exactly when it's over the member's credit. | Recording a transfer or an invoice once is left to Postgres. Telling when two references are the same is only tested. |
 

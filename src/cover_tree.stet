@@ -44,13 +44,17 @@ pub spec fn CoverTree.is_under(self, lower: Int, id: Int) -> Bool {
   next == id or (next > id and @is_under(next, id))
 }
 
-// All the lines that are under this one, in no particular order.
-pub spec fn CoverTree.lines_under(self, id: Int) -> [Int] {
+pub spec fn CoverTree.is_under_any(self, lower: Int, ids: [Int]) -> Bool {
+  any id in ids { @is_under(lower, id) }
+}
+
+// All the lines that are under any of these, in no particular order.
+pub spec fn CoverTree.lines_under(self, ids: [Int]) -> [Int] {
   claim every lower: Int {
-    result.count_of(lower) == if @is_under(lower, id) { 1 } else { 0 }
+    result.count_of(lower) == if @is_under_any(lower, ids) { 1 } else { 0 }
   }
 
-  @covered_by_cover.keys().filter(lower => @is_under(lower, id))
+  @covered_by_cover.keys().filter(lower => @is_under_any(lower, ids))
 }
 
 pub fn CoverTree.directly_under(self, id: Int) -> [Int] {
@@ -61,19 +65,18 @@ pub fn CoverTree.directly_under(self, id: Int) -> [Int] {
   @cover_by_covered.get(id) else []
 }
 
-// The earliest comes first.
-pub fn CoverTree.all_under(self, id: Int) -> List<Int> {
+// The cover for all of these lines together. The earliest comes first.
+pub fn CoverTree.all_under(self, ids: [Int]) -> List<Int> {
   claim terminates
   claim every lower: Int {
-    result.count_of(lower) == if @is_under(lower, id) { 1 } else { 0 }
+    result.count_of(lower) == if @is_under_any(lower, ids) { 1 } else { 0 }
   }
 
-  claim result.is_sorted() and is_permutation(result, @lines_under(id))
+  claim result.is_sorted() and is_permutation(result, @lines_under(ids))
 
-  var ids = @gather_under(id)
-  ids.sort()
-
-  ids
+  var found = Set<Int>()
+  for id in ids { found.extend(@gather_under(id)) }
+  found.keys().sorted()
 }
 
 fn CoverTree.gather_under(self, id: Int) -> List<Int> {

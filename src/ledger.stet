@@ -70,10 +70,17 @@ fn Line.default_if_overdue(edit self, today: Date) {
 pub type Ledger {
   pub readonly credits: Map<Int, Money>,
   pub readonly lines: Map<Int, Line>,
-  ids_in_paying_order: List<Int>,
+  ids_by_member: Map<Int, List<Int>>,
   cover: CoverTree,
 }
-  claim every id, line in @lines { line.id == id and @ids_in_paying_order.has(id) }
+  claim every id, line in @lines { line.id == id }
+
+  // Each line is listed under its own member.
+  claim every member: Int {
+    every id: Int {
+      (@ids_by_member.get(member) else []).has(id) == (@lines.get(id)?.member_id == member)
+    }
+  }
 
   // The tree has all the lines of cover, and nothing else.
   claim every id: Int { @cover.above(id) == @lines.get(id)?.covers_line_id }
@@ -92,10 +99,16 @@ pub fn Ledger.new(take credits: Map<Int, Money>, lines: [Line]) -> Ledger {
     if line.covers_line_id is some(covered_id) { cover.add(line.id, covered_id) }
   }
 
-  ids_in_paying_order =
-    lines.sorted_by(line => (line.member_id, line.due_on, line.id)).map(line => line.id)
-  Ledger { credits, lines: lines_by_id, ids_in_paying_order, cover }
+  var ids_by_member = Map<Int, List<Int>>()
+  for line in lines.sorted_by(line => (line.member_id, line.due_on, line.id)) {
+    ids_by_member.get_or_insert(line.member_id, []).push(line.id)
+  }
+
+  Ledger { credits, lines: lines_by_id, ids_by_member, cover }
 }
+
+// The member's lines, beginning with the one that's due first.
+fn Ledger.ids_of(self, member_id: Int) -> [Int] { @ids_by_member.get(member_id) else [] }
 
 // All the cents that a member has in the consortium.
 spec fn Ledger.funds(self, member_id: Int) -> Int {
@@ -129,66 +142,99 @@ pub fn Ledger.pay_out(edit self, member_id: Int, amount: Money) -> Bool {
   true
 }
 
-// Uses each member's credit to pay its lines, beginning with the one that's due first.
+// Spends each member's credit, in the order that the members were added.
 pub fn Ledger.settle(edit self) {
   claim every member: Int { @funds(member) == (old self).funds(member) }
   claim terminates
 
-  // All that it does is make payments, each of which goes back to the line's cover in proportion.
-  claim follows_by_payments(old self, self)
+  // All that it does is repay cover in proportion, and pay the lines of members who've repaid it
+  // all.
+  claim follows_by_steps(old self, self)
   claim if (old self).is_covered_exactly() { @is_covered_exactly() }
 
-  // It leaves nobody with both credit and a line to pay.
-  claim every id, _ in @lines { @is_settled(id) }
+  // It leaves nobody with both credit and a line to pay, or cover to repay.
+  claim every member: Int { @is_settled(member) }
 
   // A defaulter's payment gives credit to members whose turn may have passed.
-  spec var steps = Steps { ledgers: [self], ids: [] }
+  member_ids = @ids_by_member.keys()
   var has_paid = true
   while has_paid {
-    invariant steps.lead(old self, self)
+    invariant follows_by_steps(old self, self)
     invariant if (old self).is_covered_exactly() { @is_covered_exactly() }
-    invariant has_paid or every id, _ in @lines { @is_settled(id) }
+    invariant has_paid or every member in member_ids { @is_settled(member) }
     decreases @total_owed() + if has_paid { 1 } else { 0 }
 
     spec at_start = self
     has_paid = false
-    for at, id in copy @ids_in_paying_order {
+    for at, member_id in member_ids {
+      invariant follows_by_steps(old self, self)
       invariant if has_paid {
         @total_owed() < at_start.total_owed()
       } else {
-        identical(self, at_start) and every i in 0..at { @is_settled(@ids_in_paying_order[i]) }
+        identical(self, at_start) and every i in 0..at { @is_settled(member_ids[i]) }
       }
 
-      if @pay(id) { has_paid = true }
-      spec steps = steps.then(id, self)
+      spec before = self
+      if @spend_credit(member_id) { has_paid = true }
+      proof steps_join(old self, before, self)
     }
   }
 }
 
+// The cover that others have paid for the member comes first, and only what's left pays its lines.
 // Returns false if there was nothing to pay, or nothing to pay it with.
-fn Ledger.pay(edit self, id: Int) -> Bool {
+fn Ledger.spend_credit(edit self, member_id: Int) -> Bool {
   claim every member: Int { @funds(member) == (old self).funds(member) }
-  claim is_payment(old self, self, id)
+  claim follows_by_steps(old self, self)
   claim if (old self).is_covered_exactly() { @is_covered_exactly() }
   claim if result {
     @total_owed() < (old self).total_owed()
   } else {
-    identical(self, old self) and @is_settled(id)
+    identical(self, old self) and @is_settled(member_id)
   }
+
+  claim terminates
+
+  if @credits[member_id] == 0 { return false }
+  var has_paid = @repay_cover(member_id)
+  proof one_step(old self, self, :repayment(member_id))
+
+  ids = copy @ids_of(member_id)
+  for at, id in ids {
+    invariant follows_by_steps(old self, self)
+    invariant if (old self).is_covered_exactly() { @is_covered_exactly() }
+    invariant @credit_of(member_id) == 0 or @has_repaid(member_id)
+    invariant if has_paid {
+      @total_owed() < (old self).total_owed()
+    } else {
+      identical(self, old self) and every i in 0..at { @payable_on(ids[i]) == 0 }
+    }
+
+    spec before = self
+    if @pay(id) { has_paid = true }
+    proof one_step(before, self, :payment(id))
+    proof steps_join(old self, before, self)
+  }
+
+  has_paid
+}
+
+// Returns false if there was nothing to pay, or nothing to pay it with.
+fn Ledger.pay(edit self, id: Int) -> Bool {
+  proved require @lines.get(id) is some(line)
+    and (@credit_of(line.member_id) == 0 or @has_repaid(line.member_id))
+  claim every member: Int { @funds(member) == (old self).funds(member) }
+  claim is_payment(old self, self, id)
+  claim if (old self).is_covered_exactly() { @is_covered_exactly() }
+  claim if result { @total_owed() < (old self).total_owed() } else { identical(self, old self) }
+  claim result == (@lines[id].paid != (old @lines)[id].paid)
 
   line = @lines[id]
   amount = min(@credits[line.member_id], line.payable())
-  if amount == 0 {
-    prove is_repayment(self, self, id, 0)
-    return false
-  }
+  if amount == 0 { return false }
 
-  @credits[line.member_id] -= amount
-  @lines[id].paid += amount
-  proof one_line_changed(old self, self, id)
-  spec once_paid = self
-  @repay_cover(id, amount)
-  proof same_repayment(old self, once_paid, self, id, amount.units)
+  @charge(id, amount)
+  @release_cover(id, amount)
   true
 }
 
@@ -259,61 +305,44 @@ spec fn Ledger.is_covered(self, id: Int) -> Bool {
   any _, line in @lines { line.covers_line_id == id }
 }
 
-// `amount` has been paid on this line. It goes back to those whose money is in the line's cover, at
-// any depth. Only once they have all of it back does it reduce cover that was never paid.
-fn Ledger.repay_cover(edit self, id: Int, amount: Money) {
-  require amount > 0
+// Divides the member's credit among all the cover that others have paid for it, on any line and at
+// any depth. Returns false if they've had it all back.
+fn Ledger.repay_cover(edit self, member_id: Int) -> Bool {
+  require @credits[member_id] > 0
   claim every member: Int { @funds(member) == (old self).funds(member) }
-  claim is_repayment(old self, self, id, amount.units)
-  claim changes_only_cover(old self, self, id)
-  claim @total_owed() <= (old self).total_owed()
-
-  // If all cover was exact until this line was paid, it's exact again.
-  spec was_exact = every other: Int {
-    (old self).excess(other)
-      == if other == id and (old self).has_cover(id) { amount.units } else { 0 }
-  }
-
-  claim if was_exact { @is_covered_exactly() }
+  claim is_repayment(old self, self, member_id)
+  claim @credit_of(member_id) == 0 or @has_repaid(member_id)
+  claim if result { @total_owed() < (old self).total_owed() } else { identical(self, old self) }
   claim terminates
 
-  cover_ids = @cover.all_under(id)
-  held = cover_ids.map(cover_id => @lines[cover_id].held())
-  refunds = money.pay_off(amount, held)
+  cover_ids = @cover.all_under(@ids_of(member_id))
+  if cover_ids.any(cover_id => @lines[cover_id].member_id == member_id) {
+    panic("a member who's in default isn't asked for cover")
+  }
 
-  // These spare the prover a long search.
-  prove every j in 0..cover_ids.size { held[j].units == @held_in(cover_ids[j]) }
-  prove held.sum().units == cover_ids.sum(cover_id => @held_in(cover_id))
-  prove is_divided_fairly(old self, amount, cover_ids, refunds)
+  held = cover_ids.map(cover_id => @lines[cover_id].held())
+  refunds = money.pay_off(@credits[member_id], held)
+  if refunds.sum() == 0 { return false }
 
   for i, cover_id in cover_ids {
-    invariant changes_only_cover(old self, self, id)
-    invariant @total_owed() <= (old self).total_owed()
-    invariant every other: Int {
-      @excess(other)
-        == (old self).excess(other) - if other == id { refunds[..i].sum().units } else { 0 }
-    }
-
-    invariant every j in 0..cover_ids.size {
-      @held_in(cover_ids[j])
-        == (old self).held_in(cover_ids[j]) - if j < i { refunds[j].units } else { 0 }
-    }
-
-    prove every j in 0..cover_ids.size { j == i or cover_ids[j] != cover_id } by {
-      if j < i and cover_ids[j] == cover_id { count_of_repeated(cover_ids, j, i) }
-      if i < j and cover_ids[j] == cover_id { count_of_repeated(cover_ids, i, j) }
-    }
-
-    @refund(cover_id, refunds[i], id)
+    paid_id = @line_covered_by(cover_id, member_id)
+    @charge(paid_id, refunds[i])
+    @refund(cover_id, refunds[i], paid_id)
   }
 
-  prove every lower: Int {
-    if @cover.is_under(lower, id) { cover_ids.has(lower) }
-  }
+  true
+}
 
-  prove if was_exact { @awaits_release(id, (amount - refunds.sum()).units) }
-  @release_cover(id, amount - refunds.sum())
-  proof repaid_in_proportion(old self, self, id, amount, cover_ids, refunds)
+// The member's line that this cover is for, at any depth.
+fn Ledger.line_covered_by(self, cover_id: Int, member_id: Int) -> Int {
+  claim @cover.is_under(cover_id, result) and @lines[result].member_id == member_id
+  claim terminates
+
+  var id = cover_id
+  loop {
+    id = @cover.above(id) else panic("it's cover for that member")
+    if @lines[id].member_id == member_id { return id }
+  }
 }
 
 // Gives back money that was paid on a line of cover, at any depth under the line that's been paid.
@@ -353,6 +382,8 @@ fn Ledger.refund(edit self, cover_id: Int, amount: Money, paid_id: Int) {
   }
 }
 
+// `amount` has been paid on this line, and nobody is out of pocket for it. So that much less is
+// needed of the cover that was never paid.
 fn Ledger.release_cover(edit self, id: Int, amount: Money) {
   claim every member: Int { @funds(member) == (old self).funds(member) }
   claim every other: Int { @held_in(other) == (old self).held_in(other) }
@@ -399,6 +430,21 @@ fn Ledger.release_cover(edit self, id: Int, amount: Money) {
     // allow(deep-input): each level is another of the segment's owners, who are at most 200
     @release_cover(cover_id, parts[i])
   }
+}
+
+// Moves money from a member's credit to one of its lines.
+fn Ledger.charge(edit self, id: Int, amount: Money) {
+  claim every member: Int { @funds(member) == (old self).funds(member) }
+  claim every other: Int {
+    @excess(other)
+      == (old self).excess(other) + if other == id and @has_cover(id) { amount.units } else { 0 }
+  }
+
+  claim @total_owed() == (old self).total_owed() - amount.units
+
+  @credits[@lines[id].member_id] -= amount
+  @lines[id].paid += amount
+  proof one_line_changed(old self, self, id)
 }
 
 fn Ledger.give_back(edit self, id: Int, amount: Money) {

@@ -96,6 +96,32 @@ test "in a tie, a repayment's odd cent goes to the cover that was called first" 
   expect ledger.credits.values() == [0, 0, 0.01, 0]
 }
 
+test "that's so among the cover for several lines too, whichever is due first" {
+  var ledger = ledger_of([
+    defaulted(line(1, 1, 10)),
+    defaulted(line(2, 1, 10, due_day: 2)),
+    cover(3, 3, 10, of: 2, paid: 10),
+    cover(4, 2, 10, of: 1, paid: 10),
+  ])
+
+  ledger.take_payment(1, 0.01)
+  expect ledger.credits.values() == [0, 0, 0.01, 0] and ledger.owed() == [10, 9.99, 0, 0]
+}
+
+test "a defaulter's credit from another's repayment is divided like a payment" {
+  var ledger = ledger_of([
+    defaulted(line(1, 4, 40)),
+    cover(2, 1, 40, of: 1, paid: 40),
+    defaulted(line(3, 1, 60)),
+    defaulted(line(4, 1, 20)),
+    cover(5, 2, 60, of: 3, paid: 60),
+    cover(6, 3, 20, of: 4, paid: 20),
+  ])
+
+  ledger.take_payment(4, 40)
+  expect ledger.credits.values() == [0, 30, 10, 0] and ledger.owed() == [0, 0, 30, 10, 0, 0]
+}
+
 test "a repayment to a member who has since defaulted goes on to those who covered that" {
   var ledger = ledger_of([
     defaulted(line(1, 2, 50)),
@@ -211,7 +237,8 @@ fn Tally.pay(edit self, member_id: Int, amount: Money) {
   @spent[member_id - 1] += amount
 }
 
-// No line is paid while it's disputed, or ahead of one of its member's that's due sooner.
+// No line is paid while it's disputed. Apart from repaying its cover, none is paid ahead of one of
+// its member's that's due sooner.
 fn Tally.settle(edit self) {
   before = copy @ledger
   @ledger.settle()
@@ -219,6 +246,11 @@ fn Tally.settle(edit self) {
   for id, paid in @ledger.lines {
     if paid.paid == before.lines[id].paid { continue }
     expect not paid.is_disputed
+    repaid = before.lines.values()
+      .filter(each => is_under(before, each, id))
+      .sum(each => @ledger.lines[each.id].returned - each.returned)
+    if paid.paid - before.lines[id].paid <= repaid { continue }
+
     expect @ledger.lines.all((_, other) => {
       other.member_id != paid.member_id
         or other.is_disputed
@@ -234,16 +266,22 @@ fn is_under(ledger: Ledger, lower: Line, id: Int) -> Bool {
   above is not none
 }
 
-// Pays one line and nothing else, to see where that money goes.
-fn expect_fair_repayment(before: Ledger, unpaid: Line, amount: Money) {
-  var after = copy before
-  after.receive(unpaid.member_id, amount)
-  _ = after.pay(unpaid.id)
+fn all_cover_for(ledger: Ledger, member_id: Int) -> List<Line> {
+  own = ledger.lines.values().filter(each => each.member_id == member_id)
+  ledger.lines.values().filter(each => own.any(covered => is_under(ledger, each, covered.id)))
+}
 
-  put_in = before.lines.values().filter(each => is_under(before, each, unpaid.id))
+// Repays one member's cover and nothing else, to see where that money goes.
+fn expect_fair_repayment(before: Ledger, member_id: Int, amount: Money) {
+  var after = copy before
+  after.receive(member_id, amount)
+  _ = after.repay_cover(member_id)
+
+  put_in = all_cover_for(before, member_id)
   whole = put_in.sum(each => each.held().units)
   due_back = min(amount.units, whole)
-  expect after.credits.values().sum().units - before.credits.values().sum().units == due_back
+  expect after.credits.values().sum() == before.credits.values().sum() + amount
+  expect after.credits[member_id].units == amount.units - due_back
   for id, each in before.lines {
     back = (after.lines[id].returned - each.returned).units
     if whole > 0 and put_in.has(each) {
@@ -252,11 +290,6 @@ fn expect_fair_repayment(before: Ledger, unpaid: Line, amount: Money) {
       expect back == 0
     }
   }
-}
-
-fn all_cover_for(ledger: Ledger, member_id: Int) -> List<Line> {
-  own = ledger.lines.values().filter(each => each.member_id == member_id)
-  ledger.lines.values().filter(each => own.any(covered => is_under(ledger, each, covered.id)))
 }
 
 // Whatever else the member owes, nobody who paid cover for it is passed over. A line can get more
@@ -278,6 +311,7 @@ fn expect_in_order(ledger: Ledger) {
     debt =
       ledger.lines.values().sum(each => if each.member_id == member_id { each.owed() } else { 0 })
     for parts in [1, 3, 20] {
+      expect_fair_repayment(ledger, member_id, debt.div(parts, :ceiling))
       expect_nobody_passed_over(ledger, member_id, debt.div(parts, :ceiling))
     }
   }
@@ -286,9 +320,6 @@ fn expect_in_order(ledger: Ledger) {
     expect each.owed() == 0 or each.is_disputed or ledger.credits[each.member_id] == 0
     under = ledger.lines.values().filter(other => other.covers_line_id == id)
     expect under.is_empty() or under.sum(other => other.owed() + other.held()) == each.owed()
-    if each.owed() > 0 and not under.is_empty() {
-      expect_fair_repayment(ledger, each, each.owed().div(3, :ceiling))
-    }
   }
 }
 

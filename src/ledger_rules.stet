@@ -1,29 +1,24 @@
-// The terms that the ledger's claims use for a payment, and the lemmas for their proofs. None of
+// The terms that the ledger's claims use for settling, and the lemmas for their proofs. None of
 // this is built. Its amounts are in cents.
 part of ledger
 
-// ## A payment
+// ## A repayment
 
-// Whether `after` is `before` once this line has been paid, as far as its member's credit goes.
-spec fn is_payment(before: Ledger, after: Ledger, id: Int) -> Bool {
-  was = before.lines.get(id) else return false
-  now = after.lines.get(id) else return false
-  amount = min(before.credit_of(was.member_id), before.payable_on(id))
-
-  now.has_terms_of(was)
-    and now.paid.units == was.paid.units + amount
-    and (now.returned, now.released) == (was.returned, was.released)
-    and is_repayment(before, after, id, amount)
+// Whether `after` is `before` once the member's credit has gone back to those who paid cover for
+// it, as far as it goes.
+spec fn is_repayment(before: Ledger, after: Ledger, member_id: Int) -> Bool {
+  is_in_proportion(before, after, before.cover_for(member_id), before.credit_of(member_id))
     and (every member: Int { after.funds(member) == before.funds(member) })
-    and every other: Int { other == id or is_at_most_repaid(before, after, other, id) }
+    and changes_only_default(before, after, member_id)
+    // What goes back is paid on the line that it covers, and let off any line in between.
+    and every id: Int { after.excess(id) == before.excess(id) }
 }
 
-// Whether `amount` has gone back to those whose money was in this line's cover, at any depth. Each
-// has had its proportion to within a cent, and none has had more than it put in.
-spec fn is_repayment(before: Ledger, after: Ledger, id: Int, amount: Int) -> Bool {
+// Whether `amount` has gone back to those whose money was in these lines. Each has had its
+// proportion to within a cent, and none has had more than it put in.
+spec fn is_in_proportion(before: Ledger, after: Ledger, cover_ids: [Int], amount: Int) -> Bool {
   opaque
 
-  cover_ids = before.cover.lines_under(id)
   put_in = cover_ids.sum(cover_id => before.held_in(cover_id))
   due_back = min(amount, put_in)
 
@@ -33,6 +28,63 @@ spec fn is_repayment(before: Ledger, after: Ledger, id: Int, amount: Int) -> Boo
       back = held - after.held_in(cover_id)
       0 <= back <= held
         and (put_in == 0 or (back - 1) * put_in < due_back * held < (back + 1) * put_in)
+    }
+}
+
+// Only the member's covered lines are paid, and only their cover is given back. Cover is released
+// only if it's covered in turn.
+spec fn changes_only_default(before: Ledger, after: Ledger, member_id: Int) -> Bool {
+  every id: Int { is_at_most_in_default(before, after, id, member_id) }
+}
+
+spec fn is_at_most_in_default(before: Ledger, after: Ledger, id: Int, member_id: Int) -> Bool {
+  was = before.lines.get(id) else return not after.lines.has(id)
+  now = after.lines.get(id) else return false
+  is_cover = before.is_cover_for(id, member_id)
+
+  now.has_terms_of(was)
+    and now.paid >= was.paid
+    and now.returned >= was.returned
+    and now.released >= was.released
+    and (now.paid == was.paid or (was.member_id == member_id and before.has_cover(id)))
+    and (now.returned == was.returned or is_cover)
+    and (now.released == was.released or (is_cover and before.has_cover(id)))
+}
+
+// Whether this line is under one of the member's, on any call, in any segment and at any depth.
+spec fn Ledger.is_cover_for(self, id: Int, member_id: Int) -> Bool {
+  @cover.is_under_any(id, @ids_by_member.get(member_id) else [])
+}
+
+spec fn Ledger.cover_for(self, member_id: Int) -> [Int] {
+  @cover.lines_under(@ids_by_member.get(member_id) else [])
+}
+
+// Whether everyone who paid cover for the member has had it back.
+spec fn Ledger.has_repaid(self, member_id: Int) -> Bool {
+  every id: Int {
+    if @is_cover_for(id, member_id) { @held_in(id) == 0 }
+  }
+}
+
+// ## A payment
+
+// Whether `after` is `before` once this line has been paid, as far as its member's credit goes.
+// Nothing is paid while anyone is out of pocket for that member.
+spec fn is_payment(before: Ledger, after: Ledger, id: Int) -> Bool {
+  was = before.lines.get(id) else return false
+  now = after.lines.get(id) else return false
+  amount = min(before.credit_of(was.member_id), before.payable_on(id))
+
+  (amount == 0 or before.has_repaid(was.member_id))
+    and now.has_terms_of(was)
+    and now.paid.units == was.paid.units + amount
+    and (now.returned, now.released) == (was.returned, was.released)
+    and (every member: Int { after.funds(member) == before.funds(member) })
+    and every other: Int {
+      other == id
+        or (is_at_most_repaid(before, after, other, id)
+          and after.held_in(other) == before.held_in(other))
     }
 }
 
@@ -77,30 +129,39 @@ spec fn Ledger.payable_on(self, id: Int) -> Int {
 
 // ## Settling
 
-// A run of payments. Paying line `ids[i]` leads from `ledgers[i]` to `ledgers[i + 1]`.
-spec data Steps { ledgers: List<Ledger>, ids: List<Int> }
+// A repayment has a member's id, and a payment has a line's.
+spec type Move = repayment(Int) | payment(Int)
+
+spec fn is_move(before: Ledger, after: Ledger, move: Move) -> Bool {
+  opaque
+
+  match move {
+    :repayment(member_id) => is_repayment(before, after, member_id)
+    :payment(id) => is_payment(before, after, id)
+  }
+}
+
+// A run of them, in which `moves[i]` leads from `ledgers[i]` to `ledgers[i + 1]`.
+spec data Steps { ledgers: List<Ledger>, moves: List<Move> }
 
 spec fn Steps.lead(self, first: Ledger, last: Ledger) -> Bool {
   opaque
 
-  @ledgers.size == @ids.size + 1
+  @ledgers.size == @moves.size + 1
     and identical(@ledgers[0], first)
-    and identical(@ledgers[@ids.size], last)
-    and every i in 0..@ids.size { is_payment(@ledgers[i], @ledgers[i + 1], @ids[i]) }
+    and identical(@ledgers[@moves.size], last)
+    and every i in 0..@moves.size { is_move(@ledgers[i], @ledgers[i + 1], @moves[i]) }
 }
 
-spec fn Steps.then(self, id: Int, next: Ledger) -> Steps {
-  Steps { ledgers: @ledgers + [next], ids: @ids + [id] }
-}
-
-spec fn follows_by_payments(before: Ledger, after: Ledger) -> Bool {
+spec fn follows_by_steps(before: Ledger, after: Ledger) -> Bool {
   any steps: Steps { steps.lead(before, after) }
 }
 
-// Whether there's nothing to pay on this line, or nothing to pay it with.
-spec fn Ledger.is_settled(self, id: Int) -> Bool {
-  line = @lines.get(id) else return true
-  @payable_on(id) == 0 or @credit_of(line.member_id) == 0
+// Whether the member has nothing to pay or repay, or nothing to do it with.
+spec fn Ledger.is_settled(self, member_id: Int) -> Bool {
+  @credit_of(member_id) == 0
+    or (@has_repaid(member_id)
+      and every id, line in @lines { line.member_id != member_id or @payable_on(id) == 0 })
 }
 
 spec fn Ledger.total_owed(self) -> Int {
@@ -162,6 +223,18 @@ pub proof fn a_paid_line_has_no_cover_left(ledger: Ledger, id: Int, lower: Int) 
 
 // ## Lemmas
 
+proof fn one_step(before: Ledger, after: Ledger, move: Move) {
+  require is_move(before, after, move)
+  claim follows_by_steps(before, after)
+
+  prove Steps { ledgers: [before, after], moves: [move] }.lead(before, after)
+}
+
+proof fn steps_join(first: Ledger, middle: Ledger, last: Ledger) {
+  require follows_by_steps(first, middle), follows_by_steps(middle, last)
+  claim follows_by_steps(first, last)
+}
+
 // A change to one line alters only its own excess, and that of the line that it covers.
 proof fn one_line_changed(before: Ledger, after: Ledger, id: Int) {
   require identical(before.cover, after.cover)
@@ -196,61 +269,4 @@ proof fn stakes_differ_at(before: Ledger, after: Ledger, id: Int, ids: [Int]) {
       + if ids.count_of(id) == 1 { after.stake(id) - before.stake(id) } else { 0 }
 
   if ids.size > 0 { stakes_differ_at(before, after, id, ids[..ids.size - 1]) }
-}
-
-spec fn is_divided_fairly(ledger: Ledger, amount: Money, ids: [Int], refunds: [Money]) -> Bool {
-  opaque
-
-  put_in = ids.sum(id => ledger.held_in(id))
-  refunds.size == ids.size
-    and refunds.sum().units == min(amount.units, put_in)
-    and every i in 0..ids.size {
-      held = ledger.held_in(ids[i])
-      0 <= refunds[i].units <= held
-        and if amount.units < put_in {
-          money.is_pro_rata(refunds[i], amount, held, put_in)
-        } else {
-          refunds[i].units == held
-        }
-    }
-}
-
-proof fn repaid_in_proportion(
-  before: Ledger,
-  after: Ledger,
-  id: Int,
-  amount: Money,
-  ids: [Int],
-  refunds: [Money],
-) {
-  require is_permutation(ids, before.cover.lines_under(id)), refunds.size == ids.size
-  require is_divided_fairly(before, amount, ids, refunds)
-  require every i in 0..ids.size {
-    after.held_in(ids[i]) == before.held_in(ids[i]) - refunds[i].units
-  }
-
-  claim is_repayment(before, after, id, amount.units)
-
-  permutation_sum(ids, before.cover.lines_under(id), x => before.held_in(x))
-  permutation_sum(ids, before.cover.lines_under(id), x => before.held_in(x) - after.held_in(x))
-  prove ids.sum(x => before.held_in(x) - after.held_in(x)) == refunds.sum().units
-}
-
-// A repayment is judged only by what the line's cover held.
-proof fn same_repayment(before: Ledger, other: Ledger, after: Ledger, id: Int, amount: Int) {
-  require identical(before.cover, other.cover), is_repayment(other, after, id, amount)
-  require every lower in before.cover.lines_under(id) {
-    before.held_in(lower) == other.held_in(lower)
-  }
-
-  claim is_repayment(before, after, id, amount)
-
-  // These spare the prover a long search.
-  ids = before.cover.lines_under(id)
-  sum_same(ids, lower => before.held_in(lower), lower => other.held_in(lower))
-  sum_same(
-    ids,
-    lower => before.held_in(lower) - after.held_in(lower),
-    lower => other.held_in(lower) - after.held_in(lower),
-  )
 }

@@ -101,7 +101,16 @@ def run():
 
     owed = timed("statements", lambda: {member: statement(member)["owed"] for member in others})
     timed("payments", lambda: pay_at_once(owed))
-    timed("repayment", lambda: pay_at_once({defaulter: debt}))
+
+    # Each segment's line of cover gets its proportion of a part payment, to within a cent.
+    part = round(debt / 3, 2)
+    timed("part repayment", lambda: pay_at_once({defaulter: part}))
+    for member in others:
+        for segment in statement(member)["segments"]:
+            fair = segment["cover_paid"] * part / debt
+            assert abs(segment["cover_repaid"] - fair) < Decimal("0.01")
+
+    timed("repayment", lambda: pay_at_once({defaulter: debt - part}))
     for member in others:
         account = statement(member)
         assert account["owed"] == 0
