@@ -75,7 +75,7 @@ A statement has the member's `credit`, its `unpaid_lines`, and totals of what's 
 | 1, 2 | When an amount is divided by shares, the portions add up to it exactly, go only to those shares' holders, and are each less than a cent from the exact share. | Finding the segment's shares, and who gets an odd cent, are only tested. Each credit note can move a portion by another cent. |
 | 3 | After a call, a member has been asked for enough to meet its undisputed costs and open budgets in that segment. It's never asked for more than all its costs and open budgets need. A disputed cost never raises a call above its new budget, and a surplus is taken off only if it would be left were every dispute rejected. A second call with no new budget asks for nothing. | So a member's surplus is held back while it disputes a cost. Adding up the earlier calls, costs and budgets is only tested. |
 | 4 | A declaration marks all of that member's overdue lines and no others, and forgives nothing. The lines that it finds to spread are exactly the member's lines in default that have no cover. Each is divided in full among the owners who aren't excused, by their shares to within a cent, unless they all are. | That the routes spread each of those lines, and excuse the right owners, is tested, and partly checked by Postgres. |
-| 5 | What's paid on a line goes back to those whose money is in its cover, at any depth, until they have all of it. Each gets its proportion of that payment to within a cent, and never more than it put in. No line outside that cover changes. Settling does nothing but make such payments, always ends, and leaves nobody with both credit and an undisputed line to pay. | The cent is for each payment and each line of cover, so rounding can add up. Which line is paid first, and how cover that was never paid is let off among its owners, are only tested. |
+| 5 | A member's credit goes back to the cover that others have paid for it, under all of its lines and at any depth. Each line of cover gets its proportion to within a cent, and never more than it put in, and that's paid on the line that it covers. No line is paid in any other way while some of its member's cover is still to be repaid. Settling does nothing else but pay lines and let off their unpaid cover. It always ends, and leaves nobody with both credit and cover to repay or an undisputed line to pay. | The cent is for each repayment and each line of cover, so rounding can add up. That no member covers for itself is checked at each repayment. Who gets an odd cent, which line is paid first, and how cover that was never paid is let off among its owners, are only tested. |
 | 4, 5 | If cover equals what's owed on the line that it covers, it still does after settling. So once that line is paid, nobody is out of pocket for it or still asked to cover it. | Postgres checks that it's equal to begin with. Passing on withdrawn cover is only tested. |
 | 6 | A member's money in the ledger changes only by its own payments and payouts, whatever is paid, repaid, withdrawn or defaulted on. A payout is refused exactly when it's over the member's credit. | Recording a transfer or an invoice once is left to Postgres. Telling when two references are the same is only tested. |
 

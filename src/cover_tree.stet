@@ -75,7 +75,12 @@ pub fn CoverTree.all_under(self, ids: [Int]) -> List<Int> {
   claim result.is_sorted() and is_permutation(result, @lines_under(ids))
 
   var found = Set<Int>()
-  for id in ids { found.extend(@gather_under(id)) }
+  for at, id in ids {
+    invariant every lower: Int { found.has(lower) == @is_under_any(lower, ids[..at]) }
+
+    found.extend(@gather_under(id))
+  }
+
   found.keys().sorted()
 }
 

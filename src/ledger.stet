@@ -100,8 +100,18 @@ pub fn Ledger.new(take credits: Map<Int, Money>, lines: [Line]) -> Ledger {
   }
 
   var ids_by_member = Map<Int, List<Int>>()
-  for line in lines.sorted_by(line => (line.member_id, line.due_on, line.id)) {
-    ids_by_member.get_or_insert(line.member_id, []).push(line.id)
+  in_paying_order =
+    lines.sorted_by(line => (line.member_id, line.due_on, line.id)).map(line => line.id)
+  prove every id: Int { in_paying_order.has(id) == lines_by_id.has(id) }
+  for at, id in in_paying_order {
+    invariant every member: Int {
+      every other: Int {
+        (ids_by_member.get(member) else []).has(other)
+          == (in_paying_order[..at].has(other) and lines_by_id.get(other)?.member_id == member)
+      }
+    }
+
+    ids_by_member.get_or_insert(lines_by_id[id].member_id, []).push(id)
   }
 
   Ledger { credits, lines: lines_by_id, ids_by_member, cover }
@@ -157,6 +167,7 @@ pub fn Ledger.settle(edit self) {
 
   // A defaulter's payment gives credit to members whose turn may have passed.
   member_ids = @ids_by_member.keys()
+  proof no_steps(self)
   var has_paid = true
   while has_paid {
     invariant follows_by_steps(old self, self)
@@ -195,6 +206,7 @@ fn Ledger.spend_credit(edit self, member_id: Int) -> Bool {
 
   claim terminates
 
+  proof no_steps(self)
   if @credits[member_id] == 0 { return false }
   var has_paid = @repay_cover(member_id)
   proof one_step(old self, self, :repayment(member_id))
@@ -204,11 +216,14 @@ fn Ledger.spend_credit(edit self, member_id: Int) -> Bool {
     invariant follows_by_steps(old self, self)
     invariant if (old self).is_covered_exactly() { @is_covered_exactly() }
     invariant @credit_of(member_id) == 0 or @has_repaid(member_id)
+    invariant not @is_cover_for_itself(member_id)
     invariant if has_paid {
       @total_owed() < (old self).total_owed()
     } else {
       identical(self, old self) and every i in 0..at { @payable_on(ids[i]) == 0 }
     }
+
+    prove @lines.get(id)?.member_id == member_id
 
     spec before = self
     if @pay(id) { has_paid = true }
@@ -216,6 +231,7 @@ fn Ledger.spend_credit(edit self, member_id: Int) -> Bool {
     proof steps_join(old self, before, self)
   }
 
+  prove every id, line in @lines { line.member_id != member_id or ids.has(id) }
   has_paid
 }
 
@@ -227,13 +243,22 @@ fn Ledger.pay(edit self, id: Int) -> Bool {
   claim is_payment(old self, self, id)
   claim if (old self).is_covered_exactly() { @is_covered_exactly() }
   claim if result { @total_owed() < (old self).total_owed() } else { identical(self, old self) }
-  claim result == (@lines[id].paid != (old @lines)[id].paid)
+  spec member_id = (old @lines)[id].member_id
+  claim result == ((old self).credit_of(member_id) > 0 and (old self).payable_on(id) > 0)
 
   line = @lines[id]
   amount = min(@credits[line.member_id], line.payable())
   if amount == 0 { return false }
 
+  prove every lower: Int {
+    if @cover.is_under(lower, id) {
+      @is_cover_for(lower, line.member_id) and @held_in(lower) == 0
+    }
+  }
+
   @charge(id, amount)
+  prove @total_owed() < (old self).total_owed()
+  prove if (old self).is_covered_exactly() { @awaits_release(id, amount.units) }
   @release_cover(id, amount)
   true
 }
@@ -312,6 +337,7 @@ fn Ledger.repay_cover(edit self, member_id: Int) -> Bool {
   claim every member: Int { @funds(member) == (old self).funds(member) }
   claim is_repayment(old self, self, member_id)
   claim @credit_of(member_id) == 0 or @has_repaid(member_id)
+  claim not @is_cover_for_itself(member_id)
   claim if result { @total_owed() < (old self).total_owed() } else { identical(self, old self) }
   claim terminates
 
@@ -322,15 +348,83 @@ fn Ledger.repay_cover(edit self, member_id: Int) -> Bool {
 
   held = cover_ids.map(cover_id => @lines[cover_id].held())
   refunds = money.pay_off(@credits[member_id], held)
-  if refunds.sum() == 0 { return false }
 
-  for i, cover_id in cover_ids {
-    paid_id = @line_covered_by(cover_id, member_id)
-    @charge(paid_id, refunds[i])
-    @refund(cover_id, refunds[i], paid_id)
+  // These spare the prover a long search.
+  prove every j in 0..cover_ids.size { held[j].units == @held_in(cover_ids[j]) }
+  prove held.sum().units == cover_ids.sum(cover_id => @held_in(cover_id))
+  prove is_divided_fairly(old self, @credits[member_id], cover_ids, refunds)
+  prove every id: Int { cover_ids.has(id) == @is_cover_for(id, member_id) }
+  prove not @is_cover_for_itself(member_id)
+
+  if refunds.sum() == 0 {
+    proof repaid_in_proportion(self, self, member_id, @credits[member_id], cover_ids, refunds)
+    return false
   }
 
+  for i, cover_id in cover_ids {
+    invariant changes_only_default(old self, self, member_id)
+    invariant every id: Int { @excess(id) == (old self).excess(id) }
+    invariant @total_owed() <= (old self).total_owed() - refunds[..i].sum().units
+    invariant @credit_of(member_id) == (old self).credit_of(member_id) - refunds[..i].sum().units
+    invariant every j in 0..cover_ids.size {
+      @held_in(cover_ids[j])
+        == (old self).held_in(cover_ids[j]) - if j < i { refunds[j].units } else { 0 }
+    }
+
+    prove every j in 0..cover_ids.size { j == i or cover_ids[j] != cover_id } by {
+      if j < i and cover_ids[j] == cover_id { count_of_repeated(cover_ids, j, i) }
+      if i < j and cover_ids[j] == cover_id { count_of_repeated(cover_ids, i, j) }
+    }
+
+    @repay_line(cover_id, refunds[i], member_id)
+  }
+
+  proof repaid_in_proportion(
+    old self,
+    self,
+    member_id,
+    (old @credits)[member_id],
+    cover_ids,
+    refunds,
+  )
   true
+}
+
+// What goes back to a line of cover counts as paid on the member's line that it covers.
+fn Ledger.repay_line(edit self, cover_id: Int, amount: Money, member_id: Int) {
+  proved require amount >= 0,
+    not @is_cover_for_itself(member_id),
+    @is_cover_for(cover_id, member_id)
+  claim every member: Int { @funds(member) == (old self).funds(member) }
+  claim changes_only_default(old self, self, member_id)
+  claim every id: Int { @excess(id) == (old self).excess(id) }
+  claim @total_owed() <= (old self).total_owed() - amount.units
+  claim @credit_of(member_id) == (old self).credit_of(member_id) - amount.units
+  claim every id: Int {
+    if @is_cover_for(id, member_id) {
+      @held_in(id) == (old self).held_in(id) - if id == cover_id { amount.units } else { 0 }
+    }
+  }
+
+  claim terminates
+
+  paid_id = @line_covered_by(cover_id, member_id)
+  prove every lower: Int {
+    if @cover.is_under(lower, paid_id) { @is_cover_for(lower, member_id) }
+  }
+
+  prove @has_cover(paid_id) by { a_line_above_has_cover(self, cover_id, paid_id) }
+  prove @lines[cover_id].member_id != member_id by { prove not @ids_of(member_id).has(cover_id) }
+
+  prove not @is_cover_for(paid_id, member_id) by { prove @ids_of(member_id).has(paid_id) }
+  @charge(paid_id, amount)
+  spec once_paid = self
+  prove every id: Int { id == paid_id or @lines.get(id) == (old @lines).get(id) }
+  prove changes_only_default(old self, self, member_id)
+  @refund(cover_id, amount, paid_id)
+  prove every id: Int { is_at_most_in_default(once_paid, self, id, member_id) } by {
+    prove is_at_most_repaid(once_paid, self, id, paid_id)
+  }
 }
 
 // The member's line that this cover is for, at any depth.
@@ -340,8 +434,16 @@ fn Ledger.line_covered_by(self, cover_id: Int, member_id: Int) -> Int {
 
   var id = cover_id
   loop {
-    id = @cover.above(id) else panic("it's cover for that member")
-    if @lines[id].member_id == member_id { return id }
+    invariant id == cover_id or @cover.is_under(cover_id, id)
+    decreases id - Int.min_value()
+
+    above = @cover.above(id) else panic("it's cover for that member")
+    prove @cover.is_under(cover_id, above) by {
+      if id != cover_id { cover_tree.cover_is_passed_up(@cover, cover_id, id, above) }
+    }
+
+    if @lines[above].member_id == member_id { return above }
+    id = above
   }
 }
 
@@ -354,6 +456,11 @@ fn Ledger.refund(edit self, cover_id: Int, amount: Money, paid_id: Int) {
   }
 
   claim changes_only_cover(old self, self, paid_id)
+  claim every id, line in old @lines { @has_cover(id) or @lines.get(id)?.released == line.released }
+  claim every member: Int {
+    member == (old @lines)[cover_id].member_id or @credit_of(member) == (old self).credit_of(member)
+  }
+
   claim @total_owed() <= (old self).total_owed()
   claim every id: Int {
     @excess(id) == (old self).excess(id) - if id == paid_id { amount.units } else { 0 }
@@ -368,6 +475,10 @@ fn Ledger.refund(edit self, cover_id: Int, amount: Money, paid_id: Int) {
   while @cover.above(lower) is some(above) and above != paid_id {
     invariant @cover.is_under(lower, paid_id)
     invariant changes_only_cover(old self, self, paid_id)
+    invariant every id, line in old @lines {
+      @has_cover(id) or @lines.get(id)?.released == line.released
+    }
+
     invariant @total_owed() <= (old self).total_owed()
     invariant every id: Int {
       @excess(id)
@@ -434,6 +545,7 @@ fn Ledger.release_cover(edit self, id: Int, amount: Money) {
 
 // Moves money from a member's credit to one of its lines.
 fn Ledger.charge(edit self, id: Int, amount: Money) {
+  require amount >= 0
   claim every member: Int { @funds(member) == (old self).funds(member) }
   claim every other: Int {
     @excess(other)

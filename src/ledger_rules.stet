@@ -60,6 +60,10 @@ spec fn Ledger.cover_for(self, member_id: Int) -> [Int] {
   @cover.lines_under(@ids_by_member.get(member_id) else [])
 }
 
+spec fn Ledger.is_cover_for_itself(self, member_id: Int) -> Bool {
+  any id in (@ids_by_member.get(member_id) else []) { @is_cover_for(id, member_id) }
+}
+
 // Whether everyone who paid cover for the member has had it back.
 spec fn Ledger.has_repaid(self, member_id: Int) -> Bool {
   every id: Int {
@@ -223,6 +227,12 @@ pub proof fn a_paid_line_has_no_cover_left(ledger: Ledger, id: Int, lower: Int) 
 
 // ## Lemmas
 
+proof fn no_steps(ledger: Ledger) {
+  claim follows_by_steps(ledger, ledger)
+
+  prove Steps { ledgers: [ledger], moves: [] }.lead(ledger, ledger)
+}
+
 proof fn one_step(before: Ledger, after: Ledger, move: Move) {
   require is_move(before, after, move)
   claim follows_by_steps(before, after)
@@ -233,6 +243,19 @@ proof fn one_step(before: Ledger, after: Ledger, move: Move) {
 proof fn steps_join(first: Ledger, middle: Ledger, last: Ledger) {
   require follows_by_steps(first, middle), follows_by_steps(middle, last)
   claim follows_by_steps(first, last)
+
+  prove every early: Steps {
+    every late: Steps {
+      if early.lead(first, middle) and late.lead(middle, last) { follows_by_steps(first, last) }
+    }
+  } by {
+    if early.lead(first, middle) and late.lead(middle, last) {
+      prove Steps {
+        ledgers: early.ledgers + late.ledgers[1..],
+        moves: early.moves + late.moves,
+      }.lead(first, last)
+    }
+  }
 }
 
 // A change to one line alters only its own excess, and that of the line that it covers.
@@ -269,4 +292,54 @@ proof fn stakes_differ_at(before: Ledger, after: Ledger, id: Int, ids: [Int]) {
       + if ids.count_of(id) == 1 { after.stake(id) - before.stake(id) } else { 0 }
 
   if ids.size > 0 { stakes_differ_at(before, after, id, ids[..ids.size - 1]) }
+}
+
+proof fn a_line_above_has_cover(ledger: Ledger, lower: Int, id: Int) {
+  require ledger.cover.is_under(lower, id)
+  claim ledger.has_cover(id)
+  decreases max(lower - id, 0)
+
+  if ledger.cover.above(lower) is some(above) {
+    if above != id { a_line_above_has_cover(ledger, above, id) }
+    prove ledger.cover.directly_under(above).count_of(lower) == 1
+  }
+}
+
+spec fn is_divided_fairly(ledger: Ledger, amount: Money, ids: [Int], refunds: [Money]) -> Bool {
+  opaque
+
+  put_in = ids.sum(id => ledger.held_in(id))
+  refunds.size == ids.size
+    and refunds.sum().units == min(amount.units, put_in)
+    and every i in 0..ids.size {
+      held = ledger.held_in(ids[i])
+      0 <= refunds[i].units <= held
+        and if amount.units < put_in {
+          money.is_pro_rata(refunds[i], amount, held, put_in)
+        } else {
+          refunds[i].units == held
+        }
+    }
+}
+
+proof fn repaid_in_proportion(
+  before: Ledger,
+  after: Ledger,
+  member_id: Int,
+  amount: Money,
+  ids: [Int],
+  refunds: [Money],
+) {
+  require is_permutation(ids, before.cover_for(member_id)), refunds.size == ids.size
+  require is_divided_fairly(before, amount, ids, refunds)
+  require every i in 0..ids.size {
+    after.held_in(ids[i]) == before.held_in(ids[i]) - refunds[i].units
+  }
+
+  claim is_in_proportion(before, after, before.cover_for(member_id), amount.units)
+  claim refunds.sum() == amount or every id in ids { after.held_in(id) == 0 }
+
+  permutation_sum(ids, before.cover_for(member_id), x => before.held_in(x))
+  permutation_sum(ids, before.cover_for(member_id), x => before.held_in(x) - after.held_in(x))
+  prove ids.sum(x => before.held_in(x) - after.held_in(x)) == refunds.sum().units
 }
