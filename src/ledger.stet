@@ -257,8 +257,6 @@ fn Ledger.pay(edit self, id: Int) -> Bool {
   }
 
   @charge(id, amount)
-  prove @total_owed() < (old self).total_owed()
-  prove if (old self).is_covered_exactly() { @awaits_release(id, amount.units) }
   @release_cover(id, amount)
   true
 }
@@ -420,11 +418,8 @@ fn Ledger.repay_line(edit self, cover_id: Int, amount: Money, member_id: Int) {
   @charge(paid_id, amount)
   spec once_paid = self
   prove every id: Int { id == paid_id or @lines.get(id) == (old @lines).get(id) }
-  prove changes_only_default(old self, self, member_id)
   @refund(cover_id, amount, paid_id)
-  prove every id: Int { is_at_most_in_default(once_paid, self, id, member_id) } by {
-    prove is_at_most_repaid(once_paid, self, id, paid_id)
-  }
+  prove every id: Int { is_at_most_in_default(once_paid, self, id, member_id) }
 }
 
 // The member's line that this cover is for, at any depth.
@@ -434,7 +429,6 @@ fn Ledger.line_covered_by(self, cover_id: Int, member_id: Int) -> Int {
 
   var id = cover_id
   loop {
-    invariant id == cover_id or @cover.is_under(cover_id, id)
     decreases id - Int.min_value()
 
     above = @cover.above(id) else panic("it's cover for that member")

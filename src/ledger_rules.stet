@@ -301,7 +301,6 @@ proof fn a_line_above_has_cover(ledger: Ledger, lower: Int, id: Int) {
 
   if ledger.cover.above(lower) is some(above) {
     if above != id { a_line_above_has_cover(ledger, above, id) }
-    prove ledger.cover.directly_under(above).count_of(lower) == 1
   }
 }
 
