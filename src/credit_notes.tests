@@ -1,6 +1,9 @@
 import keys
 import server/scenarios
-import ./scenes { admin, amounts, budget, call, invoice, is_refused, post_credit_note, with_server }
+import ./money { Money, Percent }
+import ./scenes {
+  Member, admin, amounts, budget, call, invoice, is_refused, post_credit_note, with_server,
+}
 
 with scenarios, Keys, KeyChecks = scenes.test_keys()
 
@@ -29,5 +32,40 @@ test "credits of a cent at a time undo each portion exactly, and no more" {
     expect is_refused(post_credit_note(line, "C-5", 0.01), 409, "over_line")
     expect is_refused(post_credit_note(line, "c-0", 0.01), 409, "duplicate_reference")
     expect post_credit_note(99, "C-0", 0.01).status() == 404
+  })
+}
+
+// Adds a member for each share, and enters one invoice line for their segment. Its id is 1.
+fn owners_of_a_line(percents: [Percent], amount: Money) -> List<Member> {
+  owners = List.filled_by(percents.size, i => scenes.add_member("owner {i}"))
+  shares = List.filled_by(percents.size, i => (owners[i].id, percents[i]))
+  _ = invoice(budget(scenes.post_segment("trunk", shares).int_at("id"), 0), amount)
+  owners
+}
+
+fn costs(owners: [Member]) -> List<Money> {
+  owners.map(owner => scenes.money_at(scenes.statement(owner), "segments.0.cost"))
+}
+
+test "a hundred credit notes of a cent leave the costs true to the shares" {
+  with_server(() => {
+    owners = owners_of_a_line([60, 40], 100)
+    for n in 0..100 { expect post_credit_note(1, "C-{n}", 0.01).status() == 201 }
+    expect costs(owners) == [59.40, 39.60]
+  })
+}
+
+test "a credit note can raise an owner's charge by a cent" {
+  with_server(() => {
+    owners = owners_of_a_line([43, 43, 14], 100.11)
+    expect post_credit_note(1, "C-1", 0.01).status() == 201
+    expect costs(owners) == [43.04, 43.04, 14.02]
+
+    shown = admin().get("/invoices/1")
+    expect amounts(shown, "lines.0.portions") == [(1, 43.05), (2, 43.05), (3, 14.01)]
+    expect amounts(shown, "lines.0.portions", "credited") == [(1, 0.01), (2, 0.01), (3, -0.01)]
+
+    expect post_credit_note(1, "C-2", 100.10).status() == 201
+    expect costs(owners) == [0, 0, 0]
   })
 }
