@@ -69,3 +69,35 @@ test "a credit note can raise an owner's charge by a cent" {
     expect costs(owners) == [0, 0, 0]
   })
 }
+
+type Weight = Int where 1 <= it <= 50
+type Weights = List<Weight> where 2 <= it.size <= 6
+type Cents = Int where 1 <= it <= 20_000
+type SmallNotes = List<Weight> where 1 <= it.size <= 8
+
+test "after any credit notes, the owners are charged as for a line of what's left" (
+  weights: Weights,
+  left: Cents,
+  notes: SmallNotes,
+) {
+  with_server(() => {
+    percents = Percent(100).split_by_weights(weights.map(weight => Int(weight)))
+      else panic("they're positive")
+    var amount = Money.units(left + notes.sum())
+    _ = owners_of_a_line(percents, amount)
+    for n, cents in notes {
+      expect post_credit_note(1, "C-{n}", Money.units(cents)).status() == 201
+      amount -= Money.units(cents)
+      expect charges(1) == charges(invoice(1, amount))
+    }
+  })
+}
+
+// Each invoice here has one line, and the same id.
+fn charges(line_id: Int) -> List<Money> {
+  shown = admin().get("/invoices/{line_id}")
+  List.filled_by(shown.int_at("lines.0.portions.size"), i => {
+    path = "lines.0.portions.{i}"
+    scenes.money_at(shown, "{path}.amount") - scenes.money_at(shown, "{path}.credited")
+  })
+}

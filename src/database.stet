@@ -336,5 +336,32 @@ pub Migrations is db.Schema {
         drop function plain_key
         """,
     ),
+    // What's left of each portion is within a cent of its share of what's left of the line. These
+    // check a line only as it's credited, since an earlier build may have left it further off.
+    db_rules.on_insert(
+      "credit_note_follows_shares",
+      "credit_note",
+      """
+        not exists (
+          select 1 from portion
+            join share on share.segment_id = portion.segment_id and share.member_id = portion.member_id
+          where portion.invoice_line_id = new.invoice_line_id
+            and abs((portion.amount - portion.credited) * 100 - share.percent * (
+              select sum(part.amount - part.credited) from portion part
+              where part.invoice_line_id = new.invoice_line_id)) >= 1)
+        """,
+    ),
+    db_rules.on_update(
+      "credited_follows_share",
+      "portion",
+      """
+        new.credited = old.credited or exists (
+          select 1 from share
+          where share.segment_id = new.segment_id and share.member_id = new.member_id
+            and abs((new.amount - new.credited) * 100 - share.percent * (
+              select sum(part.amount - part.credited) from portion part
+              where part.invoice_line_id = new.invoice_line_id)) < 1)
+        """,
+    ),
   ]
 }

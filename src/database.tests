@@ -4,6 +4,7 @@ import sql
 import server/scenarios
 import server/test_db
 import ./main
+import ./money { Money }
 import ./scenes { Cable, budget, with_server }
 
 with scenarios, Keys, KeyChecks = scenes.test_keys()
@@ -73,6 +74,30 @@ test "the database refuses a write that would break a rule" {
       "update call_line set released = 0.01 where covers_line_id is not null",
     )
     expect_refused("cover_makes_default", "update call_line set released = 0.01 where is_defaulted")
+  })
+}
+
+// The line of 100 is 50% ann's, 30% bo's and 20% cy's. These credit one note among them.
+fn new_credit_note(ann: Money, bo: Money, cy: Money) -> sql.Statement {
+  """
+    with note as (
+      insert into credit_note (invoice_line_id, reference, reference_key, amount)
+      values (1, 'C', 'c', {ann + bo + cy}))
+    update portion set credited = ({[ann, bo, cy]}::numeric[])[member_id]
+    """
+}
+
+test "the database refuses a credit that leaves any portion a cent from its share" {
+  with_server(() => {
+    _ = set_up_default()
+
+    // ann's portion doesn't change, and it's the only one that's out.
+    expect_refused("credit_note_follows_shares", new_credit_note(0, 0.01, 0.01))
+    expect refusal(new_credit_note(5, 3, 2)) is none
+    expect_refused(
+      "credited_follows_share",
+      "update portion set credited = case member_id when 1 then 5.01 when 2 then 2.99 else 2 end",
+    )
   })
 }
 

@@ -145,11 +145,13 @@ pub fn Model.in_days(self, days: Int) -> Date { @today.plus_days(days) else pani
 
 // ## Costs and calls
 
+// The owners are charged as if the line had been entered for what's left of it.
 fn Model.credit(edit self, id: Int, amount: Money) {
-  charged = @invoice_lines[id - 1].charged()
-  if amount > charged.sum() { fail Refused { code: "over_line" } }
-  for i, part in divide(amount, charged.map(each => each.units)) {
-    @invoice_lines[id - 1].credited[i] += part
+  edit line = @invoice_lines[id - 1]
+  left = line.charged().sum() - amount
+  if left < 0 { fail Refused { code: "over_line" } }
+  for i, part in by_shares(left, @budget_lines[line.budget_line_id - 1].segment_id) {
+    line.credited[i] = line.portions[i] - part
   }
 }
 
