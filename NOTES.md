@@ -9,7 +9,7 @@ SPEC.md is a short brief. These are the answers that the program gives until the
 - **Must a member pay what it disputes?** Not until the dispute is rejected, and the administrator's decision is final. But disputing an invoice doesn't hold up a call that has already asked for that cost. Unless the member disputes the call's line too, it can be put in default for it.
 - **Should upholding a dispute with no `credit` take back the whole line?** It does. So upholding a second owner's dispute about the same overcharge needs `credit` 0, or it takes back what's really owed, which can't be undone. The alternative is to require an amount.
 - **When is an unspent advance carried forward?** Once the administrator closes its budget line. Calls go out before the last period's invoices are all in, so giving it back sooner would leave nothing to pay them with. An overrun goes on the next call at once.
-- **Is a proportion kept for each repayment or credit note, or over all of them?** For each, to within a cent. A hundred repayments of a cent all go to whoever has most in the cover, which comes right once the debt is paid. A hundred credit notes of a cent all go to the largest owner, which comes right only if the whole line is credited.
+- **Is a proportion kept for each repayment, or over all of them?** For each, to within a cent. A hundred repayments of a cent all go to whoever has most in the cover, which comes right once the debt is paid.
 - **What if a segment has no other owner who can cover?** The line stays uncovered, since nobody else may be charged for that segment. When an owner comes out of default, the administrator has to declare the other's default again.
 - **Is a member whose cover was withdrawn excused from that whole default?** No, only from that line. If another owner then defaults on the cover, the member is asked for part of that, and has to dispute it again.
 - **How large can a consortium be?** Nothing limits it, but a default that needs some 200,000 lines of cover is too slow to be declared. README.md has the sizes that were tried.
@@ -18,7 +18,7 @@ SPEC.md is a short brief. These are the answers that the program gives until the
 
 ## Rules that must always hold
 1. I'm charged only for segments in which I hold a share, even when I cover for someone else.
-2. The members' portions add up to each invoice, to the cent, and mine is within a cent of my share of each line, before any credit note.
+2. The members' portions add up to each invoice, to the cent, and mine is within a cent of my share of each line. However many credit notes a line has had, that holds of what's left of it.
 3. In the end I pay what my segments really cost: a difference is carried forward once, and stays in its segment.
 4. A default is spread in full among the segment's other owners, and the defaulter still owes it.
 5. A defaulter's money pays nothing else until everyone who paid cover for it has had that back. Each line of cover gets its proportion of a payment to within a cent, and never more than was put in.
@@ -44,5 +44,6 @@ SPEC.md is a short brief. These are the answers that the program gives until the
 - While a call's line is disputed, it isn't paid from credit, overdue or put in default. If the dispute is rejected, its first due date stands.
 - When a call's line is withdrawn, what was paid on it goes back to credit. The next call asks again for whatever the segment still needs from that member, so a wrong budget line has to be closed too.
 - A dispute about cover can't be upheld if no other owner can take that cover over.
-- A credit note is divided in proportion to what each member is still charged for the line.
+- After each credit note, including an upheld dispute's, the owners are charged exactly what they would be if the line had been entered for what's left of it. That can raise an owner's charge by a cent.
+- A line that an earlier build credited may be further from the shares than rule 2 allows, and stays so until its next credit note.
 - Suppliers' names and all references are compared without regard to case, to characters that don't show, to how wide a space between words is, or to the kind of dash or apostrophe. Any other difference, such as "Ltd" for "Ltd." or "A17" for "A-17", makes it another entry.

@@ -38,7 +38,7 @@ Every request needs a bearer token, apart from `GET /healthz`. An amount is a JS
 | `/budget-lines/:id/close` | | Say that no more invoices are expected, so that its saving is carried forward |
 | `/calls` | `through`, `due_on` | Call the open budget lines that are needed by `through` and haven't been called, adjusted by the differences so far |
 | `/invoices` | `supplier`, `reference`, `issued_on`, `total`, `lines` | Enter an invoice. Its 1 to 200 lines each have a `budget_line_id`, a `description` and an `amount` |
-| `/invoice-lines/:id/credit-notes` | `reference`, `amount` | Take back part or all of a line |
+| `/invoice-lines/:id/credit-notes` | `reference`, `amount` | Take back part or all of a line, and divide what's left of it afresh |
 | `/payments` | `member_id`, `amount`, `reference` | Record money received. It repays any cover that others have paid for the member, and then pays its lines, earliest due first. The rest is credit |
 | `/payouts` | `member_id`, `amount`, `reference` | Record that credit was sent back to the member |
 | `/defaults` | `member_id`, `due_on` | Put the member's overdue lines in default, and call each segment's other owners for cover |
@@ -53,6 +53,8 @@ A member sends POST `/invoice-lines/:id/disputes` or `/call-lines/:id/disputes`,
 | `/calls`, `/calls/:id` | Its own lines, and for cover, who the defaulter is |
 | `/segments`, `/segments/:id`, `/budget-lines?segment_id=` | Those of the segments in which it holds a share |
 | `/invoices`, `/invoices/:id` | The lines for those segments, with every owner's portion |
+
+An invoice shows each portion's `amount` as it was first entered. Its `credited` is that less what the owner is now charged, and can be -0.01.
 
 A list has up to 100 `items`. Pass its `next` as `?after=` for more.
 
@@ -72,7 +74,7 @@ A statement has the member's `credit`, its `unpaid_lines`, and totals of what's 
 
 | Rule in NOTES.md | What's proved | Where the proof stops |
 |-|-|-|
-| 1, 2 | When an amount is divided by shares, the portions add up to it exactly, go only to those shares' holders, and are each less than a cent from the exact share. | Finding the segment's shares, and who gets an odd cent, are only tested. Each credit note can move a portion by another cent. |
+| 1, 2 | When an amount is divided by shares, the portions add up to it exactly, go only to those shares' holders, and are each less than a cent from the exact share. | Finding the segment's shares and what's left of a line, and who gets an odd cent, are only tested. |
 | 3 | After a call, a member has been asked for enough to meet its undisputed costs and open budgets in that segment. It's never asked for more than all its costs and open budgets need. A disputed cost never raises a call above its new budget, and a surplus is taken off only if it would be left were every dispute rejected. A second call with no new budget asks for nothing. | So a member's surplus is held back while it disputes a cost. Adding up the earlier calls, costs and budgets is only tested. |
 | 4 | A declaration marks all of that member's overdue lines and no others, and forgives nothing. The lines that it finds to spread are exactly the member's lines in default that have no cover. Each is divided in full among the owners who aren't excused, by their shares to within a cent, unless they all are. | That the routes spread each of those lines, and excuse the right owners, is tested, and partly checked by Postgres. |
 | 5 | A member's credit goes back to the cover that others have paid for it, under all of its lines and at any depth. Each line of cover gets its proportion to within a cent, and never more than it put in, and that's paid on the line that it covers. No line is paid in any other way while some of its member's cover is still to be repaid. Settling does nothing else but pay lines and let off their unpaid cover. It always ends, and leaves nobody with both credit and cover to repay or an undisputed line to pay. | The cent is for each repayment and each line of cover, so rounding can add up. That no member covers for itself is checked at each repayment. Who gets an odd cent, which line is paid first, and how cover that was never paid is let off among its owners, are only tested. |
@@ -81,7 +83,7 @@ A statement has the member's `credit`, its `unpaid_lines`, and totals of what's 
 
 **Checked by Postgres at every commit:**
 - A portion or a call's line belongs to an owner of its segment, and a share is never updated.
-- Portions add up to their line, and lines to their invoice. Each portion is less than a cent from its share, before any credit note.
+- Portions add up to their line, and lines to their invoice. Each portion is less than a cent from its share. When a line is credited, what's left of its portions adds up to what's left of it, and each is less than a cent from its share of that.
 - A line that's put in default gets cover, unless every owner of its segment is in default. Cover is only for a line that was declared in default, and isn't asked of a member who's in default. A covered line's cover equals what's still owed on it.
 - A call's line is never deleted, and keeps its member, its amount and what it covers.
 - A member's credit and paid lines add up to its transfers. An invoice or a bank reference is entered once.

@@ -7,7 +7,8 @@ import server/http { Created }
 import server/verbs { Verbs }
 import ./access { Admin }
 import ./api { Added, Name }
-import ./money { Amount, Money, Portion }
+import ./money { Amount, Money }
+import ./segments
 
 pub fn add_routes(edit router: http.Router<Text>) {
   router.change("POST /invoice-lines/:id/credit-notes", add_credit_note)
@@ -19,15 +20,10 @@ fn add_credit_note(admin: Admin, edit tx: Tx, id: Int, new: NewCreditNote) -> Cr
   Created(credit(admin, edit tx, id, new.reference, new.amount))
 }
 
-// The credit is divided by what each member is still charged for the line, and not by the shares.
-// So however many there are, each member ends at exactly zero when the whole line is credited.
+// What's left of the line is divided afresh, so rounding can't add up however many notes there are.
 pub fn credit(admin: Admin, edit tx: Tx, line_id: Int, reference: Str, amount: Money) -> Added {
-  charged = tx.all<Portion>("""
-    select member_id, amount - credited as amount
-    from {admin.portions()} where invoice_line_id = {line_id} order by member_id
-    """)
-
-  if charged.is_empty() { fail error.not_found() }
+  segment_id =
+    error.found(tx.one<Int>("select segment_id from {admin.invoice_lines()} where id = {line_id}"))
   added = tx.execute_one<Added>("""
     insert into {admin.credit_notes()} (invoice_line_id, reference, reference_key, amount)
     values ({line_id}, {reference}, {api.key_of(reference)}, {amount})
@@ -35,15 +31,19 @@ pub fn credit(admin: Admin, edit tx: Tx, line_id: Int, reference: Str, amount: M
     """)
     else fail error.conflict("that credit note has been entered", code: "duplicate_reference")
 
-  balances = charged.map(portion => portion.amount)
-  if amount > balances.sum() {
+  left = tx.all<Money>(
+    "select amount - credited from {admin.portions()} where invoice_line_id = {line_id}"
+  ).sum()
+
+  if amount > left {
     fail error.conflict("that's more than is left of the line", code: "over_line")
   }
 
-  for i, part in money.pay_off(amount, balances) {
+  shares = segments.shares_of(admin.viewer(), edit tx, segment_id)
+  for portion in money.apportion(left - amount, shares) {
     tx.must_change("""
-      update {admin.portions()} set credited = credited + {part}
-      where invoice_line_id = {line_id} and member_id = {charged[i].member_id}
+      update {admin.portions()} set credited = amount - {portion.amount}
+      where invoice_line_id = {line_id} and member_id = {portion.member_id}
       """)
   }
 

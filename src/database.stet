@@ -363,5 +363,15 @@ pub Migrations is db.Schema {
               where part.invoice_line_id = new.invoice_line_id)) < 1)
         """,
     ),
+    // Dividing a smaller amount can move an odd cent to an owner who didn't have one.
+    db.step(
+      "let_credit_add_a_cent",
+      """
+        alter table portion
+          drop constraint portion_check,
+          add constraint portion_check check (-0.01 <= credited and credited <= amount) not valid
+        """,
+    ),
+    db.step("validate_credited", "alter table portion validate constraint portion_check"),
   ]
 }

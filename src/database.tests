@@ -5,7 +5,7 @@ import server/scenarios
 import server/test_db
 import ./main
 import ./money { Money }
-import ./scenes { Cable, budget, with_server }
+import ./scenes { Cable, admin, amounts, budget, with_server }
 
 with scenarios, Keys, KeyChecks = scenes.test_keys()
 
@@ -168,5 +168,34 @@ test "what an earlier build entered can't be entered again, in its own spelling 
     ]
 
     expect replies.map(reply => reply.status()) == [409, 409, 409, 409, 409, 409]
+  })
+}
+
+// Before `credit_note_follows_shares`, a line of 100 that's owned 60:40 was left at 59 and 40.
+const line_credited_earlier: Sql = """
+  do $$ begin
+  insert into member (name) values ('al'), ('bo');
+  insert into segment (name, kind) values ('trunk', 'cable');
+  insert into share values (1, 1, 60), (1, 2, 40);
+  insert into budget_line (segment_id, description, amount, needed_on) values (1, 'Ship', 0, '2027-01-01');
+  insert into invoice (supplier, supplier_key, reference, reference_key, issued_on, total)
+    values ('Deep Marine', 'deep marine', 'A', 'a', '2027-01-01', 100);
+  insert into invoice_line (invoice_id, budget_line_id, segment_id, description, amount)
+    values (1, 1, 1, 'Splice', 100);
+  insert into portion values (1, 1, 1, 60, 1), (1, 1, 2, 40, 0);
+  insert into credit_note (invoice_line_id, reference, reference_key, amount)
+    select 1, n::text, n::text, 0.01 from generate_series(1, 100) n;
+  insert into dispute (member_id, invoice_line_id, reason, raised_on) values (2, 1, 'No', '2027-01-01');
+  end $$
+  """
+
+test "a line that an earlier build credited stays as it is until its next credit note" {
+  test_db.run(main.main, Migrations.steps[..28], inserts: [line_credited_earlier], () => {
+    portions = "lines.0.portions"
+    expect scenes.post_decision(1, "uphold", `,"credit":0`).status() == 204
+    expect amounts(admin().get("/invoices/1"), portions, "credited") == [(1, 1), (2, 0)]
+
+    expect scenes.post_credit_note(1, "C", 0.05).status() == 201
+    expect amounts(admin().get("/invoices/1"), portions, "credited") == [(1, 0.63), (2, 0.42)]
   })
 }

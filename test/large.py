@@ -90,6 +90,13 @@ def run():
     shown = timed("show invoice", lambda: send(f"/invoices/{added['id']}"))
     assert sum(p["amount"] for line in shown["lines"] for p in line["portions"]) == amount * LINES
 
+    note = {"reference": "1", "amount": round(amount / 7, 2)}
+    timed("credit note", lambda: send(f"/invoice-lines/{added['line_ids'][0]}/credit-notes", note))
+    portions = send(f"/invoices/{added['id']}")["lines"][0]["portions"]
+    for portion, percent in zip(portions, percents, strict=True):
+        fair = (amount - note["amount"]) * percent / 100
+        assert abs(portion["amount"] - portion["credited"] - fair) < Decimal("0.01")
+
     # The real clock can't be moved, so the due date is.
     backdate = "update cash_call set due_on = current_date - 2"
     subprocess.run(["psql", "-qc", backdate, os.environ["DATABASE_URL"]], check=True)
