@@ -151,3 +151,23 @@ test "a dispute that's already been made good is upheld with no more credit" {
       == [(1, 5), (2, 3), (3, 2)]
   })
 }
+
+test "upholding a dispute about an invoice without a credit takes nothing back" {
+  with_server(() => {
+    (al, bo) = (scenes.add_member("al"), scenes.add_member("bo"))
+    segment_id = scenes.post_segment("trunk", [(al.id, 60), (bo.id, 40)]).int_at("id")
+    line = invoice(budget(segment_id, 0), 100)
+    ids = [al, bo].map(member => dispute(member, "invoice", line))
+    expect post_decision(ids[0], "uphold", `,"credit":10`).status() == 204
+
+    for no_credit in ["", `,"credit":null`] {
+      refused = post_decision(ids[1], "uphold", no_credit)
+      expect refused.status() == 400 and refused.text_at("field") == "credit"
+      expect bo.client.get("/disputes").text_at("items.0.status") == "open"
+    }
+
+    expect post_decision(ids[1], "uphold", `,"credit":0`).status() == 204
+    expect figures(statement(al), "cost", "segments.0.") == [54]
+    expect figures(statement(bo), "cost", "segments.0.") == [36]
+  })
+}
