@@ -179,7 +179,7 @@ test "the random histories reach the hard states" {
     for event in events { reached.increment(event) }
   }
 
-  expect reached.size == 18 and reached.all((_, histories) => histories >= 3)
+  expect reached.size == 19 and reached.all((_, histories) => histories >= 3)
 }
 
 // ## Playing it
@@ -236,7 +236,11 @@ fn History.play(edit self, action: Action) {
   @step_count += 1
   reply = @send(action)
   if @books.refusal_of(action) is some(code) {
-    expect scenes.is_refused(reply, 409, code)
+    if code == model.no_credit {
+      expect reply.status() == 400 and reply.text_at("field") == "credit"
+    } else {
+      expect scenes.is_refused(reply, 409, code)
+    }
   } else {
     expect reply.status() is 200 | 201 | 204
     match action {

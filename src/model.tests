@@ -101,7 +101,10 @@ pub type Action =
 
 data Refused { code: Text }
 
-// Returns the code of the 409 that the action should get, if any. It then changes nothing.
+// This one is a 400 that names the field `credit`. Any other is the code of a 409.
+pub const no_credit: Str = "no_credit"
+
+// Returns the refusal that the action should get, if any. It then changes nothing.
 pub fn Model.refusal_of(edit self, action: Action) -> Text? {
   var next = copy self
   next.apply(action) catch refused { return refused.code }
@@ -134,7 +137,7 @@ fn Model.apply(edit self, action: Action) {
       @decide(id, :upheld)
       match @disputes[id - 1].subject {
         :invoice_line(line_id) =>
-          @credit(line_id, credit else @invoice_lines[line_id - 1].charged().sum())
+          @credit(line_id, credit else fail Refused { code: no_credit })
         :call_line(line_id) => @withdraw(line_id, due_on)
       }
     }
