@@ -7,7 +7,6 @@ SPEC.md is a short brief. These are the answers that the program gives until the
 - **Is a segment's surplus ever paid out?** Not directly, even when the segment is retired. It's taken off that segment's later calls, so rule 3 needs there to be some. The only other way back is to withdraw a call's line.
 - **Can a recorded payment be reversed?** No. Only the part that's still credit can be taken back, as a payout. So one that's put to the wrong member stays on that member's lines, and the bank's reference is used up. An invoice that's put to the wrong segment can be credited, but needs another reference to be entered again.
 - **Must a member pay what it disputes?** Not until the dispute is rejected, and the administrator's decision is final. But disputing an invoice doesn't hold up a call that has already asked for that cost. Unless the member disputes the call's line too, it can be put in default for it.
-- **Should upholding a dispute with no `credit` take back the whole line?** It does. So upholding a second owner's dispute about the same overcharge needs `credit` 0, or it takes back what's really owed, which can't be undone. The alternative is to require an amount.
 - **When is an unspent advance carried forward?** Once the administrator closes its budget line. Calls go out before the last period's invoices are all in, so giving it back sooner would leave nothing to pay them with. An overrun goes on the next call at once.
 - **Is a proportion kept for each repayment, or over all of them?** For each, to within a cent. A hundred repayments of a cent all go to whoever has most in the cover, which comes right once the debt is paid.
 - **What if a segment has no other owner who can cover?** The line stays uncovered, since nobody else may be charged for that segment. When an owner comes out of default, the administrator has to declare the other's default again.
@@ -40,6 +39,7 @@ SPEC.md is a short brief. These are the answers that the program gives until the
 - What goes back to a line of cover counts as paid on the defaulter's line that it covers. Only what's left pays the member's lines, earliest due first, and reduces the cover that was asked for and never paid.
 - A member disputes a line at most once, and can't dispute a call's line that has been declared in default.
 - While an invoice's line is disputed, that member's portion is neither added to its calls nor taken off them, so a surplus in that segment is held against it. If the dispute is upheld, every owner of the segment is credited.
+- A dispute about an invoice's line is upheld only with a `credit`, from 0 to all that's left. If that's missing or null, the reply is 400 with `field` "credit", and the dispute stays open.
 - An upheld dispute's credit is a credit note with the reference "Dispute" and its id, which the segment's other owners see. If that line already has a note of that name, the dispute is upheld only with a `credit` of 0.
 - While a call's line is disputed, it isn't paid from credit, overdue or put in default. If the dispute is rejected, its first due date stands.
 - When a call's line is withdrawn, what was paid on it goes back to credit. The next call asks again for whatever the segment still needs from that member, so a wrong budget line has to be closed too.

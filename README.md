@@ -43,7 +43,7 @@ Every request needs a bearer token, apart from `GET /healthz`. An amount is a JS
 | `/payouts` | `member_id`, `amount`, `reference` | Record that credit was sent back to the member |
 | `/defaults` | `member_id`, `due_on` | Put the member's overdue lines in default, and call each segment's other owners for cover |
 | `/disputes/:id/reject` | `response` | Let the line stand |
-| `/disputes/:id/uphold` | `response`, and maybe `credit` or `due_on` | Credit all that's left of an invoice's line, or just `credit`, which is 0 if the line has already been put right. Or withdraw a call's line. Withdrawn cover is called from the remaining owners, for `due_on` |
+| `/disputes/:id/uphold` | `response`, and `credit` for an invoice's line or `due_on` for cover | Take `credit` back from an invoice's line, which is 0 if the line has already been put right. Or withdraw a call's line. Withdrawn cover is called from the remaining owners, for `due_on` |
 
 A member sends POST `/invoice-lines/:id/disputes` or `/call-lines/:id/disputes`, with a `reason`.
 

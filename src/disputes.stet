@@ -13,7 +13,7 @@ import ./calls
 import ./credit_notes
 import ./defaults
 import ./ledger { Line }
-import ./money { AmountOrZero, Money }
+import ./money { AmountOrZero }
 
 pub fn add_routes(edit router: http.Router<Text>) {
   router.change("POST /invoice-lines/:id/disputes", dispute_invoice_line)
@@ -105,15 +105,20 @@ fn reject(admin: Admin, edit tx: Tx, id: Int, rejection: Rejection) {
   books.settle(admin, edit tx)
 }
 
-// `credit` is how much of an invoice's line is taken back, and is all that's left of it by default.
-// It's zero if a credit note or another owner's dispute has already put the line right.
+// `credit` is for an invoice's line, and is how much of it is taken back. It's zero if a credit
+// note or another owner's dispute has already put the line right.
 // `due_on` is for a line of cover, and is when the other owners have to pay it instead.
 data Remedy is Json { response: Description, credit: AmountOrZero? = none, due_on: Date? = none }
 
 fn uphold(admin: Admin, edit tx: Tx, id: Int, remedy: Remedy) {
   dispute = find_open(admin, edit tx, id)
   if dispute.invoice_line_id is some(line_id) {
-    credit_invoice_line(admin, edit tx, dispute, line_id, remedy.credit)
+    credit = error.check_field("credit", remedy.credit, "is needed for an invoice's line")
+
+    // Every owner is credited. If only the one who disputed were, the others would pay its share.
+    if credit > 0 {
+      _ = credit_notes.credit(admin, edit tx, line_id, "Dispute {id}", credit)
+    }
   }
 
   if dispute.call_line_id is some(line_id) {
@@ -154,15 +159,4 @@ fn pass_on_cover(admin: Admin, edit tx: Tx, line_id: Int, due_on: Date?) {
 
   due = error.check_field("due_on", due_on, "is needed for a line of cover")
   _ = calls.call_for_cover(admin, edit tx, covered.member_id, due, cover)
-}
-
-// Every owner is credited. If only the one who disputed were, the others would be paying its share.
-fn credit_invoice_line(admin: Admin, edit tx: Tx, dispute: Dispute, line_id: Int, credit: Money?) {
-  left = tx.all<Money>(
-    "select amount - credited from {admin.portions()} where invoice_line_id = {line_id}"
-  ).sum()
-
-  amount = credit else left
-  if amount == 0 { return }
-  _ = credit_notes.credit(admin, edit tx, line_id, "Dispute {dispute.id}", amount)
 }

@@ -35,7 +35,9 @@ test "an upheld dispute credits every owner, and a line is never credited twice"
     expect post_decision(ids[0], "uphold", `,"credit":10`).status() == 204
     expect amounts(admin().get("/invoices/1"), credited, "credited") == [(1, 5), (2, 3), (3, 2)]
 
-    expect tasks.map_index(2, i => post_decision(ids[i + 1], "uphold").status()) == [204, 204]
+    replies = tasks.map_index(2, i => post_decision(ids[i + 1], "uphold", `,"credit":90`))
+    expect replies.count(reply => reply.status() == 204) == 1
+    expect replies.count(reply => is_refused(reply, 409, "over_line")) == 1
     expect amounts(admin().get("/invoices/1"), credited, "credited") == [(1, 50), (2, 30), (3, 20)]
   })
 }

@@ -136,8 +136,7 @@ fn Model.apply(edit self, action: Action) {
     :uphold(id, credit, due_on) => {
       @decide(id, :upheld)
       match @disputes[id - 1].subject {
-        :invoice_line(line_id) =>
-          @credit(line_id, credit else fail Refused { code: no_credit })
+        :invoice_line(line_id) => @credit(line_id, credit else fail Refused { code: no_credit })
         :call_line(line_id) => @withdraw(line_id, due_on)
       }
     }
