@@ -1,7 +1,7 @@
 # Notes
 
 ## Open questions
-None.
+- **Should a very large defaulter's payment get more than 30 s?** It doesn't. A part payment is divided among all of the member's paid cover, so it takes about as long as paying in full. A default that has grown to some 300,000 lines of paid cover, over several declarations, is too slow to repay, even in parts. The alternative is a longer limit for that request, during which other writes of money would wait.
 
 ## Rules that must always hold
 1. I'm charged only for segments in which I hold a share, even when I cover for someone else.

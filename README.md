@@ -83,7 +83,7 @@ A statement has the member's `credit`, its `unpaid_lines`, and totals of what's 
 
 **Checked by Postgres at every commit:**
 - A portion or a call's line belongs to an owner of its segment, and a share is never updated.
-- Portions add up to their line, and lines to their invoice. Each portion is less than a cent from its share. When a line is credited, what's left of its portions adds up to what's left of it, and each is less than a cent from its share of that.
+- Portions add up to their line, and lines to their invoice. Each portion is entered less than a cent from its share. When a line is credited, what's left of its portions adds up to what's left of it, and each is less than a cent from its share of that.
 - A line that's put in default gets cover, unless every owner of its segment is in default. Cover is only for a line that was declared in default, and isn't asked of a member who's in default. A covered line's cover equals what's still owed on it.
 - A call's line is never deleted, and keeps its member, its amount and what it covers.
 - A member's credit and paid lines add up to its transfers. An invoice or a bank reference is entered once.
@@ -94,7 +94,7 @@ A statement has the member's `credit`, its `unpaid_lines`, and totals of what's 
 - Retried and simultaneous requests, and that a valid request is accepted. test/large.py runs two copies of the built server with 40 members on 25 segments.
 
 ## Sizes
-Writes that move money take turns, and each reads all the unpaid lines. A default makes a line of cover for each overdue line and each other owner, and every further default on that cover about doubles them. A request has 30 s and 256 MiB. One that needs more saves nothing, and fails again if it's retried. These are single runs, in which every member owns part of every segment.
+Writes that move money take turns, and each reads all the unpaid lines. A default makes a line of cover for each overdue line and each other owner, and every further default on that cover about doubles them. A defaulter's payment, even of a part, updates every line of its paid cover. A request has 30 s and 256 MiB. One that needs more saves nothing, and fails again if it's retried. These are single runs, in which every member owns part of every segment.
 
 | Members | Segments | What was done | Result |
 |-|-|-|-|
@@ -103,3 +103,4 @@ Writes that move money take turns, and each reads all the unpaid lines. A defaul
 | 90 | 30 | The same | The third took 5 s |
 | 200 | 200 | Calls and payments | A call took 5 to 14 s, and a payment 0.2 s. With 16 payments at once, some may get a 503 |
 | 200 | 200 | A default | It took 11 s with 2 overdue calls, and ran out of time with 6 |
+| 200 | 200 | A defaulter's part payment | It took 8 to 10 s with 2 calls in default. With more, which were declared one at a time, it took 23 to 26 s for 7, and ran out of time for 9 |
