@@ -1,33 +1,40 @@
 # Notes
 
 ## Open questions
-- **Should a very large defaulter's payment get more than 30 s?** It doesn't. A part payment is divided among all of the member's paid cover, so it takes about as long as paying in full. A default that has grown to some 300,000 lines of paid cover, over several declarations, is too slow to repay, even in parts. The alternative is a longer limit for that request, during which other writes of money would wait.
+- **Is an owner whose cover for a line was withdrawn asked again, when a reversal calls fresh cover for that line?** It isn't, since an upheld dispute excuses it from that line today. If that leaves nobody, the reversal gets 409 `nobody_to_cover`, so the bounced wire stays on the books until another owner can cover.
 
 ## Rules that must always hold
 1. I'm charged only for segments in which I hold a share, even when I cover for someone else.
 2. The members' portions add up to each invoice, to the cent, and mine is within a cent of my share of each line. However many credit notes a line has had, that holds of what's left of it.
-3. In the end I pay what my segments really cost: a difference is carried forward once, and stays in its segment.
-4. A default is spread in full among the segment's other owners, and the defaulter still owes it.
+3. In the end I pay what my segments really cost: a difference is carried forward once, in its own segment. Or a true-up gives me exactly my surplus, once. No later call takes that off again, and I never get back money that I didn't pay.
+4. A default is spread in full among the segment's other owners, and the defaulter still owes it. A covered line's cover equals what's still owed on it, even after a true-up or a reversal.
 5. A defaulter's money pays nothing else until everyone who paid cover for it has had that back. Each line of cover gets its proportion of a payment to within a cent, and never more than was put in.
-6. No cent that I pay is lost or counted twice, and no invoice is charged twice.
+6. No cent that I pay is lost or counted twice, and no invoice is charged twice. My credit, and what I've paid on lines and not had back, add up to my payments less my payouts, leaving out reversed ones.
 7. No other member sees my account, or disputes a line in my name.
+8. Reversing my transfer never takes another member's money, except by a call for cover.
 
 ## Other rules
 - A segment's shares are fixed when it's entered. There's one currency, and no interest on late payments.
-- Nothing limits a consortium's size, but a default that needs some 200,000 lines of cover is too slow to be declared. README.md has the sizes that work.
-- An odd cent goes to whoever lost most in rounding down, and in a tie to the member who was added first, or in a repayment, to the cover that was called first.
+- Nothing limits a consortium's size, but a default that needs some 200,000 lines of cover is too slow to be declared, and one of some 300,000 is too slow to repay, even in parts. Every request has 30 s. README.md has the sizes that work.
+- An odd cent goes to whoever lost most in rounding down, and in a tie to the member who was added first, or in a repayment or a true-up, to the cover that was called first.
+- Of two lines that are due on the same day, the one that was called first counts as earlier.
 - A call's line is never negative. A surplus that's larger than the new budget lasts for several calls.
 - An unspent advance is carried forward once the administrator closes its budget line. An overrun goes on the next call at once.
-- A segment's surplus is never paid out, even when the segment is retired. It's taken off that segment's later calls, so rule 3 needs there to be some. The only other way back is to withdraw a call's line.
-- A call is taken back only by upholding each member's dispute of its own line. Closing the budget line leaves the call owed, and the credit that it took spent. Once such a line is in default it has to be covered, even if nobody needs the money.
-- A call is adjusted by what was called before, and not by what was paid. An unpaid line stays owed on its own call, even if its budget turns out not to be needed.
+- A surplus is taken off its segment's later calls, unless the administrator trues the segment up. That gives every owner what its negative `carried_forward` shows, so open budgets and disputed costs still hold money back. A shortfall waits for the next call.
+- A true-up first releases the surplus from what the owner owes on its advances in that segment, earliest due first, even if they're disputed or in default. The rest is returned to credit from what it has paid on them, latest due first. Credit is spent only when every owner is done.
+- When a covered line is released, its cover shrinks by as much. That's divided among the lines directly covering it, by what each owes plus what it has paid and not had back. Each part is first released from what's owed, which shrinks that line's own cover likewise, and the rest is returned to credit.
+- A mistaken call is taken back by closing its budget lines and truing up their segments. Closing alone leaves the call owed.
+- A call is adjusted by what was called before, and not by what was paid. Until a true-up, an unpaid line stays owed on its own call, even if its budget turns out not to be needed.
 - A budget line that's closed before it's called is never called. An invoice is still accepted on a closed line, or on one that hasn't been called, and its cost goes on the next call.
 - A due date can't be in the past. A line is overdue from the day after it's due, in UTC.
 - Credit pays a member's undisputed lines as soon as they exist, even before they're due. That includes money that comes back from a defaulter.
 - When several members have credit at once, it's spent in the order that the members were added.
-- A recorded payment can't be reversed, and only the part that's still credit can be paid out. So one that's put to the wrong member stays on that member's lines, and the bank's reference is used up.
+- A transfer is reversed whole, and once. It stays in the list, where its member sees the reason, and its reference can be used again. If an earlier build recorded that reference twice, it stays in use until both are reversed.
+- A reversed payout goes back to credit. A reversed payment comes out of credit, and then out of what the member has paid on its lines and not had back, in any segment, cover included, latest due first. Those lines are owed again on their first due dates, and their `paid` falls, as does `cover_paid`. If all that's too little, the reply is 409 `paid_out`.
+- If a line that's owed again was ever declared in default, its member is in default again. If it ever had cover, what's newly owed on it is called afresh as cover, in one call for all such lines, and earlier repayments stand. If it never had any, it stays uncovered until the default is declared again.
+- A reversal's `due_on` is looked at only if there's cover to call. If nobody can cover one of the lines, the reply is 409 `nobody_to_cover`, with or without it.
 - An invoice that's put to the wrong segment can be credited, but needs another reference to be entered again.
-- A member is in default from the administrator's declaration until the lines that it named are paid. Until then it isn't asked for new cover in any segment, but it still owes cover that it was asked for earlier.
+- A member is in default from the administrator's declaration until nothing is owed on the lines that it named. Until then it isn't asked for new cover in any segment, but it still owes cover that it was asked for earlier.
 - Cover is divided by the remaining owners' shares. Declaring the default again spreads lines that have since become overdue, and any that nobody could cover before.
 - A line that no other owner of its segment can cover stays uncovered. When an owner comes out of default, the administrator has to declare the other's default again.
 - A member can be in default on cover. Those who cover for it are repaid by whichever of the two defaulters pays.
