@@ -3,7 +3,7 @@
 // A line in default is covered by lines of the segment's other owners. One of those can be
 // defaulted on and covered in turn, so the cover for a line is a tree. What's owed on a covered
 // line always equals what's owed plus what's held on the lines directly under it.
-part ledger_rules
+part ledger_corrections, ledger_rules
 
 import sql { Row }
 import time { Date }
@@ -35,6 +35,9 @@ pub fn Line.owed(self) -> Money { @amount - @paid - @released }
 
 // The member's money that's still in this line.
 pub fn Line.held(self) -> Money { @paid - @returned }
+
+// What the member is still asked for, whether or not it has paid.
+fn Line.outstanding(self) -> Money { @owed() + @held() }
 
 // A member needn't pay a line while it disputes it.
 pub fn Line.payable(self) -> Money {

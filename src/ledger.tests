@@ -134,9 +134,58 @@ test "a repayment to a member who has since defaulted goes on to those who cover
   expect ledger.credits.values() == [0, 30, 50, 0] and ledger.defaulters().is_empty()
 }
 
+// ## True-ups
+
+fn Ledger.held(self) -> List<Money> { @lines.map((_, line) => line.held()) }
+
+fn paid_up(take unpaid: Line) -> Line { Line { ..unpaid, paid: unpaid.amount } }
+
+test "a surplus is released from the earliest advance, even if that's disputed or in default" {
+  var ledger = ledger_of([
+    line(1, 1, 30, due_day: 2),
+    Line { ..line(2, 1, 30), segment_id: 2 },
+    Line { ..line(3, 1, 30), is_disputed: true },
+    defaulted(line(4, 1, 30)),
+    defaulted(line(5, 2, 30)),
+    cover(6, 1, 30, of: 5),
+  ])
+
+  expect ledger.true_up(1, 1, 40) == Relief { released: 40, returned: 0 }
+  expect ledger.owed() == [30, 30, 0, 20, 30, 30]
+}
+
+test "the rest of a surplus is returned from the latest advance" {
+  var ledger = ledger_of([
+    paid_up(line(1, 1, 30, due_day: 2)),
+    paid_up(line(2, 1, 30)),
+    Line { ..line(3, 1, 30), paid: 20 },
+  ])
+
+  expect ledger.true_up(1, 1, 45) == Relief { released: 10, returned: 35 }
+  expect ledger.held() == [0, 30, 15] and ledger.credits[1] == 35
+}
+
+test "a released line's cover shrinks in proportion, whether or not it was paid" {
+  var ledger = twice_defaulted()
+  _ = ledger.true_up(1, 1, 40)
+  expect ledger.owed() == [60, 36, 0, 0, 0, 0] and ledger.held() == [0, 0, 18, 6, 27, 9]
+  expect ledger.credits.values() == [0, 0, 30, 10]
+}
+
+test "cover is let off what it owes before anything is returned, and a tie goes to the first" {
+  var ledger = ledger_of([
+    defaulted(line(1, 1, 100)),
+    cover(2, 3, 50, of: 1, paid: 40),
+    cover(3, 2, 50, of: 1, paid: 10),
+  ])
+
+  _ = ledger.true_up(1, 1, 30.01)
+  expect ledger.owed() == [69.99, 0, 25] and ledger.credits.values() == [0, 0, 5.01, 0]
+}
+
 // ## Random histories
 // Five members own one segment, and each starts with one line. They're called for more, and pay,
-// dispute and default in any order.
+// dispute, default and are trued up in any order.
 
 type MemberId = Int where 1 <= it <= 5
 type Cents = Int where 1 <= it <= 400
@@ -151,6 +200,7 @@ type Step =
   | disputes(u8)
   | is_rejected(u8)
   | is_upheld(u8)
+  | is_trued_up(MemberId, Cents)
 
 // It counts from the latest, which are the likeliest to be cover.
 fn pick(lines: [Line], number: u8) -> Line? {
@@ -226,6 +276,11 @@ fn Tally.take_step(edit self, step: Step) {
       if @ledger.uphold(chosen) and chosen.covers_line_id is none {
         @called[chosen.member_id - 1] -= chosen.owed() + chosen.held()
       }
+    }
+    :is_trued_up(member_id, cents) => {
+      surplus = min(Money.units(cents), @called[member_id - 1])
+      if surplus > 0 { _ = @ledger.true_up(member_id, 1, surplus) }
+      @called[member_id - 1] -= surplus
     }
   }
 
