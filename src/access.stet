@@ -254,3 +254,29 @@ pub fn Viewer.disputes(self) -> Rows<Disputes> {
   me = @member_id else return Disputes.rows().read_only()
   Disputes.rows().where("member_id = {me}").read_only()
 }
+
+pub type TrueUps {}
+TrueUps is tables.Shared { name = "true_up" }
+
+pub fn Admin.true_ups(self) -> Table<TrueUps> { TrueUps.rows() }
+
+pub fn Viewer.true_ups(self) -> Rows<TrueUps> {
+  if @member_id is none { return TrueUps.rows().read_only() }
+  TrueUps.rows()
+    .where("id in (select true_up_entry.true_up_id from {@true_up_entries()})")
+    .read_only()
+}
+
+pub type TrueUpEntries {}
+
+TrueUpEntries is tables.Shared {
+  name = "true_up_entry"
+  fixed = ["member_id", "released", "returned"]
+}
+
+pub fn Admin.true_up_entries(self) -> Table<TrueUpEntries> { TrueUpEntries.rows() }
+
+pub fn Viewer.true_up_entries(self) -> Rows<TrueUpEntries> {
+  me = @member_id else return TrueUpEntries.rows().read_only()
+  TrueUpEntries.rows().where("member_id = {me}").read_only()
+}

@@ -1,5 +1,5 @@
 // Keeps the ledger in the database.
-import sql { Row, Rows }
+import sql { Fragment, Row, Rows }
 import server/db { Tx }
 import ./access { Admin, Viewer }
 import ./ledger { Ledger, Line }
@@ -17,11 +17,22 @@ pub fn lines(viewer: Viewer) -> Rows<Line> {
     """
 }
 
-pub fn load(admin: Admin, edit tx: Tx) -> Ledger {
+// A ledger leaves out the advances that are paid, apart from those that money may be taken out of.
+pub type PaidLines = left_out | in_segment(Int)
+
+fn PaidLines.condition(self) -> Fragment<Line> {
+  match self {
+    :left_out => "false"
+    :in_segment(id) => "segment_id = {id}"
+  }
+}
+
+pub fn load(admin: Admin, edit tx: Tx, with_paid: PaidLines = :left_out) -> Ledger {
   credits = tx.all<Credit>("select id, credit from {admin.members()} order by id")
   live = tx.all<Line>("""
     select * from {lines(admin.viewer())} line
-    where paid + released < amount or (covers_line_id is not null and returned < paid) or is_disputed
+    where paid + released < amount or is_disputed
+      or (returned < paid and (covers_line_id is not null or {with_paid.condition()}))
     order by id
     """)
 
@@ -30,8 +41,13 @@ pub fn load(admin: Admin, edit tx: Tx) -> Ledger {
 
 // Every movement of money goes through this. It loads the ledger, changes it, settles it and saves
 // the difference. It returns the ledger as it was saved.
-pub fn update<E>(admin: Admin, edit tx: Tx, change: fn(edit Ledger) fails E) -> Ledger {
-  before = load(admin, edit tx)
+pub fn update<E>(
+  admin: Admin,
+  edit tx: Tx,
+  with_paid: PaidLines = :left_out,
+  change: fn(edit Ledger) fails E,
+) -> Ledger {
+  before = load(admin, edit tx, with_paid)
   var after = copy before
   change(edit after)
   after.settle()

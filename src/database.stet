@@ -373,5 +373,21 @@ pub Migrations is db.Schema {
         """,
     ),
     db.step("validate_credited", "alter table portion validate constraint portion_check"),
+    db.step(
+      "create_true_up",
+      """
+        create table true_up (
+          id bigserial primary key,
+          segment_id bigint not null references segment,
+          made_on date not null);
+        create table true_up_entry (
+          true_up_id bigint not null references true_up,
+          member_id bigint not null references member,
+          released numeric(18, 2) not null check (released >= 0),
+          returned numeric(18, 2) not null check (returned >= 0),
+          primary key (true_up_id, member_id));
+        create index true_up_entry_by_member on true_up_entry (member_id, true_up_id)
+        """,
+    ),
   ]
 }

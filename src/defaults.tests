@@ -3,8 +3,8 @@ import tasks
 import server/scenarios
 import ./money { Money }
 import ./scenes {
-  Cable, Member, admin, amounts, budget, call, credits, put_in_default, is_refused, money_at,
-  next_day, pay, post_default, statement, with_server,
+  Cable, Member, admin, amounts, budget, call, credits, put_in_default, is_in_default, is_refused,
+  money_at, next_day, pay, post_default, statement, with_server,
 }
 
 with scenarios, Keys, KeyChecks = scenes.test_keys()
@@ -125,8 +125,6 @@ fn owed(member: Member) -> List<Money> {
   account = statement(member)
   List.filled_by(account.int_at("segments.size"), i => money_at(account, "segments.{i}.owed"))
 }
-
-fn is_in_default(member: Member) -> Bool { statement(member).json_at("is_in_default") == "true" }
 
 test "cover that was paid in any segment is repaid before unpaid cover is reduced" {
   with_server(() => {

@@ -68,8 +68,8 @@ fn Line.default_if_overdue(edit self, today: Date) {
   if @is_overdue(today) { @is_defaulted = true }
 }
 
-// It needs only the lines that can still change: those that are owed, cover that's still held, and
-// those that are disputed.
+// It needs only the lines that can still change: those that are owed, cover that's still held,
+// those that are disputed, and any paid advances that money is to be taken out of.
 pub type Ledger {
   pub readonly credits: Map<Int, Money>,
   pub readonly lines: Map<Int, Line>,

@@ -19,6 +19,7 @@ import ./members
 import ./segments
 import ./statements
 import ./transfers
+import ./true_ups
 
 fn add_routes(edit router: http.Router<Text>) {
   members.add_routes(edit router)
@@ -31,6 +32,7 @@ fn add_routes(edit router: http.Router<Text>) {
   statements.add_routes(edit router)
   credit_notes.add_routes(edit router)
   disputes.add_routes(edit router)
+  true_ups.add_routes(edit router)
   router.health("/healthz", () => true)
 }
 

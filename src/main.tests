@@ -25,6 +25,8 @@ fn set_up_member(name: Str, has_default: Bool) -> Customer {
   )
   _ = scenes.dispute(member, "call", call_line_id)
   _ = (scenes.pay(member, 500), scenes.post_transfer("/payouts", member.id, 1, name))
+  scenes.close(budget_line_id)
+  expect scenes.post_true_up(segment_id).status() == 201
 
   // A line can be disputed only once, so these leave some for the request search.
   for _ in 0..3 { _ = (scenes.budget(segment_id, 10), scenes.call()) }
@@ -53,6 +55,7 @@ fn set_up_member(name: Str, has_default: Bool) -> Customer {
       "POST /payments",
       "POST /payouts",
       "POST /defaults",
+      "POST /true-ups",
       "POST /disputes/*",
     ],
   }

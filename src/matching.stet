@@ -23,6 +23,9 @@ pub fn Position.difference(self, new_budget: Money = 0) -> Money {
   max(if_upheld, min(new_budget, if_rejected))
 }
 
+// What a true-up gives back.
+pub fn Position.surplus(self) -> Money { max(-@difference(), 0) }
+
 // A surplus that this call can't use up is left for the next one.
 pub fn Position.to_call(self, new_budget: Money) -> Money {
   claim result >= 0

@@ -166,6 +166,37 @@ pub fn post_decision(dispute_id: Int, verb: Str, more_fields: Str = "") -> Reply
 
 pub fn statement(member: Member) -> Reply { member.client.get("/members/{member.id}/statement") }
 
+pub fn is_in_default(member: Member) -> Bool {
+  statement(member).json_at("is_in_default") == "true"
+}
+
+pub fn post_true_up(segment_id: Int) -> Reply {
+  admin().post("/true-ups", json.object().put("segment_id", segment_id).finish())
+}
+
+pub data Repair { al: Member, bo: Member, cy: Member, trunk: Int, budget_line_id: Int }
+
+// A repair is budgeted at 1,000, and al, bo and cy are called for 500, 300 and 200.
+pub fn set_up_repair() -> Repair {
+  (al, bo, cy) = (add_member("al"), add_member("bo"), add_member("cy"))
+  trunk = post_segment("Trunk", [(al.id, 50), (bo.id, 30), (cy.id, 20)]).int_at("id")
+  budget_line_id = budget(trunk, 1000)
+  _ = call()
+  Repair { al, bo, cy, trunk, budget_line_id }
+}
+
+// al and bo pay their lines, and only al pays its cover.
+pub fn Repair.let_cy_default(self) {
+  _ = (pay(@al, 500), pay(@bo, 300))
+  next_day()
+  expect amounts(put_in_default(@cy), "lines") == [(@al.id, 125), (@bo.id, 75)]
+  _ = pay(@al, 125)
+}
+
+pub fn Repair.owed(self) -> List<Money> {
+  [@al, @bo, @cy].map(member => money_at(statement(member), "owed"))
+}
+
 // Time passes quickest while the server is off.
 pub fn next_day() {
   scenarios.kill()
