@@ -38,7 +38,7 @@ fn choose(edit rng: random.Rng, books: Model) -> Action? {
   open = List
     .filled_by(books.disputes.size, i => i + 1)
     .filter(id => books.disputes[id - 1].status == :open)
-  match rng.below(32) {
+  match rng.below(34) {
     0 | 1 => :budget(
       1 + rng.below(4) % 3,
       if rng.below(6) == 0 { 0 } else { any_amount(edit rng) },
@@ -89,6 +89,7 @@ fn choose(edit rng: random.Rng, books: Model) -> Action? {
       :dispute(line.member_id, :call_line(line.id))
     }
     28 => :reject(try (rng.choice(open) else any_id(edit rng, books.disputes.size)))
+    29 | 30 => :true_up((try rng.choice(books.lines)).segment_id)
     else => {
       id = try rng.choice(open)
       :invoice_line(line_id) = books.disputes[id - 1].subject else return :uphold(id, none, due_on)
@@ -138,6 +139,14 @@ fn rare_events(before: Model, action: Action, after: Model, refusal: Text?) -> L
     if action is :uphold(_, _, _) and now.returned > was.returned {
       events.push("paid cover is withdrawn")
     }
+
+    if action is :true_up(_) and now.returned > was.returned and now.held() + now.owed() > 0 {
+      events.push("a true-up returns part of some cover")
+    }
+
+    if action is :true_up(_) and now != was and covered.covers is not none {
+      events.push("a true-up shrinks cover for cover")
+    }
   }
 
   if action is :payment(member_id, amount) {
@@ -179,7 +188,7 @@ test "the random histories reach the hard states" {
     for event in events { reached.increment(event) }
   }
 
-  expect reached.size == 19 and reached.all((_, histories) => histories >= 3)
+  expect reached.size == 22 and reached.all((_, histories) => histories >= 3)
 }
 
 // ## Playing it
@@ -229,6 +238,7 @@ fn History.send(self, action: Action) -> Reply {
       part = if credit is some(amount) { ",\"credit\":{amount}" } else { "" }
       scenes.post_decision(@dispute_ids[id - 1], "uphold", ",\"due_on\":\"{due_on}\"{part}")
     }
+    :true_up(segment_id) => scenes.post_true_up(segment_id)
   }
 }
 
@@ -248,6 +258,7 @@ fn History.play(edit self, action: Action) {
       :payout(member_id, amount) => @paid_in[member_id - 1] -= amount
       :invoice(_) => @invoice_ids.push(reply.int_at("id"))
       :dispute(_, _) => @dispute_ids.push(reply.int_at("id"))
+      :true_up(_) => expect @books.true_ups.last() == entries_of(reply)
       else => {}
     }
   }
@@ -342,6 +353,14 @@ fn account_of(books: Model, member_id: Int, segment_id: Int) -> Account {
     cover_paid: cover.sum(line => line.paid),
     cover_repaid: cover.sum(line => line.returned),
   }
+}
+
+fn entries_of(true_up: Reply) -> List<model.Entry> {
+  List.filled_by(true_up.int_at("members.size"), i => model.Entry {
+    member_id: true_up.int_at("members.{i}.member_id"),
+    released: scenes.money_at(true_up, "members.{i}.released"),
+    returned: scenes.money_at(true_up, "members.{i}.returned"),
+  })
 }
 
 data ShownLine is Json {
@@ -451,6 +470,16 @@ fn History.wind_up(edit self) {
   }
 }
 
+// Once every segment is trued up, all that a member has paid beyond its costs is its credit.
+fn History.expect_surplus_back(edit self) {
+  for segment_id in 1..=model.shares.size { @play(:true_up(segment_id)) }
+  for member in @members {
+    last = json.decode<Statement>(scenes.statement(member).body)
+    expect last.segments.all(account => account.carried_forward == 0)
+    expect last.credit == @paid_in[member.id - 1] - last.segments.sum(account => account.cost)
+  }
+}
+
 fn History.expect_only_own_costs(self, member: Member) {
   last = json.decode<Statement>(scenes.statement(member).body)
   expect last.owed == 0 and last.overdue == 0
@@ -481,5 +510,6 @@ test "the server agrees with the model, and in the end each member has paid its 
 
     history.wind_up()
     for member in history.members { history.expect_only_own_costs(member) }
+    history.expect_surplus_back()
   })
 }

@@ -74,6 +74,9 @@ pub type Subject = invoice_line(Int) | call_line(Int)
 pub type Status = open | upheld | rejected
 pub data Dispute { member_id: Int, subject: Subject, status: Status = :open }
 
+// What one owner got from a true-up.
+pub data Entry { member_id: Int, released: Money = 0, returned: Money = 0 }
+
 pub data Model {
   today: Date,
   budget_lines: List<BudgetLine> = [],
@@ -82,6 +85,7 @@ pub data Model {
   lines: List<CallLine> = [],
   disputes: List<Dispute> = [],
   credits: List<Money> = [0, 0, 0, 0, 0],
+  true_ups: List<List<Entry>> = [],
 }
 
 // What the administrator or a member does. An invoice's line is a budget line's id and an amount.
@@ -98,6 +102,7 @@ pub type Action =
   | dispute(member_id: Int, subject: Subject)
   | reject(dispute_id: Int)
   | uphold(dispute_id: Int, credit: Money?, due_on: Date)
+  | true_up(segment_id: Int)
 
 data Refused { code: Text }
 
@@ -140,6 +145,7 @@ fn Model.apply(edit self, action: Action) {
         :call_line(line_id) => @withdraw(line_id, due_on)
       }
     }
+    :true_up(segment_id) => @true_up(segment_id)
   }
 }
 
@@ -379,6 +385,53 @@ fn Model.withdraw(edit self, id: Int, due_on: Date) {
 
   @credits[line.member_id - 1] += line.held()
   @lines[id - 1] = CallLine { ..line, returned: line.paid, released: line.amount - line.paid }
+}
+
+// ## True-ups
+
+fn Model.true_up(edit self, segment_id: Int) {
+  var entries = List<Entry>()
+  for member_id in member_ids {
+    surplus = -@adjustment(member_id, segment_id, 0)
+    if surplus <= 0 { continue }
+
+    advances = @lines_of(member_id, segment_id)
+      .filter(line => line.covers is none)
+      .sorted_by(line => (line.due_on, line.id))
+    var entry = Entry { member_id }
+    for line in advances {
+      part = min(line.owed(), surplus - entry.released)
+      @shrink(line.id, part)
+      entry.released += part
+    }
+
+    for line in advances.reversed() {
+      part = min(line.held(), surplus - entry.released - entry.returned)
+      @shrink(line.id, part)
+      entry.returned += part
+    }
+
+    entries.push(entry)
+  }
+
+  if entries.is_empty() { fail Refused { code: "no_surplus" } }
+  @true_ups.push(entries)
+}
+
+// Takes an amount off a line, and off its cover a level at a time. What's owed goes first.
+fn Model.shrink(edit self, id: Int, amount: Money) {
+  var parts = Map.of_pairs([(id, amount)])
+  for line in @lines.filter(line => line.id == id or @is_under(line, id)) {
+    released = min(parts[line.id], line.owed())
+    @lines[line.id - 1].released += released
+    @lines[line.id - 1].returned += parts[line.id] - released
+    @credits[line.member_id - 1] += parts[line.id] - released
+
+    direct = @lines.filter(cover => cover.covers == line.id)
+    for i, part in divide(released, direct.map(cover => (cover.owed() + cover.held()).units)) {
+      parts[direct[i].id] = part
+    }
+  }
 }
 
 test divide {
