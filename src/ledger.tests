@@ -183,9 +183,39 @@ test "cover is let off what it owes before anything is returned, and a tie goes 
   expect ledger.owed() == [69.99, 0, 25] and ledger.credits.values() == [0, 0, 5.01, 0]
 }
 
+// ## Reversals
+
+test "a payment is taken back from credit, and then from the latest line in any segment" {
+  var ledger = ledger_of([
+    Line { ..paid_up(line(1, 1, 30, due_day: 2)), segment_id: 2, returned: 10 },
+    paid_up(line(2, 1, 30)),
+    defaulted(line(3, 2, 30)),
+    cover(4, 1, 30, of: 3, paid: 30),
+  ])
+
+  ledger.receive(1, 5)
+  expect not ledger.take_back(1, 85.01)
+  expect ledger.take_back(1, 4)
+  expect ledger.owed() == [0, 0, 30, 0] and ledger.credits[1] == 1
+  expect ledger.take_back(1, 31)
+  expect ledger.owed() == [20, 0, 30, 10] and ledger.credits[1] == 0 and ledger.uncovered(3) == 0
+}
+
+test "a line that's owed again is in default again, and short of that much cover" {
+  var ledger = twice_defaulted()
+  ledger.take_payment(2, 60)
+  ledger.take_payment(1, 10)
+  expect ledger.defaulters() == Set.of([1])
+
+  expect ledger.take_back(2, 26)
+  expect ledger.defaulters() == Set.of([1, 2])
+  expect ledger.uncovered(2) == 20 and ledger.uncovered(1) == 0
+  expect ledger.credits.values() == [0, 0, 48, 16]
+}
+
 // ## Random histories
 // Five members own one segment, and each starts with one line. They're called for more, and pay,
-// dispute, default and are trued up in any order.
+// dispute, default, are trued up and have payments bounce, in any order.
 
 type MemberId = Int where 1 <= it <= 5
 type Cents = Int where 1 <= it <= 400
@@ -201,6 +231,7 @@ type Step =
   | is_rejected(u8)
   | is_upheld(u8)
   | is_trued_up(MemberId, Cents)
+  | bounces(MemberId, Cents)
 
 // It counts from the latest, which are the likeliest to be cover.
 fn pick(lines: [Line], number: u8) -> Line? {
@@ -236,6 +267,17 @@ fn Ledger.uphold(edit self, disputed: Line) -> Bool {
 
   @withdraw(disputed.id)
   @with_line(Line { ..@lines[disputed.id], is_disputed: false })
+  true
+}
+
+// Returns false if the money has gone, or if nobody can cover a line again.
+fn Ledger.bounce(edit self, member_id: Int, amount: Money) -> Bool {
+  if not @take_back(member_id, amount) { return false }
+  for id in Set.of(@lines.filter_map((_, each) => each.covers_line_id)) {
+    if @uncovered(id) == 0 { continue }
+    if not @call_for_cover(id, @uncovered(id), @defaulters()) { return false }
+  }
+
   true
 }
 
@@ -281,6 +323,13 @@ fn Tally.take_step(edit self, step: Step) {
       surplus = min(Money.units(cents), @called[member_id - 1])
       if surplus > 0 { _ = @ledger.true_up(member_id, 1, surplus) }
       @called[member_id - 1] -= surplus
+    }
+    :bounces(member_id, cents) => {
+      var next = copy @ledger
+      if next.bounce(member_id, Money.units(cents)) {
+        @ledger = next
+        @spent[member_id - 1] -= Money.units(cents)
+      }
     }
   }
 

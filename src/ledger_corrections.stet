@@ -51,3 +51,32 @@ fn Ledger.let_off(edit self, id: Int, amount: Money) {
     @let_off(cover_id, unpaid)
   }
 }
+
+// ## Reversals
+
+// Takes a payment back out of the member's credit, and then out of its lines, which all have to be
+// in the ledger. Returns false if that's too little. Lines that had cover are then short of it.
+pub fn Ledger.take_back(edit self, member_id: Int, amount: Money) -> Bool {
+  require amount > 0
+
+  ids = copy @ids_of(member_id)
+  if amount > @credits[member_id] + ids.sum(id => @lines[id].held()) { return false }
+
+  for id in reverse ids {
+    if @credits[member_id] >= amount { break }
+    @reopen(id, min(amount - @credits[member_id], @lines[id].held()))
+  }
+
+  @pay_out(member_id, amount)
+}
+
+// Moves money from a line back to its member's credit, so that it's owed again.
+fn Ledger.reopen(edit self, id: Int, amount: Money) {
+  @lines[id].paid -= amount
+  @credits[@lines[id].member_id] += amount
+}
+
+// How much of what's owed on this line nobody has been asked to cover.
+pub fn Ledger.uncovered(self, id: Int) -> Money {
+  @lines[id].owed() - @cover.directly_under(id).sum(cover_id => @lines[cover_id].outstanding())
+}
