@@ -18,12 +18,13 @@ pub fn lines(viewer: Viewer) -> Rows<Line> {
 }
 
 // A ledger leaves out the advances that are paid, apart from those that money may be taken out of.
-pub type PaidLines = left_out | in_segment(Int)
+pub type PaidLines = left_out | in_segment(Int) | of_member(Int)
 
 fn PaidLines.condition(self) -> Fragment<Line> {
   match self {
     :left_out => "false"
     :in_segment(id) => "segment_id = {id}"
+    :of_member(id) => "member_id = {id}"
   }
 }
 

@@ -389,5 +389,53 @@ pub Migrations is db.Schema {
         create index true_up_entry_by_member on true_up_entry (member_id, true_up_id)
         """,
     ),
+    db.step(
+      "add_reversal",
+      """
+        alter table transfer
+          add reversed_on date,
+          add reason text,
+          add constraint reversal_has_reason check ((reversed_on is null) = (reason is null))
+        """,
+    ),
+    db_rules.on_update("reversal_is_final", "transfer", "old.reversed_on is null"),
+    db.step(
+      "index_references_in_use",
+      """
+        create unique index concurrently if not exists transfer_by_reference
+        on transfer (kind, reference_key) where reversed_on is null
+        """,
+    ),
+    db.step(
+      "free_reversed_references",
+      "alter table transfer drop constraint transfer_kind_reference_key_key",
+    ),
+    db_rules.always(
+      "funds_match_standing_transfers",
+      "member",
+      """
+        credit + (select coalesce(sum(paid - returned), 0) from call_line where member_id = member.id)
+          = (select coalesce(sum(case when kind = 'payment' then amount else -amount end), 0)
+            from transfer where member_id = member.id and reversed_on is null)
+        """,
+    ),
+    db_rules.drop("funds_add_up"),
+    // This is `call_line_keeps_its_terms`, except that a reversal can lower what's been paid.
+    db_rules.on_update(
+      "call_line_keeps_its_record",
+      "call_line",
+      """
+        (new.call_id, new.member_id, new.segment_id, new.amount, new.covers_line_id)
+            is not distinct from
+            (old.call_id, old.member_id, old.segment_id, old.amount, old.covers_line_id)
+          and new.returned >= old.returned and new.released >= old.released
+          and (new.is_defaulted or not old.is_defaulted)
+          and (new.paid >= old.paid or exists (
+            select 1 from transfer
+            where transfer.member_id = new.member_id
+              and transfer.kind = 'payment' and transfer.reversed_on is not null))
+        """,
+    ),
+    db_rules.drop("call_line_keeps_its_terms"),
   ]
 }

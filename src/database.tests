@@ -67,8 +67,10 @@ test "the database refuses a write that would break a rule" {
         """,
     )
 
-    expect_refused("funds_add_up", "update member set credit = credit + 0.01")
-    expect_refused("funds_add_up", "update call_line set paid = 0.01 where id = 2")
+    funds_rule = "funds_match_standing_transfers"
+    expect_refused(funds_rule, "update member set credit = credit + 0.01")
+    expect_refused(funds_rule, "update call_line set paid = 0.01 where id = 2")
+    expect_refused(funds_rule, "update transfer set reversed_on = current_date, reason = 'No'")
     expect_refused(
       "cover_makes_default",
       "update call_line set released = 0.01 where covers_line_id is not null",
@@ -118,16 +120,33 @@ test "the database refuses a default with no cover, and cover that's asked of a 
     expect refusal(new_cover(cable.bo.id, of: 3)) is none
     expect_refused("call_line_is_kept", "delete from call_line where amount = 0")
     expect_refused(
-      "call_line_keeps_its_terms",
+      "call_line_keeps_its_record",
       "update call_line set covers_line_id = null where amount = 0",
     )
-    expect_refused("call_line_keeps_its_terms", "update call_line set amount = 299 where id = 2")
+    expect_refused("call_line_keeps_its_record", "update call_line set amount = 299 where id = 2")
 
     // Nor may cy cover for bo's failure to cover for cy.
     scenes.next_day()
     _ = scenes.put_in_default(cable.bo)
     expect refusal(new_cover(cable.ann.id, of: 5)) is none
     expect_refused("cover_is_for_another", new_cover(cable.cy.id, of: 5))
+  })
+}
+
+test "the database lets only a reversal lower what's been paid, and keeps a reversal as it is" {
+  with_server(() => {
+    _ = set_up_default()
+    expect_refused(
+      "call_line_keeps_its_record",
+      """
+        with line as (update call_line set paid = paid - 1 where id = 1)
+        update member set credit = credit + 1 where id = 1
+        """,
+    )
+
+    expect scenes.post_reversal(1).status() == 200
+    expect_refused("reversal_is_final", "update transfer set reason = 'Another'")
+    expect_refused("reversal_has_reason", "update transfer set reason = null")
   })
 }
 

@@ -8,7 +8,7 @@ import server/verbs { Verbs }
 import ./access { Admin }
 import ./books
 import ./calls { Cover }
-import ./ledger { Line }
+import ./ledger { Ledger, Line }
 import ./members
 import ./money { Money, Share }
 import ./segments
@@ -47,14 +47,64 @@ fn declare_default(admin: Admin, edit tx: Tx, new: NewDefault) -> Created<Declar
   Created(Declared { call_id, spread: total, uncovered: lines.sum(line => line.owed()) - total })
 }
 
-// Divides an amount of cover for this line among the owners of its segment who aren't excused.
-pub fn spread(
+// Calls for cover on what the member owes again, on those of its lines that have ever had any.
+// Returns the call's id, or none if there are no such lines.
+pub fn cover_again(
+  admin: Admin,
+  edit tx: Tx,
+  saved: Ledger,
+  member_id: Int,
+  due_on: Date?,
+) -> Int? {
+  short_ids = saved.lines.keys().filter(id => {
+    saved.lines[id].member_id == member_id and saved.uncovered(id) > 0
+  })
+
+  // The ledger doesn't have cover that's been repaid.
+  covered_ids = tx.all<Int>("""
+    select id from {admin.call_lines()}
+    where id = any({short_ids}) and id in (select call_line.covers_line_id from {admin.call_lines()})
+    order by id
+    """)
+  if covered_ids.is_empty() { return none }
+
+  defaulters = saved.defaulters()
+  var cover = List<Cover>()
+  for id in covered_ids {
+    cover.append(spread_again(admin, edit tx, saved.lines[id], saved.uncovered(id), defaulters))
+  }
+
+  due = error.check_field("due_on", due_on, "is needed to call for cover again")
+  call_id = calls.call_for_cover(admin, edit tx, member_id, due, cover)
+  books.settle(admin, edit tx)
+  call_id
+}
+
+// A line that has had cover has to stay covered. Those whose cover for it was withdrawn are excused
+// too.
+pub fn spread_again(
   admin: Admin,
   edit tx: Tx,
   line: Line,
   amount: Money,
   excused: Set<Int>,
 ) -> List<Cover> {
+  withdrawn = tx.all<Int>("""
+    select dispute.member_id
+    from {admin.disputes()} join {admin.call_lines()} on call_line.id = dispute.call_line_id
+    where covers_line_id = {line.id} and status = 'upheld'
+    """)
+
+  cover = spread(admin, edit tx, line, amount, excused.union(Set.of(withdrawn)))
+  if cover.is_empty() {
+    fail error.conflict("no other owner can take over that cover", code: "nobody_to_cover")
+  }
+
+  cover
+}
+
+// Divides an amount of cover for this line among the owners of its segment who aren't excused.
+fn spread(admin: Admin, edit tx: Tx, line: Line, amount: Money, excused: Set<Int>) -> List<Cover> {
   divide(line, amount, segments.shares_of(admin.viewer(), edit tx, line.segment_id), excused)
 }
 

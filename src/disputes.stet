@@ -145,18 +145,8 @@ fn pass_on_cover(admin: Admin, edit tx: Tx, line_id: Int, due_on: Date?) {
 
   var excused = current.defaulters()
   excused.add(line.member_id)
-  excused.extend(tx.all<Int>("""
-    select dispute.member_id
-    from {admin.disputes()} join {admin.call_lines()} on call_line.id = dispute.call_line_id
-    where covers_line_id = {covered_id} and status = 'upheld'
-    """))
-
   covered = current.lines[covered_id]
-  cover = defaults.spread(admin, edit tx, covered, amount, excused)
-  if cover.is_empty() {
-    fail error.conflict("no other owner can take over that cover", code: "nobody_to_cover")
-  }
-
+  cover = defaults.spread_again(admin, edit tx, covered, amount, excused)
   due = error.check_field("due_on", due_on, "is needed for a line of cover")
   _ = calls.call_for_cover(admin, edit tx, covered.member_id, due, cover)
 }

@@ -25,6 +25,7 @@ fn set_up_member(name: Str, has_default: Bool) -> Customer {
   )
   _ = scenes.dispute(member, "call", call_line_id)
   _ = (scenes.pay(member, 500), scenes.post_transfer("/payouts", member.id, 1, name))
+  expect scenes.post_reversal(scenes.pay(member, 7).int_at("id")).status() == 200
   scenes.close(budget_line_id)
   expect scenes.post_true_up(segment_id).status() == 201
 
@@ -54,6 +55,7 @@ fn set_up_member(name: Str, has_default: Bool) -> Customer {
       "POST /calls",
       "POST /payments",
       "POST /payouts",
+      "POST /transfers/:id/reverse",
       "POST /defaults",
       "POST /true-ups",
       "POST /disputes/*",

@@ -135,6 +135,12 @@ pub fn pay(member: Member, amount: Money) -> Reply {
   reply
 }
 
+pub fn post_reversal(transfer_id: Int, due_on: Str? = none) -> Reply {
+  var body = json.object().put("reason", "Bounced")
+  if due_on is some(date) { body = body.put("due_on", date) }
+  admin().post("/transfers/{transfer_id}/reverse", body.finish())
+}
+
 // Every member's, in the order that they were added.
 pub fn credits() -> List<Money> {
   members = admin().get("/members")

@@ -8,8 +8,9 @@ import server/db { Page, Tx }
 import server/http { Created }
 import server/verbs { Verbs }
 import ./access { Admin, Viewer }
-import ./api { Name, Paging }
+import ./api { Description, Name, Paging }
 import ./books
+import ./defaults
 import ./members
 import ./money { Amount, Money }
 
@@ -17,6 +18,7 @@ pub fn add_routes(edit router: http.Router<Text>) {
   router.change("POST /payments", add_payment)
   router.change("POST /payouts", add_payout)
   router.read("GET /transfers", list_transfers)
+  router.change("POST /transfers/:id/reverse", reverse_transfer)
 }
 
 type Kind = payment | payout
@@ -65,8 +67,42 @@ data Transfer is Json, Row {
   amount: Money,
   reference: Text,
   recorded_on: Date,
+  reversed_on: Date?,
+  reason: Text?,
 }
 
 fn list_transfers(viewer: Viewer, paging: Paging) -> Page<Transfer> {
   db.page<Transfer>(viewer.transfers(), "id", paging.page())
+}
+
+// `due_on` is when any cover that has to be called again is due.
+data Reversal is Json { reason: Description, due_on: Date? = none }
+
+// `call_id` is the call for that cover.
+data Reversed is Json { call_id: Int? }
+
+fn reverse_transfer(admin: Admin, edit tx: Tx, id: Int, reversal: Reversal) -> Reversed {
+  transfer = error.found(tx.find<Transfer>(admin.transfers(), id))
+  if transfer.reversed_on is not none {
+    fail error.conflict("that transfer has been reversed", code: "already_reversed")
+  }
+
+  tx.must_change("""
+    update {admin.transfers()} set reversed_on = {api.today()}, reason = {reversal.reason}
+    where id = {id}
+    """)
+
+  Transfer { member_id, amount, .. } = transfer
+  if transfer.kind == :payout {
+    _ = books.update(admin, edit tx, ledger => ledger.receive(member_id, amount))
+    return Reversed { call_id: none }
+  }
+
+  saved = books.update(admin, edit tx, with_paid: :of_member(member_id), ledger => {
+    if not ledger.take_back(member_id, amount) {
+      fail error.conflict("too much of that payment has been paid out", code: "paid_out")
+    }
+  })
+
+  Reversed { call_id: defaults.cover_again(admin, edit tx, saved, member_id, reversal.due_on) }
 }

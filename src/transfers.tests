@@ -2,7 +2,8 @@ import keys
 import tasks
 import server/scenarios
 import ./scenes {
-  admin, amounts, budget, call, is_refused, money_at, pay, post_transfer, with_server,
+  Repair, admin, amounts, budget, call, credits, figures, is_in_default, is_refused, money_at, pay,
+  post_reversal, post_transfer, set_up_repair, statement, with_server,
 }
 
 with scenarios, Keys, KeyChecks = scenes.test_keys()
@@ -50,5 +51,117 @@ test "a retried payment counts once, whichever reply is lost" {
     _ = simulate(only: [:lost_reply], () => client.post("/payments", body))
     expect money_at(client.post("/payments", body), "credit") == 25
     expect amounts(ann.client.get("/transfers"), "items") == [(1, 25)]
+  })
+}
+
+// ## Reversals
+
+test "a payment that was put to the wrong member is reversed once, and recorded again" {
+  with_server(() => {
+    repair = set_up_repair()
+    id = post_transfer("/payments", repair.bo.id, 200, "W-7").int_at("id")
+    expect repair.owed() == [500, 100, 200]
+    expect admin().post("/transfers/{id}/reverse", "\{}").text_at("field") == "reason"
+    reply = post_reversal(id)
+    expect reply.status() == 200 and reply.body == "\{}" and repair.owed() == [500, 300, 200]
+
+    expect post_transfer("/payments", repair.cy.id, 200, "W-7").status() == 201
+    expect repair.owed() == [500, 300, 0]
+    expect admin().get("/transfers").json_at("items")
+      == `[{"id":1,"member_id":2,"kind":"payment","amount":200.00,"reference":"W-7",`
+        + `"recorded_on":"2027-03-01","reversed_on":"2027-03-01","reason":"Bounced"},`
+        + `{"id":2,"member_id":3,"kind":"payment","amount":200.00,"reference":"W-7",`
+        + `"recorded_on":"2027-03-01"}]`
+
+    expect is_refused(post_reversal(id), 409, "already_reversed")
+    expect is_refused(post_transfer("/payments", 1, 200, "w-7"), 409, "duplicate_reference")
+    expect post_reversal(99).status() == 404
+  })
+}
+
+test "a defaulter's payment that bounces is covered afresh, and earlier repayments stand" {
+  with_server(() => {
+    repair = set_up_repair()
+    repair.let_cy_default()
+    _ = pay(repair.bo, 75)
+    id = pay(repair.cy, 200).int_at("id")
+    expect post_transfer("/payouts", repair.al.id, 125, "out").status() == 201
+
+    refused = post_reversal(id)
+    expect refused.status() == 400 and refused.text_at("field") == "due_on"
+    expect is_refused(post_reversal(id, "2027-03-01"), 400, "due_in_the_past")
+    expect credits() == [0, 75, 0] and repair.owed() == [0, 0, 0]
+
+    cover = admin().get("/calls/{post_reversal(id, "2027-04-01").int_at("call_id")}")
+    expect amounts(cover, "lines") == [(1, 125), (2, 75)]
+    expect cover.text_at("due_on") == "2027-04-01" and cover.int_at("defaulter_id") == repair.cy.id
+    expect credits() == [0, 0, 0] and repair.owed() == [125, 0, 200] and is_in_default(repair.cy)
+  })
+}
+
+test "a payment comes out of the latest lines, and can't be reversed while it's paid out" {
+  with_server(() => {
+    Repair { al, bo, trunk, .. } = set_up_repair()
+    _ = (budget(trunk, 1000), scenes.post_call(due_on: "2027-03-31"))
+    first = pay(al, 700).int_at("id")
+    _ = pay(al, 400)
+    expect post_reversal(first).status() == 200
+    expect figures(statement(al), "credit unpaid_lines.0.owed unpaid_lines.1.owed") == [0, 100, 500]
+    expect statement(al).text_at("unpaid_lines.0.due_on") == "2027-03-01"
+
+    payment = pay(bo, 700).int_at("id")
+    payout = post_transfer("/payouts", bo.id, 100, "out").int_at("id")
+    expect is_refused(post_reversal(payment), 409, "paid_out")
+    expect post_reversal(payout).status() == 200 and credits() == [0, 100, 0]
+    expect post_reversal(payment).status() == 200
+    expect figures(statement(bo), "credit owed") == [0, 600]
+  })
+}
+
+test "cover isn't called again from a defaulter, or from an owner whose cover was withdrawn" {
+  with_server(() => {
+    repair = set_up_repair()
+    repair.let_cy_default()
+    disputed = scenes.dispute(repair.bo, "call", admin().get("/calls/2").int_at("lines.1.id"))
+    expect scenes.post_decision(disputed, "uphold", `,"due_on":"2027-04-01"`).status() == 204
+    id = pay(repair.cy, 200).int_at("id")
+
+    _ = (budget(repair.trunk, 1000), call())
+    scenes.next_day()
+    _ = scenes.put_in_default(repair.al)
+    expect is_refused(post_reversal(id, "2027-04-01"), 409, "nobody_to_cover")
+    expect not is_in_default(repair.cy)
+
+    _ = pay(repair.al, 375)
+    cover = admin().get("/calls/{post_reversal(id, "2027-04-01").int_at("call_id")}")
+    expect amounts(cover, "lines") == [(1, 200)]
+  })
+}
+
+test "a line that never had cover is in default again, and gets none" {
+  with_server(() => {
+    al = scenes.add_member("al")
+    _ = (budget(scenes.post_segment("Own", [(al.id, 100)]).int_at("id"), 50), call())
+    scenes.next_day()
+    _ = scenes.post_default(al)
+    expect post_reversal(pay(al, 50).int_at("id")).body == "\{}"
+    expect is_in_default(al) and figures(statement(al), "overdue") == [50]
+  })
+}
+
+test "of two reversals of a payment and its payout at once, only one takes the money" {
+  with_server(() => {
+    al = scenes.add_member("al")
+    id = pay(al, 100).int_at("id")
+    statuses = simulate(only: [], () => tasks.map_index(3, i => {
+      if i == 0 {
+        post_transfer("/payouts", al.id, 100, "out").status()
+      } else {
+        post_reversal(id).status()
+      }
+    }))
+
+    expect statuses == [201, 409, 409] or statuses.sorted() == [200, 409, 409]
+    expect credits() == [0]
   })
 }
