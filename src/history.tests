@@ -38,7 +38,7 @@ fn choose(edit rng: random.Rng, books: Model) -> Action? {
   open = List
     .filled_by(books.disputes.size, i => i + 1)
     .filter(id => books.disputes[id - 1].status == :open)
-  match rng.below(34) {
+  match rng.below(45) {
     0 | 1 => :budget(
       1 + rng.below(4) % 3,
       if rng.below(6) == 0 { 0 } else { any_amount(edit rng) },
@@ -69,13 +69,14 @@ fn choose(edit rng: random.Rng, books: Model) -> Action? {
         part_of(edit rng, books.in_paying_order(member_id).sum(line => line.owed())),
       )
     }
-    16 => {
-      member_id = 1 + rng.below(5)
+    16 | 17 => {
+      in_credit = member_ids.filter(id => books.credits[id - 1] > 0)
+      member_id = rng.choice(in_credit) else (1 + rng.below(5))
       :payout(member_id, part_of(edit rng, books.credits[member_id - 1]))
     }
-    17..=19 => :next_day
-    20..=22 => :declare_default((try rng.choice(unpaid)).member_id, due_on)
-    23 | 24 => {
+    18..=20 => :next_day
+    21..=23 => :declare_default((try rng.choice(unpaid)).member_id, due_on)
+    24 | 25 => {
       id = try any_id(edit rng, books.invoice_lines.size)
       segment_id = books.budget_lines[books.invoice_lines[id - 1].budget_line_id - 1].segment_id
       :dispute(
@@ -83,13 +84,38 @@ fn choose(edit rng: random.Rng, books: Model) -> Action? {
         :invoice_line(id),
       )
     }
-    25..=27 => {
+    26..=29 => {
       wants_cover = rng.below(3) > 0
-      line = try rng.choice(books.lines.filter(line => (line.covers is not none) == wants_cover))
+      lines = books.lines.filter(line => (line.covers is not none) == wants_cover)
+      wants_paid = rng.below(3) == 0
+      line = try rng.choice(lines.filter(line => line.held() > 0 or not wants_paid))
       :dispute(line.member_id, :call_line(line.id))
     }
-    28 => :reject(try (rng.choice(open) else any_id(edit rng, books.disputes.size)))
-    29 | 30 => :true_up((try rng.choice(books.lines)).segment_id)
+    30 | 31 => :reject(try (rng.choice(open) else any_id(edit rng, books.disputes.size)))
+    32..=34 => {
+      // There's seldom a surplus until a budget line is closed.
+      segment_id = (try rng.choice(books.lines)).segment_id
+      has_surplus = member_ids.any(id => books.adjustment(id, segment_id, 0) < 0)
+      reserved = books.budget_lines.find_where(
+        line => line.segment_id == segment_id and line.is_called and not line.is_closed
+      )
+      if not has_surplus and reserved is some(at) { :close(at + 1) } else { :true_up(segment_id) }
+    }
+    35..=40 => {
+      // It looks for a member who has paid a line in default, or has been paid out.
+      paid_late = books.lines.filter(line => line.is_defaulted and line.held() > 0)
+      likely_ids = match rng.below(4) {
+        0 => paid_late.map(line => line.member_id)
+        1 => paid_late.filter(line => line.covers is not none).map(line => line.member_id)
+        2 => books.transfers.filter(each => each.amount < 0).map(each => each.member_id)
+        else => copy member_ids
+      }
+
+      ids = List
+        .filled_by(books.transfers.size, i => i + 1)
+        .filter(id => likely_ids.has(books.transfers[id - 1].member_id))
+      :reversal(try rng.choice(ids), if rng.below(5) == 0 { none } else { due_on })
+    }
     else => {
       id = try rng.choice(open)
       :invoice_line(line_id) = books.disputes[id - 1].subject else return :uphold(id, none, due_on)
@@ -112,7 +138,7 @@ fn random_actions(seed: u64, today: Date) -> List<Action> {
   actions.extend([:call(today, today), :next_day])
   for action in actions { _ = books.refusal_of(action) }
 
-  while actions.size < 50 {
+  while actions.size < 70 {
     action = choose(edit rng, books) else continue
     _ = books.refusal_of(action)
     actions.push(action)
@@ -147,6 +173,12 @@ fn rare_events(before: Model, action: Action, after: Model, refusal: Text?) -> L
     if action is :true_up(_) and now != was and covered.covers is not none {
       events.push("a true-up shrinks cover for cover")
     }
+
+    if now.paid < was.paid { events.push("paid cover bounces") }
+    if after.lines[before.lines.size..].any(line => line.covers == was.id)
+        and action is :reversal(_, _) {
+      events.push("cover is covered again")
+    }
   }
 
   if action is :payment(member_id, amount) {
@@ -160,6 +192,10 @@ fn rare_events(before: Model, action: Action, after: Model, refusal: Text?) -> L
         and not held.any(line => before.is_under(line, before.in_paying_order(member_id)[0].id)) {
       events.push("cover is repaid ahead of an earlier line")
     }
+  }
+
+  if action is :reversal(_, _) and after.defaulters().any(id => not before.defaulters().has(id)) {
+    events.push("a reversal puts a member in default again")
   }
 
   if action is :reject(_) and after.lines != before.lines { events.push("a rejected line is paid") }
@@ -188,19 +224,19 @@ test "the random histories reach the hard states" {
     for event in events { reached.increment(event) }
   }
 
-  expect reached.size == 22 and reached.all((_, histories) => histories >= 3)
+  expect reached.size == 28 and reached.all((_, histories) => histories >= 3)
 }
 
 // ## Playing it
 
-// The model numbers its calls and disputes without gaps, so these lists have the server's ids.
+// The model numbers its records without gaps, so these lists have the server's ids.
 data History {
   books: Model,
   members: List<Member>,
   call_ids: List<Int> = [],
   dispute_ids: List<Int> = [],
   invoice_ids: List<Int> = [],
-  paid_in: List<Money> = [0, 0, 0, 0, 0],
+  transfer_ids: List<Int> = [],
   step_count: Int = 0,
 }
 
@@ -239,6 +275,8 @@ fn History.send(self, action: Action) -> Reply {
       scenes.post_decision(@dispute_ids[id - 1], "uphold", ",\"due_on\":\"{due_on}\"{part}")
     }
     :true_up(segment_id) => scenes.post_true_up(segment_id)
+    :reversal(id, due_on) =>
+      scenes.post_reversal(@transfer_ids[id - 1], due_on.map(date => "{date}"))
   }
 }
 
@@ -246,16 +284,16 @@ fn History.play(edit self, action: Action) {
   @step_count += 1
   reply = @send(action)
   if @books.refusal_of(action) is some(code) {
-    if code == model.no_credit {
-      expect reply.status() == 400 and reply.text_at("field") == "credit"
+    if model.missing_fields.has(code) {
+      expect reply.status() == 400 and reply.text_at("field") == code
     } else {
       expect scenes.is_refused(reply, 409, code)
     }
   } else {
     expect reply.status() is 200 | 201 | 204
     match action {
-      :payment(member_id, amount) => @paid_in[member_id - 1] += amount
-      :payout(member_id, amount) => @paid_in[member_id - 1] -= amount
+      :payment(_, _) | :payout(_, _) => @transfer_ids.push(reply.int_at("id"))
+      :reversal(_, _) => expect reply.contains("call_id") == (@books.call_count > @call_ids.size)
       :invoice(_) => @invoice_ids.push(reply.int_at("id"))
       :dispute(_, _) => @dispute_ids.push(reply.int_at("id"))
       :true_up(_) => expect @books.true_ups.last() == entries_of(reply)
@@ -449,6 +487,12 @@ fn History.expect_invoices(self) {
 // This checks the outcome without the model's rules for calls and cover, in case those are wrong
 // too.
 
+fn History.paid_in(self, member: Member) -> Money {
+  @books.transfers
+    .filter(transfer => transfer.member_id == member.id and not transfer.is_reversed)
+    .sum(transfer => transfer.amount)
+}
+
 fn History.wind_up(edit self) {
   for at, dispute in copy @books.disputes {
     if dispute.status != :open { continue }
@@ -476,7 +520,7 @@ fn History.expect_surplus_back(edit self) {
   for member in @members {
     last = json.decode<Statement>(scenes.statement(member).body)
     expect last.segments.all(account => account.carried_forward == 0)
-    expect last.credit == @paid_in[member.id - 1] - last.segments.sum(account => account.cost)
+    expect last.credit == @paid_in(member) - last.segments.sum(account => account.cost)
   }
 }
 
@@ -492,7 +536,7 @@ fn History.expect_only_own_costs(self, member: Member) {
     accounted_for += cost + account.unspent
   }
 
-  expect accounted_for == @paid_in[member.id - 1]
+  expect accounted_for == @paid_in(member)
 }
 
 test "the server agrees with the model, and in the end each member has paid its own costs and no cover" (

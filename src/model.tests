@@ -77,6 +77,9 @@ pub data Dispute { member_id: Int, subject: Subject, status: Status = :open }
 // What one owner got from a true-up.
 pub data Entry { member_id: Int, released: Money = 0, returned: Money = 0 }
 
+// A payout's amount is negative.
+pub data Transfer { member_id: Int, amount: Money, is_reversed: Bool = false }
+
 pub data Model {
   today: Date,
   budget_lines: List<BudgetLine> = [],
@@ -86,6 +89,7 @@ pub data Model {
   disputes: List<Dispute> = [],
   credits: List<Money> = [0, 0, 0, 0, 0],
   true_ups: List<List<Entry>> = [],
+  transfers: List<Transfer> = [],
 }
 
 // What the administrator or a member does. An invoice's line is a budget line's id and an amount.
@@ -103,11 +107,12 @@ pub type Action =
   | reject(dispute_id: Int)
   | uphold(dispute_id: Int, credit: Money?, due_on: Date)
   | true_up(segment_id: Int)
+  | reversal(transfer_id: Int, due_on: Date?)
 
 data Refused { code: Text }
 
-// This one is a 400 that names the field `credit`. Any other is the code of a 409.
-pub const no_credit: Str = "no_credit"
+// These are each a 400 that names the field. Any other refusal is the code of a 409.
+pub const missing_fields: List<Text> = ["credit", "due_on"]
 
 // Returns the refusal that the action should get, if any. It then changes nothing.
 pub fn Model.refusal_of(edit self, action: Action) -> Text? {
@@ -130,10 +135,14 @@ fn Model.apply(edit self, action: Action) {
     }
     :credit_note(id, amount) => @credit(id, amount)
     :call(through, due_on) => @call(through, due_on)
-    :payment(member_id, amount) => @credits[member_id - 1] += amount
+    :payment(member_id, amount) => {
+      @credits[member_id - 1] += amount
+      @transfers.push(Transfer { member_id, amount })
+    }
     :payout(member_id, amount) => {
       if amount > @credits[member_id - 1] { fail Refused { code: "over_credit" } }
       @credits[member_id - 1] -= amount
+      @transfers.push(Transfer { member_id, amount: -amount })
     }
     :declare_default(member_id, due_on) => @declare_default(member_id, due_on)
     :dispute(member_id, subject) => @dispute(member_id, subject)
@@ -141,11 +150,12 @@ fn Model.apply(edit self, action: Action) {
     :uphold(id, credit, due_on) => {
       @decide(id, :upheld)
       match @disputes[id - 1].subject {
-        :invoice_line(line_id) => @credit(line_id, credit else fail Refused { code: no_credit })
+        :invoice_line(line_id) => @credit(line_id, credit else fail Refused { code: "credit" })
         :call_line(line_id) => @withdraw(line_id, due_on)
       }
     }
     :true_up(segment_id) => @true_up(segment_id)
+    :reversal(id, due_on) => @undo(id, due_on)
   }
 }
 
@@ -371,15 +381,18 @@ fn Model.decide(edit self, id: Int, status: Status) {
   @disputes[id - 1].status = status
 }
 
+fn Model.excused_from(self, id: Int) -> List<Int> {
+  withdrawn = @lines.filter(line => {
+    line.covers == id and @has_dispute(line.member_id, :call_line(line.id), :upheld)
+  })
+
+  @defaulters() + withdrawn.map(line => line.member_id)
+}
+
 fn Model.withdraw(edit self, id: Int, due_on: Date) {
   line = copy @lines[id - 1]
   if line.covers is some(covered_id) and line.owed() + line.held() > 0 {
-    withdrawn = @lines.filter(other => {
-      other.covers == covered_id and @has_dispute(other.member_id, :call_line(other.id), :upheld)
-    })
-
-    excused = @defaulters() + withdrawn.map(other => other.member_id)
-    @ask_for_cover(covered_id, line.owed() + line.held(), due_on, excused)
+    @ask_for_cover(covered_id, line.owed() + line.held(), due_on, @excused_from(covered_id))
     if not @end_call() { fail Refused { code: "nobody_to_cover" } }
   }
 
@@ -432,6 +445,35 @@ fn Model.shrink(edit self, id: Int, amount: Money) {
       parts[direct[i].id] = part
     }
   }
+}
+
+// ## Reversals
+
+fn Model.undo(edit self, id: Int, due_on: Date?) {
+  Transfer { member_id, amount, is_reversed } = copy @transfers[id - 1]
+  if is_reversed { fail Refused { code: "already_reversed" } }
+  @transfers[id - 1].is_reversed = true
+
+  var left = max(amount - @credits[member_id - 1], 0)
+  @credits[member_id - 1] -= amount - left
+  before = @lines.filter(line => line.member_id == member_id)
+  for line in before.sorted_by(line => (line.due_on, line.id)).reversed() {
+    part = min(left, line.held())
+    @lines[line.id - 1].paid -= part
+    left -= part
+  }
+
+  if left > 0 { fail Refused { code: "paid_out" } }
+  for line in before {
+    newly_owed = @lines[line.id - 1].owed() - line.owed()
+    if newly_owed == 0 or not @lines.any(other => other.covers == line.id) { continue }
+
+    count = @lines.size
+    @ask_for_cover(line.id, newly_owed, due_on else @today, @excused_from(line.id))
+    if @lines.size == count { fail Refused { code: "nobody_to_cover" } }
+  }
+
+  if @end_call() and due_on is none { fail Refused { code: "due_on" } }
 }
 
 test divide {

@@ -135,7 +135,7 @@ pub fn pay(member: Member, amount: Money) -> Reply {
   reply
 }
 
-pub fn post_reversal(transfer_id: Int, due_on: Str? = none) -> Reply {
+pub fn post_reversal(transfer_id: Int, due_on: Text? = none) -> Reply {
   var body = json.object().put("reason", "Bounced")
   if due_on is some(date) { body = body.put("due_on", date) }
   admin().post("/transfers/{transfer_id}/reverse", body.finish())
