@@ -190,6 +190,21 @@ test "what an earlier build entered can't be entered again, in its own spelling 
   })
 }
 
+test "a reference that an earlier build recorded twice is in use until both are reversed" {
+  test_db.run(main.main, Migrations.steps[..27], inserts: [entries_with_old_keys], () => {
+    [first, second] = each([2, 3], [3, 2])
+    expect scenes.post_reversal(first).status() == 200
+    expect scenes.is_refused(
+      scenes.post_transfer("/payments", 1, 1, "W 2"),
+      409,
+      "duplicate_reference",
+    )
+
+    expect scenes.post_reversal(second).status() == 200
+    expect scenes.post_transfer("/payments", 1, 1, "W 2").status() == 201
+  })
+}
+
 // Before `credit_note_follows_shares`, a line of 100 that's owned 60:40 was left at 59 and 40.
 const line_credited_earlier: Sql = """
   do $$ begin
@@ -216,5 +231,38 @@ test "a line that an earlier build credited stays as it is until its next credit
 
     expect scenes.post_credit_note(1, "C", 0.05).status() == 201
     expect amounts(admin().get("/invoices/1"), portions, "credited") == [(1, 0.63), (2, 0.42)]
+  })
+}
+
+// Before `create_true_up`, bo defaulted on its 40 of a call for 100, and has since repaid al's
+// cover. The budget line was closed with no invoice.
+const default_repaid_earlier: Sql = """
+  do $$ begin
+  insert into member (name, credit) values ('al', 40), ('bo', 0);
+  insert into segment (name, kind) values ('trunk', 'cable');
+  insert into share values (1, 1, 60), (1, 2, 40);
+  insert into cash_call (issued_on, due_on, defaulter_id)
+    values ('2027-01-01', '2027-01-01', null), ('2027-01-02', '2027-01-02', 2);
+  insert into budget_line (segment_id, description, amount, needed_on, is_closed, call_id)
+    values (1, 'Ship', 100, '2027-01-01', true, 1);
+  insert into call_line (call_id, member_id, segment_id, budget, adjustment, amount, paid)
+    values (1, 1, 1, 60, 0, 60, 60), (1, 2, 1, 40, 0, 40, 40);
+  insert into call_line
+      (call_id, member_id, segment_id, budget, adjustment, amount, paid, returned, covers_line_id)
+    values (2, 1, 1, 0, 0, 40, 40, 40, 2);
+  update call_line set is_defaulted = true where id = 2;
+  insert into transfer (member_id, kind, amount, reference, reference_key, recorded_on)
+    values (1, 'payment', 100, 'A', 'a', '2027-01-02'), (2, 'payment', 40, 'B', 'b', '2027-01-03');
+  end $$
+  """
+
+test "what an earlier build recorded can be reversed and trued up" {
+  test_db.run(main.main, Migrations.steps[..32], inserts: [default_repaid_earlier], () => {
+    expect scenes.post_reversal(2, "2027-04-01").int_at("call_id") == 3
+    expect amounts(admin().get("/calls/3"), "lines", "paid") == [(1, 40)]
+
+    expect amounts(scenes.post_true_up(1), "members", "released") == [(1, 0), (2, 40)]
+    expect scenes.credits() == [100, 0]
+    expect scenes.post_transfer("/payments", 2, 40, "B").status() == 201
   })
 }

@@ -6,6 +6,7 @@ import sql { Row }
 import time { Date }
 import server/db { Page, Tx }
 import server/http { Created }
+import server/row
 import server/verbs { Verbs }
 import ./access { Admin, Viewer }
 import ./api { Description, Name, Paging }
@@ -87,11 +88,12 @@ fn reverse_transfer(admin: Admin, edit tx: Tx, id: Int, reversal: Reversal) -> R
     fail error.conflict("that transfer has been reversed", code: "already_reversed")
   }
 
-  tx.must_change("""
+  key = row.required(tx.execute_one<Text>("""
     update {admin.transfers()} set reversed_on = {api.today()}, reason = {reversal.reason}
-    where id = {id}
-    """)
+    where id = {id} returning reference_key
+    """))
 
+  pass_on_key(admin, edit tx, transfer.kind, key)
   Transfer { member_id, amount, .. } = transfer
   if transfer.kind == :payout {
     _ = books.update(admin, edit tx, ledger => ledger.receive(member_id, amount))
@@ -105,4 +107,16 @@ fn reverse_transfer(admin: Admin, edit tx: Tx, id: Int, reversal: Reversal) -> R
   })
 
   Reversed { call_id: defaults.cover_again(admin, edit tx, saved, member_id, reversal.due_on) }
+}
+
+// Before `make_keys_plain`, a reference could be recorded in two spellings, and only one of those
+// rows has the key that refuses a third. If that's reversed, the other needs it.
+fn pass_on_key(admin: Admin, edit tx: Tx, kind: Kind, key: Str) {
+  not_plain = tx.all<Transfer>("""
+    select * from {admin.transfers()}
+    where kind = {kind} and reversed_on is null and reference_key ~ '[^ -~]|  ' order by id
+    """)
+
+  twin = not_plain.first_where(other => api.key_of(other.reference) == key) else return
+  tx.must_change("update {admin.transfers()} set reference_key = {key} where id = {twin.id}")
 }
