@@ -23,7 +23,7 @@ PORTS = [int(os.environ["PORT"]), int(os.environ["PORT"]) + 1]
 DUE = str(datetime.now(timezone.utc).date() + timedelta(days=30))
 
 
-def send(path, body=None, copy=0):
+def send(path, body=None, copy=0, may_get=None):
     request = urllib.request.Request(
         f"http://127.0.0.1:{PORTS[copy]}{path}",
         data=None if body is None else json.dumps(body, default=float).encode(),
@@ -33,7 +33,10 @@ def send(path, body=None, copy=0):
         with urllib.request.urlopen(request, timeout=60) as reply:
             return json.loads(reply.read() or "null", parse_float=Decimal)
     except urllib.error.HTTPError as refusal:
-        raise SystemExit(f"{path}: {refusal.code} {refusal.read().decode()}")
+        text = refusal.read().decode()
+        if may_get and json.loads(text).get("code") == may_get:
+            return None
+        raise SystemExit(f"{path}: {refusal.code} {text}")
 
 
 def timed(name, work):
@@ -59,10 +62,19 @@ def statement(member):
 def pay_at_once(amounts):
     def pay(member):
         body = {"member_id": member, "amount": amounts[member], "reference": secrets.token_hex(8)}
-        send("/payments", body, copy=member % 2)
+        return send("/payments", body, copy=member % 2)["id"]
 
     with ThreadPoolExecutor(16) as pool:
-        list(pool.map(pay, amounts))
+        return list(pool.map(pay, amounts))
+
+
+def true_up_at_once(segment):
+    def true_up(copy):
+        made = send("/true-ups", {"segment_id": segment}, copy, may_get="no_surplus")
+        return made["members"] if made else []
+
+    with ThreadPoolExecutor(2) as pool:
+        return list(pool.map(true_up, range(2)))
 
 
 def run():
@@ -117,13 +129,28 @@ def run():
             fair = segment["cover_paid"] * part / debt
             assert abs(segment["cover_repaid"] - fair) < Decimal("0.01")
 
-    timed("repayment", lambda: pay_at_once({defaulter: debt - part}))
+    [wire] = timed("repayment", lambda: pay_at_once({defaulter: debt - part}))
     for member in others:
         account = statement(member)
         assert account["owed"] == 0
         assert account["credit"] == sum(segment["cover_paid"] for segment in account["segments"])
         debt -= account["credit"]
     assert debt == 0
+
+    # The wire bounces, and what the others got back from it pays their new cover.
+    reversal = {"reason": "é" * 1000, "due_on": DUE}
+    again = timed("reversal", lambda: send(f"/transfers/{wire}/reverse", reversal))
+    called = send(f"/calls/{again['call_id']}")["total"]
+    assert called == statement(defaulter)["owed"] == cover["spread"] - part
+
+    # Both copies true up one segment at once. Every surplus there is given, and given once.
+    send(f"/budget-lines/{budget_lines[-1]}/close", {})
+    surplus = {m: -statement(m)["segments"][-1]["carried_forward"] for m in members}
+    last = statement(defaulter)["segments"][-1]["segment_id"]
+    refused, given = sorted(timed("true-ups", lambda: true_up_at_once(last)), key=len)
+    assert refused == []
+    assert {each["member_id"]: each["released"] + each["returned"] for each in given} == surplus
+    assert all(statement(m)["segments"][-1]["carried_forward"] == 0 for m in members)
 
 
 servers = [
