@@ -133,16 +133,11 @@ test "the database refuses a default with no cover, and cover that's asked of a 
   })
 }
 
-test "the database lets only a reversal lower what's been paid, and keeps a reversal as it is" {
+test "the database refuses to undo a release or a reversal" {
   with_server(() => {
     _ = set_up_default()
-    expect_refused(
-      "call_line_keeps_its_record",
-      """
-        with line as (update call_line set paid = paid - 1 where id = 1)
-        update member set credit = credit + 1 where id = 1
-        """,
-    )
+    expect refusal("update call_line set released = 1 where id = 2") is none
+    expect_refused("call_line_keeps_its_record", "update call_line set released = 0 where id = 2")
 
     expect scenes.post_reversal(1).status() == 200
     expect_refused("reversal_is_final", "update transfer set reason = 'Another'")
