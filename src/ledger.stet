@@ -565,6 +565,23 @@ fn Ledger.give_back(edit self, id: Int, amount: Money) {
 
   claim @total_owed() == (old self).total_owed()
 
+  claim every member: Int {
+    every segment: Int {
+      @advances(member, segment)
+        == (old self).advances(member, segment)
+          - if @lines[id].member_id == member and @lines[id].is_advance_in(segment) {
+            amount.units
+          } else {
+            0
+          }
+    }
+  }
+
+  claim changes_only_line(old self, self, id)
+  spec was = (old @lines)[id]
+  claim (@lines[id].paid, @lines[id].returned, @lines[id].released)
+    == (was.paid, was.returned + amount, was.released)
+
   @lines[id].returned += amount
   @credits[@lines[id].member_id] += amount
   proof one_line_changed(old self, self, id)
@@ -580,6 +597,23 @@ fn Ledger.release(edit self, id: Int, amount: Money) {
   }
 
   claim @total_owed() == (old self).total_owed() - amount.units
+
+  claim every member: Int {
+    every segment: Int {
+      @advances(member, segment)
+        == (old self).advances(member, segment)
+          - if @lines[id].member_id == member and @lines[id].is_advance_in(segment) {
+            amount.units
+          } else {
+            0
+          }
+    }
+  }
+
+  claim changes_only_line(old self, self, id)
+  spec was = (old @lines)[id]
+  claim (@lines[id].paid, @lines[id].returned, @lines[id].released)
+    == (was.paid, was.returned, was.released + amount)
 
   @lines[id].released += amount
   proof one_line_changed(old self, self, id)

@@ -9,10 +9,30 @@ pub data Relief { released: Money, returned: Money }
 // Takes `surplus` off the member's advances in this segment, which all have to be in the ledger.
 pub fn Ledger.true_up(edit self, member_id: Int, segment_id: Int, surplus: Money) -> Relief {
   require surplus > 0
+  claim every member: Int { @funds(member) == (old self).funds(member) }
+  claim if (old self).is_covered_exactly() { @is_covered_exactly() }
+
+  // Those advances fall by exactly the surplus, and no others change.
+  claim has_fewer_advances(old self, self, member_id, segment_id, surplus.units)
+
+  // Nothing is returned while something is still owed on them.
+  claim result.released >= 0
+    and result.returned >= 0
+    and result.released + result.returned == surplus
+  claim result.returned == 0 or every id: Int {
+    if @is_advance(id, member_id, segment_id) { @owed_on(id) == 0 }
+  }
 
   ids = @ids_of(member_id).filter(id => @lines[id].is_advance_in(segment_id))
+  prove every id: Int { ids.has(id) == @is_advance(id, member_id, segment_id) }
   var left = surplus
-  for id in ids {
+  for at, id in ids {
+    invariant 0 <= left <= surplus
+    invariant keeps_terms(old self, self)
+    invariant if (old self).is_covered_exactly() { @is_covered_exactly() }
+    invariant has_fewer_advances(old self, self, member_id, segment_id, (surplus - left).units)
+    invariant left == 0 or every i in 0..at { @owed_on(ids[i]) == 0 }
+
     part = min(left, @lines[id].owed())
     @let_off(id, part)
     left -= part
@@ -20,12 +40,30 @@ pub fn Ledger.true_up(edit self, member_id: Int, segment_id: Int, surplus: Money
 
   relief = Relief { released: surplus - left, returned: left }
   for id in reverse ids {
+    invariant 0 <= left <= surplus
+    invariant keeps_terms(old self, self)
+    invariant if (old self).is_covered_exactly() { @is_covered_exactly() }
+    invariant has_fewer_advances(old self, self, member_id, segment_id, (surplus - left).units)
+    invariant relief.returned == 0 or every i in 0..ids.size { @owed_on(ids[i]) == 0 }
+
+    prove @lines.get(id) is some(line)
+      and line.member_id == member_id
+      and line.segment_id == segment_id
+      and line.covers_line_id is none
+    spec before = self
     part = min(left, @lines[id].held())
     @give_back(id, part)
+    prove changes_only_line(before, self, id)
     left -= part
   }
 
   if left > 0 { panic("a surplus is part of what was called") }
+  prove every id: Int {
+    @is_advance(id, member_id, segment_id) == (old self).is_advance(id, member_id, segment_id)
+  } by {
+    prove keeps_terms_at(old self, self, id)
+  }
+
   relief
 }
 
@@ -35,6 +73,27 @@ fn Line.is_advance_in(self, segment_id: Int) -> Bool {
 
 // Releases part of what's owed on a line, and shrinks its cover by as much.
 fn Ledger.let_off(edit self, id: Int, amount: Money) {
+  proved require amount >= 0, @lines.has(id)
+  claim every member: Int { @funds(member) == (old self).funds(member) }
+  spec line = (old @lines)[id]
+  claim @lines[id].has_terms_of(line)
+    and (@lines[id].paid, @lines[id].returned) == (line.paid, line.returned)
+  claim @lines[id].released == line.released + amount
+  claim every other: Int { other == id or is_at_most_repaid(old self, self, other, id) }
+  claim has_fewer_advances(
+    old self,
+    self,
+    line.member_id,
+    line.segment_id,
+    if line.covers_line_id is none { amount.units } else { 0 },
+  )
+  claim if (old self).is_exact_under(id) {
+    every other: Int {
+      @excess(other)
+        == (old self).excess(other) - if @cover.above(id) == other { amount.units } else { 0 }
+    }
+  }
+
   claim terminates
   decreases Int.max_value() - id
 
@@ -42,13 +101,46 @@ fn Ledger.let_off(edit self, id: Int, amount: Money) {
   @release(id, amount)
 
   cover_ids = copy @cover.directly_under(id)
-  parts = money.pay_off(amount, cover_ids.map(cover_id => @lines[cover_id].outstanding()))
+  stakes = cover_ids.map(cover_id => @lines[cover_id].outstanding())
+  parts = money.pay_off(amount, stakes)
+  spec was_exact = (old self).is_exact_under(id)
+  spec once_released = self
+  prove every cover_id in cover_ids {
+    @cover.above(cover_id) == id and @cover.is_under(cover_id, id)
+  }
+
+  prove cover_ids.sum(cover_id => @stake(cover_id)) == stakes.sum().units
+  prove if was_exact and @has_cover(id) { parts.sum() == amount }
   for i, cover_id in cover_ids {
+    invariant changes_only_cover(once_released, self, id)
+    invariant has_fewer_advances(once_released, self, 0, 0, 0)
+    invariant if was_exact {
+      every other: Int {
+        @excess(other)
+          == once_released.excess(other) - if other == id { parts[..i].sum().units } else { 0 }
+      }
+    }
+
+    prove @cover.above(cover_id) == id
+    prove every lower: Int {
+      if @cover.is_under(lower, cover_id) { @cover.is_under(lower, id) }
+    } by {
+      cover_tree.cover_is_passed_up(@cover, lower, cover_id, id)
+    }
+
     unpaid = min(parts[i], @lines[cover_id].owed())
+    spec before = self
+    prove 0 <= parts[i] <= amount
     @give_back(cover_id, parts[i] - unpaid)
+    prove changes_only_line(before, self, cover_id)
+    prove changes_only_cover(before, self, id)
+    spec once_returned = self
+
+    prove if was_exact { @is_exact_under(cover_id) }
 
     // allow(deep-input): each level is another of the segment's owners, who are at most 200
     @let_off(cover_id, unpaid)
+    prove changes_only_cover(once_returned, self, id)
   }
 }
 
@@ -58,13 +150,50 @@ fn Ledger.let_off(edit self, id: Int, amount: Money) {
 // in the ledger. Returns false if that's too little. Lines that had cover are then short of it.
 pub fn Ledger.take_back(edit self, member_id: Int, amount: Money) -> Bool {
   require amount > 0
+  claim result == (amount.units <= (old self).funds(member_id))
+  claim result or identical(self, old self)
+  claim every member: Int {
+    @funds(member)
+      == (old self).funds(member) - if result and member == member_id { amount.units } else { 0 }
+  }
+
+  // Credit goes first, and nothing of another member's is touched.
+  claim @credit_of(member_id) == 0 or identical(@lines, old @lines)
+  claim only_reopens(old self, self, member_id)
+
+  // A covered line is short of just what's newly owed on it.
+  claim is_short_by_whats_reopened(old self, self)
+
+  if amount
+      > @credits[member_id]
+        + @lines.values().sum(line => if line.member_id == member_id { line.held() } else { 0 }) {
+    return false
+  }
 
   ids = copy @ids_of(member_id)
-  if amount > @credits[member_id] + ids.sum(id => @lines[id].held()) { return false }
+  for at, id in reverse ids {
+    invariant every member: Int { @funds(member) == (old self).funds(member) }
+    invariant only_reopens(old self, self, member_id)
+    invariant is_short_by_whats_reopened(old self, self)
+    invariant identical(@lines, old @lines) or @credit_of(member_id) <= amount.units
+    invariant @credit_of(member_id) >= amount.units
+      or every i in at..ids.size { @held_in(ids[i]) == 0 }
 
-  for id in reverse ids {
     if @credits[member_id] >= amount { break }
+    prove @lines.get(id)?.member_id == member_id
+    spec before = self
     @reopen(id, min(amount - @credits[member_id], @lines[id].held()))
+    prove changes_only_line(before, self, id)
+    prove only_reopens(before, self, member_id)
+  }
+
+  prove @funds(member_id) == (old self).funds(member_id) and @funds(member_id) >= amount.units
+  prove @credit_of(member_id) >= amount.units or every id, line in @lines {
+    line.member_id != member_id or (ids.has(id) and @held_in(id) == 0)
+  }
+
+  prove @credit_of(member_id) >= amount.units by {
+    if @credit_of(member_id) < amount.units { funds_are_all_credit(self, member_id) }
   }
 
   @pay_out(member_id, amount)
@@ -72,11 +201,20 @@ pub fn Ledger.take_back(edit self, member_id: Int, amount: Money) -> Bool {
 
 // Moves money from a line back to its member's credit, so that it's owed again.
 fn Ledger.reopen(edit self, id: Int, amount: Money) {
+  claim every member: Int { @funds(member) == (old self).funds(member) }
+  claim every other: Int {
+    @excess(other)
+      == (old self).excess(other) - if other == id and @has_cover(id) { amount.units } else { 0 }
+  }
+
   @lines[id].paid -= amount
   @credits[@lines[id].member_id] += amount
+  proof one_line_changed(old self, self, id)
 }
 
 // How much of what's owed on this line nobody has been asked to cover.
 pub fn Ledger.uncovered(self, id: Int) -> Money {
+  claim result.units == if @has_cover(id) { -@excess(id) } else { @owed_on(id) }
+
   @lines[id].owed() - @cover.directly_under(id).sum(cover_id => @lines[cover_id].outstanding())
 }

@@ -1,4 +1,4 @@
-// The terms that the ledger's claims use for settling, and the lemmas for their proofs. None of
+// The terms that the ledger's claims use, and the lemmas for their proofs. None of
 // this is built. Its amounts are in cents.
 part of ledger
 
@@ -225,6 +225,94 @@ pub proof fn a_paid_line_has_no_cover_left(ledger: Ledger, id: Int, lower: Int) 
   }
 }
 
+// ## True-ups and reversals
+
+spec fn Ledger.is_advance(self, id: Int, member_id: Int, segment_id: Int) -> Bool {
+  @lines.get(id) is some(line)
+    and line.member_id == member_id
+    and line.segment_id == segment_id
+    and line.covers_line_id is none
+}
+
+// What the member has been called for in a segment, leaving out cover.
+spec fn Ledger.advances(self, member_id: Int, segment_id: Int) -> Int {
+  opaque
+
+  @lines.values().sum(line => {
+    if line.member_id == member_id
+        and line.segment_id == segment_id
+        and line.covers_line_id is none {
+      (line.amount - line.released - line.returned).units
+    } else {
+      0
+    }
+  })
+}
+
+// Whether the member's advances in this segment have fallen by `amount`, and no others have.
+spec fn has_fewer_advances(
+  before: Ledger,
+  after: Ledger,
+  member_id: Int,
+  segment_id: Int,
+  amount: Int,
+) -> Bool {
+  every member: Int {
+    every segment: Int {
+      after.advances(member, segment)
+        == before.advances(member, segment)
+          - if member == member_id and segment == segment_id { amount } else { 0 }
+    }
+  }
+}
+
+spec fn keeps_terms(before: Ledger, after: Ledger) -> Bool {
+  every id: Int { keeps_terms_at(before, after, id) }
+}
+
+spec fn keeps_terms_at(before: Ledger, after: Ledger, id: Int) -> Bool {
+  was = before.lines.get(id) else return not after.lines.has(id)
+  now = after.lines.get(id) else return false
+  now.has_terms_of(was)
+}
+
+// Whether every other line is as it was, and this one has kept its terms.
+spec fn changes_only_line(before: Ledger, after: Ledger, id: Int) -> Bool {
+  keeps_terms_at(before, after, id) and every other: Int {
+    other == id or after.lines.get(other) == before.lines.get(other)
+  }
+}
+
+spec fn Ledger.is_exact_under(self, id: Int) -> Bool {
+  @excess(id) == 0 and every lower: Int {
+    if @cover.is_under(lower, id) { @excess(lower) == 0 }
+  }
+}
+
+// Whether all that's changed is the member's credit, and that less has been paid on its lines.
+spec fn only_reopens(before: Ledger, after: Ledger, member_id: Int) -> Bool {
+  (every member: Int {
+    member == member_id or after.credit_of(member) == before.credit_of(member)
+  }) and every id: Int { is_at_most_reopened(before, after, id, member_id) }
+}
+
+spec fn is_at_most_reopened(before: Ledger, after: Ledger, id: Int, member_id: Int) -> Bool {
+  was = before.lines.get(id) else return not after.lines.has(id)
+  now = after.lines.get(id) else return false
+
+  now.has_terms_of(was)
+    and (now.returned, now.released) == (was.returned, was.released)
+    and (now.paid == was.paid or (now.paid < was.paid and was.member_id == member_id))
+}
+
+spec fn is_short_by_whats_reopened(before: Ledger, after: Ledger) -> Bool {
+  every id: Int {
+    after.excess(id)
+      == before.excess(id)
+        - if before.has_cover(id) { after.owed_on(id) - before.owed_on(id) } else { 0 }
+  }
+}
+
 // ## Lemmas
 
 proof fn no_steps(ledger: Ledger) {
@@ -341,4 +429,12 @@ proof fn repaid_in_proportion(
   permutation_sum(ids, before.cover_for(member_id), x => before.held_in(x))
   permutation_sum(ids, before.cover_for(member_id), x => before.held_in(x) - after.held_in(x))
   prove ids.sum(x => before.held_in(x) - after.held_in(x)) == refunds.sum().units
+}
+
+proof fn funds_are_all_credit(ledger: Ledger, member_id: Int) {
+  require every _, line in ledger.lines {
+    line.member_id != member_id or line.paid == line.returned
+  }
+
+  claim ledger.funds(member_id) == ledger.credit_of(member_id)
 }

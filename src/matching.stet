@@ -24,7 +24,12 @@ pub fn Position.difference(self, new_budget: Money = 0) -> Money {
 }
 
 // What a true-up gives back.
-pub fn Position.surplus(self) -> Money { max(-@difference(), 0) }
+pub fn Position.surplus(self) -> Money {
+  // It's all that was called beyond every open budget and every cost, even one that's disputed.
+  claim result == max(@called - @work.sum(work => max(work.reserved, work.cost)), 0)
+
+  max(-@difference(), 0)
+}
 
 // A surplus that this call can't use up is left for the next one.
 pub fn Position.to_call(self, new_budget: Money) -> Money {
@@ -68,5 +73,20 @@ pub proof fn only_costs_are_left(position: Position) {
   require position.work.all(work => work.reserved == 0 and work.disputed == 0 and work.cost >= 0)
   claim if position.difference() returns difference {
     position.called + difference == position.work.sum(work => work.cost)
+  }
+}
+
+// Once a surplus has been given back, there's none to give again, and no call has it taken off.
+pub proof fn a_surplus_is_given_once(
+  before: Position,
+  after: Position,
+  next: Position,
+  budget: Money,
+) {
+  require after.work == before.work, budget >= 0
+  require next.called == after.called, next.work == after.work + [Work { reserved: budget }]
+  claim if before.surplus() returns given and given > 0 and after.called == before.called - given {
+    (if after.difference() returns difference { difference == 0 })
+      and (if next.to_call(budget) returns asked { asked == budget })
   }
 }
