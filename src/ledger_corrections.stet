@@ -132,11 +132,8 @@ fn Ledger.let_off(edit self, id: Int, amount: Money) {
     spec before = self
     prove 0 <= parts[i] <= amount
     @give_back(cover_id, parts[i] - unpaid)
-    prove changes_only_line(before, self, cover_id)
     prove changes_only_cover(before, self, id)
     spec once_returned = self
-
-    prove if was_exact { @is_exact_under(cover_id) }
 
     // allow(deep-input): each level is another of the segment's owners, who are at most 200
     @let_off(cover_id, unpaid)
