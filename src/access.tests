@@ -63,3 +63,18 @@ test "no other member can tell whether I've paid my cover" {
     worlds.also_get(["/calls/1", "/calls/2", "/members/{cable.cy.id}/statement"])
   })
 }
+
+test "no other member can tell that my payment was reversed, even from a true-up" {
+  two_worlds.run(with_server, worlds => {
+    cable = set_up_call()
+    id = pay(cable.cy, 200).int_at("id")
+    _ = worlds.secretly(
+      owner: cable.cy.client,
+      outsiders: others(cable),
+      () => scenes.post_reversal(id),
+    )
+    scenes.close(1)
+    expect scenes.post_true_up(cable.trunk).status() == 201
+    worlds.also_get(["/true-ups", "/transfers", "/calls/1"])
+  })
+}
