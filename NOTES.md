@@ -2,6 +2,7 @@
 
 ## Open questions
 - **Is an owner whose cover for a line was withdrawn asked again, when a reversal calls fresh cover for that line?** It isn't, since an upheld dispute excuses it from that line today. If that leaves nobody, the reversal gets 409 `nobody_to_cover`, so the bounced wire stays on the books until another owner can cover.
+- **Should a very large reversal be able to call its cover in parts?** It can't, since it undoes a whole transfer, in one call and within 30 s. So a wire that repaid a default of more than some 160,000 lines of cover, built up over several declarations, can be recorded and then be too slow to reverse.
 
 ## Rules that must always hold
 1. I'm charged only for segments in which I hold a share, even when I cover for someone else.
