@@ -1,8 +1,7 @@
 # Notes
 
 ## Open questions
-- **Is an owner whose cover for a line was withdrawn asked again, when a reversal calls fresh cover for that line?** It isn't, since an upheld dispute excuses it from that line today. If that leaves nobody, the reversal gets 409 `nobody_to_cover`, so the bounced wire stays on the books until another owner can cover.
-- **Should a very large reversal be able to call its cover in parts?** It can't, since it undoes a whole transfer, in one call and within 30 s. So a wire that repaid a default of more than some 160,000 lines of cover, built up over several declarations, can be recorded and then be too slow to reverse.
+- **Should a defaulter's payment go to the call that it names, while others are still out of pocket for its cover?** It doesn't, since rule 5 comes first. That cover is repaid as for any payment, whichever call it's for, and only what's left goes to the named call. So a defaulter's books can still disagree with ours.
 
 ## Rules that must always hold
 1. I'm charged only for segments in which I hold a share, even when I cover for someone else.
@@ -10,9 +9,10 @@
 3. In the end I pay what my segments really cost: a difference is carried forward once, in its own segment. Or a true-up gives me exactly my surplus, once. No later call takes that off again, and I never get back money that I didn't pay.
 4. A default is spread in full among the segment's other owners, and the defaulter still owes it. A covered line's cover equals what's still owed on it, even after a true-up or a reversal.
 5. A defaulter's money pays nothing else until everyone who paid cover for it has had that back. Each line of cover gets its proportion of a payment to within a cent, and never more than was put in.
-6. No cent that I pay is lost or counted twice, and no invoice is charged twice. My credit, and what I've paid on lines and not had back, add up to my payments less my payouts, leaving out reversed ones.
+6. No cent that I pay is lost or counted twice, whichever call I name, and no invoice is charged twice. My credit, and what I've paid on lines and not had back, add up to my payments less my payouts, leaving out reversed ones.
 7. No other member sees my account, or disputes a line in my name.
 8. Reversing my transfer never takes another member's money, except by a call for cover.
+9. Only a reversal lowers what I've paid on a line.
 
 ## Other rules
 - A segment's shares are fixed when it's entered. There's one currency, and no interest on late payments.
@@ -30,9 +30,13 @@
 - A due date can't be in the past. A line is overdue from the day after it's due, in UTC.
 - Credit pays a member's undisputed lines as soon as they exist, even before they're due. That includes money that comes back from a defaulter.
 - When several members have credit at once, it's spent in the order that the members were added.
+- A payment that names a call pays the member's undisputed lines on that call before its other lines, in the order that they were called. Any line of the member's lets it name that call, even one that's paid, withdrawn or for nothing.
+- Naming a call directs only that payment, as it's recorded. Credit that's left over, money that comes back to the payer from a defaulter, even in the same request, and the payment's reversal all go by due date. So a reversal can reopen another line than the payment paid.
+- A payment is refused for an unknown member, an unknown call, `not_on_call` and `duplicate_reference`, in that order.
 - A transfer is reversed whole, and once. It stays in the list, where its member sees the reason, and its reference can be used again. If an earlier build recorded that reference twice, it stays in use until both are reversed.
 - A reversed payout goes back to credit. A reversed payment comes out of credit, and then out of what the member has paid on its lines and not had back, in any segment, cover included, latest due first. Those lines are owed again on their first due dates, and their `paid` falls, as does `cover_paid`. If all that's too little, the reply is 409 `paid_out`.
 - If a line that's owed again was ever declared in default, its member is in default again. If it ever had cover, what's newly owed on it is called afresh as cover, in one call for all such lines, and earlier repayments stand. If it never had any, it stays uncovered until the default is declared again.
+- A reversal is never made in parts. So a wire that repaid a default of more than some 160,000 lines of cover can be recorded, and then be too slow to reverse.
 - A reversal's `due_on` is looked at only if there's cover to call. If nobody can cover one of the lines, the reply is 409 `nobody_to_cover`, with or without it.
 - An invoice that's put to the wrong segment can be credited, but needs another reference to be entered again.
 - A member is in default from the administrator's declaration until nothing is owed on the lines that it named. Until then it isn't asked for new cover in any segment, but it still owes cover that it was asked for earlier.
@@ -40,7 +44,7 @@
 - A line that no other owner of its segment can cover stays uncovered. When an owner comes out of default, the administrator has to declare the other's default again.
 - A member can be in default on cover. Those who cover for it are repaid by whichever of the two defaulters pays.
 - A member's money, from a payment or any other credit, goes first to the cover that others have paid for it, on every call, in every segment and at any depth. If it isn't enough, it's divided in one go among those lines of cover, by what each has paid and not had back.
-- What goes back to a line of cover counts as paid on the defaulter's line that it covers. Only what's left pays the member's lines, earliest due first, and reduces the cover that was asked for and never paid.
+- What goes back to a line of cover counts as paid on the defaulter's line that it covers. Only what's left pays the member's lines, those on a named call and then the earliest due first, and reduces the cover that was asked for and never paid.
 - The proportions are kept to a cent for each repayment, and not over all of them. A hundred repayments of a cent all go to the line of cover that has most in it, which comes right once the debt is paid.
 - A member disputes a line at most once, and can't dispute a call's line that has been declared in default.
 - A member needn't pay what it disputes until the dispute is rejected, and the administrator's decision is final. But disputing an invoice doesn't hold up a call that has already asked for that cost. Unless the member disputes the call's line too, it can be put in default for it.
@@ -50,7 +54,7 @@
 - While a call's line is disputed, it isn't paid from credit, overdue or put in default. If the dispute is rejected, its first due date stands.
 - When a call's line is withdrawn, what was paid on it goes back to credit. The next call asks again for whatever the segment still needs from that member, so a wrong budget line has to be closed too.
 - A dispute about cover can't be upheld if no other owner can take that cover over.
-- A member whose cover was withdrawn is excused only from that line. If another owner then defaults on the cover, the member is asked for part of that, and has to dispute it again.
+- A member whose cover was withdrawn stays excused from that line, even when a reversal calls fresh cover for it. It's excused from no other, so if another owner then defaults on the cover, the member is asked for part of that, and has to dispute it again.
 - After each credit note, including an upheld dispute's, the owners are charged exactly what they would be if the line had been entered for what's left of it. That can raise an owner's charge by a cent.
 - A line that an earlier build credited may be further from the shares than rule 2 allows, and stays so until its next credit note.
 - Suppliers' names and all references are compared without regard to case, to characters that don't show, to how wide a space between words is, or to the kind of dash or apostrophe. Any other difference, such as "Ltd" for "Ltd." or "A17" for "A-17", makes it another entry.
