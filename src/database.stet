@@ -420,8 +420,7 @@ pub Migrations is db.Schema {
         """,
     ),
     db_rules.drop("funds_add_up"),
-    // This is `call_line_keeps_its_terms`, except that a reversal can lower what's been paid.
-    // Looking for that reversal here would make every large payment about 70% slower.
+    // This is `call_line_keeps_its_terms`, but it leaves `paid` to `only_reversal_lowers_paid`.
     db_rules.on_update(
       "call_line_keeps_its_record",
       "call_line",
@@ -434,5 +433,30 @@ pub Migrations is db.Schema {
         """,
     ),
     db_rules.drop("call_line_keeps_its_terms"),
+    // As one of `db_rules`, this would query for every line that's updated, and make large payments
+    // about 70% slower. A trigger's `when` skips the lines whose `paid` hasn't fallen.
+    //
+    // A reversed transfer is never updated again, so its `xmin` tells which transaction reversed
+    // it. One that's reversed inside a savepoint has another `xmin`, and doesn't count.
+    // The error has the code that `db_rules` uses, so that a request gets 500 and not 400.
+    db.step(
+      "only_reversal_lowers_paid",
+      """
+        create function check_fall_in_paid() returns trigger language plpgsql as $$
+        begin
+          if not exists (
+            select 1 from transfer
+            where member_id = new.member_id and kind = 'payment' and reversed_on is not null
+              and xmin = pg_current_xact_id()::xid)
+          then
+            raise using errcode = '23R01', constraint = tg_name;
+          end if;
+          return null;
+        end $$;
+        create constraint trigger only_reversal_lowers_paid after update on call_line
+          deferrable initially deferred
+          for each row when (new.paid < old.paid) execute function check_fall_in_paid()
+        """,
+    ),
   ]
 }

@@ -1,4 +1,5 @@
 // No route should be able to break these rules, so the test sends its own statements.
+import error
 import keys
 import sql
 import server/scenarios
@@ -142,6 +143,57 @@ test "the database refuses to undo a release or a reversal" {
     expect scenes.post_reversal(1).status() == 200
     expect_refused("reversal_is_final", "update transfer set reason = 'Another'")
     expect_refused("reversal_has_reason", "update transfer set reason = null")
+  })
+}
+
+// Moves 1 from a line back to its member's credit, and reverses a transfer if one is given. The
+// member's funds still add up.
+fn lower_paid(line_id: Int, reversing: Int? = none) -> sql.Statement {
+  """
+    with line as (update call_line set paid = paid - 1 where id = {line_id} returning member_id),
+      undone as (
+        update transfer set reversed_on = current_date, reason = 'No' where id = {reversing}
+        returning member_id, case kind when 'payment' then -amount else amount end as amount)
+    update member set credit = credit
+      + (select count(*) from line where member_id = member.id)
+      + (select coalesce(sum(amount), 0) from undone where member_id = member.id)
+    """
+}
+
+test "the database lets a line's paid fall only as a payment of its member's is reversed" {
+  with_server(() => {
+    repair = scenes.set_up_repair()
+    rule = "only_reversal_lowers_paid"
+    _ = scenes.pay(repair.al, 600)
+    expect_refused(rule, lower_paid(1))
+
+    // An earlier reversal is no excuse, nor is a payout's, nor another member's.
+    expect scenes.post_reversal(scenes.pay(repair.al, 5).int_at("id")).status() == 200
+    expect_refused(rule, lower_paid(1))
+    payout = scenes.post_transfer("/payouts", repair.al.id, 5, "out").int_at("id")
+    expect_refused(rule, lower_paid(1, reversing: payout))
+    _ = scenes.pay(repair.bo, 300)
+    expect_refused(rule, lower_paid(1, reversing: scenes.pay(repair.bo, 5).int_at("id")))
+
+    // Nor is a payment that's recorded along with the fall.
+    expect_refused(rule, """
+      with line as (update call_line set paid = paid - 1 where id = 1),
+        payment as (
+          insert into transfer (member_id, kind, amount, reference, reference_key, recorded_on)
+          values (1, 'payment', 1, 'W', 'w', current_date))
+      update member set credit = credit + 2 where id = 1
+      """)
+
+    expect refusal(lower_paid(1, reversing: scenes.pay(repair.al, 5).int_at("id"))) is none
+  })
+}
+
+test "a request that lowered a line's paid would get a 500, as for the other rules" {
+  with_server(() => {
+    _ = scenes.pay(scenes.set_up_repair().al, 600)
+    with db.Pool = db.new_pool(), db.Db = test_db.of_scene() {
+      expect db.execute(lower_paid(1)) fails error.Error { status: 500, .. }
+    }
   })
 }
 

@@ -79,6 +79,17 @@ test "a payment that was put to the wrong member is reversed once, and recorded 
   })
 }
 
+test "a retried reversal reopens a line once, whichever reply is lost" {
+  with_server(() => {
+    repair = set_up_repair()
+    _ = (pay(repair.al, 100), pay(repair.al, 400))
+    client = admin().with_header("idempotency-key", "k")
+    (path, body) = ("/transfers/1/reverse", `{"reason":"Bounced"}`)
+    _ = simulate(only: [:lost_reply], () => client.post(path, body))
+    expect client.post(path, body).status() == 200 and repair.owed() == [100, 300, 200]
+  })
+}
+
 test "a defaulter's payment that bounces is covered afresh, and earlier repayments stand" {
   with_server(() => {
     repair = set_up_repair()
