@@ -155,8 +155,9 @@ pub fn Ledger.pay_out(edit self, member_id: Int, amount: Money) -> Bool {
   true
 }
 
-// Spends each member's credit, in the order that the members were added.
-pub fn Ledger.settle(edit self) {
+// Spends each member's credit, in the order that the members were added. If a payment has just
+// named a call, `named_ids` are its member's lines on that call, in the order to pay them.
+pub fn Ledger.settle(edit self, named_ids: [Int] = []) {
   claim every member: Int { @funds(member) == (old self).funds(member) }
   claim terminates
 
@@ -171,7 +172,7 @@ pub fn Ledger.settle(edit self) {
   // A defaulter's payment gives credit to members whose turn may have passed.
   member_ids = @ids_by_member.keys()
   proof no_steps(self)
-  var has_paid = true
+  var has_paid = true, first_ids = named_ids
   while has_paid {
     invariant follows_by_steps(old self, self)
     invariant if (old self).is_covered_exactly() { @is_covered_exactly() }
@@ -189,15 +190,19 @@ pub fn Ledger.settle(edit self) {
       }
 
       spec before = self
-      if @spend_credit(member_id) { has_paid = true }
+      if @spend_credit(member_id, first_ids) { has_paid = true }
       proof steps_join(old self, before, self)
     }
+
+    // The payment has been spent, and money that comes back to its member names no call.
+    first_ids = []
   }
 }
 
-// The cover that others have paid for the member comes first, and only what's left pays its lines.
-// Returns false if there was nothing to pay, or nothing to pay it with.
-fn Ledger.spend_credit(edit self, member_id: Int) -> Bool {
+// The cover that others have paid for the member comes first, and only what's left pays its lines,
+// beginning with any that are in `first_ids`. Returns false if there was nothing to pay, or nothing
+// to pay it with.
+fn Ledger.spend_credit(edit self, member_id: Int, first_ids: [Int]) -> Bool {
   claim every member: Int { @funds(member) == (old self).funds(member) }
   claim follows_by_steps(old self, self)
   claim if (old self).is_covered_exactly() { @is_covered_exactly() }
@@ -214,7 +219,8 @@ fn Ledger.spend_credit(edit self, member_id: Int) -> Bool {
   var has_paid = @repay_cover(member_id)
   proof one_step(old self, self, :repayment(member_id))
 
-  ids = copy @ids_of(member_id)
+  // A line that comes up twice has nothing left to pay, or nothing to pay it with, the second time.
+  ids = first_ids.filter(id => @lines.get(id)?.member_id == member_id) + @ids_of(member_id)
   for at, id in ids {
     invariant follows_by_steps(old self, self)
     invariant if (old self).is_covered_exactly() { @is_covered_exactly() }

@@ -11,9 +11,9 @@ fn ledger_of(lines: [Line]) -> Ledger {
   Ledger.new(Map.of_pairs([(1, Money(0)), (2, 0), (3, 0), (4, 0)]), lines)
 }
 
-fn Ledger.take_payment(edit self, member_id: Int, amount: Money) {
+fn Ledger.take_payment(edit self, member_id: Int, amount: Money, named_ids: [Int] = []) {
   @receive(member_id, amount)
-  @settle()
+  @settle(named_ids)
 }
 
 fn Ledger.owed(self) -> List<Money> { @lines.map((_, line) => line.owed()) }
@@ -132,6 +132,51 @@ test "a repayment to a member who has since defaulted goes on to those who cover
 
   ledger.take_payment(1, 80)
   expect ledger.credits.values() == [0, 30, 50, 0] and ledger.defaulters().is_empty()
+}
+
+// ## Payments that name a call
+
+test "named lines are paid first, unless they're disputed or the ledger has left them out" {
+  var ledger = ledger_of([
+    line(1, 1, 30),
+    Line { ..line(3, 1, 30, due_day: 9), is_disputed: true },
+    line(4, 1, 30, due_day: 9),
+    line(5, 1, 30, due_day: 9),
+  ])
+
+  ledger.take_payment(1, 40, named_ids: [2, 3, 4, 5])
+  expect ledger.owed() == [30, 30, 0, 20]
+  ledger.take_payment(1, 55, named_ids: [2, 3, 4, 5])
+  expect ledger.owed() == [0, 30, 0, 0] and ledger.credits[1] == 5
+}
+
+test "cover that others have paid comes before a named line, and cover that they haven't doesn't" {
+  var ledger = ledger_of([
+    defaulted(line(1, 1, 100)),
+    line(2, 1, 50, due_day: 9),
+    cover(3, 2, 60, of: 1, paid: 60),
+    cover(4, 3, 40, of: 1),
+  ])
+
+  ledger.take_payment(1, 50, named_ids: [2])
+  expect ledger.owed() == [50, 50, 0, 40] and ledger.credits.values() == [0, 50, 0, 0]
+  ledger.take_payment(1, 30, named_ids: [2])
+  expect ledger.owed() == [40, 30, 0, 40] and ledger.credits.values() == [0, 60, 0, 0]
+}
+
+// Member 2 paid cover for member 1 and then defaulted, and member 1 had covered for member 2.
+test "money that a payment brings back to its own member goes by due date" {
+  var ledger = ledger_of([
+    defaulted(line(1, 1, 50)),
+    cover(2, 2, 50, of: 1, paid: 50),
+    defaulted(line(3, 2, 50)),
+    cover(4, 1, 50, of: 3, paid: 50),
+    line(5, 1, 80, due_day: 2),
+    line(6, 1, 80, due_day: 9),
+  ])
+
+  ledger.take_payment(1, 60, named_ids: [6])
+  expect ledger.owed() == [0, 0, 0, 0, 30, 70]
 }
 
 // ## True-ups
@@ -396,18 +441,28 @@ fn expect_fair_repayment(before: Ledger, member_id: Int, amount: Money) {
   }
 }
 
-// Whatever else the member owes, nobody who paid cover for it is passed over. A line can get more
-// than its proportion, if it's cover for another defaulter who's repaid too.
+// Whatever else the member owes or names, nobody who paid cover for it is passed over. A line can
+// get more than its proportion, if it's cover for another defaulter who's repaid too.
 fn expect_nobody_passed_over(before: Ledger, member_id: Int, amount: Money) {
-  var after = copy before
-  after.take_payment(member_id, amount)
-
   put_in = all_cover_for(before, member_id).filter(each => each.held() > 0)
   whole = put_in.sum(each => each.held().units)
-  for each in put_in {
-    back = (after.lines[each.id].returned - each.returned).units
-    expect (back + 1) * whole > min(amount.units, whole) * each.held().units
+  for named_count in [0, 1] {
+    var after = copy before
+    after.take_payment(member_id, amount, before.ids_of(member_id).last_items(named_count))
+    for each in put_in {
+      back = (after.lines[each.id].returned - each.returned).units
+      expect (back + 1) * whole > min(amount.units, whole) * each.held().units
+    }
   }
+}
+
+// Naming lines that have nothing to pay changes nothing, not even whose credit is spent first.
+fn expect_same_with_nothing_to_pay(before: Ledger, member_id: Int, amount: Money) {
+  var plain = copy before, named = copy before
+  plain.take_payment(member_id, amount)
+  ids = before.ids_of(member_id).filter(id => before.lines[id].payable() == 0)
+  named.take_payment(member_id, amount, ids)
+  expect named.lines == plain.lines and named.credits == plain.credits
 }
 
 fn expect_in_order(ledger: Ledger) {
@@ -417,6 +472,7 @@ fn expect_in_order(ledger: Ledger) {
     for parts in [1, 3, 20] {
       expect_fair_repayment(ledger, member_id, debt.div(parts, :ceiling))
       expect_nobody_passed_over(ledger, member_id, debt.div(parts, :ceiling))
+      expect_same_with_nothing_to_pay(ledger, member_id, debt.div(parts, :ceiling))
     }
   }
 
