@@ -229,7 +229,7 @@ pub type Transfers {}
 
 Transfers is tables.Shared {
   name = "transfer"
-  fixed = ["member_id", "amount"]
+  fixed = ["member_id", "amount", "call_id"]
 }
 
 pub fn Admin.transfers(self) -> Table<Transfers> { Transfers.rows() }

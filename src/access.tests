@@ -28,6 +28,21 @@ test "no other member can tell whether I've paid, or that I'm overdue or in cred
   })
 }
 
+test "no other member can tell which call my payment names" {
+  two_worlds.run(with_server, worlds => {
+    cable = set_up_call()
+    _ = (budget(cable.trunk, 1000), call())
+    _ = worlds.secretly_either(
+      owner: cable.cy.client,
+      outsiders: others(cable),
+      () => pay(cable.cy, 150, call_id: 1),
+      () => pay(cable.cy, 150, call_id: 2),
+    )
+
+    worlds.also_get(["/transfers", "/calls/1", "/calls/2"])
+  })
+}
+
 // Disputes are numbered in one sequence, so a member who raises one can tell how many came before.
 test "no other member can tell which line I dispute" {
   two_worlds.run(with_server, worlds => {

@@ -41,17 +41,18 @@ pub fn load(admin: Admin, edit tx: Tx, with_paid: PaidLines = :left_out) -> Ledg
 }
 
 // Every movement of money goes through this. It loads the ledger, changes it, settles it and saves
-// the difference. It returns the ledger as it was saved.
+// the difference. It returns the ledger as it was saved. `named_ids` are as for `Ledger.settle`.
 pub fn update<E>(
   admin: Admin,
   edit tx: Tx,
   with_paid: PaidLines = :left_out,
+  named_ids: [Int] = [],
   change: fn(edit Ledger) fails E,
 ) -> Ledger {
   before = load(admin, edit tx, with_paid)
   var after = copy before
   change(edit after)
-  after.settle()
+  after.settle(named_ids)
 
   for id, credit in after.credits {
     if credit == before.credits[id] { continue }

@@ -104,6 +104,19 @@ fn list_calls(viewer: Viewer, paging: Paging) -> Page<Heading> {
   db.page<Heading>(viewer.calls(), "id", paging.page())
 }
 
+// The member's lines on a call, in the order that they were called. It's 404 if there's no such
+// call.
+pub fn line_ids(admin: Admin, edit tx: Tx, call_id: Int, member_id: Int) -> List<Int> {
+  if tx.find<Heading>(admin.calls(), call_id) is none {
+    fail error.not_found("that call wasn't found")
+  }
+
+  tx.all<Int>("""
+    select id from {admin.call_lines()}
+    where call_id = {call_id} and member_id = {member_id} order by id
+    """)
+}
+
 data ShownLine is Json, Row {
   id: Int,
   member_id: Int,

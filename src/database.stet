@@ -458,5 +458,13 @@ pub Migrations is db.Schema {
           for each row when (new.paid < old.paid) execute function check_fall_in_paid()
         """,
     ),
+    db.step(
+      "add_named_call",
+      """
+        alter table transfer
+          add call_id bigint references cash_call,
+          add constraint only_payment_names_call check (call_id is null or kind = 'payment')
+        """,
+    ),
   ]
 }

@@ -146,6 +146,13 @@ test "the database refuses to undo a release or a reversal" {
   })
 }
 
+test "the database refuses a payout that names a call" {
+  with_server(() => {
+    _ = set_up_default()
+    expect_refused("only_payment_names_call", "update transfer set kind = 'payout', call_id = 1")
+  })
+}
+
 // Moves 1 from a line back to its member's credit, and reverses a transfer if one is given. The
 // member's funds still add up.
 fn lower_paid(line_id: Int, reversing: Int? = none) -> sql.Statement {
@@ -311,5 +318,13 @@ test "what an earlier build recorded can be reversed and trued up" {
     expect amounts(scenes.post_true_up(1), "members", "released") == [(1, 0), (2, 40)]
     expect scenes.credits() == [100, 0]
     expect scenes.post_transfer("/payments", 2, 40, "B").status() == 201
+  })
+}
+
+test "a payment can name an earlier build's call, and that build's payments name none" {
+  test_db.run(main.main, Migrations.steps[..32], inserts: [default_repaid_earlier], () => {
+    expect not admin().get("/transfers").contains("call_id")
+    expect scenes.post_transfer("/payments", 1, 5, "C", call_id: 2).status() == 201
+    expect admin().get("/transfers").int_at("items.2.call_id") == 2 and scenes.credits() == [45, 0]
   })
 }

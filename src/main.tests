@@ -17,8 +17,9 @@ fn set_up_member(name: Str, has_default: Bool) -> Customer {
   budget_line_id = scenes.budget(segment_id, 100)
   invoice = scenes.post_invoice(name, [(budget_line_id, 10), (budget_line_id, 20)])
   _ = scenes.post_credit_note(invoice.int_at("line_ids.0"), name, 1)
-  call_line_id = scenes.call().int_at("lines.0.id")
-  _ = scenes.pay(member, 5)
+  call = scenes.call()
+  call_line_id = call.int_at("lines.0.id")
+  _ = scenes.pay(member, 5, call_id: call.int_at("id"))
   _ = scenes.post_decision(
     scenes.dispute(member, "invoice", invoice.int_at("line_ids.0")),
     "reject",

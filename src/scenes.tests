@@ -123,14 +123,22 @@ pub fn call() -> Reply {
   reply
 }
 
-pub fn post_transfer(path: Str, member_id: Int, amount: Money, reference: Str) -> Reply {
-  body = json.object().put("member_id", member_id).put("amount", amount).put("reference", reference)
+pub fn post_transfer(
+  path: Str,
+  member_id: Int,
+  amount: Money,
+  reference: Str,
+  call_id: Int? = none,
+) -> Reply {
+  var body =
+    json.object().put("member_id", member_id).put("amount", amount).put("reference", reference)
+  if call_id is some(id) { body = body.put("call_id", id) }
   admin().post(path, body.finish())
 }
 
-pub fn pay(member: Member, amount: Money) -> Reply {
+pub fn pay(member: Member, amount: Money, call_id: Int? = none) -> Reply {
   count = admin().get("/transfers").int_at("items.size")
-  reply = post_transfer("/payments", member.id, amount, "N-{count}")
+  reply = post_transfer("/payments", member.id, amount, "N-{count}", call_id)
   expect reply.status() == 201
   reply
 }
@@ -183,11 +191,11 @@ pub fn post_true_up(segment_id: Int) -> Reply {
 pub data Repair { al: Member, bo: Member, cy: Member, trunk: Int, budget_line_id: Int }
 
 // A repair is budgeted at 1,000, and al, bo and cy are called for 500, 300 and 200.
-pub fn set_up_repair() -> Repair {
+pub fn set_up_repair(due_on: Str? = none) -> Repair {
   (al, bo, cy) = (add_member("al"), add_member("bo"), add_member("cy"))
   trunk = post_segment("Trunk", [(al.id, 50), (bo.id, 30), (cy.id, 20)]).int_at("id")
   budget_line_id = budget(trunk, 1000)
-  _ = call()
+  expect post_call(due_on: due_on).status() == 201
   Repair { al, bo, cy, trunk, budget_line_id }
 }
 

@@ -11,6 +11,7 @@ import server/verbs { Verbs }
 import ./access { Admin, Viewer }
 import ./api { Description, Name, Paging }
 import ./books
+import ./calls
 import ./defaults
 import ./members
 import ./money { Amount, Money }
@@ -29,16 +30,34 @@ Kind is Row
 // `reference` is the one on the consortium's bank statement.
 data NewTransfer is Json { member_id: Int, amount: Amount, reference: Name }
 
+// `call_id` is the call that the member's remittance says it's paying.
+data NewPayment is Json { member_id: Int, amount: Amount, reference: Name, call_id: Int? = none }
+
 // `credit` is what the member has left afterward.
 data Recorded is Json { id: Int, credit: Money }
 
-fn add_payment(admin: Admin, edit tx: Tx, new: NewTransfer) -> Created<Recorded> {
-  id = record(admin, edit tx, :payment, new)
-  saved = books.update(admin, edit tx, ledger => ledger.receive(new.member_id, new.amount))
-  Created(Recorded { id, credit: saved.credits[new.member_id] })
+fn add_payment(admin: Admin, edit tx: Tx, new: NewPayment) -> Created<Recorded> {
+  NewPayment { member_id, amount, reference, call_id } = new
+  members.must_exist(admin, edit tx, member_id)
+  named_ids = lines_named_by(admin, edit tx, new)
+  id = record(admin, edit tx, :payment, NewTransfer { member_id, amount, reference }, call_id)
+  saved =
+    books.update(admin, edit tx, named_ids: named_ids, ledger => ledger.receive(member_id, amount))
+  Created(Recorded { id, credit: saved.credits[member_id] })
+}
+
+fn lines_named_by(admin: Admin, edit tx: Tx, payment: NewPayment) -> List<Int> {
+  call_id = payment.call_id else return []
+  ids = calls.line_ids(admin, edit tx, call_id, payment.member_id)
+  if ids.is_empty() {
+    fail error.conflict("that call has no line for that member", code: "not_on_call")
+  }
+
+  ids
 }
 
 fn add_payout(admin: Admin, edit tx: Tx, new: NewTransfer) -> Created<Recorded> {
+  members.must_exist(admin, edit tx, new.member_id)
   id = record(admin, edit tx, :payout, new)
   saved = books.update(admin, edit tx, ledger => {
     if not ledger.pay_out(new.member_id, new.amount) {
@@ -49,13 +68,13 @@ fn add_payout(admin: Admin, edit tx: Tx, new: NewTransfer) -> Created<Recorded> 
   Created(Recorded { id, credit: saved.credits[new.member_id] })
 }
 
-fn record(admin: Admin, edit tx: Tx, kind: Kind, new: NewTransfer) -> Int {
-  members.must_exist(admin, edit tx, new.member_id)
+fn record(admin: Admin, edit tx: Tx, kind: Kind, new: NewTransfer, call_id: Int? = none) -> Int {
   tx.execute_one<Int>("""
-    insert into {admin.transfers()} (member_id, kind, amount, reference, reference_key, recorded_on)
+    insert into {admin.transfers()}
+      (member_id, kind, amount, reference, reference_key, recorded_on, call_id)
     values (
       {new.member_id}, {kind}, {new.amount},
-      {new.reference}, {api.key_of(new.reference)}, {api.today()})
+      {new.reference}, {api.key_of(new.reference)}, {api.today()}, {call_id})
     on conflict do nothing returning id
     """)
     else fail error.conflict("that reference has been recorded", code: "duplicate_reference")
@@ -68,6 +87,7 @@ data Transfer is Json, Row {
   amount: Money,
   reference: Text,
   recorded_on: Date,
+  call_id: Int?,
   reversed_on: Date?,
   reason: Text?,
 }

@@ -1,9 +1,10 @@
 import keys
 import tasks
 import server/scenarios
+import ./money { Money }
 import ./scenes {
-  Repair, admin, amounts, budget, call, credits, figures, is_in_default, is_refused, money_at, pay,
-  post_reversal, post_transfer, set_up_repair, statement, with_server,
+  Member, Repair, admin, amounts, budget, call, credits, figures, is_in_default, is_refused,
+  money_at, pay, post_reversal, post_transfer, set_up_repair, statement, with_server,
 }
 
 with scenarios, Keys, KeyChecks = scenes.test_keys()
@@ -51,6 +52,164 @@ test "a retried payment counts once, whichever reply is lost" {
     _ = simulate(only: [:lost_reply], () => client.post("/payments", body))
     expect money_at(client.post("/payments", body), "credit") == 25
     expect amounts(ann.client.get("/transfers"), "items") == [(1, 25)]
+  })
+}
+
+// ## Payments that name a call
+
+// Call 1 is due in 10 days, and asks al, bo and cy for 500, 300 and 200. Call 2 is due in 40, and
+// asks for twice that. If cy has a station, call 2 also asks it for 300 there.
+fn set_up_two_calls(has_station: Bool = false) -> Repair {
+  repair = set_up_repair(due_on: "2027-03-11")
+  _ = budget(repair.trunk, 2000)
+  if has_station {
+    _ = budget(scenes.post_segment("Station", [(repair.cy.id, 100)]).int_at("id"), 300)
+  }
+
+  expect scenes.post_call(due_on: "2027-04-10").int_at("id") == 2
+  repair
+}
+
+// What the member owes on each of its lines on this call.
+fn owed_on(member: Member, call_id: Int) -> List<Money> {
+  amounts(member.client.get("/calls/{call_id}"), "lines", "owed").map(((_, owed)) => owed)
+}
+
+fn owed_on_both(member: Member) -> List<Money> { owed_on(member, 1) + owed_on(member, 2) }
+
+// al and bo pay call 1. Call 3 then asks them to cover for cy, and is due after call 2.
+fn default_on_first_call(repair: Repair) {
+  _ = (pay(repair.al, 500), pay(repair.bo, 300))
+  scenarios.move_clock(11 * 24h)
+  expect scenes.post_default(repair.cy, due_on: "2027-05-01").int_at("call_id") == 3
+  expect amounts(admin().get("/calls/3"), "lines") == [(1, 125), (2, 75)]
+}
+
+test "a payment pays the call that it names, and one that names none pays what's due first" {
+  with_server(() => {
+    Repair { bo, cy, .. } = set_up_two_calls()
+    _ = (pay(cy, 400, call_id: 2), pay(bo, 400))
+    expect owed_on_both(cy) == [200, 0] and owed_on_both(bo) == [0, 500]
+    expect admin().get("/transfers").json_at("items")
+      == `[{"id":1,"member_id":3,"kind":"payment","amount":400.00,"reference":"N-0",`
+        + `"recorded_on":"2027-03-01","call_id":2},`
+        + `{"id":2,"member_id":2,"kind":"payment","amount":400.00,"reference":"N-1",`
+        + `"recorded_on":"2027-03-01"}]`
+  })
+}
+
+test "what's left after the named call pays the member's other lines, and then is credit" {
+  with_server(() => {
+    cy = set_up_two_calls().cy
+    _ = pay(cy, 150, call_id: 2)
+    expect owed_on_both(cy) == [200, 250]
+    expect money_at(pay(cy, 500, call_id: 2), "credit") == 50 and owed_on_both(cy) == [0, 0]
+  })
+}
+
+test "a payment may name a call that has nothing left to pay" {
+  with_server(() => {
+    cy = set_up_two_calls().cy
+    _ = (pay(cy, 400, call_id: 2), pay(cy, 100, call_id: 2))
+    expect owed_on_both(cy) == [100, 0]
+  })
+}
+
+test "several lines on the named call are paid in the order that they were called" {
+  with_server(() => {
+    cy = set_up_two_calls(has_station: true).cy
+    _ = pay(cy, 500, call_id: 2)
+    expect owed_on(cy, 2) == [0, 200] and owed_on(cy, 1) == [200]
+  })
+}
+
+test "a disputed line on the named call is skipped" {
+  with_server(() => {
+    cy = set_up_two_calls().cy
+    disputed = scenes.dispute(cy, "call", cy.client.get("/calls/2").int_at("lines.0.id"))
+    _ = pay(cy, 300, call_id: 2)
+    expect owed_on_both(cy) == [0, 400] and credits() == [0, 0, 100]
+
+    expect scenes.post_decision(disputed, "reject").status() == 204
+    expect owed_on_both(cy) == [0, 300] and credits() == [0, 0, 0]
+  })
+}
+
+test "a payment may name a call for cover" {
+  with_server(() => {
+    repair = set_up_two_calls()
+    default_on_first_call(repair)
+    _ = pay(repair.al, 125, call_id: 3)
+    expect money_at(statement(repair.al), "segments.0.cover_paid") == 125
+    expect owed_on(repair.al, 2) == [1000]
+  })
+}
+
+test "a defaulter's payment repays the cover that others have paid, before the call that it names" {
+  with_server(() => {
+    repair = set_up_two_calls()
+    default_on_first_call(repair)
+    _ = pay(repair.al, 125, call_id: 3)
+    expect is_refused(post_transfer("/payments", repair.cy.id, 200, "W", 3), 409, "not_on_call")
+
+    _ = pay(repair.cy, 400, call_id: 2)
+    expect owed_on_both(repair.cy) == [75, 125] and is_in_default(repair.cy)
+    expect money_at(statement(repair.al), "segments.0.cover_repaid") == 125
+    expect owed_on(repair.al, 2) == [875] and owed_on(repair.bo, 3) == [75]
+  })
+}
+
+test "a payment that names no such call, or one that its member isn't on, isn't recorded" {
+  with_server(() => {
+    _ = set_up_two_calls()
+    di = scenes.add_member("di")
+    expect is_refused(post_transfer("/payments", di.id, 5, "W-9", call_id: 2), 409, "not_on_call")
+    expect post_transfer("/payments", di.id, 5, "W-9", call_id: 99).status() == 404
+    expect post_transfer("/payments", 99, 5, "W-9", call_id: 2).status() == 404
+    expect admin().get("/transfers").json_at("items") == "[]" and credits() == [0, 0, 0, 0]
+
+    expect post_transfer("/payments", di.id, 5, "W-9").status() == 201
+    expect is_refused(post_transfer("/payments", di.id, 5, "W-9", call_id: 2), 409, "not_on_call")
+  })
+}
+
+test "a payout takes no call, and a payment's null names none" {
+  with_server(() => {
+    cy = set_up_two_calls().cy
+    body = `{"member_id":3,"amount":700,"reference":"W","call_id":null}`
+    expect admin().post("/payments", body).status() == 201
+    refused = post_transfer("/payouts", cy.id, 5, "out", call_id: 2)
+    expect refused.status() == 400 and refused.text_at("field") == "call_id"
+    expect credits() == [0, 0, 100] and not cy.client.get("/transfers").contains("call_id")
+  })
+}
+
+test "a reversed payment still shows the call that it named" {
+  with_server(() => {
+    cy = set_up_two_calls().cy
+    expect post_reversal(pay(cy, 400, call_id: 2).int_at("id")).status() == 200
+    expect owed_on_both(cy) == [200, 400]
+    expect cy.client.get("/transfers").int_at("items.0.call_id") == 2
+  })
+}
+
+test "a reversal comes out of the latest line, whichever call its payment named" {
+  with_server(() => {
+    cy = set_up_two_calls().cy
+    id = pay(cy, 200, call_id: 1).int_at("id")
+    _ = pay(cy, 400, call_id: 2)
+    expect post_reversal(id).status() == 200 and owed_on_both(cy) == [0, 200]
+  })
+}
+
+test "payments that name one call at once pay it once, and the rest goes to other lines" {
+  with_server(() => {
+    cy = set_up_two_calls().cy
+    statuses = simulate(only: [], () => tasks.map_index(2, i => {
+      post_transfer("/payments", cy.id, 250, "W-{i}", call_id: 2).status()
+    }))
+
+    expect statuses == [201, 201] and owed_on_both(cy) == [100, 0] and credits() == [0, 0, 0]
   })
 }
 
