@@ -31,6 +31,15 @@ fn any_id(edit rng: random.Rng, count: Int) -> Int? {
   if count == 0 { none } else { 1 + rng.below(count) }
 }
 
+// Half of all payments name no call. Most others name one on which their member owes something.
+fn any_call(edit rng: random.Rng, books: Model, member_id: Int) -> Int? {
+  match rng.below(6) {
+    0 => any_id(edit rng, books.call_count)
+    1 | 2 => rng.choice(books.in_paying_order(member_id).map(line => line.call_id))
+    else => none
+  }
+}
+
 // Returns none if there's nothing to do it to.
 fn choose(edit rng: random.Rng, books: Model) -> Action? {
   due_on = books.in_days(rng.below(3) / 2)
@@ -60,13 +69,18 @@ fn choose(edit rng: random.Rng, books: Model) -> Action? {
     6..=8 => :call(books.in_days(rng.below(2)), due_on)
     9..=11 => {
       line = try rng.choice(unpaid.filter(line => line.is_defaulted))
-      :payment(line.member_id, part_of(edit rng, line.owed()))
+      :payment(
+        line.member_id,
+        part_of(edit rng, line.owed()),
+        any_call(edit rng, books, line.member_id),
+      )
     }
     12..=15 => {
       member_id = (try rng.choice(unpaid)).member_id
       :payment(
         member_id,
         part_of(edit rng, books.in_paying_order(member_id).sum(line => line.owed())),
+        any_call(edit rng, books, member_id),
       )
     }
     16 | 17 => {
@@ -154,7 +168,7 @@ fn rare_events(before: Model, action: Action, after: Model, refusal: Text?) -> L
   for was in before.lines {
     covered = before.lines[(was.covers else continue) - 1]
     now = after.lines[was.id - 1]
-    is_repaid = action is :payment(_, _) and now.returned > was.returned
+    is_repaid = action is :payment(_, _, _) and now.returned > was.returned
     if is_repaid and now.held() > 0 { events.push("cover is partly repaid") }
     if is_repaid and was.is_defaulted { events.push("cover that's in default is repaid") }
     if is_repaid and covered.covers is not none { events.push("cover for cover is repaid") }
@@ -181,7 +195,7 @@ fn rare_events(before: Model, action: Action, after: Model, refusal: Text?) -> L
     }
   }
 
-  if action is :payment(member_id, amount) {
+  if action is :payment(member_id, amount, _) {
     held = before.cover_for(member_id).filter(line => line.held() > 0)
     if amount < held.sum(line => line.held())
         and held.any(line => line.segment_id != held[0].segment_id) {
@@ -191,6 +205,26 @@ fn rare_events(before: Model, action: Action, after: Model, refusal: Text?) -> L
     if not held.is_empty()
         and not held.any(line => before.is_under(line, before.in_paying_order(member_id)[0].id)) {
       events.push("cover is repaid ahead of an earlier line")
+    }
+
+    unpaid = after.in_paying_order(member_id).filter(line => not after.is_disputed(line))
+    for line in before.in_paying_order(member_id) {
+      if not model.is_named_by(action, line) { continue }
+      if before.is_disputed(line) { events.push("a named line is disputed") }
+      if not held.is_empty() and not held.any(cover => before.is_under(cover, line.id)) {
+        events.push("cover is repaid ahead of a named line")
+      }
+
+      if after.lines[line.id - 1].paid > line.paid
+          and unpaid.any(other => other.call_id < line.call_id and other.due_on <= line.due_on) {
+        events.push(
+          if line.covers is none {
+            "a named advance is paid early"
+          } else {
+            "named cover is paid early"
+          }
+        )
+      }
     }
   }
 
@@ -224,7 +258,7 @@ test "the random histories reach the hard states" {
     for event in events { reached.increment(event) }
   }
 
-  expect reached.size == 28 and reached.all((_, histories) => histories >= 3)
+  expect reached.size == 33 and reached.all((_, histories) => histories >= 3)
 }
 
 // ## Playing it
@@ -262,7 +296,10 @@ fn History.send(self, action: Action) -> Reply {
     :invoice(lines) => scenes.post_invoice(reference, lines)
     :credit_note(id, amount) => scenes.post_credit_note(id, reference, amount)
     :call(through, due_on) => scenes.post_call("{through}", "{due_on}")
-    :payment(member_id, amount) => scenes.post_transfer("/payments", member_id, amount, reference)
+    :payment(member_id, amount, call_id) => {
+      named = call_id.map(id => @call_ids[id - 1])
+      scenes.post_transfer("/payments", member_id, amount, reference, named)
+    }
     :payout(member_id, amount) => scenes.post_transfer("/payouts", member_id, amount, reference)
     :declare_default(member_id, due_on) => scenes.post_default(@members[member_id - 1], "{due_on}")
     :dispute(member_id, subject) => match subject {
@@ -292,7 +329,7 @@ fn History.play(edit self, action: Action) {
   } else {
     expect reply.status() is 200 | 201 | 204
     match action {
-      :payment(_, _) | :payout(_, _) => @transfer_ids.push(reply.int_at("id"))
+      :payment(_, _, _) | :payout(_, _) => @transfer_ids.push(reply.int_at("id"))
       :reversal(_, _) => expect reply.contains("call_id") == (@books.call_count > @call_ids.size)
       :invoice(_) => @invoice_ids.push(reply.int_at("id"))
       :dispute(_, _) => @dispute_ids.push(reply.int_at("id"))
@@ -510,7 +547,7 @@ fn History.wind_up(edit self) {
   @play(:call(@books.today, @books.today))
   for member_id in member_ids {
     owed = scenes.money_at(scenes.statement(@members[member_id - 1]), "owed")
-    if owed > 0 { @play(:payment(member_id, owed)) }
+    if owed > 0 { @play(:payment(member_id, owed, none)) }
   }
 }
 

@@ -100,7 +100,7 @@ pub type Action =
   | invoice(lines: List<(Int, Money)>)
   | credit_note(invoice_line_id: Int, amount: Money)
   | call(through: Date, due_on: Date)
-  | payment(member_id: Int, amount: Money)
+  | payment(member_id: Int, amount: Money, call_id: Int?)
   | payout(member_id: Int, amount: Money)
   | declare_default(member_id: Int, due_on: Date)
   | dispute(member_id: Int, subject: Subject)
@@ -118,7 +118,7 @@ pub const missing_fields: List<Text> = ["credit", "due_on"]
 pub fn Model.refusal_of(edit self, action: Action) -> Text? {
   var next = copy self
   next.apply(action) catch refused { return refused.code }
-  next.settle()
+  next.settle(action)
   self = next
   none
 }
@@ -135,7 +135,11 @@ fn Model.apply(edit self, action: Action) {
     }
     :credit_note(id, amount) => @credit(id, amount)
     :call(through, due_on) => @call(through, due_on)
-    :payment(member_id, amount) => {
+    :payment(member_id, amount, call_id) => {
+      if call_id is not none and not @lines.any(line => is_named_by(action, line)) {
+        fail Refused { code: "not_on_call" }
+      }
+
       @credits[member_id - 1] += amount
       @transfers.push(Transfer { member_id, amount })
     }
@@ -264,17 +268,28 @@ pub fn Model.in_paying_order(self, member_id: Int) -> List<CallLine> {
     .sorted_by(line => line.due_on)
 }
 
-fn Model.settle(edit self) {
+pub fn is_named_by(action: Action, line: CallLine) -> Bool {
+  action is :payment(member_id, _, call_id)
+    and line.member_id == member_id
+    and call_id == line.call_id
+}
+
+// Only the payment's own money goes to the call that it names.
+fn Model.settle(edit self, action: Action) {
+  var named = @lines.filter(line => is_named_by(action, line)).map(line => line.id)
   loop {
     before = copy @lines
     for member_id in member_ids {
       @repay(member_id)
-      for line in @in_paying_order(member_id) {
+      unpaid = @in_paying_order(member_id)
+      first = unpaid.filter(line => named.has(line.id)).sorted_by(line => line.id)
+      for line in first + unpaid.filter(line => not named.has(line.id)) {
         if not @is_disputed(line) { @pay(line.id, min(line.owed(), @credits[member_id - 1])) }
       }
     }
 
     if @lines == before { return }
+    named.clear()
   }
 }
 
@@ -487,11 +502,11 @@ test "the model spreads a default by the other shares, and repays those who paid
   actions: List<Action> = [
     :budget(2, 1200, today),
     :call(today, today),
-    :payment(4, 400),
-    :payment(5, 700),
+    :payment(4, 400, none),
+    :payment(5, 700, none),
     :next_day,
     :declare_default(2, today),
-    :payment(2, 50),
+    :payment(2, 50, none),
   ]
 
   for action in actions { expect model.refusal_of(action) is none }
