@@ -59,10 +59,10 @@ def statement(member):
     return send(f"/members/{member}/statement")
 
 
-def pay_at_once(amounts):
+def pay_at_once(amounts, call_id=None):
     def pay(member):
         body = {"member_id": member, "amount": amounts[member], "reference": secrets.token_hex(8)}
-        return send("/payments", body, copy=member % 2)["id"]
+        return send("/payments", {**body, "call_id": call_id}, copy=member % 2)["id"]
 
     with ThreadPoolExecutor(16) as pool:
         return list(pool.map(pay, amounts))
@@ -118,6 +118,17 @@ def run():
     debt = statement(defaulter)["overdue"]
     assert cover["spread"] == debt
 
+    # Some members name the call for cover, so that's paid although their own lines are due first.
+    asked = dict.fromkeys(others[:4], 0)
+    for line in send(f"/calls/{cover['call_id']}")["lines"]:
+        if line["member_id"] in asked:
+            asked[line["member_id"]] += line["amount"]
+    timed("named payments", lambda: pay_at_once(asked, cover["call_id"]))
+    for member, paid in asked.items():
+        segments = statement(member)["segments"]
+        assert sum(segment["cover_paid"] for segment in segments) == paid
+        assert all(segment["advanced"] == 0 for segment in segments)
+
     owed = timed("statements", lambda: {member: statement(member)["owed"] for member in others})
     timed("payments", lambda: pay_at_once(owed))
 
@@ -129,7 +140,7 @@ def run():
             fair = segment["cover_paid"] * part / debt
             assert abs(segment["cover_repaid"] - fair) < Decimal("0.01")
 
-    [wire] = timed("repayment", lambda: pay_at_once({defaulter: debt - part}))
+    [wire] = timed("repayment", lambda: pay_at_once({defaulter: debt - part}, call["id"]))
     for member in others:
         account = statement(member)
         assert account["owed"] == 0
