@@ -212,35 +212,69 @@ fn Ledger.spend_credit(edit self, member_id: Int, first_ids: [Int]) -> Bool {
     identical(self, old self) and @is_settled(member_id)
   }
 
+  // Once the cover is repaid, nothing else is paid ahead of `first_ids`, which go in order.
+  claim (old self).credit_of(member_id) == 0 or any repaid: Ledger {
+    is_repayment(old self, repaid, member_id) and pays_first(repaid, self, member_id, first_ids)
+  }
+
   claim terminates
 
   proof no_steps(self)
   if @credits[member_id] == 0 { return false }
-  var has_paid = @repay_cover(member_id)
+  has_repaid = @repay_cover(member_id)
   proof one_step(old self, self, :repayment(member_id))
+  spec repaid = self
 
   // A line that comes up twice has nothing left to pay, or nothing to pay it with, the second time.
-  ids = first_ids.filter(id => @lines.get(id)?.member_id == member_id) + @ids_of(member_id)
+  ids = first_ids + @ids_of(member_id)
+  prove every id, line in @lines { line.member_id != member_id or ids.has(id) } by {
+    prove line.member_id != member_id or @ids_of(member_id).has(id)
+  }
+
+  has_paid = @pay_in_order(member_id, ids)
+  proof steps_join(old self, repaid, self)
+  prove pays_first(repaid, self, member_id, first_ids)
+  has_repaid or has_paid
+}
+
+// Pays those of these lines that are the member's. Returns false if it paid nothing.
+fn Ledger.pay_in_order(edit self, member_id: Int, ids: [Int]) -> Bool {
+  proved require @credit_of(member_id) == 0 or @has_repaid(member_id)
+  proved require not @is_cover_for_itself(member_id)
+  claim every member: Int { @funds(member) == (old self).funds(member) }
+  claim follows_by_steps(old self, self)
+  claim if (old self).is_covered_exactly() { @is_covered_exactly() }
+  claim if result { @total_owed() < (old self).total_owed() } else { identical(self, old self) }
+  claim pays_first(old self, self, member_id, ids)
+  claim @credit_of(member_id) == 0 or @has_repaid(member_id)
+  claim terminates
+
+  proof no_steps(self)
+  var has_paid = false
   for at, id in ids {
     invariant follows_by_steps(old self, self)
     invariant if (old self).is_covered_exactly() { @is_covered_exactly() }
     invariant @credit_of(member_id) == 0 or @has_repaid(member_id)
-    invariant not @is_cover_for_itself(member_id)
     invariant if has_paid {
       @total_owed() < (old self).total_owed()
     } else {
-      identical(self, old self) and every i in 0..at { @payable_on(ids[i]) == 0 }
+      identical(self, old self)
     }
 
-    prove @lines.get(id)?.member_id == member_id
+    invariant not @is_cover_for_itself(member_id)
+    invariant pays_only(old self, self, ids[..at])
+    invariant every i in 0..at { pays_no_further(old self, self, member_id, ids, i) }
 
+    if @lines.get(id)?.member_id != member_id { continue }
+
+    prove not @is_cover_for(id, member_id) by { prove @ids_of(member_id).has(id) }
     spec before = self
     if @pay(id) { has_paid = true }
+    proof a_payment_pays_one_line(before, self, id, member_id)
     proof one_step(before, self, :payment(id))
     proof steps_join(old self, before, self)
   }
 
-  prove every id, line in @lines { line.member_id != member_id or ids.has(id) }
   has_paid
 }
 
@@ -254,6 +288,9 @@ fn Ledger.pay(edit self, id: Int) -> Bool {
   claim if result { @total_owed() < (old self).total_owed() } else { identical(self, old self) }
   spec member_id = (old @lines)[id].member_id
   claim result == ((old self).credit_of(member_id) > 0 and (old self).payable_on(id) > 0)
+  claim @credit_of(member_id)
+    == (old self).credit_of(member_id)
+      - min((old self).credit_of(member_id), (old self).payable_on(id))
 
   line = @lines[id]
   amount = min(@credits[line.member_id], line.payable())
@@ -501,6 +538,7 @@ fn Ledger.refund(edit self, cover_id: Int, amount: Money, paid_id: Int) {
 fn Ledger.release_cover(edit self, id: Int, amount: Money) {
   claim every member: Int { @funds(member) == (old self).funds(member) }
   claim every other: Int { @held_in(other) == (old self).held_in(other) }
+  claim identical(@credits, old @credits)
   claim changes_only_cover(old self, self, id)
   claim @total_owed() <= (old self).total_owed()
   claim if (old self).awaits_release(id, amount.units) { @is_exact_from(old self, id) }

@@ -92,6 +92,25 @@ spec fn is_payment(before: Ledger, after: Ledger, id: Int) -> Bool {
     }
 }
 
+// Whether the member's lines among these were paid in this order, and before any other.
+spec fn pays_first(before: Ledger, after: Ledger, member_id: Int, ids: [Int]) -> Bool {
+  every i in 0..ids.size { pays_no_further(before, after, member_id, ids, i) }
+}
+
+// If the member still has to pay `ids[i]`, its credit ran out there, and no other line was paid but
+// those before it.
+spec fn pays_no_further(before: Ledger, after: Ledger, member_id: Int, ids: [Int], i: Int) -> Bool {
+  require 0 <= i < ids.size
+
+  after.lines.get(ids[i])?.member_id != member_id
+    or after.payable_on(ids[i]) == 0
+    or (after.credit_of(member_id) == 0 and pays_only(before, after, ids[..i + 1]))
+}
+
+spec fn pays_only(before: Ledger, after: Ledger, ids: [Int]) -> Bool {
+  every id: Int { ids.has(id) or after.paid_on(id) == before.paid_on(id) }
+}
+
 // If line `other` is under line `id`, more of it may have been returned or released. Otherwise it
 // has to be just as it was.
 spec fn is_at_most_repaid(before: Ledger, after: Ledger, other: Int, id: Int) -> Bool {
@@ -118,6 +137,10 @@ spec fn Line.has_terms_of(self, other: Line) -> Bool {
 }
 
 spec fn Ledger.credit_of(self, member_id: Int) -> Int { (@credits.get(member_id) else 0).units }
+
+spec fn Ledger.paid_on(self, id: Int) -> Int {
+  if @lines.get(id) is some(line) { line.paid.units } else { 0 }
+}
 
 spec fn Ledger.held_in(self, id: Int) -> Int {
   if @lines.get(id) is some(line) { (line.paid - line.returned).units } else { 0 }
@@ -343,6 +366,25 @@ proof fn steps_join(first: Ledger, middle: Ledger, last: Ledger) {
         moves: early.moves + late.moves,
       }.lead(first, last)
     }
+  }
+}
+
+proof fn a_payment_pays_one_line(before: Ledger, after: Ledger, id: Int, member_id: Int) {
+  require is_payment(before, after, id), before.lines.get(id)?.member_id == member_id
+  require identical(before.cover, after.cover), identical(before.ids_by_member, after.ids_by_member)
+  claim before.credit_of(member_id) < before.payable_on(id) or after.payable_on(id) == 0
+  claim before.credit_of(member_id) != 0 or after.paid_on(id) == before.paid_on(id)
+  claim every other: Int {
+    after.lines.get(other)?.member_id == before.lines.get(other)?.member_id
+  }
+
+  claim every other: Int {
+    other == id or after.payable_on(other) <= before.payable_on(other)
+  }
+
+  claim every other: Int { other == id or after.paid_on(other) == before.paid_on(other) }
+  claim if before.has_repaid(member_id) and not before.is_cover_for(id, member_id) {
+    after.has_repaid(member_id)
   }
 }
 
