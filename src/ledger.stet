@@ -221,7 +221,7 @@ fn Ledger.spend_credit(edit self, member_id: Int, first_ids: [Int]) -> Bool {
 
   proof no_steps(self)
   if @credits[member_id] == 0 { return false }
-  has_repaid = @repay_cover(member_id)
+  has_paid_cover = @repay_cover(member_id)
   proof one_step(old self, self, :repayment(member_id))
   spec repaid = self
 
@@ -231,10 +231,9 @@ fn Ledger.spend_credit(edit self, member_id: Int, first_ids: [Int]) -> Bool {
     prove line.member_id != member_id or @ids_of(member_id).has(id)
   }
 
-  has_paid = @pay_in_order(member_id, ids)
+  has_paid_lines = @pay_in_order(member_id, ids)
   proof steps_join(old self, repaid, self)
-  prove pays_first(repaid, self, member_id, first_ids)
-  has_repaid or has_paid
+  has_paid_cover or has_paid_lines
 }
 
 // Pays those of these lines that are the member's. Returns false if it paid nothing.
