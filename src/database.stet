@@ -466,5 +466,13 @@ pub Migrations is db.Schema {
           add constraint only_payment_names_call check (call_id is null or kind = 'payment')
         """,
     ),
+    // `only_reversal_lowers_paid` looks through these for each line that a reversal reopens.
+    db.step(
+      "index_reversed_transfers",
+      """
+        create index concurrently if not exists transfer_reversed_by_member
+        on transfer (member_id) where reversed_on is not null
+        """,
+    ),
   ]
 }
