@@ -39,7 +39,7 @@ Every request needs a bearer token, apart from `GET /healthz`. An amount is a JS
 | `/calls` | `through`, `due_on` | Call the open budget lines that are needed by `through` and haven't been called, adjusted by the differences so far |
 | `/invoices` | `supplier`, `reference`, `issued_on`, `total`, `lines` | Enter an invoice. Its 1 to 200 lines each have a `budget_line_id`, a `description` and an `amount` |
 | `/invoice-lines/:id/credit-notes` | `reference`, `amount` | Take back part or all of a line, and divide what's left of it afresh |
-| `/payments` | `member_id`, `amount`, `reference` | Record money received. It repays any cover that others have paid for the member, and then pays its lines, earliest due first. The rest is credit |
+| `/payments` | `member_id`, `amount`, `reference`, and optionally `call_id` | Record money received. It repays any cover that others have paid for the member. Then it pays the member's undisputed lines, first those on the call that it names, and then the earliest due. The rest is credit. An unknown call is 404, and one that has no line for the member is 409 `not_on_call` |
 | `/payouts` | `member_id`, `amount`, `reference` | Record that credit was sent back to the member |
 | `/transfers/:id/reverse` | `reason`, and `due_on` if there's cover to call | Undo a payment or a payout, and free its reference. A payment comes out of credit and then out of the member's latest lines, which are owed again. Those that ever had cover get it afresh, and the reply has that `call_id`. It can get 409 `already_reversed`, `paid_out` or `nobody_to_cover` |
 | `/true-ups` | `segment_id` | Give each owner its surplus in that segment now. The reply's `members` say how much of each one's was `released` from what it owes, and how much was `returned` to its credit. If nobody has any, it's 409 `no_surplus` |
@@ -59,7 +59,7 @@ A member sends POST `/invoice-lines/:id/disputes` or `/call-lines/:id/disputes`,
 
 An invoice shows each portion's `amount` as it was first entered. Its `credited` is that less what the owner is now charged, and can be -0.01.
 
-A transfer that's been reversed has `reversed_on` and `reason`.
+A payment that named a call has its `call_id`. A transfer that's been reversed has `reversed_on` and `reason`.
 
 A list has up to 100 `items`. Pass its `next` as `?after=` for more.
 
@@ -83,7 +83,8 @@ A statement has the member's `credit`, its `unpaid_lines`, and totals of what's 
 | 3 | After a call, a member has been asked for enough to meet its undisputed costs and open budgets in that segment. It's never asked for more than all its costs and open budgets need. A disputed cost never raises a call above its new budget, and a surplus is taken off only if it would be left were every dispute rejected. A second call with no new budget asks for nothing. | So a member's surplus is held back while it disputes a cost. Adding up the earlier calls, costs and budgets is only tested. |
 | 3, 4 | A surplus is what was called beyond every open budget and every cost, disputed or not. A true-up takes exactly that off the member's advances in that segment, and returns nothing while something is owed on them. There's then no difference left, and a call for a new budget asks for all of it. If cover equaled what's owed on the line that it covers, it still does. | That no line gives back more than was paid on it is checked on every call. Which advance goes first, how the cover's shrinking is divided, and how the reply divides a surplus into `released` and `returned`, are only tested. |
 | 4 | A declaration marks all of that member's overdue lines and no others, and forgives nothing. The lines that it finds to spread are exactly the member's lines in default that have no cover. Each is divided in full among the owners who aren't excused, by their shares to within a cent, unless they all are. | That the routes spread each of those lines, and excuse the right owners, is tested, and partly checked by Postgres. |
-| 5 | A member's credit goes back to the cover that others have paid for it, under all of its lines and at any depth. Each line of cover gets its proportion to within a cent, and never more than it put in, and that's paid on the line that it covers. No line is paid in any other way while some of its member's cover is still to be repaid. Settling does nothing else but pay lines and let off their unpaid cover. It always ends, and leaves nobody with both credit and cover to repay or an undisputed line to pay. | The cent is for each repayment and each line of cover, so rounding can add up. That no member covers for itself is checked at each repayment. Who gets an odd cent, which line is paid first, and how cover that was never paid is let off among its owners, are only tested. |
+| 5 | A member's credit goes back to the cover that others have paid for it, under all of its lines and at any depth. Each line of cover gets its proportion to within a cent, and never more than it put in, and that's paid on the line that it covers. No line is paid in any other way while some of its member's cover is still to be repaid. Settling does nothing else but pay lines and let off their unpaid cover. It always ends, and leaves nobody with both credit and cover to repay or an undisputed line to pay. | The cent is for each repayment and each line of cover, so rounding can add up. That no member covers for itself is checked at each repayment. Who gets an odd cent, that lines are paid by due date, and how cover that was never paid is let off among its owners, are only tested. |
+| 5, 6 | What's proved of settling, and of a member's money, holds whichever lines a payment names. When a member's credit is spent with some lines named, its paid cover is repaid first. Those of the named lines that are its own and undisputed are then paid in order, before any other. | Finding the call's lines, and naming them for that payment's money and no other, are only tested. So is that a payment which names no call goes by due date. |
 | 4, 5 | If cover equals what's owed on the line that it covers, it still does after settling. So once that line is paid, nobody is out of pocket for it or still asked to cover it. | Postgres checks that it's equal to begin with. Passing on withdrawn cover is only tested. |
 | 6 | A member's money in the ledger changes only by its own payments, payouts and reversals, whatever is paid, repaid, withdrawn, trued up or defaulted on. A payout is refused exactly when it's over the member's credit. | Recording a transfer or an invoice once is left to Postgres. Telling when two references are the same is only tested. |
 | 6, 8 | Taking a payment back lowers that member's money by exactly its amount, from credit first, and touches no other member's credit or lines. It's refused exactly when the member's credit and paid lines are too little, and then changes nothing. It leaves a covered line short of just what's newly owed on it. | Which line is owed again first, calling the new cover from the right owners, and reversing a transfer only once, are only tested. Postgres checks that the cover is then equal. |
@@ -93,11 +94,12 @@ A statement has the member's `credit`, its `unpaid_lines`, and totals of what's 
 - Portions add up to their line, and lines to their invoice. Each portion is entered less than a cent from its share. When a line is credited, what's left of its portions adds up to what's left of it, and each is less than a cent from its share of that.
 - A line that's put in default gets cover, unless every owner of its segment is in default. Cover is only for a line that was declared in default, and isn't asked of a member who's in default. A covered line's cover equals what's still owed on it.
 - A call's line is never deleted, and keeps its member, its amount and what it covers.
+- Rule 9. What's been paid on a line falls only in a transaction that reverses a payment of that line's member. The check runs only where it falls, so it doesn't slow payments.
 - A member's credit and paid lines add up to its transfers that haven't been reversed, and a reversal is never changed. An invoice is entered once, and a bank reference is in use for one payment and one payout at most.
 
 **Only tested:**
-- Rule 7, and who may do what. Every route is tried as another member. Four scenes are also played in two worlds, to see that no reply to another member depends on my payment, on its reversal, on my paying cover or on which line I dispute. Some things do show. Gaps in the ids tell how many records the others have. Those who cover for me learn of my default, my repayments, what a true-up releases of it and what a reversal adds, and the size of their cover can tell them who else is in default. My co-owners see the credit note when my dispute about an invoice is upheld.
-- Credit notes, disputes and statements. Random histories, with true-ups and reversals, are played on the server and on a plain model, src/model.tests, and every statement is compared at each step. They're then wound up, to check that each member ends by paying its own costs and no cover, and gets the rest back from a true-up.
+- Rule 7, and who may do what. Every route is tried as another member. Five scenes are also played in two worlds, to see that no reply to another member depends on my payment, on which call it names, on its reversal, on my paying cover or on which line I dispute. Some things do show. Gaps in the ids tell how many records the others have. Those who cover for me learn of my default, my repayments, what a true-up releases of it and what a reversal adds, and the size of their cover can tell them who else is in default. My co-owners see the credit note when my dispute about an invoice is upheld.
+- Credit notes, disputes and statements. Random histories, with named calls, true-ups and reversals, are played on the server and on a plain model, src/model.tests, and every statement is compared at each step. They're then wound up, to check that each member ends by paying its own costs and no cover, and gets the rest back from a true-up.
 - Retried and simultaneous requests, and that a valid request is accepted. test/large.py runs two copies of the built server with 40 members on 25 segments.
 
 ## Sizes
@@ -108,7 +110,7 @@ Writes that move money take turns, and each reads all the unpaid lines. A defaul
 | 20 | 30 | 300 calls, with 27,000 invoice lines | A call took about 1 s, and a payment or a statement 0.1 s |
 | 20 | 30 | Members with 4 overdue calls defaulted in turn, each on the others' cover too | The fifth took 4 s and the eighth 21 s. The ninth ran out of memory |
 | 90 | 30 | The same | The third took 5 s |
-| 200 | 200 | Calls and payments | A call took 5 to 14 s, and a payment 0.2 s. With 16 payments at once, some may get a 503 |
+| 200 | 200 | Calls and payments | A call took 5 to 14 s, and a payment 0.2 s, whether or not it named a call. With 16 payments at once, some may get a 503 |
 | 200 | 200 | A default | It took 11 s with 2 overdue calls, and ran out of time with 6 |
 | 200 | 200 | A defaulter's part payment | It took 8 to 10 s with 2 calls in default. With more, which were declared one at a time, it took 23 to 26 s for 7, and ran out of time for 9 |
 | 200 | 200 | Reversing a defaulter's payment | It's as slow as declaring all of that default at once. It took 5 s with 1 call to cover again, 16 s with 2, and just under 30 s with 4 |
