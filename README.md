@@ -84,7 +84,7 @@ A statement has the member's `credit`, its `unpaid_lines`, and totals of what's 
 | 3, 4 | A surplus is what was called beyond every open budget and every cost, disputed or not. A true-up takes exactly that off the member's advances in that segment, and returns nothing while something is owed on them. There's then no difference left, and a call for a new budget asks for all of it. If cover equaled what's owed on the line that it covers, it still does. | That no line gives back more than was paid on it is checked on every call. Which advance goes first, how the cover's shrinking is divided, and how the reply divides a surplus into `released` and `returned`, are only tested. |
 | 4 | A declaration marks all of that member's overdue lines and no others, and forgives nothing. The lines that it finds to spread are exactly the member's lines in default that have no cover. Each is divided in full among the owners who aren't excused, by their shares to within a cent, unless they all are. | That the routes spread each of those lines, and excuse the right owners, is tested, and partly checked by Postgres. |
 | 5 | A member's credit goes back to the cover that others have paid for it, under all of its lines and at any depth. Each line of cover gets its proportion to within a cent, and never more than it put in, and that's paid on the line that it covers. No line is paid in any other way while some of its member's cover is still to be repaid. Settling does nothing else but pay lines and let off their unpaid cover. It always ends, and leaves nobody with both credit and cover to repay or an undisputed line to pay. | The cent is for each repayment and each line of cover, so rounding can add up. That no member covers for itself is checked at each repayment. Who gets an odd cent, that lines are paid by due date, and how cover that was never paid is let off among its owners, are only tested. |
-| 5, 6 | What's proved of settling, and of a member's money, holds whichever lines a payment names. When a member's credit is spent with some lines named, its paid cover is repaid first. Those of the named lines that are its own and undisputed are then paid in order, before any other. | Finding the call's lines, and naming them for that payment's money and no other, are only tested. So is that a payment which names no call goes by due date. |
+| 5, 6 | What's proved of settling, and of a member's money, holds whichever lines a payment names. When a member's credit is spent with some lines named, the cover that others have paid for it is repaid first. Those of the named lines that are its own and undisputed are then paid in order, before any other. | Finding the call's lines, and naming them for that payment's money and no other, are only tested. So is that a payment which names no call goes by due date. |
 | 4, 5 | If cover equals what's owed on the line that it covers, it still does after settling. So once that line is paid, nobody is out of pocket for it or still asked to cover it. | Postgres checks that it's equal to begin with. Passing on withdrawn cover is only tested. |
 | 6 | A member's money in the ledger changes only by its own payments, payouts and reversals, whatever is paid, repaid, withdrawn, trued up or defaulted on. A payout is refused exactly when it's over the member's credit. | Recording a transfer or an invoice once is left to Postgres. Telling when two references are the same is only tested. |
 | 6, 8 | Taking a payment back lowers that member's money by exactly its amount, from credit first, and touches no other member's credit or lines. It's refused exactly when the member's credit and paid lines are too little, and then changes nothing. It leaves a covered line short of just what's newly owed on it. | Which line is owed again first, calling the new cover from the right owners, and reversing a transfer only once, are only tested. Postgres checks that the cover is then equal. |
