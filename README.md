@@ -75,19 +75,20 @@ A statement has the member's `credit`, its `unpaid_lines`, and totals of what's 
 | `cover_paid`, `cover_repaid` | What it has paid for defaulters, less what was reversed, and how much of that has come back |
 
 ## What's proved, checked and tested
-**Proved,** of the arithmetic and the ledger, for any amounts. The proofs cover calls that return: one that panics, as on an overflow, saves nothing. None of them sees the database or a reply, so loading rows, saving them and showing them are only tested.
+**Proved,** of the arithmetic and the ledger, for any amounts. The ledger is the members' credit and the lines of their calls, which a request loads, changes and saves. No proof sees the database or a route. So loading the right rows, handing them to the proved code, saving them and showing them are only tested. The proofs allow a request to stop with an error, as on an overflow, and it then saves nothing.
 
 | Rule in NOTES.md | What's proved | Where the proof stops |
 |-|-|-|
-| 1, 2 | When an amount is divided by shares, the portions add up to it exactly, go only to those shares' holders, and are each less than a cent from the exact share. | Finding the segment's shares and what's left of a line, and who gets an odd cent, are only tested. |
-| 3 | After a call, a member has been asked for enough to meet its undisputed costs and open budgets in that segment. It's never asked for more than all its costs and open budgets need. A disputed cost never raises a call above its new budget, and a surplus is taken off only if it would be left were every dispute rejected. A second call with no new budget asks for nothing. | So a member's surplus is held back while it disputes a cost. Adding up the earlier calls, costs and budgets is only tested. |
-| 3, 4 | A surplus is what was called beyond every open budget and every cost, disputed or not. A true-up takes exactly that off the member's advances in that segment, and returns nothing while something is owed on them. There's then no difference left, and a call for a new budget asks for all of it. If cover equaled what's owed on the line that it covers, it still does. | That no line gives back more than was paid on it is checked on every call. Which advance goes first, how the cover's shrinking is divided, and how the reply divides a surplus into `released` and `returned`, are only tested. |
-| 4 | A declaration marks all of that member's overdue lines and no others, and forgives nothing. The lines that it finds to spread are exactly the member's lines in default that have no cover. Each is divided in full among the owners who aren't excused, by their shares to within a cent, unless they all are. | That the routes spread each of those lines, and excuse the right owners, is tested, and partly checked by Postgres. |
-| 5 | A member's credit goes back to the cover that others have paid for it, under all of its lines and at any depth. Each line of cover gets its proportion to within a cent, and never more than it put in, and that's paid on the line that it covers. No line is paid in any other way while some of its member's cover is still to be repaid. Settling does nothing else but pay lines and let off their unpaid cover. It always ends, and leaves nobody with both credit and cover to repay or an undisputed line to pay. | The cent is for each repayment and each line of cover, so rounding can add up. That no member covers for itself is checked at each repayment. Who gets an odd cent, that lines are paid by due date, and how cover that was never paid is let off among its owners, are only tested. |
-| 5, 6 | What's proved of settling, and of a member's money, holds whichever lines a payment names. When a member's credit is spent with some lines named, the cover that others have paid for it is repaid first. Those of the named lines that are its own and undisputed are then paid in order, before any other. | Finding the call's lines, and naming them for that payment's money and no other, are only tested. So is that a payment which names no call goes by due date. |
-| 4, 5 | If cover equals what's owed on the line that it covers, it still does after settling. So once that line is paid, nobody is out of pocket for it or still asked to cover it. | Postgres checks that it's equal to begin with. Passing on withdrawn cover is only tested. |
-| 6 | A member's money in the ledger changes only by its own payments, payouts and reversals, whatever is paid, repaid, withdrawn, trued up or defaulted on. A payout is refused exactly when it's over the member's credit. | Recording a transfer or an invoice once is left to Postgres. Telling when two references are the same is only tested. |
-| 6, 8 | Taking a payment back lowers that member's money by exactly its amount, from credit first, and touches no other member's credit or lines. It's refused exactly when the member's credit and paid lines are too little, and then changes nothing. It leaves a covered line short of just what's newly owed on it. | Which line is owed again first, calling the new cover from the right owners, and reversing a transfer only once, are only tested. Postgres checks that the cover is then equal. |
+| 1, 2: shares | When an amount is divided by shares, the portions add up to it exactly, go only to those shares' holders, and are each less than a cent from the exact share. | Finding the segment's shares and what's left of a line, and who gets an odd cent, are only tested. |
+| 3: calls | After a call, a member has been asked for enough to meet its undisputed costs and open budgets in that segment. A call never takes that total above what all its costs and open budgets need. A disputed cost never raises a call above its new budget, and a surplus is taken off only if it would be left were every dispute rejected. If nothing has changed, a second call asks for nothing. | Adding up the earlier calls, costs and budgets is only tested. |
+| 3, 4: true-ups | A surplus is what was called beyond every open budget and every cost, disputed or not. A true-up takes exactly that off the member's advances in that segment, and no later call takes it off again. If cover equaled what's owed on the line that it covers, it still does. | A true-up releases what's owed before it returns any money, but that's only tested. So are the reply's `released` and `returned`, which advance goes first, and whose cover shrinks by how much. That no line gives back more than was paid on it is checked as the program runs. |
+| 4: defaults | Declaring a default marks all of that member's overdue lines and no others, and forgives nothing. The lines to spread are exactly the member's lines in default that have no cover. Each is divided in full among the owners who aren't excused, if there are any, by their shares to within a cent. | That each of those lines is then spread, and that the right owners are excused, is tested, and partly checked by Postgres. |
+| 5: repaying cover | A member's credit goes first to those who paid cover for it, on any of its lines, including cover for that cover. Each line of cover gets its proportion to within a cent, and never more than was put in. That counts as paid on the member's line that it covers. | The cent is for each repayment and each line of cover, so rounding can add up. Who gets an odd cent is only tested. That no member covers for itself is checked at each repayment. |
+| 5: spending credit | Only once that cover is repaid does credit pay the member's lines, which also lets off their unpaid cover. Spending credit does nothing else. It always ends, and leaves nobody with both credit and cover to repay or an undisputed line to pay. | That lines are paid by due date, and how unpaid cover is let off among its owners, are only tested. |
+| 5, 6: naming a call | The rules for repaying cover, spending credit and members' money hold whichever call a payment names. Given a list of lines to pay first, a member's credit repays any cover, and then pays the member's own undisputed lines on that list, in order, before any other. | That a payment is given the lines of the call that it names, in the order that they were called, is only tested. So is that no other money is given them. |
+| 4, 5: cover and debt | If cover equals what's owed on the line that it covers, it still does after credit is spent. So once that line is paid, nobody is out of pocket for it or still asked to cover it. | Postgres checks that it's equal to begin with. Passing on withdrawn cover is only tested. |
+| 6: members' money | A member's money is its credit, plus what it has paid on lines and not had back. That changes only by its own payments, payouts and reversals. A payout is refused as `over_credit` exactly when it's more than the member's credit. | Recording a transfer or an invoice once is left to Postgres. Telling when two references are the same is only tested. |
+| 6, 8: reversals | Taking a payment back lowers that member's money by exactly its amount, from credit first, and touches nobody else's credit or lines. It's refused as `paid_out` exactly when the member's money is too little. A line that has cover then lacks cover for just what's newly owed on it. | The reversal goes on to call that cover, which other owners' credit may pay at once, or is refused if nobody can cover it. That's only tested, though Postgres checks the cover's total. Which line is owed again first, and reversing a transfer only once, are only tested too. |
 
 **Checked by Postgres at every commit:**
 - A portion or a call's line belongs to an owner of its segment, and a share is never updated.
