@@ -41,6 +41,16 @@ fn enter(field: Field, name: Str) -> Reply {
   }
 }
 
+test "a payment, a payout or a credit note isn't recorded again in full-width characters" {
+  with_server(() => {
+    repair = scenes.set_up_repair()
+    _ = (scenes.invoice(repair.budget_line_id, 1000), scenes.pay(repair.al, 1000))
+    field = each(Field.payment, Field.payout, Field.credit_note)
+    expect enter(field, "W-7").status() == 201
+    expect scenes.is_refused(enter(field, "Ｗ－７"), 409, "duplicate_reference")
+  })
+}
+
 test "money is entered exactly when its name doesn't read like an earlier one" (seed: u64) {
   with_server(() => {
     cable = scenes.set_up_cable()

@@ -259,6 +259,72 @@ test "a reference that an earlier build recorded twice is in use until both are 
   })
 }
 
+// These have the keys that they were given before `make_keys_narrow`. Invoices 1 and 2 are copies,
+// and so are payments 1 and 2, payments 3 and 4, and the first two credit notes.
+const entries_with_wide_keys: Sql = """
+  do $$ begin
+  insert into member (name, credit) values ('ann', 5);
+  insert into segment (name, kind) values ('trunk', 'cable');
+  insert into share values (1, 1, 100);
+  insert into budget_line (segment_id, description, amount, needed_on) values (1, 'Ship', 0, '2027-01-01');
+  insert into invoice (supplier, supplier_key, reference, reference_key, issued_on, total) values
+    ('Deep Marine', 'deep marine', 'A-17', 'a-17', '2027-01-01', 1000),
+    ('Deep Marine', 'deep marine', 'A－17', 'a－17', '2027-01-01', 1000),
+    ('Deep Marine', 'deep marine', 'Ｂ－２', 'ｂ－２', '2027-01-01', 1000),
+    ('O`Neil', 'o`neil', 'C', 'c', '2027-01-01', 3);
+  insert into invoice_line (invoice_id, budget_line_id, segment_id, description, amount)
+    select id, 1, 1, 'Splice', total from invoice order by id;
+  insert into portion select id, 1, 1, amount, case id when 4 then 3 else 0 end from invoice_line;
+  insert into credit_note (invoice_line_id, reference, reference_key, amount)
+    values (4, 'Ｎ1', 'ｎ1', 1), (4, 'N１', 'n１', 1), (4, 'N〜2', 'n〜2', 1);
+  insert into transfer (member_id, kind, amount, reference, reference_key, recorded_on) values
+    (1, 'payment', 1, 'Ｗ－７', 'ｗ－７', '2027-01-01'),
+    (1, 'payment', 1, 'W－7', 'w－7', '2027-01-01'),
+    (1, 'payment', 1, 'W`8', 'w`8', '2027-01-01'),
+    (1, 'payment', 1, 'W''8', 'w''8', '2027-01-01');
+  insert into transfer
+      (member_id, kind, amount, reference, reference_key, recorded_on, reversed_on, reason) values
+    (1, 'payment', 1, 'W9', 'w9', '2027-01-01', '2027-01-02', 'Bounced'),
+    (1, 'payment', 1, 'Ｗ9', 'ｗ9', '2027-01-01', null, null),
+    (1, 'payment', 1, 'Ｘ', 'ｘ', '2027-01-01', '2027-01-02', 'Bounced');
+  end $$
+  """
+
+fn with_wide_keys(scene: fn()) {
+  test_db.run(main.main, Migrations.steps[..44], inserts: [entries_with_wide_keys], scene)
+}
+
+test "copies that an earlier build accepted stay, and its full-width entries aren't taken again" {
+  with_wide_keys(() => {
+    expect admin().get("/invoices").int_at("items.size") == 4
+    expect scenes.money_at(admin().get("/members/1/statement"), "segments.0.cost") == 3000
+    expect admin().get("/invoices/3").text_at("reference") == "Ｂ－２"
+
+    for reference in ["B-2", "Ｂ－２", "A-17", "A－17"] {
+      expect scenes.is_refused(scenes.post_invoice(reference, [(1, 5)]), 409, "duplicate_invoice")
+    }
+
+    replies = [
+      scenes.post_credit_note(4, "N1", 1),
+      scenes.post_credit_note(4, "N-2", 1),
+      scenes.post_transfer("/payments", 1, 1, "W9"),
+    ]
+
+    expect replies.all(reply => scenes.is_refused(reply, 409, "duplicate_reference"))
+    expect scenes.post_transfer("/payments", 1, 1, "X").status() == 201
+  })
+}
+
+test "a payment that was recorded in two widths or apostrophes is in use until both are reversed" {
+  with_wide_keys(() => {
+    (reference, first, second) = each(("W-7", 1, 2), ("W-7", 2, 1), ("W'8", 3, 4), ("W'8", 4, 3))
+    expect scenes.post_reversal(first).status() == 200
+    expect scenes.post_transfer("/payments", 1, 1, reference).status() == 409
+    expect scenes.post_reversal(second).status() == 200
+    expect scenes.post_transfer("/payments", 1, 1, reference).status() == 201
+  })
+}
+
 // Before `credit_note_follows_shares`, a line of 100 that's owned 60:40 was left at 59 and 40.
 const line_credited_earlier: Sql = """
   do $$ begin

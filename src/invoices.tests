@@ -1,6 +1,7 @@
 import keys
 import tasks
 import server/scenarios
+import ./money { Money }
 import ./scenes { admin, budget, is_refused, post_invoice, with_server }
 
 with scenarios, Keys, KeyChecks = scenes.test_keys()
@@ -58,5 +59,33 @@ test "an invoice isn't charged again when its reference is pasted with a no-brea
     expect post_invoice("INV 17", [(ship, 100)]).status() == 201
     expect is_refused(post_invoice("INV\u{a0}17", [(ship, 100)]), 409, "duplicate_invoice")
     expect scenes.figures(scenes.statement(cable.ann), "cost", "segments.0.") == [50]
+  })
+}
+
+test "an invoice isn't charged again for another kind of dash, or for full-width characters" {
+  with_server(() => {
+    repair = scenes.set_up_repair()
+    lines = [(repair.budget_line_id, Money(1000))]
+    expect post_invoice("A-17", lines).status() == 201
+    for dash in "\u{ff0d}\u{fe63}\u{fe58}\u{2e3a}\u{2043}\u{301c}\u{58a}\u{5be}".chars {
+      expect is_refused(post_invoice("A{dash}17", lines), 409, "duplicate_invoice")
+    }
+
+    expect is_refused(post_invoice("Ａ－１７", lines), 409, "duplicate_invoice")
+    expect scenes.money_at(scenes.statement(repair.al), "segments.0.cost") == 500
+
+    expect post_invoice("A17", lines).status() == 201
+    expect is_refused(post_invoice("Ａ１７", lines), 409, "duplicate_invoice")
+  })
+}
+
+test "an invoice isn't charged again for another kind of apostrophe in its supplier's name" {
+  with_server(() => {
+    lines = [(scenes.set_up_repair().budget_line_id, Money(1000))]
+    expect post_invoice("A-17", lines, supplier: "O'Neil Marine").status() == 201
+    for mark in "\u{2bc}\u{ff07}\u{201b}\u{b4}`".chars {
+      reply = post_invoice("A-17", lines, supplier: "O{mark}Neil Marine")
+      expect is_refused(reply, 409, "duplicate_invoice")
+    }
   })
 }
