@@ -2,8 +2,10 @@
 import error
 import keys
 import sql
+import unicode
 import server/scenarios
 import server/test_db
+import ./api
 import ./main
 import ./money { Money }
 import ./scenes { Cable, admin, amounts, budget, with_server }
@@ -322,6 +324,42 @@ test "a payment that was recorded in two widths or apostrophes is in use until b
     expect scenes.post_transfer("/payments", 1, 1, reference).status() == 409
     expect scenes.post_reversal(second).status() == 200
     expect scenes.post_transfer("/payments", 1, 1, reference).status() == 201
+  })
+}
+
+// Between them, these invoices have every character of Unicode's first two planes and its tags.
+// Each follows a full-width i, which an accent can join once it's narrow, and has "zzz" after it.
+const invoices_with_every_character: Sql = """
+  do $$ begin
+  insert into member (name) values ('ann');
+  insert into segment (name, kind) values ('trunk', 'cable');
+  insert into share values (1, 1, 100);
+  insert into budget_line (segment_id, description, amount, needed_on) values (1, 'Ship', 0, '2027-01-01');
+  insert into invoice (supplier, supplier_key, reference, reference_key, issued_on, total)
+    select 'S', 's', name, name, '2027-01-01', 1 from (
+      select string_agg('ｉ' || chr(code) || '7', 'zzz') as name from generate_series(1, 921599) code
+      where code < 55296 or code between 57344 and 131071 or code >= 917504
+      group by code / 200) names;
+  insert into invoice_line (invoice_id, budget_line_id, segment_id, description, amount)
+    select id, 1, 1, 'Splice', total from invoice;
+  insert into portion select id, 1, 1, amount from invoice_line;
+  end $$
+  """
+
+test "the migrations give an earlier entry the key that it would get today, whatever is in it" {
+  test_db.run(main.main, Migrations.steps[..44], inserts: [invoices_with_every_character], () => {
+    var count = 0
+    for row in test_db.rows("select reference, reference_key from invoice") {
+      [some(names), some(joined_keys)] = row else panic("neither is null")
+      stored = joined_keys.split_text("zzz").list()
+      for at, name in names.split_text("zzz").list() {
+        if unicode.name_key(name) != name { continue }  // No build has stored that as a key.
+        expect stored[at] == api.key_of(name)
+        count += 1
+      }
+    }
+
+    expect count > 125_000
   })
 }
 
