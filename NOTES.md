@@ -9,7 +9,7 @@
 3. In the end I pay what my segments really cost: a difference is carried forward once, in its own segment. Or a true-up gives me exactly my surplus, once. No later call takes that off again, and I never get back money that I didn't pay.
 4. A default is spread in full among the segment's other owners, and the defaulter still owes it. A covered line's cover equals what's still owed on it, even after a true-up or a reversal.
 5. A defaulter's money pays nothing else until everyone who paid cover for it has had that back. Each line of cover gets its proportion of a payment to within a cent, and never more than was put in.
-6. No cent that I pay is lost or counted twice, whichever call I name, and no invoice is charged twice. My credit, and what I've paid on lines and not had back, add up to my payments less my payouts, leaving out reversed ones.
+6. No cent that I pay is lost or counted twice, whichever call I name, and no invoice is charged twice. A difference that README.md says is ignored never makes a second invoice or transfer, even if both arrive at once. My credit, and what I've paid on lines and not had back, add up to my payments less my payouts, leaving out reversed ones.
 7. No other member sees my account, or disputes a line in my name.
 8. Reversing my transfer never takes another member's money, except by a call for cover.
 9. Only a reversal lowers what I've paid on a line.
@@ -57,4 +57,4 @@
 - A member whose cover was withdrawn stays excused from that line, even when a reversal calls fresh cover for it. It's excused from no other, so if another owner then defaults on the cover, the member is asked for part of that, and has to dispute it again.
 - After each credit note, including an upheld dispute's, the owners are charged exactly what they would be if the line had been entered for what's left of it. That can raise an owner's charge by a cent.
 - A line that an earlier build credited may be further from the shares than rule 2 allows, and stays so until its next credit note.
-- Suppliers' names and all references are compared without regard to case, to characters that don't show, to how wide a space between words is, or to the kind of dash or apostrophe. Any other difference, such as "Ltd" for "Ltd." or "A17" for "A-17", makes it another entry.
+- Copies of an invoice, a credit note or a transfer that an earlier build accepted all stay, and are all counted.

@@ -10,6 +10,8 @@ Build it with `stet build`, and give it a database on Postgres 14 or later. It c
 
 To try it on a development database, run `kit/bin/with-database tmp/main` instead. It listens on 127.0.0.1:8080 unless HOST or PORT is set, and HOSTS lists any other names that it answers to.
 
+Stop every older copy before you start a build that has the migration `make_keys_narrow`. They compare references differently, so an entry that one of them made afterward could be accepted again. They won't start once it has run.
+
 ## An example
 Two members own a segment 60:40. They're called for 1,000, the work costs 900, and the next call is 100 less.
 
@@ -56,6 +58,14 @@ A member sends POST `/invoice-lines/:id/disputes` or `/call-lines/:id/disputes`,
 | `/true-ups` | Those that name it, with only its own entry |
 | `/segments`, `/segments/:id`, `/budget-lines?segment_id=` | Those of the segments in which it holds a share |
 | `/invoices`, `/invoices/:id` | The lines for those segments, with every owner's portion |
+
+A second invoice with the same supplier and reference gets 409 `duplicate_invoice`. A second payment, payout or credit note on one line gets 409 `duplicate_reference`. These differences in a supplier's name or a reference are ignored, in earlier records too:
+- Case, characters that don't show, how wide a space between words is, and whether an accent was typed as part of its letter.
+- Full-width letters, digits and punctuation (U+FF01 to U+FF60), so "Ａ－１７" is "A-17".
+- The kind of dash. Everything that has Unicode's Dash property is a hyphen, and so is U+2043.
+- The kind of apostrophe, among U+0027, U+0060, U+00B4, U+02BC, U+2018, U+2019 and U+201B.
+
+**Any other difference makes another entry, which is charged or counted again.** That includes "Ltd" for "Ltd.", "A17" for "A-17", "e" for "é", "²" for "2", half-width katakana, "￥" for "¥", and characters that only look alike, such as a Cyrillic "А" for "A" or the Japanese long vowel mark "ー" for a hyphen.
 
 An invoice shows each portion's `amount` as it was first entered. Its `credited` is that less what the owner is now charged, and can be -0.01.
 

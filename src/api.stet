@@ -11,20 +11,37 @@ pub type Name = Text
     "must be 1 to 100 characters, with no space at either end"
 
 // Names have the same key if they read the same. One that's pasted from a document often has other
-// spaces or dashes than one that's typed. Keys are stored, so a change here needs a migration.
+// spaces, dashes or widths than one that's typed. Keys are stored, so a change here needs a
+// migration.
 pub fn key_of(name: Str) -> Text {
   var plain = ""
   for c in unicode.name_key(name).chars {
-    match c {
-      '\u{2010}'..='\u{2015}' | '\u{2212}' => plain.push('-')
-      '\u{2018}' | '\u{2019}' => plain.push('\'')
-      'ı' => plain.push('i')
-      else => if not is_invisible(c) { plain.push_char(c) }
-    }
+    // In Turkish, İ is the capital of i, and name_key leaves it as an i and a dot.
+    is_dot_on_i = c == '\u{307}' and plain.ends_with("i")
+    if not is_dot_on_i and not is_invisible(c) { plain.push_char(plain_form(narrow_form(c))) }
   }
 
-  // In Turkish, I is the capital of ı, and İ that of i. name_key leaves İ as an i and a dot.
-  unicode.words(plain).join(" ").replace("i\u{307}", "i")
+  // An accent may only now be next to a letter that it can join.
+  unicode.nfc(unicode.words(plain).join(" "))
+}
+
+fn narrow_form(c: Char) -> Char {
+  match c {
+    '\u{ff01}'..='\u{ff5e}' => Char(u32(c) - 0xfee0)
+    '\u{ff5f}' => '\u{2985}'
+    '\u{ff60}' => '\u{2986}'
+    else => c
+  }
+}
+
+fn plain_form(c: Char) -> Char {
+  match c {
+    // Unicode files these with other punctuation and symbols, though all but the first are dashes.
+    '\u{2043}' | '\u{2053}' | '\u{207b}' | '\u{208b}' | '\u{2212}' => '-'
+    '`' | '\u{b4}' | '\u{2bc}' | '\u{2018}' | '\u{2019}' | '\u{201b}' => '\''
+    'ı' => 'i'  // Its capital is I.
+    else => if unicode.category(c) == :dash_punctuation { '-' } else { c }
+  }
 }
 
 fn is_invisible(c: Char) -> Bool {

@@ -474,5 +474,68 @@ pub Migrations is db.Schema {
         on transfer (member_id) where reversed_on is not null
         """,
     ),
+    // A rule takes the place of the unique key, so that earlier copies of an invoice can share one.
+    db.step(
+      "index_invoice_keys",
+      """
+        create index concurrently if not exists invoice_by_key on invoice (supplier_key, reference_key)
+        """,
+    ),
+    db_rules.on_insert(
+      "invoice_is_entered_once",
+      "invoice",
+      """
+        not exists (
+          select 1 from invoice other
+          where other.supplier_key = new.supplier_key and other.reference_key = new.reference_key
+            and other.id <> new.id)
+        """,
+    ),
+    db.step(
+      "let_invoices_share_keys",
+      "alter table invoice drop constraint invoice_supplier_key_reference_key_key",
+    ),
+    // Brings stored keys up to `api.key_of` again. Of a transfer's or a credit note's copies, one
+    // has the key, as after `make_keys_plain`. An older build would no longer find its own entries.
+    db.step(
+      "make_keys_narrow",
+      """
+        create function plain_key(text) returns text language plpgsql immutable as $$
+        declare key text := $1;
+        begin
+          if key !~ '[^ -~]|  |`' then return key; end if;
+          key := translate(key,
+            (select string_agg(chr(65248 + code), '' order by code) from generate_series(33, 126) code)
+              || U&'\\FF5F\\FF60\\0131',
+            (select string_agg(chr(code), '' order by code) from generate_series(33, 126) code)
+              || U&'\\2985\\2986i');
+          key := regexp_replace(key,
+            U&'[\\058A\\05BE\\1400\\1806\\2010-\\2015\\2043\\2053\\207B\\208B\\2212\\2E17\\2E1A\\2E3A\\2E3B'
+              '\\2E40\\2E5D\\301C\\3030\\30A0\\FE31\\FE32\\FE58\\FE63\\+010D6E\\+010EAD]',
+            '-', 'g');
+          key := regexp_replace(key, U&'[`\\00B4\\02BC\\2018\\2019\\201B]', '''', 'g');
+          key := regexp_replace(key,
+            U&'[\\0001-\\0008\\000E-\\001F\\007F-\\0084\\0086-\\009F\\00AD\\034F\\061C\\115F\\1160\\17B4'
+              '\\17B5\\180B-\\180F\\200B-\\200F\\202A-\\202E\\2060-\\206F\\3164\\FE00-\\FE0F\\FEFF\\FFA0'
+              '\\FFF0-\\FFF8\\+01BCA0-\\+01BCA3\\+01D173-\\+01D17A\\+0E0000-\\+0E0FFF]',
+            '', 'g');
+          key := regexp_replace(key,
+            U&'[\\0009-\\000D \\0085\\00A0\\1680\\2000-\\200A\\2028\\2029\\202F\\205F\\3000]+', ' ', 'g');
+          return normalize(regexp_replace(btrim(key), U&'i\\0307+', 'i', 'g'));
+        end $$;
+        update invoice
+        set supplier_key = plain_key(supplier_key), reference_key = plain_key(reference_key)
+        where supplier_key <> plain_key(supplier_key) or reference_key <> plain_key(reference_key);
+        update transfer set reference_key = plain_key(reference_key)
+        where id in (
+          select min(id) from transfer where reversed_on is null group by kind, plain_key(reference_key)
+          having not bool_or(reference_key = plain_key(reference_key)));
+        update credit_note set reference_key = plain_key(reference_key)
+        where id in (
+          select min(id) from credit_note group by invoice_line_id, plain_key(reference_key)
+          having not bool_or(reference_key = plain_key(reference_key)));
+        drop function plain_key
+        """,
+    ).block_rollback(),
   ]
 }

@@ -36,6 +36,21 @@ fn set_up_default() -> Cable {
   cable
 }
 
+// Enters the first invoice again, whole.
+fn copy_of_invoice() -> sql.Statement {
+  """
+    with heading as (
+        insert into invoice (supplier, supplier_key, reference, reference_key, issued_on, total)
+        select supplier, supplier_key, reference, reference_key, issued_on, total
+        from invoice where id = 1 returning id, total),
+      line as (
+        insert into invoice_line (invoice_id, budget_line_id, segment_id, description, amount)
+        select id, 1, 1, 'Splice', total from heading returning id)
+    insert into portion
+    select line.id, segment_id, member_id, amount from line, portion where invoice_line_id = 1
+    """
+}
+
 test "the database refuses a write that would break a rule" {
   with_server(() => {
     _ = set_up_default()
@@ -57,6 +72,7 @@ test "the database refuses a write that would break a rule" {
       "update share set percent = 100 - percent where segment_id = 2",
     )
 
+    expect_refused("invoice_is_entered_once", copy_of_invoice())
     expect_refused("lines_make_invoice", "update invoice set total = total + 0.01")
     expect_refused(
       "portions_make_line",

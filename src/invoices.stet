@@ -38,20 +38,30 @@ fn add_invoice(admin: Admin, edit tx: Tx, new: NewInvoice) -> Created<AddedInvoi
     fail error.bad_request("the lines don't add up to the total", code: "total_differs")
   }
 
-  id = tx.execute_one<Int>("""
+  (supplier_key, reference_key) = (api.key_of(new.supplier), api.key_of(new.reference))
+  if is_in_use(admin, edit tx, supplier_key, reference_key) {
+    fail error.conflict("that invoice has been entered", code: "duplicate_invoice")
+  }
+
+  id = row.required(tx.execute_one<Int>("""
     insert into {admin.invoices()}
       (supplier, supplier_key, reference, reference_key, issued_on, total)
     values (
-      {new.supplier}, {api.key_of(new.supplier)},
-      {new.reference}, {api.key_of(new.reference)},
-      {new.issued_on}, {new.total})
-    on conflict do nothing returning id
-    """)
-    else fail error.conflict("that invoice has been entered", code: "duplicate_invoice")
+      {new.supplier}, {supplier_key}, {new.reference}, {reference_key}, {new.issued_on}, {new.total})
+    returning id
+    """))
 
   var line_ids = List<Int>()
   for line in new.lines { line_ids.push(add_line(admin, edit tx, id, line)) }
   Created(AddedInvoice { id, line_ids })
+}
+
+fn is_in_use(admin: Admin, edit tx: Tx, supplier_key: Str, reference_key: Str) -> Bool {
+  tx.one<Int>("""
+    select id from {admin.invoices()}
+    where supplier_key = {supplier_key} and reference_key = {reference_key} limit 1
+    """)
+    is not none
 }
 
 data PortionRow is Row { invoice_line_id: Int, segment_id: Int, portion: Portion }

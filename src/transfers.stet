@@ -129,12 +129,12 @@ fn reverse_transfer(admin: Admin, edit tx: Tx, id: Int, reversal: Reversal) -> R
   Reversed { call_id: defaults.cover_again(admin, edit tx, saved, member_id, reversal.due_on) }
 }
 
-// Before `make_keys_plain`, a reference could be recorded in two spellings, and only one of those
-// rows has the key that refuses a third. If that's reversed, the other needs it.
+// An earlier build may have recorded a reference in two spellings, and only one of those rows has
+// the key that refuses a third. If that's reversed, the other needs it.
 fn pass_on_key(admin: Admin, edit tx: Tx, kind: Kind, key: Str) {
   not_plain = tx.all<Transfer>("""
     select * from {admin.transfers()}
-    where kind = {kind} and reversed_on is null and reference_key ~ '[^ -~]|  ' order by id
+    where kind = {kind} and reversed_on is null and reference_key ~ '[^ -~]|  |`' order by id
     """)
 
   twin = not_plain.first_where(other => api.key_of(other.reference) == key) else return
