@@ -1,6 +1,6 @@
 import keys
 import tasks
-import server/scenarios
+import server/scenarios { Reply }
 import ./money { Money }
 import ./scenes {
   Member, Repair, admin, amounts, budget, call, credits, figures, is_in_default, is_refused,
@@ -266,6 +266,32 @@ test "a defaulter's payment that bounces is covered afresh, and earlier repaymen
     expect amounts(cover, "lines") == [(1, 125), (2, 75)]
     expect cover.text_at("due_on") == "2027-04-01" and cover.int_at("defaulter_id") == repair.cy.id
     expect credits() == [0, 0, 0] and repair.owed() == [125, 0, 200] and is_in_default(repair.cy)
+  })
+}
+
+// Reverses a payment, and returns what its call for fresh cover asks of each owner.
+fn fresh_cover(payment: Reply) -> List<(Int, Money)> {
+  call_id = post_reversal(payment.int_at("id"), "2027-05-01").int_at("call_id")
+  amounts(admin().get("/calls/{call_id}"), "lines")
+}
+
+test "reversing a wire that was misbooked to a defaulter puts each owner's cover back" {
+  with_server(() => {
+    repair = set_up_repair()
+    repair.let_cy_default()
+    amount = each(Money(125), 165)
+    expected: List<(Int, Money)> = if amount == 125 { [(1, 125)] } else { [(1, 125), (2, 40)] }
+    expect fresh_cover(pay(repair.cy, amount)) == expected
+    expect credits() == [0, 0, 0] and repair.owed() == [0, 75, 200]
+  })
+}
+
+test "fresh cover goes by the shares if nobody has any cover left" {
+  with_server(() => {
+    repair = set_up_repair()
+    repair.let_cy_default()
+    (first, _) = (pay(repair.cy, 125), pay(repair.cy, 75))
+    expect fresh_cover(first) == [(1, 78.13), (2, 46.87)]
   })
 }
 
