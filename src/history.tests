@@ -40,14 +40,18 @@ fn any_call(edit rng: random.Rng, books: Model, member_id: Int) -> Int? {
   }
 }
 
+// A history draws each step's kind from one of these lists, which are numbered as in `choose`.
+const any_kind: List<Int> = List.filled_by(45, kind => kind)
+const mostly_wires: List<Int> = [0, 6, 9, 9, 9, 12, 12, 12, 12, 12, 18, 21, 26, 35, 35, 35, 41]
+
 // Returns none if there's nothing to do it to.
-fn choose(edit rng: random.Rng, books: Model) -> Action? {
+fn choose(edit rng: random.Rng, books: Model, kinds: [Int]) -> Action? {
   due_on = books.in_days(rng.below(3) / 2)
   unpaid = books.lines.filter(line => line.owed() > 0)
   open = List
     .filled_by(books.disputes.size, i => i + 1)
     .filter(id => books.disputes[id - 1].status == :open)
-  match rng.below(45) {
+  match kinds[rng.below(kinds.size)] {
     0 | 1 => :budget(
       1 + rng.below(4) % 3,
       if rng.below(6) == 0 { 0 } else { any_amount(edit rng) },
@@ -143,7 +147,7 @@ fn choose(edit rng: random.Rng, books: Model) -> Action? {
   }
 }
 
-fn random_actions(seed: u64, today: Date) -> List<Action> {
+fn random_actions(seed: u64, today: Date, kinds: [Int] = any_kind) -> List<Action> {
   var rng = random.new(seed), books = Model { today }, actions = List<Action>()
   for segment_id in 1..=3 {
     actions.push(:budget(segment_id, any_amount(edit rng), today))
@@ -153,7 +157,7 @@ fn random_actions(seed: u64, today: Date) -> List<Action> {
   for action in actions { _ = books.refusal_of(action) }
 
   while actions.size < 70 {
-    action = choose(edit rng, books) else continue
+    action = choose(edit rng, books, kinds) else continue
     _ = books.refusal_of(action)
     actions.push(action)
   }
@@ -320,6 +324,7 @@ fn History.send(self, action: Action) -> Reply {
 fn History.play(edit self, action: Action) {
   @step_count += 1
   reply = @send(action)
+  before = copy @books
   if @books.refusal_of(action) is some(code) {
     if model.missing_fields.has(code) {
       expect reply.status() == 400 and reply.text_at("field") == code
@@ -346,6 +351,37 @@ fn History.play(edit self, action: Action) {
   for member in @members {
     expect json.decode_strict<Statement>(scenes.statement(member).body)
       == statement_of(@books, member.id)
+  }
+
+  expect_no_harm(before, action, @books)
+}
+
+// ## What reversing a payment must never do
+// This doesn't use the model's rules for a reversal, in case those are wrong too.
+
+fn expect_no_harm(before: Model, action: Action, after: Model) {
+  :reversal(id, _) = action else return
+  if before.transfers[id - 1].amount < 0 { return }
+  expect_fair_fresh_cover(before, after)
+}
+
+// Fresh cover adds up to what's newly owed, and takes nobody above its part of that line's cover.
+fn expect_fair_fresh_cover(before: Model, after: Model) {
+  for was in before.lines {
+    cover = after.lines.filter(line => line.covers == was.id)
+    if cover.is_empty() { continue }
+
+    fresh = cover.filter(line => line.id > before.lines.size)
+    expect fresh.sum(line => line.amount) == after.lines[was.id - 1].owed() - was.owed()
+
+    owners = member_ids.filter(id => not after.excused_from(was.id).has(id))
+    weights = model.shares[was.segment_id - 1].map(percent => percent.units)
+    whole = owners.sum(id => weights[id - 1])
+    total = owners.sum(id => after.present_cover(id, was.id).units)
+    for line in fresh {
+      mine = after.present_cover(line.member_id, was.id).units
+      expect owners.has(line.member_id) and (mine - 1) * whole < total * weights[line.member_id - 1]
+    }
   }
 }
 
@@ -592,5 +628,13 @@ test "the server agrees with the model, and in the end each member has paid its 
     history.wind_up()
     for member in history.members { history.expect_only_own_costs(member) }
     history.expect_surplus_back()
+  })
+}
+
+test "it agrees with the model when most steps are wires and their reversals" (seed: u64) {
+  set_time_limit(120s)
+  with_server(() => {
+    var history = History.set_up()
+    for action in random_actions(seed, history.books.today, mostly_wires) { history.play(action) }
   })
 }

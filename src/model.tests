@@ -396,7 +396,7 @@ fn Model.decide(edit self, id: Int, status: Status) {
   @disputes[id - 1].status = status
 }
 
-fn Model.excused_from(self, id: Int) -> List<Int> {
+pub fn Model.excused_from(self, id: Int) -> List<Int> {
   withdrawn = @lines.filter(line => {
     line.covers == id and @has_dispute(line.member_id, :call_line(line.id), :upheld)
   })
@@ -463,6 +463,13 @@ fn Model.shrink(edit self, id: Int, amount: Money) {
 }
 
 // ## Reversals
+
+// What the member owes, or has paid and not had back, on its lines directly covering this one.
+pub fn Model.present_cover(self, member_id: Int, id: Int) -> Money {
+  @lines
+    .filter(line => line.member_id == member_id and line.covers == id)
+    .sum(line => line.owed() + line.held())
+}
 
 fn Model.undo(edit self, id: Int, due_on: Date?) {
   Transfer { member_id, amount, is_reversed } = copy @transfers[id - 1]
