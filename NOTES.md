@@ -13,6 +13,7 @@
 7. No other member sees my account, or disputes a line in my name.
 8. Reversing my transfer never takes another member's money, except by a call for cover.
 9. Only a reversal lowers what I've paid on a line.
+10. A reversal's fresh cover adds up to what's newly owed, and never takes me above my part of that line's cover.
 
 ## Other rules
 - A segment's shares are fixed when it's entered. There's one currency, and no interest on late payments.
@@ -36,6 +37,7 @@
 - A transfer is reversed whole, and once. It stays in the list, where its member sees the reason, and its reference can be used again. If an earlier build recorded that reference twice, it stays in use until both are reversed.
 - A reversed payout goes back to credit. A reversed payment comes out of credit, and then out of what the member has paid on its lines and not had back, in any segment, cover included, latest due first. Those lines are owed again on their first due dates, and their `paid` falls, as does `cover_paid`. If all that's too little, the reply is 409 `paid_out`.
 - If a line that's owed again was ever declared in default, its member is in default again. If it ever had cover, what's newly owed on it is called afresh as cover, in one call for all such lines, and earlier repayments stand. If it never had any, it stays uncovered until the default is declared again.
+- An owner's present cover for a line is what it owes, plus what it has paid and not had back, on its lines directly covering that line. A reversal adds that of the owners who are asked to the fresh amount, and divides the total by their shares. The fresh amount goes by how far each one's present cover falls short of that part. This needn't restore exactly who covered what. Withdrawn cover is still passed on by the shares alone.
 - A reversal is never made in parts. So a wire that repaid a default of more than some 160,000 lines of cover can be recorded, and then be too slow to reverse.
 - A reversal's `due_on` is looked at only if there's cover to call. If nobody can cover one of the lines, the reply is 409 `nobody_to_cover`, with or without it.
 - An invoice that's put to the wrong segment can be credited, but needs another reference to be entered again.

@@ -10,7 +10,7 @@ import ./books
 import ./calls { Cover }
 import ./ledger { Ledger, Line }
 import ./members
-import ./money { Money, Share }
+import ./money { Money, Portion, Share }
 import ./segments
 import ./api
 
@@ -71,7 +71,11 @@ pub fn cover_again(
   defaulters = saved.defaulters()
   var cover = List<Cover>()
   for id in covered_ids {
-    cover.append(spread_again(admin, edit tx, saved.lines[id], saved.uncovered(id), defaulters))
+    line = saved.lines[id]
+    excused = excused_from(admin, edit tx, line, defaulters)
+    shares = segments.shares_of(admin.viewer(), edit tx, line.segment_id)
+    fresh = divide_fresh(line, saved.uncovered(id), shares, excused, saved.present_cover(id))
+    cover.append(must_be_taken(fresh))
   }
 
   due = error.check_field("due_on", due_on, "is needed to call for cover again")
@@ -80,8 +84,7 @@ pub fn cover_again(
   call_id
 }
 
-// A line that has had cover has to stay covered. Those whose cover for it was withdrawn are excused
-// too.
+// Passes on cover for this line that's been withdrawn.
 pub fn spread_again(
   admin: Admin,
   edit tx: Tx,
@@ -89,13 +92,23 @@ pub fn spread_again(
   amount: Money,
   excused: Set<Int>,
 ) -> List<Cover> {
+  all_excused = excused_from(admin, edit tx, line, excused)
+  must_be_taken(spread(admin, edit tx, line, amount, all_excused))
+}
+
+// These members, and those whose cover for this line was withdrawn.
+fn excused_from(admin: Admin, edit tx: Tx, line: Line, excused: Set<Int>) -> Set<Int> {
   withdrawn = tx.all<Int>("""
     select dispute.member_id
     from {admin.disputes()} join {admin.call_lines()} on call_line.id = dispute.call_line_id
     where covers_line_id = {line.id} and status = 'upheld'
     """)
 
-  cover = spread(admin, edit tx, line, amount, excused.union(Set.of(withdrawn)))
+  excused.union(Set.of(withdrawn))
+}
+
+// A line that has had cover has to stay covered.
+fn must_be_taken(take cover: List<Cover>) -> List<Cover> {
   if cover.is_empty() {
     fail error.conflict("no other owner can take over that cover", code: "nobody_to_cover")
   }
@@ -135,7 +148,27 @@ fn divide(line: Line, amount: Money, shares: [Share], excused: Set<Int>) -> List
   claim result.map(cover => cover.portion)
     == money.apportion_without(amount, shares, excused).filter(portion => portion.amount > 0)
 
-  money.apportion_without(amount, shares, excused)
+  cover_for(line, money.apportion_without(amount, shares, excused))
+}
+
+// Like `divide`, for owners who already have the `present` cover for this line.
+fn divide_fresh(
+  line: Line,
+  amount: Money,
+  shares: [Share],
+  excused: Set<Int>,
+  present: Map<Int, Money>,
+) -> List<Cover> {
+  require amount > 0
+
+  asked = shares.filter(share => not excused.has(share.member_id))
+  if asked.is_empty() { return [] }
+  theirs = asked.map(share => present.get(share.member_id) else 0)
+  cover_for(line, money.even_up(amount, asked, theirs))
+}
+
+fn cover_for(line: Line, portions: [Portion]) -> List<Cover> {
+  portions
     .filter(portion => portion.amount > 0)
     .map(portion => Cover { covers_line_id: line.id, segment_id: line.segment_id, portion })
 }

@@ -215,3 +215,13 @@ pub fn Ledger.uncovered(self, id: Int) -> Money {
 
   @lines[id].owed() - @cover.directly_under(id).sum(cover_id => @lines[cover_id].outstanding())
 }
+
+// What each member owes, or has paid and not had back, on its lines directly covering this one.
+pub fn Ledger.present_cover(self, id: Int) -> Map<Int, Money> {
+  var present = Map<Int, Money>()
+  for cover_id in @cover.directly_under(id) {
+    present.get_or_insert(@lines[cover_id].member_id, 0) += @lines[cover_id].outstanding()
+  }
+
+  present
+}

@@ -471,6 +471,18 @@ pub fn Model.present_cover(self, member_id: Int, id: Int) -> Money {
     .sum(line => line.owed() + line.held())
 }
 
+fn Model.ask_for_fresh_cover(edit self, line: CallLine, amount: Money, due_on: Date) {
+  excused = @excused_from(line.id)
+  present = member_ids.map(id => if excused.has(id) { 0 } else { @present_cover(id, line.id) })
+  parts = by_shares(amount + present.sum(), line.segment_id, excused)
+  shortfalls = member_ids.map(id => max(parts[id - 1] - present[id - 1], 0).units)
+  for i, part in divide(amount, shortfalls) {
+    if part > 0 {
+      @add_line(i + 1, line.segment_id, due_on, part, 0, covers: line.id)
+    }
+  }
+}
+
 fn Model.undo(edit self, id: Int, due_on: Date?) {
   Transfer { member_id, amount, is_reversed } = copy @transfers[id - 1]
   if is_reversed { fail Refused { code: "already_reversed" } }
@@ -491,7 +503,7 @@ fn Model.undo(edit self, id: Int, due_on: Date?) {
     if newly_owed == 0 or not @lines.any(other => other.covers == line.id) { continue }
 
     count = @lines.size
-    @ask_for_cover(line.id, newly_owed, due_on else @today, @excused_from(line.id))
+    @ask_for_fresh_cover(line, newly_owed, due_on else @today)
     if @lines.size == count { fail Refused { code: "nobody_to_cover" } }
   }
 

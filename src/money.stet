@@ -86,3 +86,15 @@ pub fn pay_off(amount: Money, balances: [Money]) -> List<Money> {
   if amount >= balances.sum() { return copy balances }
   split(amount, balances.map(balance => balance.units))
 }
+
+// Divides an amount among the holders of these shares, who already bear what's in `present`. It
+// goes by how far each falls short of its part of the new total.
+pub fn even_up(amount: Money, shares: [Share], present: [Money]) -> List<Portion> {
+  require amount >= 0, not shares.is_empty()
+  require present.size == shares.size, present.all(each => each >= 0)
+
+  parts = apportion(amount + present.sum(), shares)
+  shortfalls = List.filled_by(shares.size, i => max(parts[i].amount - present[i], 0))
+  added = pay_off(amount, shortfalls)
+  List.filled_by(shares.size, i => Portion { member_id: shares[i].member_id, amount: added[i] })
+}

@@ -32,3 +32,17 @@ test pay_off {
   0.02, [0.01, 0.01, 0.01] => [0.01, 0.01, 0]
   5, []                    => []
 }
+
+// The shares are 50, 30 and 20.
+fn evened(amount: Money, present: [Money]) -> List<Money> {
+  shares = [Percent(50), 30, 20].map(percent => Share { member_id: 1, percent })
+  even_up(amount, shares, present).map(portion => portion.amount)
+}
+
+test evened {
+  10, [0, 0, 0]                            => [5, 3, 2]
+  50, [0, 30, 20]                          => [50, 0, 0]
+  40, [0, 0, 60]                           => [25, 15, 0]
+  0.01, [40, 20, 39.99]                    => [0.01, 0, 0]
+  100_000_000_000, [100_000_000_000, 0, 0] => [0, 60_000_000_000, 40_000_000_000]
+}
