@@ -197,8 +197,41 @@ test "a reversal comes out of the latest line, whichever call its payment named"
   with_server(() => {
     cy = set_up_two_calls().cy
     id = pay(cy, 200, call_id: 1).int_at("id")
-    _ = pay(cy, 400, call_id: 2)
+    _ = pay(cy, 400)
     expect post_reversal(id).status() == 200 and owed_on_both(cy) == [0, 200]
+  })
+}
+
+test "a bounced wire leaves its own call overdue, and not the one that another wire named" {
+  with_server(() => {
+    cy = set_up_two_calls().cy
+    _ = pay(cy, 400, call_id: 2)
+    id = pay(cy, 200, call_id: 1).int_at("id")
+    scenarios.move_clock(11 * 24h)
+    expect post_reversal(id).status() == 200 and owed_on_both(cy) == [200, 0]
+    expect money_at(statement(cy), "overdue") == 200
+    expect scenes.post_default(cy).status() == 201
+  })
+}
+
+test "a reversal leaves paid on a call only as much as was paid by naming it" {
+  with_server(() => {
+    cy = set_up_two_calls().cy
+    _ = pay(cy, 300, call_id: 2)
+    expect post_reversal(pay(cy, 300).int_at("id")).status() == 200
+    expect owed_on_both(cy) == [200, 100]
+  })
+}
+
+test "a reversal that would reopen a line that was in default goes by due date alone" {
+  with_server(() => {
+    repair = set_up_two_calls()
+    default_on_first_call(repair)
+    _ = (pay(repair.al, 125, call_id: 3), pay(repair.bo, 75, call_id: 3))
+    id = pay(repair.cy, 200).int_at("id")
+    _ = pay(repair.cy, 400, call_id: 2)
+    expect post_reversal(id).body == "\{}"
+    expect owed_on_both(repair.cy) == [0, 200] and not is_in_default(repair.cy)
   })
 }
 
