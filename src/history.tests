@@ -42,7 +42,12 @@ fn any_call(edit rng: random.Rng, books: Model, member_id: Int) -> Int? {
 
 // A history draws each step's kind from one of these lists, which are numbered as in `choose`.
 const any_kind: List<Int> = List.filled_by(45, kind => kind)
-const mostly_wires: List<Int> = [0, 6, 9, 9, 9, 12, 12, 12, 12, 12, 18, 21, 26, 35, 35, 35, 41]
+
+const wires_and_defaults: List<Int> = [
+  0, 6, 9, 9, 9, 12, 12, 12, 12, 12, 18, 21, 26, 35, 35, 35, 41,
+]
+
+const wires_and_calls: List<Int> = [0, 0, 6, 6, 12, 12, 12, 12, 12, 12, 12, 32, 35, 35, 35, 35, 35]
 
 // Returns none if there's nothing to do it to.
 fn choose(edit rng: random.Rng, books: Model, kinds: [Int]) -> Action? {
@@ -361,8 +366,26 @@ fn History.play(edit self, action: Action) {
 
 fn expect_no_harm(before: Model, action: Action, after: Model) {
   :reversal(id, _) = action else return
-  if before.transfers[id - 1].amount < 0 { return }
+  transfer = before.transfers[id - 1]
+  if transfer.amount < 0 { return }
   expect_fair_fresh_cover(before, after)
+  expect_named_money_last(before, after, transfer.member_id)
+}
+
+// What the member paid by naming a call is taken only once its other money has gone, unless some of
+// its money was in a line that has been in default.
+fn expect_named_money_last(before: Model, after: Model, member_id: Int) {
+  call_ids = List.filled_by(before.call_count, i => i + 1)
+  is_kept = call_ids.all(id => {
+    after.held_on(member_id, id)
+      >= min(after.named_on(member_id, id), before.held_on(member_id, id))
+  })
+
+  has_no_other = after.credits[member_id - 1] == 0
+    and call_ids.all(id => after.held_on(member_id, id) <= after.named_on(member_id, id))
+  had_paid_default =
+    before.lines.any(line => line.member_id == member_id and line.is_defaulted and line.held() > 0)
+  expect is_kept or has_no_other or had_paid_default
 }
 
 // Fresh cover adds up to what's newly owed, and takes nobody above its part of that line's cover.
@@ -635,6 +658,7 @@ test "it agrees with the model when most steps are wires and their reversals" (s
   set_time_limit(120s)
   with_server(() => {
     var history = History.set_up()
-    for action in random_actions(seed, history.books.today, mostly_wires) { history.play(action) }
+    kinds = if seed % 2 == 0 { wires_and_defaults } else { wires_and_calls }
+    for action in random_actions(seed, history.books.today, kinds) { history.play(action) }
   })
 }

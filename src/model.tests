@@ -78,7 +78,7 @@ pub data Dispute { member_id: Int, subject: Subject, status: Status = :open }
 pub data Entry { member_id: Int, released: Money = 0, returned: Money = 0 }
 
 // A payout's amount is negative.
-pub data Transfer { member_id: Int, amount: Money, is_reversed: Bool = false }
+pub data Transfer { member_id: Int, amount: Money, call_id: Int? = none, is_reversed: Bool = false }
 
 pub data Model {
   today: Date,
@@ -141,7 +141,7 @@ fn Model.apply(edit self, action: Action) {
       }
 
       @credits[member_id - 1] += amount
-      @transfers.push(Transfer { member_id, amount })
+      @transfers.push(Transfer { member_id, amount, call_id })
     }
     :payout(member_id, amount) => {
       if amount > @credits[member_id - 1] { fail Refused { code: "over_credit" } }
@@ -464,6 +464,20 @@ fn Model.shrink(edit self, id: Int, amount: Money) {
 
 // ## Reversals
 
+// What the member has paid on this call and not had back.
+pub fn Model.held_on(self, member_id: Int, call_id: Int) -> Money {
+  @lines
+    .filter(line => line.member_id == member_id and line.call_id == call_id)
+    .sum(line => line.held())
+}
+
+// The member's unreversed payments that named this call.
+pub fn Model.named_on(self, member_id: Int, call_id: Int) -> Money {
+  @transfers
+    .filter(each => each.member_id == member_id and each.call_id == call_id and not each.is_reversed)
+    .sum(each => each.amount)
+}
+
 // What the member owes, or has paid and not had back, on its lines directly covering this one.
 pub fn Model.present_cover(self, member_id: Int, id: Int) -> Money {
   @lines
@@ -484,7 +498,7 @@ fn Model.ask_for_fresh_cover(edit self, line: CallLine, amount: Money, due_on: D
 }
 
 fn Model.undo(edit self, id: Int, due_on: Date?) {
-  Transfer { member_id, amount, is_reversed } = copy @transfers[id - 1]
+  Transfer { member_id, amount, is_reversed, .. } = copy @transfers[id - 1]
   if is_reversed { fail Refused { code: "already_reversed" } }
   @transfers[id - 1].is_reversed = true
 
