@@ -1,19 +1,20 @@
 # Notes
 
 ## Open questions
-- **Should a defaulter's payment go to the call that it names, while others are still out of pocket for its cover?** It doesn't, since rule 5 comes first. That cover is repaid as for any payment, whichever call it's for, and only what's left goes to the named call. So a defaulter's books can still disagree with ours.
+- **Does money that has come back to a member still count as paid on the call that it named?** It doesn't. If I paid 300 naming a call and 100 more on it, and a true-up returned 100, a reversal leaves the 300 that's still there, although the line's `paid` shows 400. The other reading would take 100 of it first, and so reopen a later line in place of an earlier one.
 
 ## Rules that must always hold
 1. I'm charged only for segments in which I hold a share, even when I cover for someone else.
 2. The members' portions add up to each invoice, to the cent, and mine is within a cent of my share of each line. However many credit notes a line has had, that holds of what's left of it.
 3. In the end I pay what my segments really cost: a difference is carried forward once, in its own segment. Or a true-up gives me exactly my surplus, once. No later call takes that off again, and I never get back money that I didn't pay.
 4. A default is spread in full among the segment's other owners, and the defaulter still owes it. A covered line's cover equals what's still owed on it, even after a true-up or a reversal.
-5. A defaulter's money pays nothing else until everyone who paid cover for it has had that back. Each line of cover gets its proportion of a payment to within a cent, and never more than was put in.
+5. A defaulter's money pays nothing else until everyone who paid cover for it has had that back, whichever call its payment names. Each line of cover gets its proportion of a payment to within a cent, and never more than was put in.
 6. No cent that I pay is lost or counted twice, whichever call I name, and no invoice is charged twice. A difference that README.md says is ignored never makes a second invoice or transfer, even if both arrive at once. My credit, and what I've paid on lines and not had back, add up to my payments less my payouts, leaving out reversed ones.
 7. No other member sees my account, or disputes a line in my name.
 8. Reversing my transfer never takes another member's money, except by a call for cover.
 9. Only a reversal lowers what I've paid on a line.
 10. A reversal's fresh cover adds up to what's newly owed, and never takes me above my part of that line's cover.
+11. A reversal takes what I paid by naming a call only after my other money, unless that would reopen a line that was ever in default.
 
 ## Other rules
 - A segment's shares are fixed when it's entered. There's one currency, and no interest on late payments.
@@ -32,10 +33,11 @@
 - Credit pays a member's undisputed lines as soon as they exist, even before they're due. That includes money that comes back from a defaulter.
 - When several members have credit at once, it's spent in the order that the members were added.
 - A payment that names a call pays the member's undisputed lines on that call before its other lines, in the order that they were called. Any line of the member's lets it name that call, even one that's paid, withdrawn or for nothing.
-- Naming a call directs only that payment, as it's recorded. Credit that's left over, money that comes back to the payer from a defaulter, even in the same request, and the payment's reversal all go by due date. So a reversal can reopen another line than the payment paid.
+- Naming a call directs only that payment, as it's recorded. Credit that's left over, and money that comes back to the payer from a defaulter, even in the same request, go by due date.
 - A payment is refused for an unknown member, an unknown call, `not_on_call` and `duplicate_reference`, in that order.
 - A transfer is reversed whole, and once. It stays in the list, where its member sees the reason, and its reference can be used again. If an earlier build recorded that reference twice, it stays in use until both are reversed.
 - A reversed payout goes back to credit. A reversed payment comes out of credit, and then out of what the member has paid on its lines and not had back, in any segment, cover included, latest due first. Those lines are owed again on their first due dates, and their `paid` falls, as does `cover_paid`. If all that's too little, the reply is 409 `paid_out`.
+- On each call, a reversal leaves as much as the member's other unreversed payments naming that call add up to, even if they really paid something else. It takes that too only if the rest is too little, latest due first. If this order would reopen a line that was ever declared in default, the whole reversal goes by due date alone. Either way, it can reopen another line than its payment paid.
 - If a line that's owed again was ever declared in default, its member is in default again. If it ever had cover, what's newly owed on it is called afresh as cover, in one call for all such lines, and earlier repayments stand. If it never had any, it stays uncovered until the default is declared again.
 - An owner's present cover for a line is what it owes, plus what it has paid and not had back, on its lines directly covering that line. A reversal adds that of the owners who are asked to the fresh amount, and divides the total by their shares. The fresh amount goes by how far each one's present cover falls short of that part. This needn't restore exactly who covered what. Withdrawn cover is still passed on by the shares alone.
 - A reversal is never made in parts. So a wire that repaid a default of more than some 160,000 lines of cover can be recorded, and then be too slow to reverse.

@@ -43,7 +43,7 @@ Every request needs a bearer token, apart from `GET /healthz`. An amount is a JS
 | `/invoice-lines/:id/credit-notes` | `reference`, `amount` | Take back part or all of a line, and divide what's left of it afresh |
 | `/payments` | `member_id`, `amount`, `reference`, and optionally `call_id` | Record money received. It repays any cover that others have paid for the member. Then it pays the member's undisputed lines, first those on the call that it names, and then the earliest due. The rest is credit. An unknown call is 404, and one that has no line for the member is 409 `not_on_call` |
 | `/payouts` | `member_id`, `amount`, `reference` | Record that credit was sent back to the member |
-| `/transfers/:id/reverse` | `reason`, and `due_on` if there's cover to call | Undo a payment or a payout, and free its reference. A payment comes out of credit and then out of the member's latest lines, which are owed again. Those that ever had cover get it afresh, from the owners who are short of their part of it, and the reply has that `call_id`. It can get 409 `already_reversed`, `paid_out` or `nobody_to_cover` |
+| `/transfers/:id/reverse` | `reason`, and `due_on` if there's cover to call | Undo a payment or a payout, and free its reference. A payment comes out of credit and then out of the member's latest lines, which are owed again. What it paid by naming a call goes last, unless that would reopen a line that was ever in default. Lines that ever had cover get it afresh, from the owners who are short of their part of it, and the reply has that `call_id`. It can get 409 `already_reversed`, `paid_out` or `nobody_to_cover` |
 | `/true-ups` | `segment_id` | Give each owner its surplus in that segment now. The reply's `members` say how much of each one's was `released` from what it owes, and how much was `returned` to its credit. If nobody has any, it's 409 `no_surplus` |
 | `/defaults` | `member_id`, `due_on` | Put the member's overdue lines in default, and call each segment's other owners for cover |
 | `/disputes/:id/reject` | `response` | Let the line stand |

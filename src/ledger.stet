@@ -9,10 +9,12 @@ import sql { Row }
 import time { Date }
 import ./cover_tree { CoverTree }
 import ./money { Money }
+import ./reopening { Named }
 
 // A line of a call. Of its amount, part is paid, part is released and the rest is owed.
 pub data Line {
   id: Int,
+  call_id: Int,
   member_id: Int,
   segment_id: Int,
   due_on: Date,

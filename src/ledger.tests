@@ -3,7 +3,7 @@ import ./money { Percent, Share }
 fn march(day: Int) -> Date { Date.of(2027, 3, day) else panic("that's a date") }
 
 fn line(id: Int, member_id: Int, amount: Money, due_day: Int = 1) -> Line {
-  Line { id, member_id, segment_id: 1, due_on: march(due_day), amount }
+  Line { id, call_id: due_day, member_id, segment_id: 1, due_on: march(due_day), amount }
 }
 
 // Members 1 to 4 have no credit.
@@ -239,10 +239,10 @@ test "a payment is taken back from credit, and then from the latest line in any 
   ])
 
   ledger.receive(1, 5)
-  expect not ledger.take_back(1, 85.01)
-  expect ledger.take_back(1, 4)
+  expect not ledger.take_back(1, 85.01, Map())
+  expect ledger.take_back(1, 4, Map())
   expect ledger.owed() == [0, 0, 30, 0] and ledger.credits[1] == 1
-  expect ledger.take_back(1, 31)
+  expect ledger.take_back(1, 31, Map())
   expect ledger.owed() == [20, 0, 30, 10] and ledger.credits[1] == 0 and ledger.uncovered(3) == 0
 }
 
@@ -252,7 +252,7 @@ test "a line that's owed again is in default again, and short of that much cover
   ledger.take_payment(1, 10)
   expect ledger.defaulters() == Set.of([1])
 
-  expect ledger.take_back(2, 26)
+  expect ledger.take_back(2, 26, Map())
   expect ledger.defaulters() == Set.of([1, 2])
   expect ledger.uncovered(2) == 20 and ledger.uncovered(1) == 0
   expect ledger.credits.values() == [0, 0, 48, 16]
@@ -317,7 +317,7 @@ fn Ledger.uphold(edit self, disputed: Line) -> Bool {
 
 // Returns false if the money has gone, or if nobody can cover a line again.
 fn Ledger.bounce(edit self, member_id: Int, amount: Money) -> Bool {
-  if not @take_back(member_id, amount) { return false }
+  if not @take_back(member_id, amount, Map()) { return false }
   for id in Set.of(@lines.filter_map((_, each) => each.covers_line_id)) {
     if @uncovered(id) == 0 { continue }
     if not @call_for_cover(id, @uncovered(id), @defaulters()) { return false }

@@ -145,7 +145,7 @@ fn Ledger.let_off(edit self, id: Int, amount: Money) {
 
 // Takes a payment back out of the member's credit, and then out of its lines, which all have to be
 // in the ledger. Returns false if that's too little. Lines that had cover are then short of it.
-pub fn Ledger.take_back(edit self, member_id: Int, amount: Money) -> Bool {
+pub fn Ledger.take_back(edit self, member_id: Int, amount: Money, named: Named) -> Bool {
   require amount > 0
   claim result == (amount.units <= (old self).funds(member_id))
   claim result or identical(self, old self)
@@ -161,36 +161,23 @@ pub fn Ledger.take_back(edit self, member_id: Int, amount: Money) -> Bool {
   // A covered line is short of just what's newly owed on it.
   claim is_short_by_whats_reopened(old self, self)
 
-  if amount
-      > @credits[member_id]
-        + @lines.values().sum(line => if line.member_id == member_id { line.held() } else { 0 }) {
-    return false
-  }
+  lines = @lines.values()
+    .filter(line => line.member_id == member_id)
+    .sorted_by(line => (line.due_on, line.id))
+  from_lines = amount - @credits[member_id]
+  if from_lines > lines.sum(line => line.held()) { return false }
 
-  ids = copy @ids_of(member_id)
-  for at, id in reverse ids {
-    invariant every member: Int { @funds(member) == (old self).funds(member) }
-    invariant only_reopens(old self, self, member_id)
-    invariant is_short_by_whats_reopened(old self, self)
-    invariant identical(@lines, old @lines) or @credit_of(member_id) <= amount.units
-    invariant @credit_of(member_id) >= amount.units
-      or every i in at..ids.size { @held_in(ids[i]) == 0 }
+  if from_lines > 0 {
+    for at, part in reopening.parts(lines, from_lines, named) {
+      invariant every member: Int { @funds(member) == (old self).funds(member) }
+      invariant only_reopens(old self, self, member_id)
+      invariant is_short_by_whats_reopened(old self, self)
 
-    if @credits[member_id] >= amount { break }
-    prove @lines.get(id)?.member_id == member_id
-    spec before = self
-    @reopen(id, min(amount - @credits[member_id], @lines[id].held()))
-    prove changes_only_line(before, self, id)
-    prove only_reopens(before, self, member_id)
-  }
-
-  prove @funds(member_id) == (old self).funds(member_id) and @funds(member_id) >= amount.units
-  prove @credit_of(member_id) >= amount.units or every id, line in @lines {
-    line.member_id != member_id or (ids.has(id) and @held_in(id) == 0)
-  }
-
-  prove @credit_of(member_id) >= amount.units by {
-    if @credit_of(member_id) < amount.units { funds_are_all_credit(self, member_id) }
+      spec before = self
+      @reopen(lines[at].id, part)
+      prove changes_only_line(before, self, lines[at].id)
+      prove only_reopens(before, self, member_id)
+    }
   }
 
   @pay_out(member_id, amount)

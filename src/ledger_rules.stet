@@ -130,8 +130,8 @@ spec fn changes_only_cover(before: Ledger, after: Ledger, id: Int) -> Bool {
 
 // Whether they differ only in what's been paid, returned and released.
 spec fn Line.has_terms_of(self, other: Line) -> Bool {
-  (@id, @member_id, @segment_id, @due_on)
-      == (other.id, other.member_id, other.segment_id, other.due_on)
+  (@id, @call_id, @member_id, @segment_id, @due_on)
+      == (other.id, other.call_id, other.member_id, other.segment_id, other.due_on)
     and (@amount, @covers_line_id) == (other.amount, other.covers_line_id)
     and (@is_defaulted, @is_disputed) == (other.is_defaulted, other.is_disputed)
 }
@@ -471,12 +471,4 @@ proof fn repaid_in_proportion(
   permutation_sum(ids, before.cover_for(member_id), x => before.held_in(x))
   permutation_sum(ids, before.cover_for(member_id), x => before.held_in(x) - after.held_in(x))
   prove ids.sum(x => before.held_in(x) - after.held_in(x)) == refunds.sum().units
-}
-
-proof fn funds_are_all_credit(ledger: Ledger, member_id: Int) {
-  require every _, line in ledger.lines {
-    line.member_id != member_id or line.paid == line.returned
-  }
-
-  claim ledger.funds(member_id) == ledger.credit_of(member_id)
 }

@@ -474,7 +474,9 @@ pub fn Model.held_on(self, member_id: Int, call_id: Int) -> Money {
 // The member's unreversed payments that named this call.
 pub fn Model.named_on(self, member_id: Int, call_id: Int) -> Money {
   @transfers
-    .filter(each => each.member_id == member_id and each.call_id == call_id and not each.is_reversed)
+    .filter(
+      each => each.member_id == member_id and each.call_id == call_id and not each.is_reversed
+    )
     .sum(each => each.amount)
 }
 
@@ -497,21 +499,39 @@ fn Model.ask_for_fresh_cover(edit self, line: CallLine, amount: Money, due_on: D
   }
 }
 
+// Takes an amount out of the member's lines, latest due first, and returns what it couldn't take.
+fn Model.reopen(edit self, member_id: Int, amount: Money, spares_named: Bool = false) -> Money {
+  var left = amount
+  own = @lines.filter(line => line.member_id == member_id)
+  for line in own.sorted_by(line => (line.due_on, line.id)).reversed() {
+    spared = if spares_named { @named_on(member_id, line.call_id) } else { 0 }
+    part = min(min(left, line.held()), max(@held_on(member_id, line.call_id) - spared, 0))
+    @lines[line.id - 1].paid -= part
+    left -= part
+  }
+
+  left
+}
+
 fn Model.undo(edit self, id: Int, due_on: Date?) {
   Transfer { member_id, amount, is_reversed, .. } = copy @transfers[id - 1]
   if is_reversed { fail Refused { code: "already_reversed" } }
   @transfers[id - 1].is_reversed = true
 
-  var left = max(amount - @credits[member_id - 1], 0)
+  left = max(amount - @credits[member_id - 1], 0)
   @credits[member_id - 1] -= amount - left
   before = @lines.filter(line => line.member_id == member_id)
-  for line in before.sorted_by(line => (line.due_on, line.id)).reversed() {
-    part = min(left, line.held())
-    @lines[line.id - 1].paid -= part
-    left -= part
+  if left > before.sum(line => line.held()) { fail Refused { code: "paid_out" } }
+
+  var sparing = copy self
+  rest = sparing.reopen(member_id, left, spares_named: true)
+  _ = sparing.reopen(member_id, rest)
+  if before.any(line => line.is_defaulted and sparing.lines[line.id - 1].paid < line.paid) {
+    _ = @reopen(member_id, left)
+  } else {
+    @lines = sparing.lines
   }
 
-  if left > 0 { fail Refused { code: "paid_out" } }
   for line in before {
     newly_owed = @lines[line.id - 1].owed() - line.owed()
     if newly_owed == 0 or not @lines.any(other => other.covers == line.id) { continue }

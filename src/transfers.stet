@@ -15,6 +15,7 @@ import ./calls
 import ./defaults
 import ./members
 import ./money { Amount, Money }
+import ./reopening { Named }
 
 pub fn add_routes(edit router: http.Router<Text>) {
   router.change("POST /payments", add_payment)
@@ -120,13 +121,25 @@ fn reverse_transfer(admin: Admin, edit tx: Tx, id: Int, reversal: Reversal) -> R
     return Reversed { call_id: none }
   }
 
+  named = paid_by_naming(admin, edit tx, member_id)
   saved = books.update(admin, edit tx, with_paid: :of_member(member_id), ledger => {
-    if not ledger.take_back(member_id, amount) {
+    if not ledger.take_back(member_id, amount, named) {
       fail error.conflict("too much of that payment has been paid out", code: "paid_out")
     }
   })
 
   Reversed { call_id: defaults.cover_again(admin, edit tx, saved, member_id, reversal.due_on) }
+}
+
+data CallTotal is Row { call_id: Int, total: Money }
+
+fn paid_by_naming(admin: Admin, edit tx: Tx, member_id: Int) -> Named {
+  totals = tx.all<CallTotal>("""
+    select call_id, sum(amount) as total from {admin.transfers()}
+    where member_id = {member_id} and call_id is not null and reversed_on is null group by call_id
+    """)
+
+  Map.of(totals, each => (each.call_id, each.total))
 }
 
 // An earlier build may have recorded a reference in two spellings, and only one of those rows has

@@ -223,6 +223,25 @@ test "a reversal leaves paid on a call only as much as was paid by naming it" {
   })
 }
 
+test "a payment that's been reversed, or another member's, keeps nothing paid on its call" {
+  with_server(() => {
+    Repair { bo, cy, .. } = set_up_two_calls()
+    expect post_reversal(pay(cy, 400, call_id: 2).int_at("id")).status() == 200
+    _ = (pay(bo, 400, call_id: 2), pay(cy, 400))
+    expect post_reversal(pay(cy, 200).int_at("id")).status() == 200
+    expect owed_on_both(cy) == [0, 200]
+  })
+}
+
+test "wires that bounce at once leave the call that another wire named paid" {
+  with_server(() => {
+    cy = set_up_two_calls().cy
+    _ = (pay(cy, 200, call_id: 2), pay(cy, 200, call_id: 2), pay(cy, 200))
+    statuses = simulate(only: [], () => tasks.map_index(2, i => post_reversal(i + 2).status()))
+    expect statuses == [200, 200] and owed_on_both(cy) == [200, 200]
+  })
+}
+
 test "a reversal that would reopen a line that was in default goes by due date alone" {
   with_server(() => {
     repair = set_up_two_calls()
