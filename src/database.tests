@@ -333,6 +333,29 @@ test "copies that an earlier build accepted stay, and its full-width entries are
   })
 }
 
+test "a reference that an earlier build's copies share is free once they're all credited in full" {
+  with_wide_keys(() => {
+    [first, second] = each([1, 2], [2, 1])
+    expect scenes.post_credit_note(first, "C", 1000).status() == 201
+    expect scenes.is_refused(scenes.post_invoice("A-17", [(1, 5)]), 409, "duplicate_invoice")
+    expect scenes.post_credit_note(second, "C", 1000).status() == 201
+    expect scenes.post_invoice("A-17", [(1, 5)]).status() == 201
+
+    // That build had already credited this one.
+    expect scenes.post_invoice("C", [(1, 5)], supplier: "O'Neil").status() == 201
+  })
+}
+
+test "so is one that its copies shared before `make_keys_plain`" {
+  test_db.run(main.main, Migrations.steps[..27], inserts: [entries_with_old_keys], () => {
+    [first, second] = each([2, 3], [3, 2])
+    expect scenes.post_credit_note(first, "C", 5).status() == 201
+    expect scenes.is_refused(scenes.post_invoice("B 2", [(1, 5)]), 409, "duplicate_invoice")
+    expect scenes.post_credit_note(second, "C", 5).status() == 201
+    expect scenes.post_invoice("B 2", [(1, 5)]).status() == 201
+  })
+}
+
 test "a payment that was recorded in two widths or apostrophes is in use until both are reversed" {
   with_wide_keys(() => {
     (reference, first, second) = each(("W-7", 1, 2), ("W-7", 2, 1), ("W'8", 3, 4), ("W'8", 4, 3))

@@ -89,3 +89,26 @@ test "an invoice isn't charged again for another kind of apostrophe in its suppl
     }
   })
 }
+
+test "an invoice that was put to the wrong segment is entered again once it's credited in full" {
+  with_server(() => {
+    repair = scenes.set_up_repair()
+    station = scenes.post_segment("Station", [(repair.cy.id, 100)]).int_at("id")
+    (ship, power) = (repair.budget_line_id, budget(station, 0))
+    expect post_invoice("A-17", [(ship, 600), (ship, 400)]).status() == 201
+    expect scenes.post_credit_note(1, "C-1", 600).status() == 201
+    expect scenes.post_credit_note(2, "C-1", 399.99).status() == 201
+    expect is_refused(post_invoice("A-17", [(power, 1000)]), 409, "duplicate_invoice")
+
+    expect scenes.post_credit_note(2, "C-2", 0.01).status() == 201
+    credited = admin().get("/invoices/1").body
+    expect post_invoice("A-17", [(power, 1000)]).status() == 201
+    expect is_refused(post_invoice("A-17", [(power, 1000)]), 409, "duplicate_invoice")
+
+    listed = admin().get("/invoices")
+    expect listed.int_at("items.size") == 2 and admin().get("/invoices/1").body == credited
+    expect listed.text_at("items.0.reference") == "A-17"
+      and listed.text_at("items.1.reference") == "A-17"
+    expect scenes.figures(scenes.statement(repair.cy), "0.cost 1.cost", "segments.") == [0, 1000]
+  })
+}
