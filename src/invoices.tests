@@ -1,4 +1,5 @@
 import keys
+import random
 import tasks
 import server/scenarios
 import ./money { Money }
@@ -110,5 +111,58 @@ test "an invoice that was put to the wrong segment is entered again once it's cr
     expect listed.text_at("items.0.reference") == "A-17"
       and listed.text_at("items.1.reference") == "A-17"
     expect scenes.figures(scenes.statement(repair.cy), "0.cost 1.cost", "segments.") == [0, 1000]
+  })
+}
+
+// What's left of an invoice's line, and the reference that it was entered under.
+data Left { reference: Text, amount: Money }
+
+test "an invoice is refused exactly while the owners are still charged for one like it" (
+  seed: u64,
+) {
+  with_server(() => {
+    repair = scenes.set_up_repair()
+    var rng = random.new(seed), lines = List<Left>()
+    for step in 0..30 {
+      reference = "A-{rng.below(2)}"
+      charged_at = List
+        .filled_by(lines.size, i => i)
+        .filter(i => lines[i].reference == reference and lines[i].amount > 0)
+      amounts = List.filled_by(1 + rng.below(2), _ => Money.units(1 + rng.below(2)))
+      reply = post_invoice(reference, amounts.map(amount => (repair.budget_line_id, amount)))
+      at = rng.choice(charged_at) else {
+        expect reply.status() == 201
+        lines.append(amounts.map(amount => Left { reference, amount }))
+        continue
+      }
+
+      expect is_refused(reply, 409, "duplicate_invoice")
+
+      // A line's last cent may be taken back in a dispute.
+      if lines[at].amount == 0.01 and rng.below(2) == 0 {
+        dispute_id = scenes.dispute(repair.cy, "invoice", at + 1)
+        expect scenes.post_decision(dispute_id, "uphold", `,"credit":0.01`).status() == 204
+      } else {
+        expect scenes.post_credit_note(at + 1, "C-{step}", 0.01).status() == 201
+      }
+
+      lines[at].amount -= 0.01
+    }
+  })
+}
+
+test "as an invoice's last cent is credited, at most one copy that's sent at once is entered" {
+  with_server(() => {
+    lines = [(scenes.set_up_repair().budget_line_id, Money(1000))]
+    expect post_invoice("A-17", lines).status() == 201
+    statuses = simulate(only: [], () => tasks.map_index(3, i => match i {
+      0 => scenes.post_credit_note(1, "C", 1000).status()
+      1 => post_invoice("A-17", lines).status()
+      else => post_invoice("Ａ－１７", lines).status()
+    }))
+
+    // If both came too soon, this one is accepted.
+    later = post_invoice("A-17", lines).status()
+    expect statuses[0] == 201 and [statuses[1], statuses[2], later].sorted() == [201, 409, 409]
   })
 }
