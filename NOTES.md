@@ -42,7 +42,7 @@
 - An owner's present cover for a line is what it owes, plus what it has paid and not had back, on its lines directly covering that line. A reversal adds that of the owners who are asked to the fresh amount, and divides the total by their shares. The fresh amount goes by how far each one's present cover falls short of that part. This needn't restore exactly who covered what. Withdrawn cover is still passed on by the shares alone.
 - A reversal is never made in parts. So a wire that repaid a default of more than some 160,000 lines of cover can be recorded, and then be too slow to reverse.
 - A reversal's `due_on` is looked at only if there's cover to call. If nobody can cover one of the lines, the reply is 409 `nobody_to_cover`, with or without it.
-- An invoice that's put to the wrong segment can be credited, but needs another reference to be entered again.
+- Once nothing is left of any of an invoice's lines, by credit notes or upheld disputes, its reference can be used again, and it stays listed as it is. If an earlier build accepted copies of it, the reference is free once they're all credited in full.
 - A member is in default from the administrator's declaration until nothing is owed on the lines that it named. Until then it isn't asked for new cover in any segment, but it still owes cover that it was asked for earlier.
 - Cover is divided by the remaining owners' shares. Declaring the default again spreads lines that have since become overdue, and any that nobody could cover before.
 - A line that no other owner of its segment can cover stays uncovered. When an owner comes out of default, the administrator has to declare the other's default again.

@@ -59,7 +59,7 @@ A member sends POST `/invoice-lines/:id/disputes` or `/call-lines/:id/disputes`,
 | `/segments`, `/segments/:id`, `/budget-lines?segment_id=` | Those of the segments in which it holds a share |
 | `/invoices`, `/invoices/:id` | The lines for those segments, with every owner's portion |
 
-A second invoice with the same supplier and reference gets 409 `duplicate_invoice`. A second payment, payout or credit note on one line gets 409 `duplicate_reference`. These differences in a supplier's name or a reference are ignored, in earlier records too:
+An invoice gets 409 `duplicate_invoice` while anything is left of another with the same supplier and reference. So to move one to another segment, credit it in full and enter it again. A payment or a payout gets 409 `duplicate_reference` if an unreversed one has its reference, and so does a credit note if another on that line has. These differences in a supplier's name or a reference are ignored, in earlier records too:
 - Case, characters that don't show, how wide a space between words is, and whether an accent was typed as part of its letter.
 - Full-width letters, digits and punctuation (U+FF01 to U+FF60), so "Ａ－１７" is "A-17".
 - The kind of dash. Everything that has Unicode's Dash property is a hyphen, and so is U+2043.
@@ -106,7 +106,7 @@ A statement has the member's `credit`, its `unpaid_lines`, and totals of what's 
 - A line that's put in default gets cover, unless every owner of its segment is in default. Cover is only for a line that was declared in default, and isn't asked of a member who's in default. A covered line's cover equals what's still owed on it.
 - A call's line is never deleted, and keeps its member, its amount and what it covers.
 - Rule 9. What's been paid on a line falls only in a transaction that reverses a payment of that line's member. The check runs only where it falls, so it doesn't slow payments.
-- A member's credit and paid lines add up to its transfers that haven't been reversed, and a reversal is never changed. An invoice is entered once, and a bank reference is in use for one payment and one payout at most.
+- A member's credit and paid lines add up to its transfers that haven't been reversed, and a reversal is never changed. An invoice isn't entered while anything is left of another with its supplier and reference, and a bank reference is in use for one payment and one payout at most.
 
 **Only tested:**
 - Rule 7, and who may do what. Every route is tried as another member. Five scenes are also played in two worlds, to see that no reply to another member depends on my payment, on which call it names, on its reversal, on my paying cover or on which line I dispute. Some things do show. Gaps in the ids tell how many records the others have. Those who cover for me learn of my default, my repayments, what a true-up releases of it and what a reversal adds, and the size of their cover can tell them who else is in default. My co-owners see the credit note when my dispute about an invoice is upheld.

@@ -474,7 +474,8 @@ pub Migrations is db.Schema {
         on transfer (member_id) where reversed_on is not null
         """,
     ),
-    // A rule takes the place of the unique key, so that earlier copies of an invoice can share one.
+    // A rule takes the place of the unique key, since an invoice shares its key with any earlier
+    // copies, and with those that were credited in full.
     db.step(
       "index_invoice_keys",
       """
@@ -488,7 +489,10 @@ pub Migrations is db.Schema {
         not exists (
           select 1 from invoice other
           where other.supplier_key = new.supplier_key and other.reference_key = new.reference_key
-            and other.id <> new.id)
+            and other.id <> new.id and other.total > (
+              select coalesce(sum(credit_note.amount), 0)
+              from credit_note join invoice_line on invoice_line.id = credit_note.invoice_line_id
+              where invoice_line.invoice_id = other.id))
         """,
     ),
     db.step(

@@ -36,21 +36,6 @@ fn set_up_default() -> Cable {
   cable
 }
 
-// Enters the first invoice again, whole.
-fn copy_of_invoice() -> sql.Statement {
-  """
-    with heading as (
-        insert into invoice (supplier, supplier_key, reference, reference_key, issued_on, total)
-        select supplier, supplier_key, reference, reference_key, issued_on, total
-        from invoice where id = 1 returning id, total),
-      line as (
-        insert into invoice_line (invoice_id, budget_line_id, segment_id, description, amount)
-        select id, 1, 1, 'Splice', total from heading returning id)
-    insert into portion
-    select line.id, segment_id, member_id, amount from line, portion where invoice_line_id = 1
-    """
-}
-
 test "the database refuses a write that would break a rule" {
   with_server(() => {
     _ = set_up_default()
@@ -72,7 +57,6 @@ test "the database refuses a write that would break a rule" {
       "update share set percent = 100 - percent where segment_id = 2",
     )
 
-    expect_refused("invoice_is_entered_once", copy_of_invoice())
     expect_refused("lines_make_invoice", "update invoice set total = total + 0.01")
     expect_refused(
       "portions_make_line",
@@ -95,6 +79,33 @@ test "the database refuses a write that would break a rule" {
       "update call_line set released = 0.01 where covers_line_id is not null",
     )
     expect_refused("cover_makes_default", "update call_line set released = 0.01 where is_defaulted")
+  })
+}
+
+// Enters the first invoice again, whole.
+fn copy_of_invoice() -> sql.Statement {
+  """
+    with heading as (
+        insert into invoice (supplier, supplier_key, reference, reference_key, issued_on, total)
+        select supplier, supplier_key, reference, reference_key, issued_on, total
+        from invoice where id = 1 returning id, total),
+      line as (
+        insert into invoice_line (invoice_id, budget_line_id, segment_id, description, amount)
+        select id, 1, 1, 'Splice', total from heading returning id)
+    insert into portion
+    select line.id, segment_id, member_id, amount from line, portion where invoice_line_id = 1
+    """
+}
+
+test "the database refuses an invoice's copy until nothing is left of the first" {
+  with_server(() => {
+    _ = set_up_default()
+    expect_refused("invoice_is_entered_once", copy_of_invoice())
+    expect scenes.post_credit_note(1, "C-1", 99.99).status() == 201
+    expect_refused("invoice_is_entered_once", copy_of_invoice())
+    expect scenes.post_credit_note(1, "C-2", 0.01).status() == 201
+    expect refusal(copy_of_invoice()) is none
+    expect_refused("invoice_is_entered_once", copy_of_invoice())
   })
 }
 

@@ -56,10 +56,16 @@ fn add_invoice(admin: Admin, edit tx: Tx, new: NewInvoice) -> Created<AddedInvoi
   Created(AddedInvoice { id, line_ids })
 }
 
+// An invoice holds its reference until nothing is left of any of its lines.
 fn is_in_use(admin: Admin, edit tx: Tx, supplier_key: Str, reference_key: Str) -> Bool {
   tx.one<Int>("""
     select id from {admin.invoices()}
-    where supplier_key = {supplier_key} and reference_key = {reference_key} limit 1
+    where supplier_key = {supplier_key} and reference_key = {reference_key} and total > (
+      select coalesce(sum(credit_note.amount), 0)
+      from {admin.credit_notes()}
+        join {admin.invoice_lines()} on invoice_line.id = credit_note.invoice_line_id
+      where invoice_line.invoice_id = invoice.id)
+    limit 1
     """)
     is not none
 }
