@@ -77,6 +77,18 @@ def true_up_at_once(segment):
         return list(pool.map(true_up, range(2)))
 
 
+def enter_at_once(path, body, code):
+    """Sends one entry to both copies in several spellings, and returns the one reply that took it."""
+
+    def enter(n):
+        spelling = ["A-17", "Ａ－１７", "a\u204317", "A\u301c17"][n // 2]
+        return send(path, {**body, "reference": spelling}, n % 2, may_get=code)
+
+    with ThreadPoolExecutor(8) as pool:
+        [accepted] = [reply for reply in pool.map(enter, range(8)) if reply]
+    return accepted
+
+
 def run():
     members = [send("/members", {"name": f"Carrier {n}"})["id"] for n in range(MEMBERS)]
     percents = [Decimal(100_000_000 // MEMBERS - n) / 1_000_000 for n in range(MEMBERS)]
@@ -162,6 +174,14 @@ def run():
     assert refused == []
     assert {each["member_id"]: each["released"] + each["returned"] for each in given} == surplus
     assert all(statement(m)["segments"][-1]["carried_forward"] == 0 for m in members)
+
+    # Copies that race are entered once, and once more when the first has been credited in full.
+    small = {**invoice, "total": amount, "lines": lines[:1]}
+    for _ in range(2):
+        [line_id] = enter_at_once("/invoices", small, "duplicate_invoice")["line_ids"]
+        notes = f"/invoice-lines/{line_id}/credit-notes"
+        enter_at_once(notes, {"amount": amount}, "duplicate_reference")
+    enter_at_once("/payments", {"member_id": others[0], "amount": 1}, "duplicate_reference")
 
 
 servers = [
