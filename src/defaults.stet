@@ -160,14 +160,48 @@ fn divide_fresh(
   present: Map<Int, Money>,
 ) -> List<Cover> {
   require amount > 0
+  claim if shares.all(share => excused.has(share.member_id)) {
+    result.is_empty()
+  } else {
+    result.sum(cover => cover.portion.amount) == amount
+  }
+
+  // Each part is for this line, and leaves its owner less than a cent above its share of all the
+  // cover that's with the owners who aren't excused.
+  spec owners = shares.filter(share => not excused.has(share.member_id))
+  spec whole = owners.sum(share => share.percent.units)
+  spec total = amount.units + owners.sum(share => (present.get(share.member_id) else 0).units)
+  claim every cover in result {
+    mine = (present.get(cover.portion.member_id) else 0).units + cover.portion.amount.units
+    cover.covers_line_id == line.id
+      and cover.segment_id == line.segment_id
+      and not excused.has(cover.portion.member_id)
+      and any share in owners {
+        share.member_id == cover.portion.member_id
+          and money.is_within_share(mine, total, share.percent.units, whole)
+      }
+  }
 
   asked = shares.filter(share => not excused.has(share.member_id))
   if asked.is_empty() { return [] }
   theirs = asked.map(share => present.get(share.member_id) else 0)
-  cover_for(line, money.even_up(amount, asked, theirs))
+  prove amount.units + theirs.sum().units == total
+  portions = money.even_up(amount, asked, theirs)
+  prove every i in 0..asked.size {
+    mine = (present.get(portions[i].member_id) else 0).units + portions[i].amount.units
+    portions[i].amount == 0 or money.is_within_share(mine, total, asked[i].percent.units, whole)
+  }
+
+  cover_for(line, portions)
 }
 
 fn cover_for(line: Line, portions: [Portion]) -> List<Cover> {
+  claim if portions.all(portion => portion.amount >= 0) {
+    result.sum(cover => cover.portion.amount) == portions.sum(portion => portion.amount)
+  }
+
+  claim every cover in result { cover.portion.amount > 0 and portions.has(cover.portion) }
+
   portions
     .filter(portion => portion.amount > 0)
     .map(portion => Cover { covers_line_id: line.id, segment_id: line.segment_id, portion })

@@ -165,17 +165,27 @@ pub fn Ledger.take_back(edit self, member_id: Int, amount: Money, named: Named) 
     .filter(line => line.member_id == member_id)
     .sorted_by(line => (line.due_on, line.id))
   from_lines = amount - @credits[member_id]
+  prove @funds(member_id) == @credit_of(member_id) + lines.sum(line => line.held()).units
+  prove every line in lines { @lines.get(line.id)?.member_id == member_id }
   if from_lines > lines.sum(line => line.held()) { return false }
 
   if from_lines > 0 {
-    for at, part in reopening.parts(lines, from_lines, named) {
+    parts = reopening.parts(lines, from_lines, named)
+    for at, part in parts {
+      invariant @credit_of(member_id) == (old self).credit_of(member_id) + parts[..at].sum().units
       invariant every member: Int { @funds(member) == (old self).funds(member) }
       invariant only_reopens(old self, self, member_id)
       invariant is_short_by_whats_reopened(old self, self)
 
+      id = lines[at].id
+      prove @lines.get(id)?.member_id == member_id by {
+        prove is_at_most_reopened(old self, self, id, member_id)
+      }
+
+      prove part >= 0
       spec before = self
-      @reopen(lines[at].id, part)
-      prove changes_only_line(before, self, lines[at].id)
+      @reopen(id, part)
+      prove changes_only_line(before, self, id)
       prove only_reopens(before, self, member_id)
     }
   }
@@ -189,6 +199,15 @@ fn Ledger.reopen(edit self, id: Int, amount: Money) {
   claim every other: Int {
     @excess(other)
       == (old self).excess(other) - if other == id and @has_cover(id) { amount.units } else { 0 }
+  }
+
+  claim changes_only_line(old self, self, id)
+  spec was = (old @lines)[id]
+  claim (@lines[id].paid, @lines[id].returned, @lines[id].released)
+    == (was.paid - amount, was.returned, was.released)
+  claim every member: Int {
+    @credit_of(member)
+      == (old self).credit_of(member) + if member == was.member_id { amount.units } else { 0 }
   }
 
   @lines[id].paid -= amount
@@ -205,8 +224,17 @@ pub fn Ledger.uncovered(self, id: Int) -> Money {
 
 // What each member owes, or has paid and not had back, on its lines directly covering this one.
 pub fn Ledger.present_cover(self, id: Int) -> Map<Int, Money> {
+  claim every member: Int {
+    (result.get(member) else 0).units == @stake_of(member, @cover.directly_under(id))
+  }
+
   var present = Map<Int, Money>()
-  for cover_id in @cover.directly_under(id) {
+  cover_ids = @cover.directly_under(id)
+  for at, cover_id in cover_ids {
+    invariant every member: Int {
+      (present.get(member) else 0).units == @stake_of(member, cover_ids[..at])
+    }
+
     present.get_or_insert(@lines[cover_id].member_id, 0) += @lines[cover_id].outstanding()
   }
 

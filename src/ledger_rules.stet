@@ -218,6 +218,10 @@ spec fn Ledger.excess(self, id: Int) -> Int {
 // How much of the line above it a line covers.
 spec fn Ledger.stake(self, id: Int) -> Int { @owed_on(id) + @held_in(id) }
 
+spec fn Ledger.stake_of(self, member_id: Int, ids: [Int]) -> Int {
+  ids.sum(id => if @lines.get(id)?.member_id == member_id { @stake(id) } else { 0 })
+}
+
 // Whether this line's cover is `amount` too large, and there's no money left in it to give back.
 spec fn Ledger.awaits_release(self, id: Int, amount: Int) -> Bool {
   (not @has_cover(id) or @excess(id) == amount) and every lower: Int {

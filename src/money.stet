@@ -87,11 +87,34 @@ pub fn pay_off(amount: Money, balances: [Money]) -> List<Money> {
   split(amount, balances.map(balance => balance.units))
 }
 
+// Whether `cents` is less than a cent above `total * weight / whole`.
+pub spec fn is_within_share(cents: Int, total: Int, weight: Int, whole: Int) -> Bool {
+  opaque
+
+  (cents - 1) * whole < total * weight
+}
+
 // Divides an amount among the holders of these shares, who already bear what's in `present`. It
 // goes by how far each falls short of its part of the new total.
 pub fn even_up(amount: Money, shares: [Share], present: [Money]) -> List<Portion> {
   require amount >= 0, not shares.is_empty()
   require present.size == shares.size, present.all(each => each >= 0)
+  claim result.size == shares.size and result.sum(portion => portion.amount) == amount
+
+  // Nobody who's given anything ends up a cent above its share of the total.
+  spec whole = shares.sum(share => share.percent.units)
+  spec total = amount.units + present.sum().units
+  claim every i in 0..shares.size {
+    result[i].member_id == shares[i].member_id
+      and result[i].amount >= 0
+      and (result[i].amount == 0
+        or is_within_share(
+          present[i].units + result[i].amount.units,
+          total,
+          shares[i].percent.units,
+          whole,
+        ))
+  }
 
   parts = apportion(amount + present.sum(), shares)
   shortfalls = List.filled_by(shares.size, i => max(parts[i].amount - present[i], 0))
