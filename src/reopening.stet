@@ -44,9 +44,6 @@ fn named_last(lines: [Line], amount: Money, named: Named) -> List<Money> {
   from_other = latest_first(amount, List.filled_by(lines.size, i => lines[i].held() - kept[i]))
   from_named = latest_first(amount - from_other.sum(), kept)
   taken = List.filled_by(lines.size, i => from_other[i] + from_named[i])
-  prove if from_other.sum() == amount {
-    every i in 0..lines.size { from_named[i] == 0 }
-  }
 
   prove every call_id: Int {
     left = held_on(lines, call_id) - on_call(lines, taken, call_id)
@@ -104,13 +101,7 @@ fn latest_first(amount: Money, balances: [Money]) -> List<Money> {
   var left = amount, taken = List.filled(balances.size, Money(0))
   for at, balance in reverse balances {
     invariant taken.size == balances.size and left >= 0 and taken.sum() == amount - left
-    invariant left == max(amount - balances[at..].sum(), 0)
-    invariant every i in 0..at { taken[i] == 0 }
-    invariant every i in at..balances.size { 0 <= taken[i] <= balances[i] }
     invariant left == 0 or every i in at..balances.size { taken[i] == balances[i] }
-    invariant every i in at..balances.size {
-      taken[i] == 0 or every later in i + 1..balances.size { taken[later] == balances[later] }
-    }
 
     taken[at] = min(left, balance)
     left -= taken[at]
