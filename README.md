@@ -97,8 +97,10 @@ A statement has the member's `credit`, its `unpaid_lines`, and totals of what's 
 | 5: spending credit | Only once that cover is repaid does credit pay the member's lines, which also lets off their unpaid cover. Spending credit does nothing else. It always ends, and leaves nobody with both credit and cover to repay or an undisputed line to pay. | That lines are paid by due date, and how unpaid cover is let off among its owners, are only tested. |
 | 5, 6: naming a call | The rules for repaying cover, spending credit and members' money hold whichever call a payment names. Given a list of lines to pay first, a member's credit repays any cover, and then pays the member's own undisputed lines on that list, in order, before any other. | That a payment is given the lines of the call that it names, in the order that they were called, is only tested. So is that no other money is given them. |
 | 4, 5: cover and debt | If cover equals what's owed on the line that it covers, it still does after credit is spent. So once that line is paid, nobody is out of pocket for it or still asked to cover it. | Postgres checks that it's equal to begin with. Passing on withdrawn cover is only tested. |
-| 6: members' money | A member's money is its credit, plus what it has paid on lines and not had back. That changes only by its own payments, payouts and reversals. A payout is refused as `over_credit` exactly when it's more than the member's credit. | Recording a transfer or an invoice once is left to Postgres. Telling when two references are the same is only tested. |
-| 6, 8: reversals | Taking a payment back lowers that member's money by exactly its amount, from credit first, and touches nobody else's credit or lines. It's refused as `paid_out` exactly when the member's money is too little. A line that has cover then lacks cover for just what's newly owed on it. | The reversal goes on to call that cover, which other owners' credit may pay at once, or is refused if nobody can cover it. That's only tested, though Postgres checks the cover's total. Which line is owed again first, and reversing a transfer only once, are only tested too. |
+| 6: members' money | A member's money is its credit, plus what it has paid on lines and not had back. That changes only by its own payments, payouts and reversals. A payout is refused as `over_credit` exactly when it's more than the member's credit. | Recording a transfer or an invoice once is left to Postgres. Telling when two references are the same is only tested, on every character of Unicode that shows, and so is bringing earlier records up to date. |
+| 6, 8: reversals | Taking a payment back lowers that member's money by exactly its amount, from credit first, and touches nobody else's credit or lines. It's refused as `paid_out` exactly when the member's money is too little. A line that has cover then lacks cover for just what's newly owed on it. | The reversal goes on to call that cover, which other owners' credit may pay at once, or is refused if nobody can cover it. That's only tested, though Postgres checks the cover's total. Reversing a transfer only once is only tested too. |
+| 10: fresh cover | Fresh cover for a line adds up to the amount that's needed, if any owner isn't excused. It's asked only of those owners, and leaves each one who's asked less than a cent above its share of the cover that they have between them. An owner's present cover is exactly what it owes, and has paid and not had back, directly under that line. | That it's in proportion to the owners' shortfalls, and who gets an odd cent, are only tested. So is giving it the right amount, present cover and excused owners. |
+| 11: named money | Given a member's lines in order and what it paid by naming each call, the parts that a reversal chooses add up to the amount. They leave each call its named money, as far as the call has that much, or else they take all of the member's other money in those lines. The exception is where that order would reopen a line that has been in default. Such a line is reopened only once every later line has given all that it holds. | Adding up the named payments, putting the lines in order, and taking each part from its own line are only tested. So is that the latest due goes first otherwise. |
 
 **Checked by Postgres at every commit:**
 - A portion or a call's line belongs to an owner of its segment, and a share is never updated.
@@ -110,8 +112,8 @@ A statement has the member's `credit`, its `unpaid_lines`, and totals of what's 
 
 **Only tested:**
 - Rule 7, and who may do what. Every route is tried as another member. Five scenes are also played in two worlds, to see that no reply to another member depends on my payment, on which call it names, on its reversal, on my paying cover or on which line I dispute. Some things do show. Gaps in the ids tell how many records the others have. Those who cover for me learn of my default, my repayments, what a true-up releases of it and what a reversal adds, and the size of their cover can tell them who else is in default. My co-owners see the credit note when my dispute about an invoice is upheld.
-- Credit notes, disputes and statements. Random histories, with named calls, true-ups and reversals, are played on the server and on a plain model, src/model.tests, and every statement is compared at each step. They're then wound up, to check that each member ends by paying its own costs and no cover, and gets the rest back from a true-up.
-- Retried and simultaneous requests, and that a valid request is accepted. test/large.py runs two copies of the built server with 40 members on 25 segments.
+- Credit notes, disputes and statements. Random histories, with named calls, true-ups and reversals, are played on the server and on a plain model, src/model.tests, and every statement is compared at each step. Each reversed payment is also checked against rules 10 and 11. They're then wound up, to check that each member ends by paying its own costs and no cover, and gets the rest back from a true-up.
+- Retried and simultaneous requests, and that a valid request is accepted. test/large.py runs two copies of the built server with 40 members on 25 segments, and races an entry's spellings on them.
 
 ## Sizes
 Writes that move money take turns, and each reads all the unpaid lines. A default makes a line of cover for each overdue line and each other owner, and every further default on that cover about doubles them. A defaulter's payment, even of a part, updates every line of its paid cover. A request has 30 s and 256 MiB. One that needs more saves nothing, and fails again if it's retried. These are single runs, in which every member owns part of every segment.
