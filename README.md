@@ -115,7 +115,16 @@ A statement has the member's `credit`, its `unpaid_lines`, and totals of what's 
 - Credit notes, disputes and statements. Random histories, with named calls, true-ups and reversals, are played on the server and on a plain model, src/model.tests, and every statement is compared at each step. Each reversed payment is also checked against rules 10 and 11. They're then wound up, to check that each member ends by paying its own costs and no cover, and gets the rest back from a true-up.
 - Retried and simultaneous requests, and that a valid request is accepted. test/large.py runs two copies of the built server with 40 members on 25 segments, and races an entry's spellings on them.
 
-## Sizes
+## Limits
+These follow from the rules, but they may surprise you.
+- A bounced payment can't always be reversed, and until it is, the books show money that never came. It gets 409 `paid_out` if too much of the member's money has been paid out. It gets 409 `nobody_to_cover` if it had repaid cover, and every other owner of that segment is now in default or excused.
+- A defaulter's payment can go to two calls and clear neither. If it names a later call, it first repays the cover that others have paid, and the rest goes to that call. The member then stays in default for the cover that they haven't paid, where naming no call might have ended the default. `/transfers` shows only the call that was named.
+- A reversal can leave the bounced payment's call looking paid, and reopen a later one that isn't overdue yet. That happens if the member's other payments named no call, or if the earlier line was ever in default.
+- A payment that names a call skips a line that the member disputes, and pays its other lines instead. If the dispute is then rejected, the member still owes on the call that it named.
+
+### Sizes
+Nothing limits a consortium's size, but a default that needs some 200,000 lines of cover is too slow to be declared, and one of some 300,000 is too slow to repay, even in parts. A reversal is never made in parts, so a payment that repaid more than some 160,000 lines of cover can be recorded, and then be too slow to reverse. Other writes make it worse: with 100 members on 100 segments, a payment every second slowed a default from 2 s to 9 s.
+
 Writes that move money take turns, and each reads all the unpaid lines. A default makes a line of cover for each overdue line and each other owner, and every further default on that cover about doubles them. A defaulter's payment, even of a part, updates every line of its paid cover. A request has 30 s and 256 MiB. One that needs more saves nothing, and fails again if it's retried. These are single runs, in which every member owns part of every segment.
 
 | Members | Segments | What was done | Result |
