@@ -482,3 +482,86 @@ test "a payment can name an earlier build's call, and that build's payments name
     expect admin().get("/transfers").int_at("items.2.call_id") == 2 and scenes.credits() == [45, 0]
   })
 }
+
+// The build that ended with `make_keys_narrow` saved these rows for `enter_every_kind_of_record`.
+const every_kind_of_record: Sql = """
+  do $$ begin
+  insert into member (name, credit) values ('al', 375), ('bo', 150), ('cy', 0);
+  insert into segment (name, kind) values ('trunk', 'cable');
+  insert into share values (1, 1, 50), (1, 2, 30), (1, 3, 20);
+  insert into cash_call (issued_on, due_on, defaulter_id)
+    values ('2027-03-01', '2027-03-01', null), ('2027-03-02', '2027-03-02', 3);
+  insert into budget_line (segment_id, description, amount, needed_on, is_closed, call_id)
+    values (1, 'Repair ship', 1000, '2027-04-01', true, 1);
+  insert into call_line
+      (call_id, member_id, segment_id, budget, adjustment, amount, paid, returned, released, covers_line_id)
+    values
+      (1, 1, 1, 500, 0, 500, 500, 300, 0, null),
+      (1, 2, 1, 300, 0, 300, 300, 180, 0, null),
+      (1, 3, 1, 200, 0, 200, 0, 0, 120, null),
+      (2, 1, 1, 0, 0, 125, 125, 75, 0, 3),
+      (2, 2, 1, 0, 0, 75, 30, 0, 45, 3);
+  update call_line set is_defaulted = true where id = 3;
+  insert into transfer
+      (member_id, kind, amount, reference, reference_key, recorded_on, call_id, reversed_on, reason)
+    values
+      (1, 'payment', 500, 'N-0', 'n-0', '2027-03-01', null, null, null),
+      (2, 'payment', 300, 'N-1', 'n-1', '2027-03-01', null, null, null),
+      (1, 'payment', 125, 'N-2', 'n-2', '2027-03-02', 2, null, null),
+      (2, 'payment', 75, 'N-3', 'n-3', '2027-03-02', null, '2027-03-02', 'Bounced');
+  insert into invoice (supplier, supplier_key, reference, reference_key, issued_on, total)
+    values ('Deep Marine', 'deep marine', 'Ａ－１７', 'a-17', '2027-03-01', 500);
+  insert into invoice_line (invoice_id, budget_line_id, segment_id, description, amount)
+    values (1, 1, 1, 'Splice', 500);
+  insert into portion values (1, 1, 1, 250, 50), (1, 1, 2, 150, 30), (1, 1, 3, 100, 20);
+  insert into credit_note (invoice_line_id, reference, reference_key, amount) values (1, 'C-1', 'c-1', 100);
+  insert into dispute (member_id, invoice_line_id, reason, raised_on) values (2, 1, 'Not agreed', '2027-03-02');
+  insert into true_up (segment_id, made_on) values (1, '2027-03-02');
+  insert into true_up_entry values (1, 1, 0, 300), (1, 2, 0, 180), (1, 3, 120, 0);
+  end $$
+  """
+
+// A default, a named payment, a reversal, an invoice, a credit note, a dispute and a true-up.
+fn enter_every_kind_of_record() {
+  (al, bo, cy) = (scenes.add_member("al"), scenes.add_member("bo"), scenes.add_member("cy"))
+  trunk = scenes.post_segment("trunk", [(al.id, 50), (bo.id, 30), (cy.id, 20)]).int_at("id")
+  ship = budget(trunk, 1000)
+  _ = (scenes.call(), scenes.pay(al, 500), scenes.pay(bo, 300))
+  scenes.next_day()
+  _ = (scenes.put_in_default(cy), scenes.pay(al, 125, call_id: 2))
+  _ = scenes.post_reversal(scenes.pay(bo, 75).int_at("id"))
+  _ = (scenes.post_invoice("Ａ－１７", [(ship, 500)]), scenes.post_credit_note(1, "C-1", 100))
+  _ = scenes.dispute(bo, "invoice", 1)
+  scenes.close(ship)
+  _ = scenes.post_true_up(trunk)
+}
+
+fn everything_shown() -> List<Text> {
+  paths = """
+    /members /segments /segments/1 /budget-lines /invoices /invoices/1 /calls /calls/1 /calls/2
+    /transfers /disputes /true-ups /members/1/statement /members/2/statement /members/3/statement
+    """
+
+  var bodies = List<Text>()
+  for path in paths.words() {
+    reply = admin().get(path)
+    expect reply.status() == 200
+    bodies.push(reply.body)
+  }
+
+  bodies
+}
+
+test "an earlier build's records are shown just as if this one had entered them" {
+  var expected = List<Text>()
+  with_server(() => {
+    enter_every_kind_of_record()
+    expected = everything_shown()
+  })
+
+  test_db.run(main.main, Migrations.steps[..48], inserts: [every_kind_of_record], () => {
+    scenes.next_day()
+    expect everything_shown() == expected
+    expect scenes.is_refused(scenes.post_invoice("A-17", [(1, 500)]), 409, "duplicate_invoice")
+  })
+}

@@ -48,6 +48,23 @@ test "a line can't be in default until the day after it's due" {
   })
 }
 
+test "declaring a default again spreads only what has since become overdue" {
+  with_server(() => {
+    repair = scenes.set_up_repair(due_on: "2027-03-11")
+    _ = (budget(repair.trunk, 2000), scenes.post_call(due_on: "2027-04-10"))
+    _ = (pay(repair.al, 500), pay(repair.bo, 300))
+    scenarios.move_clock(11 * 24h)
+    expect post_default(repair.cy, due_on: "2027-05-01").status() == 201
+    expect is_refused(post_default(repair.cy), 409, "nothing_overdue")
+
+    scenarios.move_clock(30 * 24h)
+    again = post_default(repair.cy)
+    expect scenes.figures(again, "spread uncovered") == [400, 0]
+    expect amounts(admin().get("/calls/{again.int_at("call_id")}"), "lines") == [(1, 250), (2, 150)]
+    expect money_at(statement(repair.cy), "owed") == 600
+  })
+}
+
 test "each of a defaulter's segments is covered by its own owners" {
   with_server(() => {
     cable = scenes.set_up_cable()

@@ -115,6 +115,38 @@ test "cover that's withdrawn goes to the remaining owners, and a default can't b
   })
 }
 
+test "withdrawn cover is passed on by the shares alone, whoever has been repaid" {
+  with_server(() => {
+    [al, bo, cy, di] =
+      ["al", "bo", "cy", "di"].map(name => scenes.add_member(name)) else panic("there are four")
+    trunk = scenes.post_segment("trunk", [(al.id, 40), (bo.id, 30), (cy.id, 20), (di.id, 10)])
+    _ = (budget(trunk.int_at("id"), 1000), call())
+    _ = (scenes.pay(al, 400), scenes.pay(bo, 300), scenes.pay(di, 100))
+    scenes.next_day()
+    cover = scenes.put_in_default(cy)
+    expect amounts(cover, "lines") == [(al.id, 100), (bo.id, 75), (di.id, 25)]
+
+    _ = (scenes.pay(al, 100), scenes.pay(cy, 100))
+    id = dispute(bo, "call", cover.int_at("lines.1.id"))
+    expect post_decision(id, "uphold", `,"due_on":"2027-05-01"`).status() == 204
+    expect amounts(admin().get("/calls/3"), "lines") == [(al.id, 60), (di.id, 15)]
+  })
+}
+
+test "an owner whose cover was withdrawn is still asked to cover for the one who took it over" {
+  with_server(() => {
+    cable = scenes.set_up_cable()
+    _ = (budget(cable.trunk, 1000), call(), scenes.pay(cable.ann, 500), scenes.pay(cable.bo, 300))
+    scenes.next_day()
+    id = dispute(cable.bo, "call", scenes.put_in_default(cable.cy).int_at("lines.1.id"))
+    expect post_decision(id, "uphold", `,"due_on":"2027-03-02"`).status() == 204
+    expect amounts(admin().get("/calls/3"), "lines") == [(1, 75)]
+
+    scenes.next_day()
+    expect amounts(scenes.put_in_default(cable.ann), "lines") == [(2, 125), (2, 75)]
+  })
+}
+
 test "of a line's dispute and its default at once, only one takes effect" {
   with_server(() => {
     cable = scenes.set_up_cable()

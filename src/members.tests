@@ -24,6 +24,21 @@ test "the administrator sees every member, and a member only itself" {
   })
 }
 
+test "a list has 100 items to a page, or as many as its `limit`" {
+  with_server(() => {
+    for n in 1..=101 {
+      expect admin().post("/members", "\{\"name\":\"m{n}\"}").status() == 201
+    }
+
+    first = admin().get("/members")
+    expect first.int_at("items.size") == 100
+
+    second = admin().get("/members?after={first.text_at("next")}")
+    expect second.body == `{"items":[{"id":101,"name":"m101","credit":0.00}]}`
+    expect admin().get("/members?limit=2").int_at("items.size") == 2
+  })
+}
+
 test "a name is used once" {
   with_server(() => {
     _ = scenes.add_member("ann")

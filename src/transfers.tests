@@ -44,6 +44,20 @@ test "a bank reference is recorded once, and needs a member and an amount" {
   })
 }
 
+test "payments and payouts each have their own references, and a reversal frees only its own" {
+  with_server(() => {
+    cy = set_up_repair().cy
+    expect post_transfer("/payments", cy.id, 300, "W-7").status() == 201
+    payout = post_transfer("/payouts", cy.id, 40, "W-7").int_at("id")
+    expect is_refused(post_transfer("/payouts", cy.id, 40, "w-7"), 409, "duplicate_reference")
+
+    expect post_reversal(payout).status() == 200
+    expect post_transfer("/payouts", cy.id, 40, "w-7").status() == 201
+    expect is_refused(post_transfer("/payments", cy.id, 300, "W-7"), 409, "duplicate_reference")
+    expect money_at(statement(cy), "credit") == 60
+  })
+}
+
 test "a retried payment counts once, whichever reply is lost" {
   with_server(() => {
     ann = scenes.add_member("ann")
@@ -223,6 +237,20 @@ test "a reversal leaves paid on a call only as much as was paid by naming it" {
   })
 }
 
+test "money that a true-up returned no longer counts as paid on the call that was named" {
+  with_server(() => {
+    Repair { cy, trunk, .. } = set_up_two_calls()
+    _ = pay(cy, 300, call_id: 2)
+    id = pay(cy, 300).int_at("id")
+    _ = scenes.invoice(2, 1500)
+    scenes.close(2)
+    expect amounts(scenes.post_true_up(trunk), "members", "returned").has((cy.id, 100))
+
+    expect post_reversal(id).status() == 200
+    expect money_at(statement(cy), "credit") == 0 and owed_on_both(cy) == [200, 0]
+  })
+}
+
 test "a payment that's been reversed, or another member's, keeps nothing paid on its call" {
   with_server(() => {
     Repair { bo, cy, .. } = set_up_two_calls()
@@ -363,6 +391,22 @@ test "a payment comes out of the latest lines, and can't be reversed while it's 
     expect post_reversal(payout).status() == 200 and credits() == [0, 100, 0]
     expect post_reversal(payment).status() == 200
     expect figures(statement(bo), "credit owed") == [0, 600]
+  })
+}
+
+test "a defaulter's payout that's reversed repays its cover, and calls for none" {
+  with_server(() => {
+    repair = set_up_repair(due_on: "2027-03-11")
+    Repair { al, bo, cy, trunk, .. } = repair
+    _ = pay(cy, 300)
+    payout = post_transfer("/payouts", cy.id, 100, "out").int_at("id")
+    _ = (budget(trunk, 2000), scenes.post_call(due_on: "2027-03-11"), pay(al, 1500), pay(bo, 900))
+    scenarios.move_clock(11 * 24h)
+    expect amounts(scenes.put_in_default(cy), "lines") == [(al.id, 250), (bo.id, 150)]
+
+    _ = pay(al, 250)
+    expect post_reversal(payout).body == "\{}"
+    expect money_at(statement(al), "credit") == 100 and repair.owed() == [0, 150, 300]
   })
 }
 
