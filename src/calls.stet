@@ -69,7 +69,7 @@ pub data Cover is Row { covers_line_id: Int, segment_id: Int, portion: Portion }
 data CoverLine is Row { call_id: Int, budget: Money = 0, adjustment: Money = 0, cover: Cover }
 
 // Returns the call's id, or none if there's no cover to ask for. The books then need settling.
-pub fn call_for_cover(
+pub fn issue_cover(
   admin: Admin,
   edit tx: Tx,
   defaulter_id: Int,

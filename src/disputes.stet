@@ -9,9 +9,8 @@ import server/verbs { Verbs }
 import ./access { Admin, Member, Viewer }
 import ./api { Added, Description, Paging }
 import ./books
-import ./calls
+import ./cover
 import ./credit_notes
-import ./defaults
 import ./ledger { Line }
 import ./money { AmountOrZero }
 
@@ -126,27 +125,11 @@ fn uphold(admin: Admin, edit tx: Tx, id: Int, remedy: Remedy) {
       fail error.bad_request("a call's line is withdrawn whole", code: "credit_not_allowed")
     }
 
-    pass_on_cover(admin, edit tx, line_id, remedy.due_on)
+    current = books.load(admin, edit tx)
+    _ = cover.call_for_dispute(admin, edit tx, current, current.lines[line_id], remedy.due_on)
     _ = books.update(admin, edit tx, ledger => ledger.withdraw(line_id))
   }
 
   // This comes last, since the ledger has a line that's been paid only while it's disputed.
   decide(admin, edit tx, dispute, :upheld, remedy.response)
-}
-
-// If this line is cover, the default has to stay covered, so the remaining owners are called for
-// it.
-fn pass_on_cover(admin: Admin, edit tx: Tx, line_id: Int, due_on: Date?) {
-  current = books.load(admin, edit tx)
-  line = current.lines[line_id]
-  covered_id = line.covers_line_id else return
-  amount = line.owed() + line.held()
-  if amount == 0 { return }
-
-  var excused = current.defaulters()
-  excused.add(line.member_id)
-  covered = current.lines[covered_id]
-  cover = defaults.spread_again(admin, edit tx, covered, amount, excused)
-  due = error.check_field("due_on", due_on, "is needed for a line of cover")
-  _ = calls.call_for_cover(admin, edit tx, covered.member_id, due, cover)
 }

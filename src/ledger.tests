@@ -293,12 +293,13 @@ fn Ledger.with_line(edit self, changed: Line) {
 fn Ledger.call_for_cover(edit self, id: Int, amount: Money, excused: Set<Int>) -> Bool {
   shares = [35, 25, 20, 13, 7].map(percent => Percent(percent))
   owners = List.filled_by(5, i => Share { member_id: i + 1, percent: shares[i] })
-  portions = money.apportion_without(amount, owners, excused)
-  for portion in portions {
+  asked = owners.filter(owner => not excused.has(owner.member_id))
+  if asked.is_empty() { return false }
+  for portion in money.apportion(amount, asked) {
     @with_line(cover(@lines.size + 1, portion.member_id, portion.amount, of: id))
   }
 
-  not portions.is_empty()
+  true
 }
 
 // Returns false if it's cover that nobody can take over.

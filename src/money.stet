@@ -46,30 +46,6 @@ pub fn apportion(amount: Money, shares: [Share]) -> List<Portion> {
   List.filled_by(shares.size, i => Portion { member_id: shares[i].member_id, amount: parts[i] })
 }
 
-// Divides an amount among the holders of these shares, apart from those who are excused. It's empty
-// if they all are.
-pub fn apportion_without(amount: Money, shares: [Share], excused: Set<Int>) -> List<Portion> {
-  require amount >= 0
-  claim result.is_empty() == shares.all(share => excused.has(share.member_id))
-  claim result.is_empty() or result.sum(portion => portion.amount) == amount
-  claim every portion in result {
-    not excused.has(portion.member_id) and shares.any(share => share.member_id == portion.member_id)
-  }
-
-  // Each of the others has a portion, which follows its share of what they hold between them.
-  spec remaining = shares.filter(share => not excused.has(share.member_id))
-  spec whole = remaining.sum(share => share.percent.units)
-  claim result.size == remaining.size
-  claim every i in 0..remaining.size {
-    result[i].member_id == remaining[i].member_id
-      and result[i].amount >= 0
-      and is_pro_rata(result[i].amount, amount, remaining[i].percent.units, whole)
-  }
-
-  others = shares.filter(share => not excused.has(share.member_id))
-  if others.is_empty() { [] } else { apportion(amount, others) }
-}
-
 // Returns how much of `amount` goes to paying off each balance, in proportion to their sizes.
 // What's over their total is left out.
 pub fn pay_off(amount: Money, balances: [Money]) -> List<Money> {

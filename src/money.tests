@@ -12,19 +12,6 @@ test "shares that don't add up to 100% divide the whole amount" {
     == [Portion { member_id: 7, amount: 6.01 }, Portion { member_id: 9, amount: 4 }]
 }
 
-test "an excused owner's part goes to the others, if there are any" {
-  shares = [Share { member_id: 7, percent: 30 }, Share { member_id: 9, percent: 70 }]
-  expect apportion_without(5, shares, Set.of([9])) == [Portion { member_id: 7, amount: 5 }]
-  expect apportion_without(5, shares, Set.of([7, 9])).is_empty()
-}
-
-test "the remaining owners divide it by their own shares" {
-  shares =
-    [(7, Percent(50)), (8, 20), (9, 30)].map(((member_id, percent)) => Share { member_id, percent })
-  expect apportion_without(100, shares, Set.of([8]))
-    == [Portion { member_id: 7, amount: 62.5 }, Portion { member_id: 9, amount: 37.5 }]
-}
-
 test pay_off {
   50, [60, 40]             => [30, 20]
   50, [60, 0]              => [50, 0]

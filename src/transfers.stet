@@ -12,7 +12,7 @@ import ./access { Admin, Viewer }
 import ./api { Description, Name, Paging }
 import ./books
 import ./calls
-import ./defaults
+import ./cover
 import ./members
 import ./money { Amount, Money }
 import ./reopening { Named }
@@ -128,7 +128,9 @@ fn reverse_transfer(admin: Admin, edit tx: Tx, id: Int, reversal: Reversal) -> R
     }
   })
 
-  Reversed { call_id: defaults.cover_again(admin, edit tx, saved, member_id, reversal.due_on) }
+  call_id = cover.call_for_reversal(admin, edit tx, saved, member_id, reversal.due_on).call_id
+  if call_id is not none { books.settle(admin, edit tx) }
+  Reversed { call_id }
 }
 
 data CallTotal is Row { call_id: Int, total: Money }
