@@ -48,10 +48,9 @@ pub fn call_for_dispute(
   due_on: Date?,
 ) -> Called {
   covered_id = disputed.covers_line_id else return Called {}
-  amount = disputed.owed() + disputed.held()
-  if amount == 0 { return Called {} }
+  if disputed.stake() == 0 { return Called {} }
 
-  need = Need { line: ledger.lines[covered_id], amount, basis: :shares }
+  need = Need { line: ledger.lines[covered_id], amount: disputed.stake(), basis: :shares }
   call(admin, edit tx, ledger, :dispute(disputed.member_id, due_on), [need])
 }
 

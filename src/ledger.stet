@@ -2,7 +2,7 @@
 //
 // A line in default is covered by lines of the segment's other owners. One of those can be
 // defaulted on and covered in turn, so the cover for a line is a tree. What's owed on a covered
-// line always equals what's owed plus what's held on the lines directly under it.
+// line always equals the stakes of the lines directly under it.
 part ledger_corrections, ledger_rules
 
 import sql { Row }
@@ -39,7 +39,7 @@ pub fn Line.owed(self) -> Money { @amount - @paid - @released }
 pub fn Line.held(self) -> Money { @paid - @returned }
 
 // What the member is still asked for, whether or not it has paid.
-fn Line.outstanding(self) -> Money { @owed() + @held() }
+pub fn Line.stake(self) -> Money { @owed() + @held() }
 
 // A member needn't pay a line while it disputes it.
 pub fn Line.payable(self) -> Money {
@@ -304,7 +304,7 @@ fn Ledger.pay(edit self, id: Int) -> Bool {
   }
 
   @charge(id, amount)
-  @release_cover(id, amount)
+  @shrink_cover_by_owed(id, amount)
   true
 }
 
@@ -535,8 +535,9 @@ fn Ledger.refund(edit self, cover_id: Int, amount: Money, paid_id: Int) {
 }
 
 // `amount` has been paid on this line, and nobody is out of pocket for it. So that much less is
-// needed of the cover that was never paid.
-fn Ledger.release_cover(edit self, id: Int, amount: Money) {
+// needed of the cover that was never paid. It's divided by what each line of cover owes, and no
+// money goes back.
+fn Ledger.shrink_cover_by_owed(edit self, id: Int, amount: Money) {
   claim every member: Int { @funds(member) == (old self).funds(member) }
   claim every other: Int { @held_in(other) == (old self).held_in(other) }
   claim identical(@credits, old @credits)
@@ -581,7 +582,7 @@ fn Ledger.release_cover(edit self, id: Int, amount: Money) {
     prove if was_exact { @awaits_release(cover_id, parts[i].units) }
 
     // allow(deep-input): each level is another of the segment's owners, who are at most 200
-    @release_cover(cover_id, parts[i])
+    @shrink_cover_by_owed(cover_id, parts[i])
   }
 }
 
@@ -609,19 +610,7 @@ fn Ledger.give_back(edit self, id: Int, amount: Money) {
   }
 
   claim @total_owed() == (old self).total_owed()
-
-  claim every member: Int {
-    every segment: Int {
-      @advances(member, segment)
-        == (old self).advances(member, segment)
-          - if @lines[id].member_id == member and @lines[id].is_advance_in(segment) {
-            amount.units
-          } else {
-            0
-          }
-    }
-  }
-
+  claim takes_off_advances(old self, self, (old @lines)[id], amount)
   claim changes_only_line(old self, self, id)
   spec was = (old @lines)[id]
   claim (@lines[id].paid, @lines[id].returned, @lines[id].released)
@@ -642,19 +631,7 @@ fn Ledger.release(edit self, id: Int, amount: Money) {
   }
 
   claim @total_owed() == (old self).total_owed() - amount.units
-
-  claim every member: Int {
-    every segment: Int {
-      @advances(member, segment)
-        == (old self).advances(member, segment)
-          - if @lines[id].member_id == member and @lines[id].is_advance_in(segment) {
-            amount.units
-          } else {
-            0
-          }
-    }
-  }
-
+  claim takes_off_advances(old self, self, (old @lines)[id], amount)
   claim changes_only_line(old self, self, id)
   spec was = (old @lines)[id]
   claim (@lines[id].paid, @lines[id].returned, @lines[id].released)

@@ -34,7 +34,7 @@ pub fn Ledger.true_up(edit self, member_id: Int, segment_id: Int, surplus: Money
     invariant left == 0 or every i in 0..at { @owed_on(ids[i]) == 0 }
 
     part = min(left, @lines[id].owed())
-    @let_off(id, part)
+    @release_and_shrink_cover_by_stakes(id, part)
     left -= part
   }
 
@@ -71,22 +71,17 @@ fn Line.is_advance_in(self, segment_id: Int) -> Bool {
   @segment_id == segment_id and @covers_line_id is none
 }
 
-// Releases part of what's owed on a line, and shrinks its cover by as much.
-fn Ledger.let_off(edit self, id: Int, amount: Money) {
+// Releases part of what's owed on a line, and shrinks its cover by as much. Some of that may have
+// been paid, so it's divided by the stakes, and what a line of cover doesn't owe is given back.
+fn Ledger.release_and_shrink_cover_by_stakes(edit self, id: Int, amount: Money) {
   proved require amount >= 0, @lines.has(id)
   claim every member: Int { @funds(member) == (old self).funds(member) }
   spec line = (old @lines)[id]
   claim @lines[id].has_terms_of(line)
     and (@lines[id].paid, @lines[id].returned) == (line.paid, line.returned)
   claim @lines[id].released == line.released + amount
-  claim every other: Int { other == id or is_at_most_repaid(old self, self, other, id) }
-  claim has_fewer_advances(
-    old self,
-    self,
-    line.member_id,
-    line.segment_id,
-    if line.covers_line_id is none { amount.units } else { 0 },
-  )
+  claim every other: Int { other == id or is_at_most_shrunk(old self, self, other, id) }
+  claim takes_off_advances(old self, self, line, amount)
   claim if (old self).is_exact_under(id) {
     every other: Int {
       @excess(other)
@@ -101,7 +96,7 @@ fn Ledger.let_off(edit self, id: Int, amount: Money) {
   @release(id, amount)
 
   cover_ids = copy @cover.directly_under(id)
-  stakes = cover_ids.map(cover_id => @lines[cover_id].outstanding())
+  stakes = cover_ids.map(cover_id => @lines[cover_id].stake())
   parts = money.pay_off(amount, stakes)
   spec was_exact = (old self).is_exact_under(id)
   spec once_released = self
@@ -113,7 +108,7 @@ fn Ledger.let_off(edit self, id: Int, amount: Money) {
   prove if was_exact and @has_cover(id) { parts.sum() == amount }
   for i, cover_id in cover_ids {
     invariant changes_only_cover(once_released, self, id)
-    invariant has_fewer_advances(once_released, self, 0, 0, 0)
+    invariant keeps_advances(once_released, self)
     invariant if was_exact {
       every other: Int {
         @excess(other)
@@ -136,7 +131,7 @@ fn Ledger.let_off(edit self, id: Int, amount: Money) {
     spec once_returned = self
 
     // allow(deep-input): each level is another of the segment's owners, who are at most 200
-    @let_off(cover_id, unpaid)
+    @release_and_shrink_cover_by_stakes(cover_id, unpaid)
     prove changes_only_cover(once_returned, self, id)
   }
 }
@@ -217,10 +212,10 @@ fn Ledger.reopen(edit self, id: Int, amount: Money) {
 pub fn Ledger.uncovered(self, id: Int) -> Money {
   claim result.units == if @has_cover(id) { -@excess(id) } else { @owed_on(id) }
 
-  @lines[id].owed() - @cover.directly_under(id).sum(cover_id => @lines[cover_id].outstanding())
+  @lines[id].owed() - @cover.directly_under(id).sum(cover_id => @lines[cover_id].stake())
 }
 
-// What each member owes, or has paid and not had back, on its lines directly covering this one.
+// Each member's stakes in the lines directly covering this one.
 pub fn Ledger.present_cover(self, id: Int) -> Map<Int, Money> {
   claim every member: Int {
     (result.get(member) else 0).units == @stake_of(member, @cover.directly_under(id))
@@ -233,7 +228,7 @@ pub fn Ledger.present_cover(self, id: Int) -> Map<Int, Money> {
       (present.get(member) else 0).units == @stake_of(member, cover_ids[..at])
     }
 
-    present.get_or_insert(@lines[cover_id].member_id, 0) += @lines[cover_id].outstanding()
+    present.get_or_insert(@lines[cover_id].member_id, 0) += @lines[cover_id].stake()
   }
 
   present

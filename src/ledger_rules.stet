@@ -87,7 +87,7 @@ spec fn is_payment(before: Ledger, after: Ledger, id: Int) -> Bool {
     and (every member: Int { after.funds(member) == before.funds(member) })
     and every other: Int {
       other == id
-        or (is_at_most_repaid(before, after, other, id)
+        or (is_at_most_shrunk(before, after, other, id)
           and after.held_in(other) == before.held_in(other))
     }
 }
@@ -111,9 +111,9 @@ spec fn pays_only(before: Ledger, after: Ledger, ids: [Int]) -> Bool {
   every id: Int { ids.has(id) or after.paid_on(id) == before.paid_on(id) }
 }
 
-// If line `other` is under line `id`, more of it may have been returned or released. Otherwise it
-// has to be just as it was.
-spec fn is_at_most_repaid(before: Ledger, after: Ledger, other: Int, id: Int) -> Bool {
+// If line `other` is under line `id`, its stake may have shrunk, by a return or a release.
+// Otherwise it has to be just as it was.
+spec fn is_at_most_shrunk(before: Ledger, after: Ledger, other: Int, id: Int) -> Bool {
   was = before.lines.get(other) else return not after.lines.has(other)
   now = after.lines.get(other) else return false
   if not before.cover.is_under(other, id) { return now == was }
@@ -125,7 +125,7 @@ spec fn is_at_most_repaid(before: Ledger, after: Ledger, other: Int, id: Int) ->
 }
 
 spec fn changes_only_cover(before: Ledger, after: Ledger, id: Int) -> Bool {
-  every other: Int { is_at_most_repaid(before, after, other, id) }
+  every other: Int { is_at_most_shrunk(before, after, other, id) }
 }
 
 // Whether they differ only in what's been paid, returned and released.
@@ -201,8 +201,8 @@ spec fn Ledger.total_owed(self) -> Int {
 
 // ## Cover stays equal to the default
 
-// Whether what's owed on each covered line equals what's owed and held on the cover directly under
-// it. Postgres checks the same at every commit.
+// Whether what's owed on each covered line equals the stakes of the cover directly under it.
+// Postgres checks the same at every commit.
 spec fn Ledger.is_covered_exactly(self) -> Bool {
   every id: Int { @excess(id) == 0 }
 }
@@ -215,7 +215,7 @@ spec fn Ledger.excess(self, id: Int) -> Int {
   if cover_ids.is_empty() { 0 } else { cover_ids.sum(cover_id => @stake(cover_id)) - @owed_on(id) }
 }
 
-// How much of the line above it a line covers.
+// `Line.stake`, which for cover is how much of the line above it this one covers.
 spec fn Ledger.stake(self, id: Int) -> Int { @owed_on(id) + @held_in(id) }
 
 spec fn Ledger.stake_of(self, member_id: Int, ids: [Int]) -> Int {
@@ -289,6 +289,21 @@ spec fn has_fewer_advances(
       after.advances(member, segment)
         == before.advances(member, segment)
           - if member == member_id and segment == segment_id { amount } else { 0 }
+    }
+  }
+}
+
+// Whether taking `amount` off this line has lowered its member's advances by as much, or left them
+// alone if it's cover, and changed no others.
+spec fn takes_off_advances(before: Ledger, after: Ledger, line: Line, amount: Money) -> Bool {
+  taken = if line.covers_line_id is none { amount.units } else { 0 }
+  has_fewer_advances(before, after, line.member_id, line.segment_id, taken)
+}
+
+spec fn keeps_advances(before: Ledger, after: Ledger) -> Bool {
+  every member: Int {
+    every segment: Int {
+      after.advances(member, segment) == before.advances(member, segment)
     }
   }
 }
