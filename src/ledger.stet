@@ -3,7 +3,11 @@
 // A line in default is covered by lines of the segment's other owners. One of those can be
 // defaulted on and covered in turn, so the cover for a line is a tree. What's owed on a covered
 // line always equals the stakes of the lines directly under it.
-part ledger_corrections, ledger_rules
+//
+// This file has payments, defaults and the repaying of cover, and ledger_corrections has upheld
+// disputes, true-ups and reversals. Both are built from the moves in ledger_moves. The terms for
+// the claims are in ledger_rules.
+part ledger_corrections, ledger_moves, ledger_rules
 
 import sql { Row }
 import time { Date }
@@ -131,6 +135,8 @@ spec fn Ledger.funds(self, member_id: Int) -> Int {
     + @lines.values()
       .sum(line => if line.member_id == member_id { (line.paid - line.returned).units } else { 0 })
 }
+
+// ## Payments
 
 pub fn Ledger.receive(edit self, member_id: Int, amount: Money) {
   require amount > 0
@@ -308,17 +314,6 @@ fn Ledger.pay(edit self, id: Int) -> Bool {
   true
 }
 
-// Gives the member back what it has paid on this line, and lets it off the rest.
-pub fn Ledger.withdraw(edit self, id: Int) {
-  claim every member: Int { @funds(member) == (old self).funds(member) }
-  claim @lines[id].owed() == 0 and @lines[id].held() == 0
-  claim @lines[id].has_terms_of((old @lines)[id]) and @lines[id].paid == (old @lines)[id].paid
-  claim every other: Int { other == id or @lines.get(other) == (old @lines).get(other) }
-
-  @give_back(id, @lines[id].held())
-  @release(id, @lines[id].owed())
-}
-
 // ## Defaults
 
 pub fn Ledger.declare_default(edit self, member_id: Int, today: Date) {
@@ -374,6 +369,8 @@ pub fn Ledger.lines_to_cover(self, member_id: Int) -> List<Line> {
 spec fn Ledger.is_covered(self, id: Int) -> Bool {
   any _, line in @lines { line.covers_line_id == id }
 }
+
+// ## Repaying cover
 
 // Divides the member's credit among all the cover that others have paid for it, on any line and at
 // any depth. Returns false if they've had it all back.
@@ -584,59 +581,4 @@ fn Ledger.shrink_cover_by_owed(edit self, id: Int, amount: Money) {
     // allow(deep-input): each level is another of the segment's owners, who are at most 200
     @shrink_cover_by_owed(cover_id, parts[i])
   }
-}
-
-// Moves money from a member's credit to one of its lines.
-fn Ledger.charge(edit self, id: Int, amount: Money) {
-  require amount >= 0
-  claim every member: Int { @funds(member) == (old self).funds(member) }
-  claim every other: Int {
-    @excess(other)
-      == (old self).excess(other) + if other == id and @has_cover(id) { amount.units } else { 0 }
-  }
-
-  claim @total_owed() == (old self).total_owed() - amount.units
-
-  @credits[@lines[id].member_id] -= amount
-  @lines[id].paid += amount
-  proof one_line_changed(old self, self, id)
-}
-
-fn Ledger.give_back(edit self, id: Int, amount: Money) {
-  claim every member: Int { @funds(member) == (old self).funds(member) }
-  claim every other: Int {
-    @excess(other)
-      == (old self).excess(other) - if @cover.above(id) == other { amount.units } else { 0 }
-  }
-
-  claim @total_owed() == (old self).total_owed()
-  claim takes_off_advances(old self, self, (old @lines)[id], amount)
-  claim changes_only_line(old self, self, id)
-  spec was = (old @lines)[id]
-  claim (@lines[id].paid, @lines[id].returned, @lines[id].released)
-    == (was.paid, was.returned + amount, was.released)
-
-  @lines[id].returned += amount
-  @credits[@lines[id].member_id] += amount
-  proof one_line_changed(old self, self, id)
-}
-
-fn Ledger.release(edit self, id: Int, amount: Money) {
-  claim every member: Int { @funds(member) == (old self).funds(member) }
-  claim every other: Int {
-    @excess(other)
-      == (old self).excess(other)
-        - (if @cover.above(id) == other { amount.units } else { 0 })
-        + (if other == id and @has_cover(id) { amount.units } else { 0 })
-  }
-
-  claim @total_owed() == (old self).total_owed() - amount.units
-  claim takes_off_advances(old self, self, (old @lines)[id], amount)
-  claim changes_only_line(old self, self, id)
-  spec was = (old @lines)[id]
-  claim (@lines[id].paid, @lines[id].returned, @lines[id].released)
-    == (was.paid, was.returned, was.released + amount)
-
-  @lines[id].released += amount
-  proof one_line_changed(old self, self, id)
 }

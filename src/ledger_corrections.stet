@@ -1,6 +1,19 @@
 // Putting the books right, when a member was called for too much or its payment didn't stand.
 part of ledger
 
+// ## Disputes
+
+// Gives the member back what it has paid on this line, and lets it off the rest.
+pub fn Ledger.withdraw(edit self, id: Int) {
+  claim every member: Int { @funds(member) == (old self).funds(member) }
+  claim @lines[id].owed() == 0 and @lines[id].held() == 0
+  claim @lines[id].has_terms_of((old @lines)[id]) and @lines[id].paid == (old @lines)[id].paid
+  claim every other: Int { other == id or @lines.get(other) == (old @lines).get(other) }
+
+  @give_back(id, @lines[id].held())
+  @release(id, @lines[id].owed())
+}
+
 // ## True-ups
 
 // How a member was given its surplus.
@@ -184,28 +197,6 @@ pub fn Ledger.take_back(edit self, member_id: Int, amount: Money, named: Named) 
   }
 
   @pay_out(member_id, amount)
-}
-
-// Moves money from a line back to its member's credit, so that it's owed again.
-fn Ledger.reopen(edit self, id: Int, amount: Money) {
-  claim every member: Int { @funds(member) == (old self).funds(member) }
-  claim every other: Int {
-    @excess(other)
-      == (old self).excess(other) - if other == id and @has_cover(id) { amount.units } else { 0 }
-  }
-
-  claim changes_only_line(old self, self, id)
-  spec was = (old @lines)[id]
-  claim (@lines[id].paid, @lines[id].returned, @lines[id].released)
-    == (was.paid - amount, was.returned, was.released)
-  claim every member: Int {
-    @credit_of(member)
-      == (old self).credit_of(member) + if member == was.member_id { amount.units } else { 0 }
-  }
-
-  @lines[id].paid -= amount
-  @credits[@lines[id].member_id] += amount
-  proof one_line_changed(old self, self, id)
 }
 
 // How much of what's owed on this line nobody has been asked to cover.

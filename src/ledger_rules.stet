@@ -31,6 +31,24 @@ spec fn is_in_proportion(before: Ledger, after: Ledger, cover_ids: [Int], amount
     }
 }
 
+// Whether these refunds divide `amount` among the lines by what they hold, as far as it goes.
+spec fn is_divided_fairly(ledger: Ledger, amount: Money, ids: [Int], refunds: [Money]) -> Bool {
+  opaque
+
+  put_in = ids.sum(id => ledger.held_in(id))
+  refunds.size == ids.size
+    and refunds.sum().units == min(amount.units, put_in)
+    and every i in 0..ids.size {
+      held = ledger.held_in(ids[i])
+      0 <= refunds[i].units <= held
+        and if amount.units < put_in {
+          money.is_pro_rata(refunds[i], amount, held, put_in)
+        } else {
+          refunds[i].units == held
+        }
+    }
+}
+
 // Only the member's covered lines are paid, and only their cover is given back. Cover is released
 // only if it's covered in turn.
 spec fn changes_only_default(before: Ledger, after: Ledger, member_id: Int) -> Bool {
@@ -206,6 +224,8 @@ spec fn Ledger.total_owed(self) -> Int {
 spec fn Ledger.is_covered_exactly(self) -> Bool {
   every id: Int { @excess(id) == 0 }
 }
+
+spec fn Ledger.has_cover(self, id: Int) -> Bool { not @cover.directly_under(id).is_empty() }
 
 // How much more cover a line has than is owed on it. It's zero for a line that has none.
 spec fn Ledger.excess(self, id: Int) -> Int {
@@ -428,8 +448,6 @@ proof fn one_line_changed(before: Ledger, after: Ledger, id: Int) {
   }
 }
 
-spec fn Ledger.has_cover(self, id: Int) -> Bool { not @cover.directly_under(id).is_empty() }
-
 proof fn stakes_differ_at(before: Ledger, after: Ledger, id: Int, ids: [Int]) {
   require every other: Int {
     other == id or after.lines.get(other) == before.lines.get(other)
@@ -451,23 +469,6 @@ proof fn a_line_above_has_cover(ledger: Ledger, lower: Int, id: Int) {
   if ledger.cover.above(lower) is some(above) {
     if above != id { a_line_above_has_cover(ledger, above, id) }
   }
-}
-
-spec fn is_divided_fairly(ledger: Ledger, amount: Money, ids: [Int], refunds: [Money]) -> Bool {
-  opaque
-
-  put_in = ids.sum(id => ledger.held_in(id))
-  refunds.size == ids.size
-    and refunds.sum().units == min(amount.units, put_in)
-    and every i in 0..ids.size {
-      held = ledger.held_in(ids[i])
-      0 <= refunds[i].units <= held
-        and if amount.units < put_in {
-          money.is_pro_rata(refunds[i], amount, held, put_in)
-        } else {
-          refunds[i].units == held
-        }
-    }
 }
 
 proof fn repaid_in_proportion(
