@@ -84,12 +84,14 @@ pub type Ledger {
 }
   claim every id, line in @lines { line.id == id }
 
-  // Each line is listed under its own member.
+  // Each line is listed under its own member, and only once.
   claim every member: Int {
     every id: Int {
       (@ids_by_member.get(member) else []).has(id) == (@lines.get(id)?.member_id == member)
     }
   }
+
+  claim has_no_repeats(@ids_by_member)
 
   // The tree has all the lines of cover, and nothing else.
   claim every id: Int { @cover.above(id) == @lines.get(id)?.covers_line_id }
@@ -112,7 +114,17 @@ pub fn Ledger.new(take credits: Map<Int, Money>, lines: [Line]) -> Ledger {
   in_paying_order =
     lines.sorted_by(line => (line.member_id, line.due_on, line.id)).map(line => line.id)
   prove every id: Int { in_paying_order.has(id) == lines_by_id.has(id) }
+  prove is_permutation(in_paying_order, lines_by_id.keys()) by {
+    prove lines.map(line => line.id) == lines_by_id.keys()
+  }
+
   for at, id in in_paying_order {
+    invariant every member: Int {
+      every other: Int {
+        (ids_by_member.get(member) else []).count_of(other) <= in_paying_order[..at].count_of(other)
+      }
+    }
+
     invariant every member: Int {
       every other: Int {
         (ids_by_member.get(member) else []).has(other)
@@ -123,6 +135,12 @@ pub fn Ledger.new(take credits: Map<Int, Money>, lines: [Line]) -> Ledger {
     ids_by_member.get_or_insert(lines_by_id[id].member_id, []).push(id)
   }
 
+  prove every id: Int { in_paying_order.count_of(id) <= 1 } by {
+    prove lines_by_id.keys().count_of(id) <= 1
+    permutation_count_of(in_paying_order, lines_by_id.keys(), id)
+  }
+
+  prove has_no_repeats(ids_by_member)
   Ledger { credits, lines: lines_by_id, ids_by_member, cover }
 }
 

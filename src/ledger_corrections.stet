@@ -169,9 +169,8 @@ pub fn Ledger.take_back(edit self, member_id: Int, amount: Money, named: Named) 
   // A covered line is short of just what's newly owed on it.
   claim is_short_by_whats_reopened(old self, self)
 
-  lines = @lines.values()
-    .filter(line => line.member_id == member_id)
-    .sorted_by(line => (line.due_on, line.id))
+  lines = @ids_of(member_id).map(id => @lines[id])
+  proof lines_hold_funds(self, member_id)
   from_lines = amount - @credits[member_id]
   prove every line in lines { @lines.get(line.id)?.member_id == member_id }
   if from_lines > lines.sum(line => line.held()) { return false }

@@ -2,6 +2,15 @@
 // this is built. Its amounts are in cents.
 part of ledger
 
+// Whether no list has the same id twice.
+spec fn has_no_repeats(lists: Map<Int, List<Int>>) -> Bool {
+  opaque
+
+  every key: Int {
+    every id: Int { (lists.get(key) else []).count_of(id) <= 1 }
+  }
+}
+
 // ## A repayment
 
 // Whether `after` is `before` once the member's credit has gone back to those who paid cover for
@@ -491,4 +500,24 @@ proof fn repaid_in_proportion(
   permutation_sum(ids, before.cover_for(member_id), x => before.held_in(x))
   permutation_sum(ids, before.cover_for(member_id), x => before.held_in(x) - after.held_in(x))
   prove ids.sum(x => before.held_in(x) - after.held_in(x)) == refunds.sum().units
+}
+
+// What a member has beyond its credit is in the lines that are listed under it.
+proof fn lines_hold_funds(ledger: Ledger, member_id: Int) {
+  claim ledger.funds(member_id)
+    == ledger.credit_of(member_id) + ledger.ids_of(member_id).sum(id => ledger.held_in(id))
+
+  ids = ledger.ids_of(member_id)
+  own = ledger.lines.keys().filter(id => ledger.lines.get(id)?.member_id == member_id)
+  prove has_no_repeats(ledger.ids_by_member)
+  prove every id: Int { ids.count_of(id) == own.count_of(id) } by {
+    prove ids.count_of(id) <= 1
+    prove own.count_of(id) <= 1
+    prove ids.has(id) == own.has(id)
+  }
+
+  prove is_permutation(ids, own)
+  permutation_sum(ids, own, id => ledger.held_in(id))
+  prove ledger.lines.values() == ledger.lines.keys().map(id => ledger.lines[id])
+  prove ledger.funds(member_id) - ledger.credit_of(member_id) == own.sum(id => ledger.held_in(id))
 }
