@@ -40,30 +40,56 @@ fn any_call(edit rng: random.Rng, books: Model, member_id: Int) -> Int? {
   }
 }
 
-// A history draws each step's kind from one of these lists, which are numbered as in `choose`.
-const any_kind: List<Int> = List.filled_by(45, kind => kind)
+// How often each kind of step is drawn, in each mix.
+table Kind             | varied: Int | wires_and_defaults: Int | wires_and_calls: Int {
+  budget               | 2           | 1                       | 2
+  close                | 1           | 0                       | 0
+  invoice              | 2           | 0                       | 0
+  credit_note          | 1           | 0                       | 0
+  call                 | 3           | 1                       | 2
+  defaulters_payment   | 3           | 3                       | 0
+  payment              | 4           | 5                       | 7
+  payout               | 2           | 0                       | 0
+  next_day             | 3           | 1                       | 0
+  declare_default      | 3           | 1                       | 0
+  dispute_invoice_line | 2           | 0                       | 0
+  dispute_call_line    | 4           | 1                       | 0
+  reject               | 2           | 0                       | 0
+  true_up              | 3           | 0                       | 1
+  reversal             | 6           | 3                       | 5
+  uphold               | 4           | 1                       | 0
+}
 
-const wires_and_defaults: List<Int> = [
-  0, 6, 9, 9, 9, 12, 12, 12, 12, 12, 18, 21, 26, 35, 35, 35, 41,
-]
+type Mix = varied | wires_and_defaults | wires_and_calls
 
-const wires_and_calls: List<Int> = [0, 0, 6, 6, 12, 12, 12, 12, 12, 12, 12, 32, 35, 35, 35, 35, 35]
+fn Mix.weight_of(self, kind: Kind) -> Int {
+  match self {
+    :varied => kind.varied
+    :wires_and_defaults => kind.wires_and_defaults
+    :wires_and_calls => kind.wires_and_calls
+  }
+}
+
+fn any_kind(edit rng: random.Rng, mix: Mix) -> Kind {
+  kinds = Kind.all.flat_map(kind => List.filled(mix.weight_of(kind), kind))
+  kinds[rng.below(kinds.size)]
+}
 
 // Returns none if there's nothing to do it to.
-fn choose(edit rng: random.Rng, books: Model, kinds: [Int]) -> Action? {
+fn choose(edit rng: random.Rng, books: Model, mix: Mix) -> Action? {
   due_on = books.in_days(rng.below(3) / 2)
   unpaid = books.lines.filter(line => line.owed() > 0)
   open = List
     .filled_by(books.disputes.size, i => i + 1)
     .filter(id => books.disputes[id - 1].status == :open)
-  match kinds[rng.below(kinds.size)] {
-    0 | 1 => :budget(
+  match any_kind(edit rng, mix) {
+    :budget => :budget(
       1 + rng.below(4) % 3,
       if rng.below(6) == 0 { 0 } else { any_amount(edit rng) },
       due_on,
     )
-    2 => :close(try any_id(edit rng, books.budget_lines.size))
-    3 | 4 => {
+    :close => :close(try any_id(edit rng, books.budget_lines.size))
+    :invoice => {
       var lines = List<(Int, Money)>()
       for _ in 0..=rng.below(3) {
         lines.push((try any_id(edit rng, books.budget_lines.size), any_amount(edit rng)))
@@ -71,12 +97,12 @@ fn choose(edit rng: random.Rng, books: Model, kinds: [Int]) -> Action? {
 
       :invoice(lines)
     }
-    5 => {
+    :credit_note => {
       id = try any_id(edit rng, books.invoice_lines.size)
       :credit_note(id, part_of(edit rng, books.invoice_lines[id - 1].charged().sum()))
     }
-    6..=8 => :call(books.in_days(rng.below(2)), due_on)
-    9..=11 => {
+    :call => :call(books.in_days(rng.below(2)), due_on)
+    :defaulters_payment => {
       line = try rng.choice(unpaid.filter(line => line.is_defaulted))
       :payment(
         line.member_id,
@@ -84,7 +110,7 @@ fn choose(edit rng: random.Rng, books: Model, kinds: [Int]) -> Action? {
         any_call(edit rng, books, line.member_id),
       )
     }
-    12..=15 => {
+    :payment => {
       member_id = (try rng.choice(unpaid)).member_id
       :payment(
         member_id,
@@ -92,14 +118,14 @@ fn choose(edit rng: random.Rng, books: Model, kinds: [Int]) -> Action? {
         any_call(edit rng, books, member_id),
       )
     }
-    16 | 17 => {
+    :payout => {
       in_credit = member_ids.filter(id => books.credits[id - 1] > 0)
       member_id = rng.choice(in_credit) else (1 + rng.below(5))
       :payout(member_id, part_of(edit rng, books.credits[member_id - 1]))
     }
-    18..=20 => :next_day
-    21..=23 => :declare_default((try rng.choice(unpaid)).member_id, due_on)
-    24 | 25 => {
+    :next_day => :next_day
+    :declare_default => :declare_default((try rng.choice(unpaid)).member_id, due_on)
+    :dispute_invoice_line => {
       id = try any_id(edit rng, books.invoice_lines.size)
       segment_id = books.budget_lines[books.invoice_lines[id - 1].budget_line_id - 1].segment_id
       :dispute(
@@ -107,15 +133,15 @@ fn choose(edit rng: random.Rng, books: Model, kinds: [Int]) -> Action? {
         :invoice_line(id),
       )
     }
-    26..=29 => {
+    :dispute_call_line => {
       wants_cover = rng.below(3) > 0
       lines = books.lines.filter(line => (line.covers is not none) == wants_cover)
       wants_paid = rng.below(3) == 0
       line = try rng.choice(lines.filter(line => line.held() > 0 or not wants_paid))
       :dispute(line.member_id, :call_line(line.id))
     }
-    30 | 31 => :reject(try (rng.choice(open) else any_id(edit rng, books.disputes.size)))
-    32..=34 => {
+    :reject => :reject(try (rng.choice(open) else any_id(edit rng, books.disputes.size)))
+    :true_up => {
       // There's seldom a surplus until a budget line is closed.
       segment_id = (try rng.choice(books.lines)).segment_id
       has_surplus = member_ids.any(id => books.adjustment(id, segment_id, 0) < 0)
@@ -124,7 +150,7 @@ fn choose(edit rng: random.Rng, books: Model, kinds: [Int]) -> Action? {
       )
       if not has_surplus and reserved is some(at) { :close(at + 1) } else { :true_up(segment_id) }
     }
-    35..=40 => {
+    :reversal => {
       // It looks for a member who has paid a line in default, or has been paid out.
       paid_late = books.lines.filter(line => line.is_defaulted and line.held() > 0)
       likely_ids = match rng.below(4) {
@@ -139,7 +165,7 @@ fn choose(edit rng: random.Rng, books: Model, kinds: [Int]) -> Action? {
         .filter(id => likely_ids.has(books.transfers[id - 1].member_id))
       :reversal(try rng.choice(ids), if rng.below(5) == 0 { none } else { due_on })
     }
-    else => {
+    :uphold => {
       id = try rng.choice(open)
       :invoice_line(line_id) = books.disputes[id - 1].subject else return :uphold(id, none, due_on)
       credit = part_of(edit rng, books.invoice_lines[line_id - 1].charged().sum())
@@ -152,55 +178,81 @@ fn choose(edit rng: random.Rng, books: Model, kinds: [Int]) -> Action? {
   }
 }
 
-fn random_actions(seed: u64, today: Date, kinds: [Int] = any_kind) -> List<Action> {
+fn random_actions(seed: u64, today: Date, mix: Mix = :varied) -> List<Action> {
   var rng = random.new(seed), books = Model { today }, actions = List<Action>()
   for segment_id in 1..=3 {
     actions.push(:budget(segment_id, any_amount(edit rng), today))
   }
 
   actions.extend([:call(today, today), :next_day])
-  for action in actions { _ = books.refusal_of(action) }
+  for action in actions { _ = books.attempt(action) }
 
   while actions.size < 70 {
-    action = choose(edit rng, books, kinds) else continue
-    _ = books.refusal_of(action)
+    action = choose(edit rng, books, mix) else continue
+    _ = books.attempt(action)
     actions.push(action)
   }
 
   actions
 }
 
-// Names the states that are hard to reach, if this step is in one.
-fn rare_events(before: Model, action: Action, after: Model, refusal: Text?) -> List<Text> {
-  var events = List<Text>()
-  if refusal is some(code) { return [code] }
+type HardState =
+  | cover_is_partly_repaid
+  | cover_in_default_is_repaid
+  | cover_for_cover_is_repaid
+  | disputed_cover_is_reduced
+  | paid_cover_is_withdrawn
+  | true_up_returns_part_of_cover
+  | true_up_shrinks_cover_for_cover
+  | paid_cover_bounces
+  | cover_is_covered_again
+  | repayment_spans_segments
+  | cover_is_repaid_before_earlier_line
+  | named_line_is_disputed
+  | cover_is_repaid_before_named_line
+  | named_advance_is_paid_early
+  | named_cover_is_paid_early
+  | reversal_renews_default
+  | rejected_line_is_paid
+  | nobody_can_cover
+  | call_is_made_while_cost_is_disputed
+
+const every_refusal: List<Text> = [
+  "already_decided", "already_disputed", "already_reversed", "credit", "due_on", "line_defaulted",
+  "no_surplus", "nobody_to_cover", "not_on_call", "nothing_overdue", "nothing_to_call",
+  "over_credit", "over_line", "paid_out",
+]
+
+// Those that this step is in, if it was accepted.
+fn hard_states(before: Model, action: Action, after: Model) -> List<HardState> {
+  var states = List<HardState>()
   for was in before.lines {
     covered = before.lines[(was.covers else continue) - 1]
     now = after.lines[was.id - 1]
     is_repaid = action is :payment(_, _, _) and now.returned > was.returned
-    if is_repaid and now.held() > 0 { events.push("cover is partly repaid") }
-    if is_repaid and was.is_defaulted { events.push("cover that's in default is repaid") }
-    if is_repaid and covered.covers is not none { events.push("cover for cover is repaid") }
+    if is_repaid and now.held() > 0 { states.push(:cover_is_partly_repaid) }
+    if is_repaid and was.is_defaulted { states.push(:cover_in_default_is_repaid) }
+    if is_repaid and covered.covers is not none { states.push(:cover_for_cover_is_repaid) }
     if now != was and before.is_disputed(was) and after.is_disputed(now) {
-      events.push("disputed cover is reduced")
+      states.push(:disputed_cover_is_reduced)
     }
 
     if action is :uphold(_, _, _) and now.returned > was.returned {
-      events.push("paid cover is withdrawn")
+      states.push(:paid_cover_is_withdrawn)
     }
 
     if action is :true_up(_) and now.returned > was.returned and now.held() + now.owed() > 0 {
-      events.push("a true-up returns part of some cover")
+      states.push(:true_up_returns_part_of_cover)
     }
 
     if action is :true_up(_) and now != was and covered.covers is not none {
-      events.push("a true-up shrinks cover for cover")
+      states.push(:true_up_shrinks_cover_for_cover)
     }
 
-    if now.paid < was.paid { events.push("paid cover bounces") }
+    if now.paid < was.paid { states.push(:paid_cover_bounces) }
     if after.lines[before.lines.size..].any(line => line.covers == was.id)
         and action is :reversal(_, _) {
-      events.push("cover is covered again")
+      states.push(:cover_is_covered_again)
     }
   }
 
@@ -208,29 +260,29 @@ fn rare_events(before: Model, action: Action, after: Model, refusal: Text?) -> L
     held = before.cover_for(member_id).filter(line => line.held() > 0)
     if amount < held.sum(line => line.held())
         and held.any(line => line.segment_id != held[0].segment_id) {
-      events.push("a part payment is divided among segments")
+      states.push(:repayment_spans_segments)
     }
 
     if not held.is_empty()
         and not held.any(line => before.is_under(line, before.in_paying_order(member_id)[0].id)) {
-      events.push("cover is repaid ahead of an earlier line")
+      states.push(:cover_is_repaid_before_earlier_line)
     }
 
     unpaid = after.in_paying_order(member_id).filter(line => not after.is_disputed(line))
     for line in before.in_paying_order(member_id) {
       if not model.is_named_by(action, line) { continue }
-      if before.is_disputed(line) { events.push("a named line is disputed") }
+      if before.is_disputed(line) { states.push(:named_line_is_disputed) }
       if not held.is_empty() and not held.any(cover => before.is_under(cover, line.id)) {
-        events.push("cover is repaid ahead of a named line")
+        states.push(:cover_is_repaid_before_named_line)
       }
 
       if after.lines[line.id - 1].paid > line.paid
           and unpaid.any(other => other.call_id < line.call_id and other.due_on <= line.due_on) {
-        events.push(
+        states.push(
           if line.covers is none {
-            "a named advance is paid early"
+            :named_advance_is_paid_early
           } else {
-            "named cover is paid early"
+            :named_cover_is_paid_early
           }
         )
       }
@@ -238,36 +290,43 @@ fn rare_events(before: Model, action: Action, after: Model, refusal: Text?) -> L
   }
 
   if action is :reversal(_, _) and after.defaulters().any(id => not before.defaulters().has(id)) {
-    events.push("a reversal puts a member in default again")
+    states.push(:reversal_renews_default)
   }
 
-  if action is :reject(_) and after.lines != before.lines { events.push("a rejected line is paid") }
+  if action is :reject(_) and after.lines != before.lines { states.push(:rejected_line_is_paid) }
   if action is :declare_default(_, _) and after.call_count == before.call_count {
-    events.push("nobody can cover")
+    states.push(:nobody_can_cover)
   }
 
   if action is :call(_, _)
       and before.disputes.any(each => each.status == :open and each.subject is :invoice_line(_)) {
-    events.push("a call is made while a cost is disputed")
+    states.push(:call_is_made_while_cost_is_disputed)
   }
 
-  events
+  states
 }
 
-test "the random histories reach the hard states" {
-  var reached = Map<Text, Int>()
+test "the random histories reach each hard state and each refusal" {
+  var by_state = Map<HardState, Int>(), by_refusal = Map<Text, Int>()
   for seed in 0..100 {
-    var books = Model { today: api.today() }, events = Set<Text>()
+    var books = Model { today: api.today() }, states = Set<HardState>(), refusals = Set<Text>()
     for action in random_actions(u64(seed), api.today()) {
       before = copy books
-      refusal = books.refusal_of(action)
-      events.extend(rare_events(before, action, books, refusal))
+      if books.attempt(action) is some(code) {
+        refusals.add(code)
+      } else {
+        states.extend(hard_states(before, action, books))
+      }
     }
 
-    for event in events { reached.increment(event) }
+    for state in states { by_state.increment(state) }
+    for code in refusals { by_refusal.increment(code) }
   }
 
-  expect reached.size == 33 and reached.all((_, histories) => histories >= 3)
+  // Each has to come up in at least three histories.
+  expect HardState.all.filter(state => (by_state.get(state) else 0) < 3) == []
+  expect by_refusal.keys().sorted() == every_refusal
+  expect by_refusal.keys().filter(code => by_refusal[code] < 3) == []
 }
 
 // ## Playing it
@@ -330,7 +389,7 @@ fn History.play(edit self, action: Action) {
   @step_count += 1
   reply = @send(action)
   before = copy @books
-  if @books.refusal_of(action) is some(code) {
+  if @books.attempt(action) is some(code) {
     if model.missing_fields.has(code) {
       expect reply.status() == 400 and reply.text_at("field") == code
     } else {
@@ -658,7 +717,7 @@ test "it agrees with the model when most steps are wires and their reversals" (s
   set_time_limit(120s)
   with_server(() => {
     var history = History.set_up()
-    kinds = if seed % 2 == 0 { wires_and_defaults } else { wires_and_calls }
-    for action in random_actions(seed, history.books.today, kinds) { history.play(action) }
+    mix: Mix = if seed % 2 == 0 { :wires_and_defaults } else { :wires_and_calls }
+    for action in random_actions(seed, history.books.today, mix) { history.play(action) }
   })
 }

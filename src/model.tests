@@ -114,8 +114,8 @@ data Refused { code: Text }
 // These are each a 400 that names the field. Any other refusal is the code of a 409.
 pub const missing_fields: List<Text> = ["credit", "due_on"]
 
-// Returns the refusal that the action should get, if any. It then changes nothing.
-pub fn Model.refusal_of(edit self, action: Action) -> Text? {
+// Carries the action out. If it should be refused, this changes nothing and returns the refusal.
+pub fn Model.attempt(edit self, action: Action) -> Text? {
   var next = copy self
   next.apply(action) catch refused { return refused.code }
   next.settle(action)
@@ -562,8 +562,8 @@ test "the model spreads a default by the other shares, and repays those who paid
     :payment(2, 50, none),
   ]
 
-  for action in actions { expect model.refusal_of(action) is none }
+  for action in actions { expect model.attempt(action) is none }
   expect model.lines.map(line => line.amount) == [300, 300, 600, 100, 200]
   expect model.credits == [0, 0, 0, 25, 0] and model.lines[4].owed() == 75
-  expect model.refusal_of(:payout(4, 25.01)) == "over_credit"
+  expect model.attempt(:payout(4, 25.01)) == "over_credit"
 }
