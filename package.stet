@@ -10,4 +10,4 @@ limits src/main.stet
   nobody may use db.unchecked
 
   // One function says when two names are the same.
-  only src/api may use unicode.name_key
+  only src/references may use unicode.name_key

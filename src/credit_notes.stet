@@ -8,6 +8,7 @@ import server/verbs { Verbs }
 import ./access { Admin }
 import ./api { Added, Name }
 import ./money { Amount, Money }
+import ./references
 import ./segments
 
 pub fn add_routes(edit router: http.Router<Text>) {
@@ -26,7 +27,7 @@ pub fn credit(admin: Admin, edit tx: Tx, line_id: Int, reference: Str, amount: M
     error.found(tx.one<Int>("select segment_id from {admin.invoice_lines()} where id = {line_id}"))
   added = tx.execute_one<Added>("""
     insert into {admin.credit_notes()} (invoice_line_id, reference, reference_key, amount)
-    values ({line_id}, {reference}, {api.key_of(reference)}, {amount})
+    values ({line_id}, {reference}, {references.key_of(reference)}, {amount})
     on conflict do nothing returning id
     """)
     else fail error.conflict("that credit note has been entered", code: "duplicate_reference")

@@ -304,8 +304,8 @@ pub Migrations is db.Schema {
             and abs(portion.amount * 100 - invoice_line.amount * share.percent) >= 1)
         """,
     ),
-    // Brings stored keys up to `api.key_of`. If something was entered twice, both rows stay, and
-    // one of them has the key that refuses a third.
+    // Brings stored keys up to `references.key_of`. If something was entered twice, both rows stay,
+    // and one of them has the key that refuses a third.
     db.step(
       "make_keys_plain",
       """
@@ -499,8 +499,8 @@ pub Migrations is db.Schema {
       "let_invoices_share_keys",
       "alter table invoice drop constraint invoice_supplier_key_reference_key_key",
     ),
-    // Brings stored keys up to `api.key_of` again. Of a transfer's or a credit note's copies, one
-    // has the key, as after `make_keys_plain`. An older build would no longer find its own entries.
+    // Brings stored keys up to `references.key_of` again. That module says which copies get the
+    // key, and explains the first pattern. An older build would no longer find its own entries.
     db.step(
       "make_keys_narrow",
       """

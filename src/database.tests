@@ -5,9 +5,9 @@ import sql
 import unicode
 import server/scenarios
 import server/test_db
-import ./api
 import ./main
 import ./money { Money }
+import ./references
 import ./scenes { Cable, admin, amounts, budget, with_server }
 
 with scenarios, Keys, KeyChecks = scenes.test_keys()
@@ -404,7 +404,7 @@ test "the migrations give an earlier entry the key that it would get today, what
       stored = joined_keys.split_text("zzz").list()
       for at, name in names.split_text("zzz").list() {
         if unicode.name_key(name) != name { continue }  // No build has stored that as a key.
-        expect stored[at] == api.key_of(name)
+        expect stored[at] == references.key_of(name)
         count += 1
       }
     }

@@ -12,6 +12,7 @@ import server/verbs { Verbs }
 import ./access { Admin, Viewer }
 import ./api { Description, Name, Paging }
 import ./money { Amount, Money, Portion }
+import ./references
 import ./segments
 
 pub fn add_routes(edit router: http.Router<Text>) {
@@ -38,8 +39,9 @@ fn add_invoice(admin: Admin, edit tx: Tx, new: NewInvoice) -> Created<AddedInvoi
     fail error.bad_request("the lines don't add up to the total", code: "total_differs")
   }
 
-  (supplier_key, reference_key) = (api.key_of(new.supplier), api.key_of(new.reference))
-  if is_in_use(admin, edit tx, supplier_key, reference_key) {
+  (supplier_key, reference_key) =
+    (references.key_of(new.supplier), references.key_of(new.reference))
+  if references.is_held_by_invoice(admin, edit tx, supplier_key, reference_key) {
     fail error.conflict("that invoice has been entered", code: "duplicate_invoice")
   }
 
@@ -54,20 +56,6 @@ fn add_invoice(admin: Admin, edit tx: Tx, new: NewInvoice) -> Created<AddedInvoi
   var line_ids = List<Int>()
   for line in new.lines { line_ids.push(add_line(admin, edit tx, id, line)) }
   Created(AddedInvoice { id, line_ids })
-}
-
-// An invoice holds its reference until nothing is left of any of its lines.
-fn is_in_use(admin: Admin, edit tx: Tx, supplier_key: Str, reference_key: Str) -> Bool {
-  tx.one<Int>("""
-    select id from {admin.invoices()}
-    where supplier_key = {supplier_key} and reference_key = {reference_key} and total > (
-      select coalesce(sum(credit_note.amount), 0)
-      from {admin.credit_notes()}
-        join {admin.invoice_lines()} on invoice_line.id = credit_note.invoice_line_id
-      where invoice_line.invoice_id = invoice.id)
-    limit 1
-    """)
-    is not none
 }
 
 data PortionRow is Row { invoice_line_id: Int, segment_id: Int, portion: Portion }

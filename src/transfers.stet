@@ -15,6 +15,7 @@ import ./calls
 import ./cover
 import ./members
 import ./money { Amount, Money }
+import ./references { TransferKey }
 import ./reopening { Named }
 
 pub fn add_routes(edit router: http.Router<Text>) {
@@ -75,7 +76,7 @@ fn record(admin: Admin, edit tx: Tx, kind: Kind, new: NewTransfer, call_id: Int?
       (member_id, kind, amount, reference, reference_key, recorded_on, call_id)
     values (
       {new.member_id}, {kind}, {new.amount},
-      {new.reference}, {api.key_of(new.reference)}, {api.today()}, {call_id})
+      {new.reference}, {references.key_of(new.reference)}, {api.today()}, {call_id})
     on conflict do nothing returning id
     """)
     else fail error.conflict("that reference has been recorded", code: "duplicate_reference")
@@ -109,12 +110,7 @@ fn reverse_transfer(admin: Admin, edit tx: Tx, id: Int, reversal: Reversal) -> R
     fail error.conflict("that transfer has been reversed", code: "already_reversed")
   }
 
-  key = row.required(tx.execute_one<Text>("""
-    update {admin.transfers()} set reversed_on = {api.today()}, reason = {reversal.reason}
-    where id = {id} returning reference_key
-    """))
-
-  pass_on_key(admin, edit tx, transfer.kind, key)
+  mark_reversed(admin, edit tx, id, reversal.reason)
   Transfer { member_id, amount, .. } = transfer
   if transfer.kind == :payout {
     _ = books.update(admin, edit tx, ledger => ledger.receive(member_id, amount))
@@ -133,6 +129,15 @@ fn reverse_transfer(admin: Admin, edit tx: Tx, id: Int, reversal: Reversal) -> R
   Reversed { call_id }
 }
 
+fn mark_reversed(admin: Admin, edit tx: Tx, id: Int, reason: Str) {
+  key = row.required(tx.execute_one<TransferKey>("""
+    update {admin.transfers()} set reversed_on = {api.today()}, reason = {reason}
+    where id = {id} returning kind, reference_key
+    """))
+
+  references.give_up_transfer_key(admin, edit tx, key)
+}
+
 data CallTotal is Row { call_id: Int, total: Money }
 
 fn paid_by_naming(admin: Admin, edit tx: Tx, member_id: Int) -> Named {
@@ -142,16 +147,4 @@ fn paid_by_naming(admin: Admin, edit tx: Tx, member_id: Int) -> Named {
     """)
 
   Map.of(totals, each => (each.call_id, each.total))
-}
-
-// An earlier build may have recorded a reference in two spellings, and only one of those rows has
-// the key that refuses a third. If that's reversed, the other needs it.
-fn pass_on_key(admin: Admin, edit tx: Tx, kind: Kind, key: Str) {
-  not_plain = tx.all<Transfer>("""
-    select * from {admin.transfers()}
-    where kind = {kind} and reversed_on is null and reference_key ~ '[^ -~]|  |`' order by id
-    """)
-
-  twin = not_plain.first_where(other => api.key_of(other.reference) == key) else return
-  tx.must_change("update {admin.transfers()} set reference_key = {key} where id = {twin.id}")
 }
