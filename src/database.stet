@@ -12,6 +12,35 @@ pub Migrations is db.Schema {
   steps = first_tables + plain_keys + fair_credit_notes + corrections + narrow_keys
 }
 
+// The rules that those steps leave in force, besides the tables' own keys and checks.
+// database.tests compares this with what Postgres has.
+pub const rules_in_force: List<Text> = [
+  // Segments
+  "shares_are_whole",
+  "share_is_fixed",
+
+  // Invoices and credit notes
+  "invoice_is_entered_once",
+  "lines_make_invoice",
+  "portions_make_line",
+  "portions_follow_shares",
+  "portions_make_credit",
+  "credit_note_follows_shares",
+  "credited_follows_share",
+
+  // Calls and cover
+  "call_line_is_kept",
+  "call_line_keeps_its_record",
+  "default_is_spread",
+  "cover_is_for_another",
+  "cover_makes_default",
+
+  // Transfers
+  "funds_match_standing_transfers",
+  "only_reversal_lowers_paid",
+  "reversal_is_final",
+]
+
 // ## The steps
 
 pub const first_tables: List<db.Step> = [
@@ -63,6 +92,7 @@ pub const first_tables: List<db.Step> = [
         unique (segment_id, id))
       """,
   ),
+  // The invoice's unique key has since given way to `invoice_is_entered_once`.
   db.step(
     "create_invoice",
     """
@@ -133,6 +163,7 @@ pub const first_tables: List<db.Step> = [
         generated always as (call_id is not null and not is_closed) stored
       """,
   ),
+  // The unique key has since given way to the index `transfer_by_reference`.
   db.step(
     "create_transfer",
     """
@@ -152,6 +183,7 @@ pub const first_tables: List<db.Step> = [
         add check (0 <= paid and paid <= amount)
       """,
   ),
+  // No longer in force. `funds_match_standing_transfers` does its job.
   db_rules.always(
     "credit_adds_up",
     "member",
@@ -180,6 +212,7 @@ pub const first_tables: List<db.Step> = [
       """,
   ),
   db_rules.drop("credit_adds_up"),
+  // No longer in force. `funds_match_standing_transfers` does its job.
   db_rules.always(
     "funds_add_up",
     "member",
@@ -199,6 +232,7 @@ pub const first_tables: List<db.Step> = [
         owed)
       """,
   ),
+  // `let_credit_add_a_cent` has since replaced the check on `credited`.
   db.step(
     "create_credit_note",
     """
@@ -286,7 +320,8 @@ pub const first_tables: List<db.Step> = [
             where own.member_id = share.member_id and own.is_defaulted and own.owed > 0))
       """,
   ),
-  // Those two are checked when cover is called, and these keep it as it was then.
+  // Those two are checked when cover is called, and these keep it as it was then. The first is no
+  // longer in force, and `call_line_keeps_its_record` and `only_reversal_lowers_paid` do its job.
   db_rules.on_update(
     "call_line_keeps_its_terms",
     "call_line",

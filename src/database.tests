@@ -33,6 +33,18 @@ fn set_up_default() -> Cable {
   cable
 }
 
+test "the rules that are listed as in force are just those that Postgres has" {
+  with_server(() => {
+    // One of `db_rules` is several numbered triggers.
+    names = test_db.rows("""
+      select distinct regexp_replace(tgname, '^st_rule_(.*)_[0-9]+$', '\\1')
+      from pg_trigger where not tgisinternal
+      """)
+
+    expect names.filter_map(row => row[0]).sorted() == rules_in_force.sorted()
+  })
+}
+
 test "the database refuses a write that would break a rule" {
   with_server(() => {
     _ = set_up_default()
