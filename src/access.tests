@@ -7,16 +7,16 @@ import ./scenes { Cable, budget, call, invoice, pay, with_server }
 
 with scenarios, Keys, KeyChecks = scenes.test_keys()
 
-// Call 1 has ann's line 1, bo's lines 2 and 3, cy's line 4 and di's line 5.
+// Call 1 has al's line 1, bo's lines 2 and 3, cy's line 4 and di's line 5.
 fn set_up_call() -> Cable {
   cable = scenes.set_up_cable()
   _ = (invoice(budget(cable.trunk, 1000), 100), budget(cable.station, 400), call())
   cable
 }
 
-// ann shares the trunk with cy, and di shares nothing with it.
+// al shares the trunk with cy, and di shares nothing with it.
 fn others(cable: Cable) -> List<TestClient> {
-  [cable.ann.client, cable.di.client, scenarios.anonymous()]
+  [cable.al.client, cable.di.client, scenarios.anonymous()]
 }
 
 test "no other member can tell whether I've paid, or that I'm overdue or in credit" {
@@ -55,8 +55,8 @@ test "no other member can tell which line I dispute" {
     )
 
     // Nor can it dispute that line for me, or learn from the refusal that I have.
-    expect scenes.post_dispute(cable.ann.client, "call", 4).status() == 404
-    _ = scenes.dispute(cable.ann, "invoice", 1)
+    expect scenes.post_dispute(cable.al.client, "call", 4).status() == 404
+    _ = scenes.dispute(cable.al, "invoice", 1)
     _ = (budget(cable.trunk, 100), call())
     worlds.also_get([
       "/disputes?status=open",

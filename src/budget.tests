@@ -10,12 +10,12 @@ test "a budget line is shown to its segment's owners, and only the administrator
     id = scenes.budget(cable.trunk, 1000)
     _ = scenes.budget(cable.station, 0)
     expect cable.bo.client.get("/budget-lines").int_at("items.size") == 2
-    expect cable.ann.client.get("/budget-lines?segment_id={cable.station}").json_at("items") == "[]"
+    expect cable.al.client.get("/budget-lines?segment_id={cable.station}").json_at("items") == "[]"
 
-    expect cable.ann.client.post("/budget-lines/{id}/close", "").status() == 403
-    expect cable.ann.client.get("/budget-lines").json_at("items.0.is_closed") == "false"
+    expect cable.al.client.post("/budget-lines/{id}/close", "").status() == 403
+    expect cable.al.client.get("/budget-lines").json_at("items.0.is_closed") == "false"
     scenes.close(id)
-    expect cable.ann.client.get("/budget-lines").json_at("items.0.is_closed") == "true"
+    expect cable.al.client.get("/budget-lines").json_at("items.0.is_closed") == "true"
     expect admin().post("/budget-lines/99/close", "").status() == 404
   })
 }

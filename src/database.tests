@@ -23,11 +23,11 @@ fn expect_refused(rule: Str, statement: sql.Statement) {
   expect (refusal(statement) else "accepted").contains(rule)
 }
 
-// Call 1 has ann's line 1, which is paid, bo's line 2, which isn't, and cy's line 3, which is in
-// default. Call 2 has the cover for that, in ann's line 4 and bo's line 5.
+// Call 1 has al's line 1, which is paid, bo's line 2, which isn't, and cy's line 3, which is in
+// default. Call 2 has the cover for that, in al's line 4 and bo's line 5.
 fn set_up_default() -> Cable {
   cable = scenes.set_up_cable()
-  _ = (scenes.invoice(budget(cable.trunk, 1000), 100), scenes.call(), scenes.pay(cable.ann, 600))
+  _ = (scenes.invoice(budget(cable.trunk, 1000), 100), scenes.call(), scenes.pay(cable.al, 600))
   scenes.next_day()
   _ = scenes.put_in_default(cable.cy)
   cable
@@ -118,13 +118,13 @@ test "the database refuses an invoice's copy until nothing is left of the first"
   })
 }
 
-// The line of 100 is 50% ann's, 30% bo's and 20% cy's. These credit one note among them.
-fn new_credit_note(ann: Money, bo: Money, cy: Money) -> sql.Statement {
+// The line of 100 is 50% al's, 30% bo's and 20% cy's. These credit one note among them.
+fn new_credit_note(al: Money, bo: Money, cy: Money) -> sql.Statement {
   """
     with note as (
       insert into credit_note (invoice_line_id, reference, reference_key, amount)
-      values (1, 'C', 'c', {ann + bo + cy}))
-    update portion set credited = ({[ann, bo, cy]}::numeric[])[member_id]
+      values (1, 'C', 'c', {al + bo + cy}))
+    update portion set credited = ({[al, bo, cy]}::numeric[])[member_id]
     """
 }
 
@@ -132,7 +132,7 @@ test "the database refuses a credit that leaves any portion a cent from its shar
   with_server(() => {
     _ = set_up_default()
 
-    // ann's portion doesn't change, and it's the only one that's out.
+    // al's portion doesn't change, and it's the only one that's out.
     expect_refused("credit_note_follows_shares", new_credit_note(0, 0.01, 0.01))
     expect refusal(new_credit_note(5, 3, 2)) is none
     expect_refused(
@@ -167,7 +167,7 @@ test "the database refuses a default with no cover, and cover that's asked of a 
     // Nor may cy cover for bo's failure to cover for cy.
     scenes.next_day()
     _ = scenes.put_in_default(cable.bo)
-    expect refusal(new_cover(cable.ann.id, of: 5)) is none
+    expect refusal(new_cover(cable.al.id, of: 5)) is none
     expect_refused("cover_is_for_another", new_cover(cable.cy.id, of: 5))
   })
 }
@@ -207,18 +207,18 @@ fn lower_paid(line_id: Int, reversing: Int? = none) -> sql.Statement {
 
 test "the database lets a line's paid fall only as a payment of its member's is reversed" {
   with_server(() => {
-    repair = scenes.set_up_repair()
+    cable = scenes.set_up_repair()
     rule = "only_reversal_lowers_paid"
-    _ = scenes.pay(repair.al, 600)
+    _ = scenes.pay(cable.al, 600)
     expect_refused(rule, lower_paid(1))
 
     // An earlier reversal is no excuse, nor is a payout's, nor another member's.
-    expect scenes.post_reversal(scenes.pay(repair.al, 5).int_at("id")).status() == 200
+    expect scenes.post_reversal(scenes.pay(cable.al, 5).int_at("id")).status() == 200
     expect_refused(rule, lower_paid(1))
-    payout = scenes.post_transfer("/payouts", repair.al.id, 5, "out").int_at("id")
+    payout = scenes.post_transfer("/payouts", cable.al.id, 5, "out").int_at("id")
     expect_refused(rule, lower_paid(1, reversing: payout))
-    _ = scenes.pay(repair.bo, 300)
-    expect_refused(rule, lower_paid(1, reversing: scenes.pay(repair.bo, 5).int_at("id")))
+    _ = scenes.pay(cable.bo, 300)
+    expect_refused(rule, lower_paid(1, reversing: scenes.pay(cable.bo, 5).int_at("id")))
 
     // Nor is a payment that's recorded along with the fall.
     expect_refused(rule, """
@@ -229,7 +229,7 @@ test "the database lets a line's paid fall only as a payment of its member's is 
       update member set credit = credit + 2 where id = 1
       """)
 
-    expect refusal(lower_paid(1, reversing: scenes.pay(repair.al, 5).int_at("id"))) is none
+    expect refusal(lower_paid(1, reversing: scenes.pay(cable.al, 5).int_at("id"))) is none
   })
 }
 

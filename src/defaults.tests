@@ -12,7 +12,7 @@ with scenarios, Keys, KeyChecks = scenes.test_keys()
 // 1,000 is called for the trunk, and everyone but cy pays by the due date.
 fn cable_with_late_cy() -> Cable {
   cable = scenes.set_up_cable()
-  _ = (budget(cable.trunk, 1000), call(), pay(cable.ann, 500), pay(cable.bo, 300))
+  _ = (budget(cable.trunk, 1000), call(), pay(cable.al, 500), pay(cable.bo, 300))
   next_day()
   cable
 }
@@ -24,7 +24,7 @@ test "a default is spread among the segment's other owners, who are repaid in pr
     expect amounts(put_in_default(cable.cy), "lines") == [(1, 100), (2, 60)]
     expect is_refused(post_default(cable.cy), 409, "nothing_overdue")
 
-    _ = (pay(cable.ann, 100), pay(cable.bo, 60), pay(cable.cy, 80))
+    _ = (pay(cable.al, 100), pay(cable.bo, 60), pay(cable.cy, 80))
     expect credits() == [50, 30, 0, 0]
     _ = pay(cable.cy, 85)
     expect credits() == [100, 60, 5, 0]
@@ -50,18 +50,18 @@ test "a line can't be in default until the day after it's due" {
 
 test "declaring a default again spreads only what has since become overdue" {
   with_server(() => {
-    repair = scenes.set_up_repair(due_on: "2027-03-11")
-    _ = (budget(repair.trunk, 2000), scenes.post_call(due_on: "2027-04-10"))
-    _ = (pay(repair.al, 500), pay(repair.bo, 300))
+    cable = scenes.set_up_repair(due_on: "2027-03-11")
+    _ = (budget(cable.trunk, 2000), scenes.post_call(due_on: "2027-04-10"))
+    _ = (pay(cable.al, 500), pay(cable.bo, 300))
     scenarios.move_clock(11 * 24h)
-    expect post_default(repair.cy, due_on: "2027-05-01").status() == 201
-    expect is_refused(post_default(repair.cy), 409, "nothing_overdue")
+    expect post_default(cable.cy, due_on: "2027-05-01").status() == 201
+    expect is_refused(post_default(cable.cy), 409, "nothing_overdue")
 
     scenarios.move_clock(30 * 24h)
-    again = post_default(repair.cy)
+    again = post_default(cable.cy)
     expect scenes.figures(again, "spread uncovered") == [400, 0]
     expect amounts(admin().get("/calls/{again.int_at("call_id")}"), "lines") == [(1, 250), (2, 150)]
-    expect money_at(statement(repair.cy), "owed") == 600
+    expect money_at(statement(cable.cy), "owed") == 600
   })
 }
 
@@ -93,11 +93,11 @@ test "a line that no other owner can cover waits until one can" {
 test "a member who doesn't pay its cover can be in default for that" {
   with_server(() => {
     cable = cable_with_late_cy()
-    _ = (put_in_default(cable.cy), pay(cable.ann, 125))
+    _ = (put_in_default(cable.cy), pay(cable.al, 125))
     next_day()
     expect amounts(put_in_default(cable.bo), "lines") == [(1, 75)]
 
-    _ = (pay(cable.ann, 75), pay(cable.cy, 200))
+    _ = (pay(cable.al, 75), pay(cable.cy, 200))
     expect credits() == [200, 0, 0, 0]
     expect amounts(admin().get("/calls/2"), "lines", "owed") == [(1, 0), (2, 0)]
   })
@@ -106,7 +106,7 @@ test "a member who doesn't pay its cover can be in default for that" {
 test "two declarations and the defaulter's payment may come at once" {
   with_server(() => {
     cable = cable_with_late_cy()
-    _ = (pay(cable.ann, 1000), pay(cable.bo, 1000))
+    _ = (pay(cable.al, 1000), pay(cable.bo, 1000))
     statuses = tasks.map_index(3, i => {
       if i == 2 { pay(cable.cy, 80).status() } else { post_default(cable.cy).status() }
     })

@@ -28,7 +28,7 @@ test "an upheld dispute credits every owner, and a line is never credited twice"
   with_server(() => {
     cable = scenes.set_up_cable()
     line = invoice(budget(cable.trunk, 0), 100)
-    ids = [cable.ann, cable.bo, cable.cy].map(member => dispute(member, "invoice", line))
+    ids = [cable.al, cable.bo, cable.cy].map(member => dispute(member, "invoice", line))
     credited = "lines.0.portions"
 
     expect is_refused(post_decision(ids[0], "uphold", `,"credit":100.01`), 409, "over_line")
@@ -49,11 +49,11 @@ test "only a member who's charged for a line disputes it, once, and the decision
     expect post_dispute(cable.di.client, "invoice", line).status() == 404
     expect post_dispute(admin(), "invoice", line).status() == 403
 
-    id = dispute(cable.ann, "invoice", line)
-    expect cable.ann.client.post("/disputes/{id}/uphold", `{"response":"Yes"}`).status() == 403
+    id = dispute(cable.al, "invoice", line)
+    expect cable.al.client.post("/disputes/{id}/uphold", `{"response":"Yes"}`).status() == 403
     expect post_decision(id, "reject").status() == 204
     expect is_refused(post_decision(id, "uphold"), 409, "already_decided")
-    expect is_refused(post_dispute(cable.ann.client, "invoice", line), 409, "already_disputed")
+    expect is_refused(post_dispute(cable.al.client, "invoice", line), 409, "already_disputed")
   })
 }
 
@@ -62,7 +62,7 @@ test "a disputed call line isn't paid, overdue or in default until the dispute i
     cable = scenes.set_up_cable()
     _ = (budget(cable.trunk, 1000), budget(cable.station, 400))
     line = call().int_at("lines.1.id")
-    expect post_dispute(cable.ann.client, "call", line).status() == 404
+    expect post_dispute(cable.al.client, "call", line).status() == 404
 
     id = dispute(cable.bo, "call", line)
     _ = scenes.pay(cable.bo, 110)
@@ -94,7 +94,7 @@ test "an upheld call line is withdrawn, and is called again only if it's still n
 test "cover that's withdrawn goes to the remaining owners, and a default can't be disputed" {
   with_server(() => {
     cable = scenes.set_up_cable()
-    _ = (budget(cable.trunk, 1000), call(), scenes.pay(cable.ann, 500), scenes.pay(cable.bo, 310))
+    _ = (budget(cable.trunk, 1000), call(), scenes.pay(cable.al, 500), scenes.pay(cable.bo, 310))
     scenes.next_day()
     cover = scenes.put_in_default(cable.cy)
     defaulted = cover.int_at("lines.0.covers_line_id")
@@ -107,11 +107,11 @@ test "cover that's withdrawn goes to the remaining owners, and a default can't b
     expect figures(statement(cable.bo), "credit owed") == [10, 0]
     expect amounts(admin().get("/calls/3"), "lines") == [(1, 75)]
 
-    last = dispute(cable.ann, "call", cover.int_at("lines.0.id"))
+    last = dispute(cable.al, "call", cover.int_at("lines.0.id"))
     expect is_refused(post_decision(last, "uphold", due), 409, "nobody_to_cover")
     _ = scenes.pay(cable.cy, 200)
     expect post_decision(last, "uphold").status() == 204
-    expect figures(statement(cable.ann), "credit owed") == [0, 0]
+    expect figures(statement(cable.al), "credit owed") == [0, 0]
   })
 }
 
@@ -136,14 +136,14 @@ test "withdrawn cover is passed on by the shares alone, whoever has been repaid"
 test "an owner whose cover was withdrawn is still asked to cover for the one who took it over" {
   with_server(() => {
     cable = scenes.set_up_cable()
-    _ = (budget(cable.trunk, 1000), call(), scenes.pay(cable.ann, 500), scenes.pay(cable.bo, 300))
+    _ = (budget(cable.trunk, 1000), call(), scenes.pay(cable.al, 500), scenes.pay(cable.bo, 300))
     scenes.next_day()
     id = dispute(cable.bo, "call", scenes.put_in_default(cable.cy).int_at("lines.1.id"))
     expect post_decision(id, "uphold", `,"due_on":"2027-03-02"`).status() == 204
     expect amounts(admin().get("/calls/3"), "lines") == [(1, 75)]
 
     scenes.next_day()
-    expect amounts(scenes.put_in_default(cable.ann), "lines") == [(2, 125), (2, 75)]
+    expect amounts(scenes.put_in_default(cable.al), "lines") == [(2, 125), (2, 75)]
   })
 }
 
@@ -164,7 +164,7 @@ test "of a line's dispute and its default at once, only one takes effect" {
     expect statuses.sorted() == [201, 409]
     is_disputed = statuses[0] == 201
     expect figures(statement(cable.cy), "owed overdue") == [200, if is_disputed { 0 } else { 200 }]
-    expect figures(statement(cable.ann), "owed") == [if is_disputed { 500 } else { 625 }]
+    expect figures(statement(cable.al), "owed") == [if is_disputed { 500 } else { 625 }]
   })
 }
 
@@ -172,7 +172,7 @@ test "a dispute that's already been made good is upheld with no more credit" {
   with_server(() => {
     cable = scenes.set_up_cable()
     line = invoice(budget(cable.trunk, 0), 100)
-    ids = [cable.ann, cable.bo].map(member => dispute(member, "invoice", line))
+    ids = [cable.al, cable.bo].map(member => dispute(member, "invoice", line))
     expect scenes.post_credit_note(line, "Dispute {ids[0]}", 10).status() == 201
     expect is_refused(post_decision(ids[0], "uphold", `,"credit":10`), 409, "duplicate_reference")
 

@@ -18,7 +18,7 @@ pub data History {
 }
 
 pub fn History.set_up() -> History {
-  members = ["ann", "bo", "cy", "di", "ed"].map(name => scenes.add_member(name))
+  members = ["al", "bo", "cy", "di", "ed"].map(name => scenes.add_member(name))
   for at, percents in model.shares {
     owners = member_ids.filter(id => model.owns(id, at + 1)).reversed()
     expect scenes.post_segment("S{at}", owners.map(id => (id, percents[id - 1]))).status() == 201

@@ -59,21 +59,21 @@ test "an invoice isn't charged again when its reference is pasted with a no-brea
     ship = budget(cable.trunk, 0)
     expect post_invoice("INV 17", [(ship, 100)]).status() == 201
     expect is_refused(post_invoice("INV\u{a0}17", [(ship, 100)]), 409, "duplicate_invoice")
-    expect scenes.figures(scenes.statement(cable.ann), "cost", "segments.0.") == [50]
+    expect scenes.figures(scenes.statement(cable.al), "cost", "segments.0.") == [50]
   })
 }
 
 test "an invoice isn't charged again for another kind of dash, or for full-width characters" {
   with_server(() => {
-    repair = scenes.set_up_repair()
-    lines = [(repair.budget_line_id, Money(1000))]
+    cable = scenes.set_up_repair()
+    lines = [(scenes.repair_id, Money(1000))]
     expect post_invoice("A-17", lines).status() == 201
     for dash in "\u{ff0d}\u{fe63}\u{fe58}\u{2e3a}\u{2043}\u{301c}\u{58a}\u{5be}".chars {
       expect is_refused(post_invoice("A{dash}17", lines), 409, "duplicate_invoice")
     }
 
     expect is_refused(post_invoice("Ａ－１７", lines), 409, "duplicate_invoice")
-    expect scenes.money_at(scenes.statement(repair.al), "segments.0.cost") == 500
+    expect scenes.money_at(scenes.statement(cable.al), "segments.0.cost") == 500
 
     expect post_invoice("A17", lines).status() == 201
     expect is_refused(post_invoice("Ａ１７", lines), 409, "duplicate_invoice")
@@ -82,7 +82,8 @@ test "an invoice isn't charged again for another kind of dash, or for full-width
 
 test "an invoice isn't charged again for another kind of apostrophe in its supplier's name" {
   with_server(() => {
-    lines = [(scenes.set_up_repair().budget_line_id, Money(1000))]
+    _ = scenes.set_up_repair()
+    lines = [(scenes.repair_id, Money(1000))]
     expect post_invoice("A-17", lines, supplier: "O'Neil Marine").status() == 201
     for mark in "\u{2bc}\u{ff07}\u{201b}\u{b4}`".chars {
       reply = post_invoice("A-17", lines, supplier: "O{mark}Neil Marine")
@@ -93,9 +94,9 @@ test "an invoice isn't charged again for another kind of apostrophe in its suppl
 
 test "an invoice that was put to the wrong segment is entered again once it's credited in full" {
   with_server(() => {
-    repair = scenes.set_up_repair()
-    station = scenes.post_segment("Station", [(repair.cy.id, 100)]).int_at("id")
-    (ship, power) = (repair.budget_line_id, budget(station, 0))
+    cable = scenes.set_up_repair()
+    station = scenes.post_segment("Station", [(cable.cy.id, 100)]).int_at("id")
+    (ship, power) = (scenes.repair_id, budget(station, 0))
     expect post_invoice("A-17", [(ship, 600), (ship, 400)]).status() == 201
     expect scenes.post_credit_note(1, "C-1", 600).status() == 201
     expect scenes.post_credit_note(2, "C-1", 399.99).status() == 201
@@ -110,7 +111,7 @@ test "an invoice that was put to the wrong segment is entered again once it's cr
     expect listed.int_at("items.size") == 2 and admin().get("/invoices/1").body == credited
     expect listed.text_at("items.0.reference") == "A-17"
       and listed.text_at("items.1.reference") == "A-17"
-    expect scenes.figures(scenes.statement(repair.cy), "0.cost 1.cost", "segments.") == [0, 1000]
+    expect scenes.figures(scenes.statement(cable.cy), "0.cost 1.cost", "segments.") == [0, 1000]
   })
 }
 
@@ -121,7 +122,7 @@ test "an invoice is refused exactly while the owners are still charged for one l
   seed: u64,
 ) {
   with_server(() => {
-    repair = scenes.set_up_repair()
+    cable = scenes.set_up_repair()
     var rng = random.new(seed), lines = List<Left>()
     for step in 0..30 {
       reference = "A-{rng.below(2)}"
@@ -129,7 +130,7 @@ test "an invoice is refused exactly while the owners are still charged for one l
         .filled_by(lines.size, i => i)
         .filter(i => lines[i].reference == reference and lines[i].amount > 0)
       amounts = List.filled_by(1 + rng.below(2), _ => Money.units(1 + rng.below(2)))
-      reply = post_invoice(reference, amounts.map(amount => (repair.budget_line_id, amount)))
+      reply = post_invoice(reference, amounts.map(amount => (scenes.repair_id, amount)))
       at = rng.choice(charged_at) else {
         expect reply.status() == 201
         lines.append(amounts.map(amount => Left { reference, amount }))
@@ -140,7 +141,7 @@ test "an invoice is refused exactly while the owners are still charged for one l
 
       // A line's last cent may be taken back in a dispute.
       if lines[at].amount == 0.01 and rng.below(2) == 0 {
-        dispute_id = scenes.dispute(repair.cy, "invoice", at + 1)
+        dispute_id = scenes.dispute(cable.cy, "invoice", at + 1)
         expect scenes.post_decision(dispute_id, "uphold", `,"credit":0.01`).status() == 204
       } else {
         expect scenes.post_credit_note(at + 1, "C-{step}", 0.01).status() == 201
@@ -153,7 +154,8 @@ test "an invoice is refused exactly while the owners are still charged for one l
 
 test "as an invoice's last cent is credited, at most one copy that's sent at once is entered" {
   with_server(() => {
-    lines = [(scenes.set_up_repair().budget_line_id, Money(1000))]
+    _ = scenes.set_up_repair()
+    lines = [(scenes.repair_id, Money(1000))]
     expect post_invoice("A-17", lines).status() == 201
     statuses = simulate(only: [], () => tasks.map_index(3, i => match i {
       0 => scenes.post_credit_note(1, "C", 1000).status()

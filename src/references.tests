@@ -66,8 +66,8 @@ fn enter(field: Field, name: Str) -> Reply {
 
 test "a payment, a payout or a credit note isn't recorded again in full-width characters" {
   with_server(() => {
-    repair = scenes.set_up_repair()
-    _ = (scenes.invoice(repair.budget_line_id, 1000), scenes.pay(repair.al, 1000))
+    cable = scenes.set_up_repair()
+    _ = (scenes.invoice(scenes.repair_id, 1000), scenes.pay(cable.al, 1000))
     field = each(Field.payment, Field.payout, Field.credit_note)
     expect enter(field, "W-7").status() == 201
     expect scenes.is_refused(enter(field, "Ｗ－７"), 409, "duplicate_reference")
@@ -77,7 +77,7 @@ test "a payment, a payout or a credit note isn't recorded again in full-width ch
 test "money is entered exactly when its name doesn't read like an earlier one" (seed: u64) {
   with_server(() => {
     cable = scenes.set_up_cable()
-    _ = (scenes.invoice(scenes.budget(cable.trunk, 0), 1000), scenes.pay(cable.ann, 1000))
+    _ = (scenes.invoice(scenes.budget(cable.trunk, 0), 1000), scenes.pay(cable.al, 1000))
 
     var rng = random.new(seed)
     for field in Field.all {
@@ -97,7 +97,7 @@ test "money is entered exactly when its name doesn't read like an earlier one" (
 test "of several spellings of a name that arrive at once, one is entered" {
   with_server(() => {
     cable = scenes.set_up_cable()
-    _ = (scenes.invoice(scenes.budget(cable.trunk, 0), 1000), scenes.pay(cable.ann, 1000))
+    _ = (scenes.invoice(scenes.budget(cable.trunk, 0), 1000), scenes.pay(cable.al, 1000))
     (field, names) = (each(Field.all), ["W-7", "Ｗ－７", "w\u{2043}7"])
     statuses = simulate(only: [], () => tasks.map_index(3, i => enter(field, names[i]).status()))
     expect statuses.sorted() == [201, 409, 409]

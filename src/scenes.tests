@@ -56,16 +56,6 @@ pub fn post_segment(name: Str, shares: [(Int, Percent)], kind: Str = "cable") ->
   admin().post("/segments", body.finish())
 }
 
-pub data Cable { ann: Member, bo: Member, cy: Member, di: Member, trunk: Int, station: Int }
-
-// The trunk is 50% ann's, 30% bo's and 20% cy's. The station is 25% bo's and 75% di's.
-pub fn set_up_cable() -> Cable {
-  (ann, bo, cy, di) = (add_member("ann"), add_member("bo"), add_member("cy"), add_member("di"))
-  trunk = post_segment("trunk", [(ann.id, 50), (bo.id, 30), (cy.id, 20)]).int_at("id")
-  station = post_segment("station", [(bo.id, 25), (di.id, 75)], "landing_station").int_at("id")
-  Cable { ann, bo, cy, di, trunk, station }
-}
-
 pub fn post_budget(segment_id: Int, amount: Money, needed_on: Str = "2027-04-01") -> Reply {
   body = json.object().put("segment_id", segment_id).put("description", "Repair ship")
   admin().post("/budget-lines", body.put("amount", amount).put("needed_on", needed_on).finish())
@@ -160,7 +150,7 @@ pub fn post_default(member: Member, due_on: Str? = none) -> Reply {
   admin().post("/defaults", body.finish())
 }
 
-// Declares a put_in_default, and returns the call for its cover, which is due today.
+// Declares a default, and returns the call for its cover, which is due today.
 pub fn put_in_default(member: Member) -> Reply {
   admin().get("/calls/{post_default(member).int_at("call_id")}")
 }
@@ -188,29 +178,6 @@ pub fn post_true_up(segment_id: Int) -> Reply {
   admin().post("/true-ups", json.object().put("segment_id", segment_id).finish())
 }
 
-pub data Repair { al: Member, bo: Member, cy: Member, trunk: Int, budget_line_id: Int }
-
-// A repair is budgeted at 1,000, and al, bo and cy are called for 500, 300 and 200.
-pub fn set_up_repair(due_on: Str? = none) -> Repair {
-  (al, bo, cy) = (add_member("al"), add_member("bo"), add_member("cy"))
-  trunk = post_segment("Trunk", [(al.id, 50), (bo.id, 30), (cy.id, 20)]).int_at("id")
-  budget_line_id = budget(trunk, 1000)
-  expect post_call(due_on: due_on).status() == 201
-  Repair { al, bo, cy, trunk, budget_line_id }
-}
-
-// al and bo pay their lines, and only al pays its cover.
-pub fn Repair.let_cy_default(self) {
-  _ = (pay(@al, 500), pay(@bo, 300))
-  next_day()
-  expect amounts(put_in_default(@cy), "lines") == [(@al.id, 125), (@bo.id, 75)]
-  _ = pay(@al, 125)
-}
-
-pub fn Repair.owed(self) -> List<Money> {
-  [@al, @bo, @cy].map(member => money_at(statement(member), "owed"))
-}
-
 // Time passes quickest while the server is off.
 pub fn next_day() {
   scenarios.kill()
@@ -232,4 +199,40 @@ pub fn amounts(reply: Reply, list: Str, field: Str = "amount") -> List<(Int, Mon
   List.filled_by(reply.int_at("{list}.size"), i => {
     (reply.int_at("{list}.{i}.member_id"), money_at(reply, "{list}.{i}.{field}"))
   })
+}
+
+// ## The cable that most scenes use
+
+pub data Cable { al: Member, bo: Member, cy: Member, di: Member, trunk: Int, station: Int }
+
+// The trunk is 50% al's, 30% bo's and 20% cy's. The station is 25% bo's and 75% di's.
+pub fn set_up_cable() -> Cable {
+  (al, bo, cy, di) = (add_member("al"), add_member("bo"), add_member("cy"), add_member("di"))
+  trunk = post_segment("trunk", [(al.id, 50), (bo.id, 30), (cy.id, 20)]).int_at("id")
+  station = post_segment("station", [(bo.id, 25), (di.id, 75)], "landing_station").int_at("id")
+  Cable { al, bo, cy, di, trunk, station }
+}
+
+// The budget line of `set_up_repair`.
+pub const repair_id: Int = 1
+
+// A repair of the trunk is budgeted at 1,000, and call 1 asks al, bo and cy for 500, 300 and 200.
+pub fn set_up_repair(due_on: Str? = none) -> Cable {
+  cable = set_up_cable()
+  expect budget(cable.trunk, 1000) == repair_id
+  expect post_call(due_on: due_on).status() == 201
+  cable
+}
+
+// al and bo pay their lines, and only al pays its cover.
+pub fn Cable.let_cy_default(self) {
+  _ = (pay(@al, 500), pay(@bo, 300))
+  next_day()
+  expect amounts(put_in_default(@cy), "lines") == [(@al.id, 125), (@bo.id, 75)]
+  _ = pay(@al, 125)
+}
+
+// What each of the trunk's owners owes.
+pub fn Cable.owed(self) -> List<Money> {
+  [@al, @bo, @cy].map(member => money_at(statement(member), "owed"))
 }

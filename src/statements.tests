@@ -42,9 +42,9 @@ test "cover is shown apart from advances, and the defaulter still owes what was 
 test "a statement is for its member and the administrator" {
   with_server(() => {
     cable = scenes.set_up_cable()
-    path = "/members/{cable.ann.id}/statement"
+    path = "/members/{cable.al.id}/statement"
     expect cable.bo.client.get(path).status() == 404
-    expect admin().get(path).body == statement(cable.ann).body
-    expect statement(cable.ann).int_at("segments.size") == 1
+    expect admin().get(path).body == statement(cable.al).body
+    expect statement(cable.al).int_at("segments.size") == 1
   })
 }

@@ -3,7 +3,7 @@ import tasks
 import server/scenarios { Reply }
 import ./money { Money }
 import ./scenes {
-  Member, Repair, admin, amounts, budget, call, credits, figures, is_in_default, is_refused,
+  Member, Cable, admin, amounts, budget, call, credits, figures, is_in_default, is_refused,
   money_at, pay, post_reversal, post_transfer, set_up_repair, statement, with_server,
 }
 
@@ -23,23 +23,23 @@ test "what a member pays over its lines is credit, which pays the next call" {
 
 test "a member's credit is paid out once, though two payouts ask for it at once" {
   with_server(() => {
-    ann = scenes.add_member("ann")
-    _ = pay(ann, 100)
-    expect is_refused(post_transfer("/payouts", ann.id, 100.01, "out"), 409, "over_credit")
+    al = scenes.add_member("al")
+    _ = pay(al, 100)
+    expect is_refused(post_transfer("/payouts", al.id, 100.01, "out"), 409, "over_credit")
 
-    statuses = tasks.map_index(2, i => post_transfer("/payouts", ann.id, 60, "out {i}").status())
+    statuses = tasks.map_index(2, i => post_transfer("/payouts", al.id, 60, "out {i}").status())
     expect statuses.sorted() == [201, 409]
-    expect amounts(ann.client.get("/transfers"), "items") == [(1, 100), (1, 60)]
+    expect amounts(al.client.get("/transfers"), "items") == [(1, 100), (1, 60)]
     expect scenes.add_member("bo").client.get("/transfers").json_at("items") == "[]"
   })
 }
 
 test "a bank reference is recorded once, and needs a member and an amount" {
   with_server(() => {
-    (ann, bo) = (scenes.add_member("ann"), scenes.add_member("bo"))
+    (al, bo) = (scenes.add_member("al"), scenes.add_member("bo"))
     expect post_transfer("/payments", 99, 5, "W-1").status() == 404
-    expect post_transfer("/payments", ann.id, 0, "W-1").status() == 400
-    expect post_transfer("/payments", ann.id, 5, "W-1").status() == 201
+    expect post_transfer("/payments", al.id, 0, "W-1").status() == 400
+    expect post_transfer("/payments", al.id, 5, "W-1").status() == 201
     expect is_refused(post_transfer("/payments", bo.id, 5, "w-1"), 409, "duplicate_reference")
   })
 }
@@ -60,12 +60,12 @@ test "payments and payouts each have their own references, and a reversal frees 
 
 test "a retried payment counts once, whichever reply is lost" {
   with_server(() => {
-    ann = scenes.add_member("ann")
+    al = scenes.add_member("al")
     client = admin().with_header("idempotency-key", "k")
     body = `{"member_id":1,"amount":25,"reference":"W-1"}`
     _ = simulate(only: [:lost_reply], () => client.post("/payments", body))
     expect money_at(client.post("/payments", body), "credit") == 25
-    expect amounts(ann.client.get("/transfers"), "items") == [(1, 25)]
+    expect amounts(al.client.get("/transfers"), "items") == [(1, 25)]
   })
 }
 
@@ -73,15 +73,15 @@ test "a retried payment counts once, whichever reply is lost" {
 
 // Call 1 is due in 10 days, and asks al, bo and cy for 500, 300 and 200. Call 2 is due in 40, and
 // asks for twice that. If cy has a station, call 2 also asks it for 300 there.
-fn set_up_two_calls(has_station: Bool = false) -> Repair {
-  repair = set_up_repair(due_on: "2027-03-11")
-  _ = budget(repair.trunk, 2000)
+fn set_up_two_calls(has_station: Bool = false) -> Cable {
+  cable = set_up_repair(due_on: "2027-03-11")
+  _ = budget(cable.trunk, 2000)
   if has_station {
-    _ = budget(scenes.post_segment("Station", [(repair.cy.id, 100)]).int_at("id"), 300)
+    _ = budget(scenes.post_segment("Station", [(cable.cy.id, 100)]).int_at("id"), 300)
   }
 
   expect scenes.post_call(due_on: "2027-04-10").int_at("id") == 2
-  repair
+  cable
 }
 
 // What the member owes on each of its lines on this call.
@@ -92,16 +92,16 @@ fn owed_on(member: Member, call_id: Int) -> List<Money> {
 fn owed_on_both(member: Member) -> List<Money> { owed_on(member, 1) + owed_on(member, 2) }
 
 // al and bo pay call 1. Call 3 then asks them to cover for cy, and is due after call 2.
-fn default_on_first_call(repair: Repair) {
-  _ = (pay(repair.al, 500), pay(repair.bo, 300))
+fn default_on_first_call(cable: Cable) {
+  _ = (pay(cable.al, 500), pay(cable.bo, 300))
   scenarios.move_clock(11 * 24h)
-  expect scenes.post_default(repair.cy, due_on: "2027-05-01").int_at("call_id") == 3
+  expect scenes.post_default(cable.cy, due_on: "2027-05-01").int_at("call_id") == 3
   expect amounts(admin().get("/calls/3"), "lines") == [(1, 125), (2, 75)]
 }
 
 test "a payment pays the call that it names, and one that names none pays what's due first" {
   with_server(() => {
-    Repair { bo, cy, .. } = set_up_two_calls()
+    Cable { bo, cy, .. } = set_up_two_calls()
     _ = (pay(cy, 400, call_id: 2), pay(bo, 400))
     expect owed_on_both(cy) == [200, 0] and owed_on_both(bo) == [0, 500]
     expect admin().get("/transfers").json_at("items")
@@ -142,41 +142,40 @@ test "a disputed line on the named call is skipped" {
     cy = set_up_two_calls().cy
     disputed = scenes.dispute(cy, "call", cy.client.get("/calls/2").int_at("lines.0.id"))
     _ = pay(cy, 300, call_id: 2)
-    expect owed_on_both(cy) == [0, 400] and credits() == [0, 0, 100]
+    expect owed_on_both(cy) == [0, 400] and credits() == [0, 0, 100, 0]
 
     expect scenes.post_decision(disputed, "reject").status() == 204
-    expect owed_on_both(cy) == [0, 300] and credits() == [0, 0, 0]
+    expect owed_on_both(cy) == [0, 300] and credits() == [0, 0, 0, 0]
   })
 }
 
 test "a payment may name a call for cover" {
   with_server(() => {
-    repair = set_up_two_calls()
-    default_on_first_call(repair)
-    _ = pay(repair.al, 125, call_id: 3)
-    expect money_at(statement(repair.al), "segments.0.cover_paid") == 125
-    expect owed_on(repair.al, 2) == [1000]
+    cable = set_up_two_calls()
+    default_on_first_call(cable)
+    _ = pay(cable.al, 125, call_id: 3)
+    expect money_at(statement(cable.al), "segments.0.cover_paid") == 125
+    expect owed_on(cable.al, 2) == [1000]
   })
 }
 
 test "a defaulter's payment repays the cover that others have paid, before the call that it names" {
   with_server(() => {
-    repair = set_up_two_calls()
-    default_on_first_call(repair)
-    _ = pay(repair.al, 125, call_id: 3)
-    expect is_refused(post_transfer("/payments", repair.cy.id, 200, "W", 3), 409, "not_on_call")
+    cable = set_up_two_calls()
+    default_on_first_call(cable)
+    _ = pay(cable.al, 125, call_id: 3)
+    expect is_refused(post_transfer("/payments", cable.cy.id, 200, "W", 3), 409, "not_on_call")
 
-    _ = pay(repair.cy, 400, call_id: 2)
-    expect owed_on_both(repair.cy) == [75, 125] and is_in_default(repair.cy)
-    expect money_at(statement(repair.al), "segments.0.cover_repaid") == 125
-    expect owed_on(repair.al, 2) == [875] and owed_on(repair.bo, 3) == [75]
+    _ = pay(cable.cy, 400, call_id: 2)
+    expect owed_on_both(cable.cy) == [75, 125] and is_in_default(cable.cy)
+    expect money_at(statement(cable.al), "segments.0.cover_repaid") == 125
+    expect owed_on(cable.al, 2) == [875] and owed_on(cable.bo, 3) == [75]
   })
 }
 
 test "a payment that names no such call, or one that its member isn't on, isn't recorded" {
   with_server(() => {
-    _ = set_up_two_calls()
-    di = scenes.add_member("di")
+    di = set_up_two_calls().di
     expect is_refused(post_transfer("/payments", di.id, 5, "W-9", call_id: 2), 409, "not_on_call")
     expect post_transfer("/payments", di.id, 5, "W-9", call_id: 99).status() == 404
     expect post_transfer("/payments", 99, 5, "W-9", call_id: 2).status() == 404
@@ -194,7 +193,7 @@ test "a payout takes no call, and a payment's null names none" {
     expect admin().post("/payments", body).status() == 201
     refused = post_transfer("/payouts", cy.id, 5, "out", call_id: 2)
     expect refused.status() == 400 and refused.text_at("field") == "call_id"
-    expect credits() == [0, 0, 100] and not cy.client.get("/transfers").contains("call_id")
+    expect credits() == [0, 0, 100, 0] and not cy.client.get("/transfers").contains("call_id")
   })
 }
 
@@ -239,7 +238,7 @@ test "a reversal leaves paid on a call only as much as was paid by naming it" {
 
 test "money that a true-up returned no longer counts as paid on the call that was named" {
   with_server(() => {
-    Repair { cy, trunk, .. } = set_up_two_calls()
+    Cable { cy, trunk, .. } = set_up_two_calls()
     _ = pay(cy, 300, call_id: 2)
     id = pay(cy, 300).int_at("id")
     _ = scenes.invoice(2, 1500)
@@ -253,7 +252,7 @@ test "money that a true-up returned no longer counts as paid on the call that wa
 
 test "a payment that's been reversed, or another member's, keeps nothing paid on its call" {
   with_server(() => {
-    Repair { bo, cy, .. } = set_up_two_calls()
+    Cable { bo, cy, .. } = set_up_two_calls()
     expect post_reversal(pay(cy, 400, call_id: 2).int_at("id")).status() == 200
     _ = (pay(bo, 400, call_id: 2), pay(cy, 400))
     expect post_reversal(pay(cy, 200).int_at("id")).status() == 200
@@ -272,13 +271,13 @@ test "wires that bounce at once leave the call that another wire named paid" {
 
 test "a reversal that would reopen a line that was in default goes by due date alone" {
   with_server(() => {
-    repair = set_up_two_calls()
-    default_on_first_call(repair)
-    _ = (pay(repair.al, 125, call_id: 3), pay(repair.bo, 75, call_id: 3))
-    id = pay(repair.cy, 200).int_at("id")
-    _ = pay(repair.cy, 400, call_id: 2)
+    cable = set_up_two_calls()
+    default_on_first_call(cable)
+    _ = (pay(cable.al, 125, call_id: 3), pay(cable.bo, 75, call_id: 3))
+    id = pay(cable.cy, 200).int_at("id")
+    _ = pay(cable.cy, 400, call_id: 2)
     expect post_reversal(id).body == "\{}"
-    expect owed_on_both(repair.cy) == [0, 200] and not is_in_default(repair.cy)
+    expect owed_on_both(cable.cy) == [0, 200] and not is_in_default(cable.cy)
   })
 }
 
@@ -289,7 +288,7 @@ test "payments that name one call at once pay it once, and the rest goes to othe
       post_transfer("/payments", cy.id, 250, "W-{i}", call_id: 2).status()
     }))
 
-    expect statuses == [201, 201] and owed_on_both(cy) == [100, 0] and credits() == [0, 0, 0]
+    expect statuses == [201, 201] and owed_on_both(cy) == [100, 0] and credits() == [0, 0, 0, 0]
   })
 }
 
@@ -297,15 +296,15 @@ test "payments that name one call at once pay it once, and the rest goes to othe
 
 test "a payment that was put to the wrong member is reversed once, and recorded again" {
   with_server(() => {
-    repair = set_up_repair()
-    id = post_transfer("/payments", repair.bo.id, 200, "W-7").int_at("id")
-    expect repair.owed() == [500, 100, 200]
+    cable = set_up_repair()
+    id = post_transfer("/payments", cable.bo.id, 200, "W-7").int_at("id")
+    expect cable.owed() == [500, 100, 200]
     expect admin().post("/transfers/{id}/reverse", "\{}").text_at("field") == "reason"
     reply = post_reversal(id)
-    expect reply.status() == 200 and reply.body == "\{}" and repair.owed() == [500, 300, 200]
+    expect reply.status() == 200 and reply.body == "\{}" and cable.owed() == [500, 300, 200]
 
-    expect post_transfer("/payments", repair.cy.id, 200, "W-7").status() == 201
-    expect repair.owed() == [500, 300, 0]
+    expect post_transfer("/payments", cable.cy.id, 200, "W-7").status() == 201
+    expect cable.owed() == [500, 300, 0]
     expect admin().get("/transfers").json_at("items")
       == `[{"id":1,"member_id":2,"kind":"payment","amount":200.00,"reference":"W-7",`
         + `"recorded_on":"2027-03-01","reversed_on":"2027-03-01","reason":"Bounced"},`
@@ -320,32 +319,32 @@ test "a payment that was put to the wrong member is reversed once, and recorded 
 
 test "a retried reversal reopens a line once, whichever reply is lost" {
   with_server(() => {
-    repair = set_up_repair()
-    _ = (pay(repair.al, 100), pay(repair.al, 400))
+    cable = set_up_repair()
+    _ = (pay(cable.al, 100), pay(cable.al, 400))
     client = admin().with_header("idempotency-key", "k")
     (path, body) = ("/transfers/1/reverse", `{"reason":"Bounced"}`)
     _ = simulate(only: [:lost_reply], () => client.post(path, body))
-    expect client.post(path, body).status() == 200 and repair.owed() == [100, 300, 200]
+    expect client.post(path, body).status() == 200 and cable.owed() == [100, 300, 200]
   })
 }
 
 test "a defaulter's payment that bounces is covered afresh, and earlier repayments stand" {
   with_server(() => {
-    repair = set_up_repair()
-    repair.let_cy_default()
-    _ = pay(repair.bo, 75)
-    id = pay(repair.cy, 200).int_at("id")
-    expect post_transfer("/payouts", repair.al.id, 125, "out").status() == 201
+    cable = set_up_repair()
+    cable.let_cy_default()
+    _ = pay(cable.bo, 75)
+    id = pay(cable.cy, 200).int_at("id")
+    expect post_transfer("/payouts", cable.al.id, 125, "out").status() == 201
 
     refused = post_reversal(id)
     expect refused.status() == 400 and refused.text_at("field") == "due_on"
     expect is_refused(post_reversal(id, "2027-03-01"), 400, "due_in_the_past")
-    expect credits() == [0, 75, 0] and repair.owed() == [0, 0, 0]
+    expect credits() == [0, 75, 0, 0] and cable.owed() == [0, 0, 0]
 
     cover = admin().get("/calls/{post_reversal(id, "2027-04-01").int_at("call_id")}")
     expect amounts(cover, "lines") == [(1, 125), (2, 75)]
-    expect cover.text_at("due_on") == "2027-04-01" and cover.int_at("defaulter_id") == repair.cy.id
-    expect credits() == [0, 0, 0] and repair.owed() == [125, 0, 200] and is_in_default(repair.cy)
+    expect cover.text_at("due_on") == "2027-04-01" and cover.int_at("defaulter_id") == cable.cy.id
+    expect credits() == [0, 0, 0, 0] and cable.owed() == [125, 0, 200] and is_in_default(cable.cy)
   })
 }
 
@@ -357,27 +356,27 @@ fn fresh_cover(payment: Reply) -> List<(Int, Money)> {
 
 test "reversing a wire that was misbooked to a defaulter puts each owner's cover back" {
   with_server(() => {
-    repair = set_up_repair()
-    repair.let_cy_default()
+    cable = set_up_repair()
+    cable.let_cy_default()
     amount = each(Money(125), 165)
     expected: List<(Int, Money)> = if amount == 125 { [(1, 125)] } else { [(1, 125), (2, 40)] }
-    expect fresh_cover(pay(repair.cy, amount)) == expected
-    expect credits() == [0, 0, 0] and repair.owed() == [0, 75, 200]
+    expect fresh_cover(pay(cable.cy, amount)) == expected
+    expect credits() == [0, 0, 0, 0] and cable.owed() == [0, 75, 200]
   })
 }
 
 test "fresh cover goes by the shares if nobody has any cover left" {
   with_server(() => {
-    repair = set_up_repair()
-    repair.let_cy_default()
-    (first, _) = (pay(repair.cy, 125), pay(repair.cy, 75))
+    cable = set_up_repair()
+    cable.let_cy_default()
+    (first, _) = (pay(cable.cy, 125), pay(cable.cy, 75))
     expect fresh_cover(first) == [(1, 78.13), (2, 46.87)]
   })
 }
 
 test "a payment comes out of the latest lines, and can't be reversed while it's paid out" {
   with_server(() => {
-    Repair { al, bo, trunk, .. } = set_up_repair()
+    Cable { al, bo, trunk, .. } = set_up_repair()
     _ = (budget(trunk, 1000), scenes.post_call(due_on: "2027-03-31"))
     first = pay(al, 700).int_at("id")
     _ = pay(al, 400)
@@ -388,7 +387,7 @@ test "a payment comes out of the latest lines, and can't be reversed while it's 
     payment = pay(bo, 700).int_at("id")
     payout = post_transfer("/payouts", bo.id, 100, "out").int_at("id")
     expect is_refused(post_reversal(payment), 409, "paid_out")
-    expect post_reversal(payout).status() == 200 and credits() == [0, 100, 0]
+    expect post_reversal(payout).status() == 200 and credits() == [0, 100, 0, 0]
     expect post_reversal(payment).status() == 200
     expect figures(statement(bo), "credit owed") == [0, 600]
   })
@@ -396,8 +395,8 @@ test "a payment comes out of the latest lines, and can't be reversed while it's 
 
 test "a defaulter's payout that's reversed repays its cover, and calls for none" {
   with_server(() => {
-    repair = set_up_repair(due_on: "2027-03-11")
-    Repair { al, bo, cy, trunk, .. } = repair
+    cable = set_up_repair(due_on: "2027-03-11")
+    Cable { al, bo, cy, trunk, .. } = cable
     _ = pay(cy, 300)
     payout = post_transfer("/payouts", cy.id, 100, "out").int_at("id")
     _ = (budget(trunk, 2000), scenes.post_call(due_on: "2027-03-11"), pay(al, 1500), pay(bo, 900))
@@ -406,25 +405,25 @@ test "a defaulter's payout that's reversed repays its cover, and calls for none"
 
     _ = pay(al, 250)
     expect post_reversal(payout).body == "\{}"
-    expect money_at(statement(al), "credit") == 100 and repair.owed() == [0, 150, 300]
+    expect money_at(statement(al), "credit") == 100 and cable.owed() == [0, 150, 300]
   })
 }
 
 test "cover isn't called again from a defaulter, or from an owner whose cover was withdrawn" {
   with_server(() => {
-    repair = set_up_repair()
-    repair.let_cy_default()
-    disputed = scenes.dispute(repair.bo, "call", admin().get("/calls/2").int_at("lines.1.id"))
+    cable = set_up_repair()
+    cable.let_cy_default()
+    disputed = scenes.dispute(cable.bo, "call", admin().get("/calls/2").int_at("lines.1.id"))
     expect scenes.post_decision(disputed, "uphold", `,"due_on":"2027-04-01"`).status() == 204
-    id = pay(repair.cy, 200).int_at("id")
+    id = pay(cable.cy, 200).int_at("id")
 
-    _ = (budget(repair.trunk, 1000), call())
+    _ = (budget(cable.trunk, 1000), call())
     scenes.next_day()
-    _ = scenes.put_in_default(repair.al)
+    _ = scenes.put_in_default(cable.al)
     expect is_refused(post_reversal(id, "2027-04-01"), 409, "nobody_to_cover")
-    expect not is_in_default(repair.cy)
+    expect not is_in_default(cable.cy)
 
-    _ = pay(repair.al, 375)
+    _ = pay(cable.al, 375)
     cover = admin().get("/calls/{post_reversal(id, "2027-04-01").int_at("call_id")}")
     expect amounts(cover, "lines") == [(1, 200)]
   })
