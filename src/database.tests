@@ -5,7 +5,7 @@ import sql
 import server/scenarios
 import server/test_db
 import ./money { Money }
-import ./scenes { Cable, budget, with_server }
+import ./scenes { Cable, with_server }
 
 with scenarios, Keys, KeyChecks = scenes.test_keys()
 
@@ -23,13 +23,11 @@ fn expect_refused(rule: Str, statement: sql.Statement) {
   expect (refusal(statement) else "accepted").contains(rule)
 }
 
-// Call 1 has al's line 1, which is paid, bo's line 2, which isn't, and cy's line 3, which is in
-// default. Call 2 has the cover for that, in al's line 4 and bo's line 5.
-fn set_up_default() -> Cable {
-  cable = scenes.set_up_cable()
-  _ = (scenes.invoice(budget(cable.trunk, 1000), 100), scenes.call(), scenes.pay(cable.al, 600))
-  scenes.next_day()
-  _ = scenes.put_in_default(cable.cy)
+// There's an invoice of 100. Call 1 has al's line 1, which is paid, bo's line 2, which isn't, and
+// cy's line 3, which is in default. Call 2 has the cover for that, in al's line 4 and bo's line 5.
+fn fill_tables() -> Cable {
+  cable = scenes.set_up_repair()
+  _ = (scenes.invoice(scenes.repair_id, 100), cable.let_cy_default(al_pays: 600, bo_pays: 0))
   cable
 }
 
@@ -47,7 +45,7 @@ test "the rules that are listed as in force are just those that Postgres has" {
 
 test "the database refuses a write that would break a rule" {
   with_server(() => {
-    _ = set_up_default()
+    _ = fill_tables()
     expect refusal("update call_line set budget = budget") is none
 
     // di holds no share of the trunk.
@@ -108,7 +106,7 @@ fn copy_of_invoice() -> sql.Statement {
 
 test "the database refuses an invoice's copy until nothing is left of the first" {
   with_server(() => {
-    _ = set_up_default()
+    _ = fill_tables()
     expect_refused("invoice_is_entered_once", copy_of_invoice())
     expect scenes.post_credit_note(1, "C-1", 99.99).status() == 201
     expect_refused("invoice_is_entered_once", copy_of_invoice())
@@ -130,7 +128,7 @@ fn new_credit_note(al: Money, bo: Money, cy: Money) -> sql.Statement {
 
 test "the database refuses a credit that leaves any portion a cent from its share" {
   with_server(() => {
-    _ = set_up_default()
+    _ = fill_tables()
 
     // al's portion doesn't change, and it's the only one that's out.
     expect_refused("credit_note_follows_shares", new_credit_note(0, 0.01, 0.01))
@@ -152,7 +150,7 @@ fn new_cover(member_id: Int, of: Int) -> sql.Statement {
 
 test "the database refuses a default with no cover, and cover that's asked of a defaulter" {
   with_server(() => {
-    cable = set_up_default()
+    cable = fill_tables()
     expect_refused("default_is_spread", "update call_line set is_defaulted = true where id = 2")
     expect_refused("cover_is_for_another", new_cover(cable.cy.id, of: 3))
     expect_refused("cover_is_for_another", new_cover(cable.bo.id, of: 1))
@@ -174,7 +172,7 @@ test "the database refuses a default with no cover, and cover that's asked of a 
 
 test "the database refuses to undo a release or a reversal" {
   with_server(() => {
-    _ = set_up_default()
+    _ = fill_tables()
     expect refusal("update call_line set released = 1 where id = 2") is none
     expect_refused("call_line_keeps_its_record", "update call_line set released = 0 where id = 2")
 
@@ -186,7 +184,7 @@ test "the database refuses to undo a release or a reversal" {
 
 test "the database refuses a payout that names a call" {
   with_server(() => {
-    _ = set_up_default()
+    _ = fill_tables()
     expect_refused("only_payment_names_call", "update transfer set kind = 'payout', call_id = 1")
   })
 }

@@ -3,23 +3,16 @@ import tasks
 import server/scenarios
 import ./money { Money }
 import ./scenes {
-  Cable, Member, admin, amounts, budget, call, credits, put_in_default, is_in_default, is_refused,
-  money_at, next_day, pay, post_default, statement, with_server,
+  Member, admin, amounts, budget, call, credits, put_in_default, is_in_default, is_refused,
+  money_at, next_day, pay, post_default, set_up_repair, statement, with_server,
 }
 
 with scenarios, Keys, KeyChecks = scenes.test_keys()
 
-// 1,000 is called for the trunk, and everyone but cy pays by the due date.
-fn cable_with_late_cy() -> Cable {
-  cable = scenes.set_up_cable()
-  _ = (budget(cable.trunk, 1000), call(), pay(cable.al, 500), pay(cable.bo, 300))
-  next_day()
-  cable
-}
-
 test "a default is spread among the segment's other owners, who are repaid in proportion" {
   with_server(() => {
-    cable = cable_with_late_cy()
+    cable = set_up_repair()
+    cable.let_cy_be_late()
     _ = pay(cable.cy, 40)
     expect amounts(put_in_default(cable.cy), "lines") == [(1, 100), (2, 60)]
     expect is_refused(post_default(cable.cy), 409, "nothing_overdue")
@@ -39,8 +32,7 @@ test "a default is spread among the segment's other owners, who are repaid in pr
 
 test "a line can't be in default until the day after it's due" {
   with_server(() => {
-    cable = scenes.set_up_cable()
-    _ = (budget(cable.trunk, 1000), call())
+    cable = set_up_repair()
     expect is_refused(post_default(cable.cy), 409, "nothing_overdue")
     next_day()
     expect is_refused(post_default(cable.cy, due_on: "2027-03-01"), 400, "due_in_the_past")
@@ -50,11 +42,8 @@ test "a line can't be in default until the day after it's due" {
 
 test "declaring a default again spreads only what has since become overdue" {
   with_server(() => {
-    cable = scenes.set_up_repair(due_on: "2027-03-11")
-    _ = (budget(cable.trunk, 2000), scenes.post_call(due_on: "2027-04-10"))
-    _ = (pay(cable.al, 500), pay(cable.bo, 300))
-    scenarios.move_clock(11 * 24h)
-    expect post_default(cable.cy, due_on: "2027-05-01").status() == 201
+    cable = scenes.set_up_two_calls()
+    _ = cable.let_cy_default(cover_due_on: "2027-05-01")
     expect is_refused(post_default(cable.cy), 409, "nothing_overdue")
 
     scenarios.move_clock(30 * 24h)
@@ -92,8 +81,8 @@ test "a line that no other owner can cover waits until one can" {
 
 test "a member who doesn't pay its cover can be in default for that" {
   with_server(() => {
-    cable = cable_with_late_cy()
-    _ = (put_in_default(cable.cy), pay(cable.al, 125))
+    cable = set_up_repair()
+    _ = (cable.let_cy_default(), pay(cable.al, 125))
     next_day()
     expect amounts(put_in_default(cable.bo), "lines") == [(1, 75)]
 
@@ -105,7 +94,8 @@ test "a member who doesn't pay its cover can be in default for that" {
 
 test "two declarations and the defaulter's payment may come at once" {
   with_server(() => {
-    cable = cable_with_late_cy()
+    cable = set_up_repair()
+    cable.let_cy_be_late()
     _ = (pay(cable.al, 1000), pay(cable.bo, 1000))
     statuses = tasks.map_index(3, i => {
       if i == 2 { pay(cable.cy, 80).status() } else { post_default(cable.cy).status() }

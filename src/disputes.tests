@@ -93,10 +93,8 @@ test "an upheld call line is withdrawn, and is called again only if it's still n
 
 test "cover that's withdrawn goes to the remaining owners, and a default can't be disputed" {
   with_server(() => {
-    cable = scenes.set_up_cable()
-    _ = (budget(cable.trunk, 1000), call(), scenes.pay(cable.al, 500), scenes.pay(cable.bo, 310))
-    scenes.next_day()
-    cover = scenes.put_in_default(cable.cy)
+    cable = scenes.set_up_repair()
+    cover = cable.let_cy_default(bo_pays: 310)
     defaulted = cover.int_at("lines.0.covers_line_id")
     expect is_refused(post_dispute(cable.cy.client, "call", defaulted), 409, "line_defaulted")
 
@@ -135,10 +133,8 @@ test "withdrawn cover is passed on by the shares alone, whoever has been repaid"
 
 test "an owner whose cover was withdrawn is still asked to cover for the one who took it over" {
   with_server(() => {
-    cable = scenes.set_up_cable()
-    _ = (budget(cable.trunk, 1000), call(), scenes.pay(cable.al, 500), scenes.pay(cable.bo, 300))
-    scenes.next_day()
-    id = dispute(cable.bo, "call", scenes.put_in_default(cable.cy).int_at("lines.1.id"))
+    cable = scenes.set_up_repair()
+    id = dispute(cable.bo, "call", cable.let_cy_default().int_at("lines.1.id"))
     expect post_decision(id, "uphold", `,"due_on":"2027-03-02"`).status() == 204
     expect amounts(admin().get("/calls/3"), "lines") == [(1, 75)]
 

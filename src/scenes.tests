@@ -150,9 +150,9 @@ pub fn post_default(member: Member, due_on: Str? = none) -> Reply {
   admin().post("/defaults", body.finish())
 }
 
-// Declares a default, and returns the call for its cover, which is due today.
-pub fn put_in_default(member: Member) -> Reply {
-  admin().get("/calls/{post_default(member).int_at("call_id")}")
+// Declares a default, and returns the call for its cover, which is due today or on `due_on`.
+pub fn put_in_default(member: Member, due_on: Str? = none) -> Reply {
+  admin().get("/calls/{post_default(member, due_on).int_at("call_id")}")
 }
 
 // `kind` says whose line it is: an "invoice" or a "call".
@@ -224,12 +224,39 @@ pub fn set_up_repair(due_on: Str? = none) -> Cable {
   cable
 }
 
-// al and bo pay their lines, and only al pays its cover.
-pub fn Cable.let_cy_default(self) {
-  _ = (pay(@al, 500), pay(@bo, 300))
-  next_day()
-  expect amounts(put_in_default(@cy), "lines") == [(@al.id, 125), (@bo.id, 75)]
-  _ = pay(@al, 125)
+// Call 1 is due in 10 days, and asks al, bo and cy for 500, 300 and 200. Call 2 is due in 40, and
+// asks for twice that. If cy has a station, call 2 also asks it for 300 there.
+pub fn set_up_two_calls(has_station: Bool = false) -> Cable {
+  cable = set_up_repair(due_on: "2027-03-11")
+  _ = budget(cable.trunk, 2000)
+  if has_station {
+    _ = budget(post_segment("own station", [(cable.cy.id, 100)]).int_at("id"), 300)
+  }
+
+  expect post_call(due_on: "2027-04-10").int_at("id") == 2
+  cable
+}
+
+// al and bo pay these amounts, and time passes until call 1 is overdue.
+pub fn Cable.let_cy_be_late(self, al_pays: Money = 500, bo_pays: Money = 300) {
+  _ = pay(@al, al_pays)
+  if bo_pays > 0 { _ = pay(@bo, bo_pays) }
+  due_on = admin().get("/calls/1").text_at("due_on")
+  while today() <= due_on { next_day() }
+}
+
+// cy is then declared in default on its 200. Returns the call for cover, which is due that day
+// unless `cover_due_on` is given.
+pub fn Cable.let_cy_default(
+  self,
+  al_pays: Money = 500,
+  bo_pays: Money = 300,
+  cover_due_on: Str? = none,
+) -> Reply {
+  @let_cy_be_late(al_pays, bo_pays)
+  cover = put_in_default(@cy, cover_due_on)
+  expect amounts(cover, "lines") == [(@al.id, 125), (@bo.id, 75)]
+  cover
 }
 
 // What each of the trunk's owners owes.

@@ -4,7 +4,8 @@ import server/scenarios { Reply }
 import ./money { Money }
 import ./scenes {
   Member, Cable, admin, amounts, budget, call, credits, figures, is_in_default, is_refused,
-  money_at, pay, post_reversal, post_transfer, set_up_repair, statement, with_server,
+  money_at, pay, post_reversal, post_transfer, set_up_repair, set_up_two_calls, statement,
+  with_server,
 }
 
 with scenarios, Keys, KeyChecks = scenes.test_keys()
@@ -71,33 +72,12 @@ test "a retried payment counts once, whichever reply is lost" {
 
 // ## Payments that name a call
 
-// Call 1 is due in 10 days, and asks al, bo and cy for 500, 300 and 200. Call 2 is due in 40, and
-// asks for twice that. If cy has a station, call 2 also asks it for 300 there.
-fn set_up_two_calls(has_station: Bool = false) -> Cable {
-  cable = set_up_repair(due_on: "2027-03-11")
-  _ = budget(cable.trunk, 2000)
-  if has_station {
-    _ = budget(scenes.post_segment("Station", [(cable.cy.id, 100)]).int_at("id"), 300)
-  }
-
-  expect scenes.post_call(due_on: "2027-04-10").int_at("id") == 2
-  cable
-}
-
 // What the member owes on each of its lines on this call.
 fn owed_on(member: Member, call_id: Int) -> List<Money> {
   amounts(member.client.get("/calls/{call_id}"), "lines", "owed").map(((_, owed)) => owed)
 }
 
 fn owed_on_both(member: Member) -> List<Money> { owed_on(member, 1) + owed_on(member, 2) }
-
-// al and bo pay call 1. Call 3 then asks them to cover for cy, and is due after call 2.
-fn default_on_first_call(cable: Cable) {
-  _ = (pay(cable.al, 500), pay(cable.bo, 300))
-  scenarios.move_clock(11 * 24h)
-  expect scenes.post_default(cable.cy, due_on: "2027-05-01").int_at("call_id") == 3
-  expect amounts(admin().get("/calls/3"), "lines") == [(1, 125), (2, 75)]
-}
 
 test "a payment pays the call that it names, and one that names none pays what's due first" {
   with_server(() => {
@@ -152,7 +132,7 @@ test "a disputed line on the named call is skipped" {
 test "a payment may name a call for cover" {
   with_server(() => {
     cable = set_up_two_calls()
-    default_on_first_call(cable)
+    expect cable.let_cy_default(cover_due_on: "2027-05-01").int_at("id") == 3
     _ = pay(cable.al, 125, call_id: 3)
     expect money_at(statement(cable.al), "segments.0.cover_paid") == 125
     expect owed_on(cable.al, 2) == [1000]
@@ -162,7 +142,7 @@ test "a payment may name a call for cover" {
 test "a defaulter's payment repays the cover that others have paid, before the call that it names" {
   with_server(() => {
     cable = set_up_two_calls()
-    default_on_first_call(cable)
+    expect cable.let_cy_default(cover_due_on: "2027-05-01").int_at("id") == 3
     _ = pay(cable.al, 125, call_id: 3)
     expect is_refused(post_transfer("/payments", cable.cy.id, 200, "W", 3), 409, "not_on_call")
 
@@ -272,7 +252,7 @@ test "wires that bounce at once leave the call that another wire named paid" {
 test "a reversal that would reopen a line that was in default goes by due date alone" {
   with_server(() => {
     cable = set_up_two_calls()
-    default_on_first_call(cable)
+    expect cable.let_cy_default(cover_due_on: "2027-05-01").int_at("id") == 3
     _ = (pay(cable.al, 125, call_id: 3), pay(cable.bo, 75, call_id: 3))
     id = pay(cable.cy, 200).int_at("id")
     _ = pay(cable.cy, 400, call_id: 2)
@@ -331,8 +311,7 @@ test "a retried reversal reopens a line once, whichever reply is lost" {
 test "a defaulter's payment that bounces is covered afresh, and earlier repayments stand" {
   with_server(() => {
     cable = set_up_repair()
-    cable.let_cy_default()
-    _ = pay(cable.bo, 75)
+    _ = (cable.let_cy_default(), pay(cable.al, 125), pay(cable.bo, 75))
     id = pay(cable.cy, 200).int_at("id")
     expect post_transfer("/payouts", cable.al.id, 125, "out").status() == 201
 
@@ -357,7 +336,7 @@ fn fresh_cover(payment: Reply) -> List<(Int, Money)> {
 test "reversing a wire that was misbooked to a defaulter puts each owner's cover back" {
   with_server(() => {
     cable = set_up_repair()
-    cable.let_cy_default()
+    _ = (cable.let_cy_default(), pay(cable.al, 125))
     amount = each(Money(125), 165)
     expected: List<(Int, Money)> = if amount == 125 { [(1, 125)] } else { [(1, 125), (2, 40)] }
     expect fresh_cover(pay(cable.cy, amount)) == expected
@@ -368,7 +347,7 @@ test "reversing a wire that was misbooked to a defaulter puts each owner's cover
 test "fresh cover goes by the shares if nobody has any cover left" {
   with_server(() => {
     cable = set_up_repair()
-    cable.let_cy_default()
+    _ = (cable.let_cy_default(), pay(cable.al, 125))
     (first, _) = (pay(cable.cy, 125), pay(cable.cy, 75))
     expect fresh_cover(first) == [(1, 78.13), (2, 46.87)]
   })
@@ -412,7 +391,7 @@ test "a defaulter's payout that's reversed repays its cover, and calls for none"
 test "cover isn't called again from a defaulter, or from an owner whose cover was withdrawn" {
   with_server(() => {
     cable = set_up_repair()
-    cable.let_cy_default()
+    _ = (cable.let_cy_default(), pay(cable.al, 125))
     disputed = scenes.dispute(cable.bo, "call", admin().get("/calls/2").int_at("lines.1.id"))
     expect scenes.post_decision(disputed, "uphold", `,"due_on":"2027-04-01"`).status() == 204
     id = pay(cable.cy, 200).int_at("id")

@@ -63,7 +63,7 @@ test "a surplus is released from what's owed first, and a disputed cost holds it
 test "a mistaken call is taken back, with its default and its cover" {
   with_server(() => {
     cable = set_up_repair()
-    cable.let_cy_default()
+    _ = (cable.let_cy_default(), pay(cable.al, 125))
     close(scenes.repair_id)
     _ = cable.true_up()
     expect credits() == [625, 300, 0, 0] and cable.owed() == [0, 0, 0]
@@ -74,7 +74,7 @@ test "a mistaken call is taken back, with its default and its cover" {
 test "cover shrinks with the line that it covers, before any credit is spent" {
   with_server(() => {
     cable = set_up_repair()
-    cable.let_cy_default()
+    _ = (cable.let_cy_default(), pay(cable.al, 125))
     _ = cable.costs(400)
     expect amounts(cable.true_up(), "members", "released") == [(1, 0), (2, 0), (3, 120)]
     cover = admin().get("/calls/2")
@@ -90,7 +90,7 @@ test "cover shrinks with the line that it covers, before any credit is spent" {
 test "cover for a member who failed to cover shrinks too" {
   with_server(() => {
     cable = set_up_repair()
-    cable.let_cy_default()
+    _ = (cable.let_cy_default(), pay(cable.al, 125))
     scenes.next_day()
     expect amounts(scenes.put_in_default(cable.bo), "lines") == [(1, 75)]
 

@@ -9,7 +9,7 @@ import ./database
 import ./main
 import ./money { Percent }
 import ./references
-import ./scenes { admin, amounts, budget, with_server }
+import ./scenes { admin, amounts, with_server }
 
 with scenarios, Keys, KeyChecks = scenes.test_keys()
 
@@ -279,6 +279,9 @@ test "a payment can name an earlier build's call, and that build's payments name
 const every_kind_of_record: Sql = """
   do $$ begin
   update member set credit = (array[375, 150, 0])[id];
+  insert into member (name) values ('di');
+  insert into segment (name, kind) values ('station', 'landing_station');
+  insert into share values (2, 2, 25), (2, 4, 75);
   insert into cash_call (issued_on, due_on, defaulter_id)
     values ('2027-03-01', '2027-03-01', null), ('2027-03-02', '2027-03-02', 3);
   update budget_line set amount = 1000, is_closed = true, call_id = 1;
@@ -312,17 +315,13 @@ const every_kind_of_record: Sql = """
 
 // A default, a named payment, a reversal, an invoice, a credit note, a dispute and a true-up.
 fn enter_every_kind_of_record() {
-  (al, bo, cy) = (scenes.add_member("al"), scenes.add_member("bo"), scenes.add_member("cy"))
-  trunk = scenes.post_segment("trunk", [(al.id, 50), (bo.id, 30), (cy.id, 20)]).int_at("id")
-  ship = budget(trunk, 1000)
-  _ = (scenes.call(), scenes.pay(al, 500), scenes.pay(bo, 300))
-  scenes.next_day()
-  _ = (scenes.put_in_default(cy), scenes.pay(al, 125, call_id: 2))
-  _ = scenes.post_reversal(scenes.pay(bo, 75).int_at("id"))
-  _ = (scenes.post_invoice("Ａ－１７", [(ship, 500)]), scenes.post_credit_note(1, "C-1", 100))
-  _ = scenes.dispute(bo, "invoice", 1)
-  scenes.close(ship)
-  _ = scenes.post_true_up(trunk)
+  cable = scenes.set_up_repair()
+  _ = (cable.let_cy_default(), scenes.pay(cable.al, 125, call_id: 2))
+  _ = scenes.post_reversal(scenes.pay(cable.bo, 75).int_at("id"))
+  _ = scenes.post_invoice("Ａ－１７", [(scenes.repair_id, 500)])
+  _ = (scenes.post_credit_note(1, "C-1", 100), scenes.dispute(cable.bo, "invoice", 1))
+  scenes.close(scenes.repair_id)
+  _ = scenes.post_true_up(cable.trunk)
 }
 
 fn everything_shown() -> List<Text> {
