@@ -49,11 +49,8 @@ fn History.send(self, action: Action) -> Reply {
       :invoice_line(id) => scenes.post_dispute(@members[member_id - 1].client, "invoice", id)
       :call_line(id) => scenes.post_dispute(@members[member_id - 1].client, "call", id)
     }
-    :reject(id) => scenes.post_decision(@dispute_ids[id - 1], "reject")
-    :uphold(id, credit, due_on) => {
-      part = if credit is some(amount) { ",\"credit\":{amount}" } else { "" }
-      scenes.post_decision(@dispute_ids[id - 1], "uphold", ",\"due_on\":\"{due_on}\"{part}")
-    }
+    :reject(id) => scenes.post_rejection(@dispute_ids[id - 1])
+    :uphold(id, credit, due_on) => scenes.post_upholding(@dispute_ids[id - 1], credit, "{due_on}")
     :true_up(segment_id) => scenes.post_true_up(segment_id)
     :reversal(id, due_on) =>
       scenes.post_reversal(@transfer_ids[id - 1], due_on.map(date => "{date}"))

@@ -142,7 +142,7 @@ test "an invoice is refused exactly while the owners are still charged for one l
       // A line's last cent may be taken back in a dispute.
       if lines[at].amount == 0.01 and rng.below(2) == 0 {
         dispute_id = scenes.dispute(cable.cy, "invoice", at + 1)
-        expect scenes.post_decision(dispute_id, "uphold", `,"credit":0.01`).status() == 204
+        expect scenes.post_upholding(dispute_id, credit: 0.01).status() == 204
       } else {
         expect scenes.post_credit_note(at + 1, "C-{step}", 0.01).status() == 201
       }

@@ -20,10 +20,7 @@ fn set_up_member(name: Str, has_default: Bool) -> Customer {
   call = scenes.call()
   call_line_id = call.int_at("lines.0.id")
   _ = scenes.pay(member, 5, call_id: call.int_at("id"))
-  _ = scenes.post_decision(
-    scenes.dispute(member, "invoice", invoice.int_at("line_ids.0")),
-    "reject",
-  )
+  _ = scenes.post_rejection(scenes.dispute(member, "invoice", invoice.int_at("line_ids.0")))
   _ = scenes.dispute(member, "call", call_line_id)
   _ = (scenes.pay(member, 500), scenes.post_transfer("/payouts", member.id, 1, name))
   expect scenes.post_reversal(scenes.pay(member, 7).int_at("id")).status() == 200

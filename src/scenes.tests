@@ -164,8 +164,15 @@ pub fn dispute(member: Member, kind: Str, line_id: Int) -> Int {
   post_dispute(member.client, kind, line_id).int_at("id")
 }
 
-pub fn post_decision(dispute_id: Int, verb: Str, more_fields: Str = "") -> Reply {
-  admin().post("/disputes/{dispute_id}/{verb}", `{"response":"Checked"` + more_fields + "}")
+pub fn post_rejection(dispute_id: Int) -> Reply {
+  admin().post("/disputes/{dispute_id}/reject", `{"response":"Checked"}`)
+}
+
+pub fn post_upholding(dispute_id: Int, credit: Money? = none, due_on: Str? = none) -> Reply {
+  var body = json.object().put("response", "Checked")
+  if credit is some(amount) { body = body.put("credit", amount) }
+  if due_on is some(date) { body = body.put("due_on", date) }
+  admin().post("/disputes/{dispute_id}/uphold", body.finish())
 }
 
 pub fn statement(member: Member) -> Reply { member.client.get("/members/{member.id}/statement") }

@@ -124,7 +124,7 @@ test "a disputed line on the named call is skipped" {
     _ = pay(cy, 300, call_id: 2)
     expect owed_on_both(cy) == [0, 400] and credits() == [0, 0, 100, 0]
 
-    expect scenes.post_decision(disputed, "reject").status() == 204
+    expect scenes.post_rejection(disputed).status() == 204
     expect owed_on_both(cy) == [0, 300] and credits() == [0, 0, 0, 0]
   })
 }
@@ -393,7 +393,7 @@ test "cover isn't called again from a defaulter, or from an owner whose cover wa
     cable = set_up_repair()
     _ = (cable.let_cy_default(), pay(cable.al, 125))
     disputed = scenes.dispute(cable.bo, "call", admin().get("/calls/2").int_at("lines.1.id"))
-    expect scenes.post_decision(disputed, "uphold", `,"due_on":"2027-04-01"`).status() == 204
+    expect scenes.post_upholding(disputed, due_on: "2027-04-01").status() == 204
     id = pay(cable.cy, 200).int_at("id")
 
     _ = (budget(cable.trunk, 1000), call())

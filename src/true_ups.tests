@@ -106,7 +106,7 @@ test "a true-up is for one segment, and names only the owners who had a surplus"
     cable = scenes.set_up_cable()
     (ship, power) = (budget(cable.trunk, 1000), budget(cable.station, 400))
     withdrawn = call().int_at("lines.0.id")
-    _ = scenes.post_decision(scenes.dispute(cable.al, "call", withdrawn), "uphold")
+    _ = scenes.post_upholding(scenes.dispute(cable.al, "call", withdrawn))
     _ = invoice(ship, 400)
     for id in [ship, power] { close(id) }
 

@@ -229,7 +229,7 @@ const line_credited_earlier: Sql = """
 test "a line that an earlier build credited stays as it is until its next credit note" {
   upgrade(before_fair_credit_notes, [60, 40], line_credited_earlier, () => {
     portions = "lines.0.portions"
-    expect scenes.post_decision(1, "uphold", `,"credit":0`).status() == 204
+    expect scenes.post_upholding(1, credit: 0).status() == 204
     expect amounts(admin().get("/invoices/1"), portions, "credited") == [(1, 1), (2, 0)]
 
     expect scenes.post_credit_note(1, "C", 0.05).status() == 201
