@@ -177,90 +177,6 @@ test "a payout takes no call, and a payment's null names none" {
   })
 }
 
-test "a reversed payment still shows the call that it named" {
-  with_server(() => {
-    cy = set_up_two_calls().cy
-    expect post_reversal(pay(cy, 400, call_id: 2).int_at("id")).status() == 200
-    expect owed_on_both(cy) == [200, 400]
-    expect cy.client.get("/transfers").int_at("items.0.call_id") == 2
-  })
-}
-
-test "a reversal comes out of the latest line, whichever call its payment named" {
-  with_server(() => {
-    cy = set_up_two_calls().cy
-    id = pay(cy, 200, call_id: 1).int_at("id")
-    _ = pay(cy, 400)
-    expect post_reversal(id).status() == 200 and owed_on_both(cy) == [0, 200]
-  })
-}
-
-test "a bounced wire leaves its own call overdue, and not the one that another wire named" {
-  with_server(() => {
-    cy = set_up_two_calls().cy
-    _ = pay(cy, 400, call_id: 2)
-    id = pay(cy, 200, call_id: 1).int_at("id")
-    scenarios.move_clock(11 * 24h)
-    expect post_reversal(id).status() == 200 and owed_on_both(cy) == [200, 0]
-    expect money_at(statement(cy), "overdue") == 200
-    expect scenes.post_default(cy).status() == 201
-  })
-}
-
-test "a reversal leaves paid on a call only as much as was paid by naming it" {
-  with_server(() => {
-    cy = set_up_two_calls().cy
-    _ = pay(cy, 300, call_id: 2)
-    expect post_reversal(pay(cy, 300).int_at("id")).status() == 200
-    expect owed_on_both(cy) == [200, 100]
-  })
-}
-
-test "money that a true-up returned no longer counts as paid on the call that was named" {
-  with_server(() => {
-    Cable { cy, trunk, .. } = set_up_two_calls()
-    _ = pay(cy, 300, call_id: 2)
-    id = pay(cy, 300).int_at("id")
-    _ = scenes.invoice(2, 1500)
-    scenes.close(2)
-    expect amounts(scenes.post_true_up(trunk), "members", "returned").has((cy.id, 100))
-
-    expect post_reversal(id).status() == 200
-    expect money_at(statement(cy), "credit") == 0 and owed_on_both(cy) == [200, 0]
-  })
-}
-
-test "a payment that's been reversed, or another member's, keeps nothing paid on its call" {
-  with_server(() => {
-    Cable { bo, cy, .. } = set_up_two_calls()
-    expect post_reversal(pay(cy, 400, call_id: 2).int_at("id")).status() == 200
-    _ = (pay(bo, 400, call_id: 2), pay(cy, 400))
-    expect post_reversal(pay(cy, 200).int_at("id")).status() == 200
-    expect owed_on_both(cy) == [0, 200]
-  })
-}
-
-test "wires that bounce at once leave the call that another wire named paid" {
-  with_server(() => {
-    cy = set_up_two_calls().cy
-    _ = (pay(cy, 200, call_id: 2), pay(cy, 200, call_id: 2), pay(cy, 200))
-    statuses = simulate(only: [], () => tasks.map_index(2, i => post_reversal(i + 2).status()))
-    expect statuses == [200, 200] and owed_on_both(cy) == [200, 200]
-  })
-}
-
-test "a reversal that would reopen a line that was in default goes by due date alone" {
-  with_server(() => {
-    cable = set_up_two_calls()
-    expect cable.let_cy_default(cover_due_on: "2027-05-01").int_at("id") == 3
-    _ = (pay(cable.al, 125, call_id: 3), pay(cable.bo, 75, call_id: 3))
-    id = pay(cable.cy, 200).int_at("id")
-    _ = pay(cable.cy, 400, call_id: 2)
-    expect post_reversal(id).body == "\{}"
-    expect owed_on_both(cable.cy) == [0, 200] and not is_in_default(cable.cy)
-  })
-}
-
 test "payments that name one call at once pay it once, and the rest goes to other lines" {
   with_server(() => {
     cy = set_up_two_calls().cy
@@ -433,5 +349,91 @@ test "of two reversals of a payment and its payout at once, only one takes the m
 
     expect statuses == [201, 409, 409] or statuses.sorted() == [200, 409, 409]
     expect credits() == [0]
+  })
+}
+
+// ## Reversals, where payments have named a call
+
+test "a reversed payment still shows the call that it named" {
+  with_server(() => {
+    cy = set_up_two_calls().cy
+    expect post_reversal(pay(cy, 400, call_id: 2).int_at("id")).status() == 200
+    expect owed_on_both(cy) == [200, 400]
+    expect cy.client.get("/transfers").int_at("items.0.call_id") == 2
+  })
+}
+
+test "a reversal comes out of the latest line, whichever call its payment named" {
+  with_server(() => {
+    cy = set_up_two_calls().cy
+    id = pay(cy, 200, call_id: 1).int_at("id")
+    _ = pay(cy, 400)
+    expect post_reversal(id).status() == 200 and owed_on_both(cy) == [0, 200]
+  })
+}
+
+test "a bounced wire leaves its own call overdue, and not the one that another wire named" {
+  with_server(() => {
+    cy = set_up_two_calls().cy
+    _ = pay(cy, 400, call_id: 2)
+    id = pay(cy, 200, call_id: 1).int_at("id")
+    scenarios.move_clock(11 * 24h)
+    expect post_reversal(id).status() == 200 and owed_on_both(cy) == [200, 0]
+    expect money_at(statement(cy), "overdue") == 200
+    expect scenes.post_default(cy).status() == 201
+  })
+}
+
+test "a reversal leaves paid on a call only as much as was paid by naming it" {
+  with_server(() => {
+    cy = set_up_two_calls().cy
+    _ = pay(cy, 300, call_id: 2)
+    expect post_reversal(pay(cy, 300).int_at("id")).status() == 200
+    expect owed_on_both(cy) == [200, 100]
+  })
+}
+
+test "money that a true-up returned no longer counts as paid on the call that was named" {
+  with_server(() => {
+    Cable { cy, trunk, .. } = set_up_two_calls()
+    _ = pay(cy, 300, call_id: 2)
+    id = pay(cy, 300).int_at("id")
+    _ = scenes.invoice(2, 1500)
+    scenes.close(2)
+    expect amounts(scenes.post_true_up(trunk), "members", "returned").has((cy.id, 100))
+
+    expect post_reversal(id).status() == 200
+    expect money_at(statement(cy), "credit") == 0 and owed_on_both(cy) == [200, 0]
+  })
+}
+
+test "a payment that's been reversed, or another member's, keeps nothing paid on its call" {
+  with_server(() => {
+    Cable { bo, cy, .. } = set_up_two_calls()
+    expect post_reversal(pay(cy, 400, call_id: 2).int_at("id")).status() == 200
+    _ = (pay(bo, 400, call_id: 2), pay(cy, 400))
+    expect post_reversal(pay(cy, 200).int_at("id")).status() == 200
+    expect owed_on_both(cy) == [0, 200]
+  })
+}
+
+test "wires that bounce at once leave the call that another wire named paid" {
+  with_server(() => {
+    cy = set_up_two_calls().cy
+    _ = (pay(cy, 200, call_id: 2), pay(cy, 200, call_id: 2), pay(cy, 200))
+    statuses = simulate(only: [], () => tasks.map_index(2, i => post_reversal(i + 2).status()))
+    expect statuses == [200, 200] and owed_on_both(cy) == [200, 200]
+  })
+}
+
+test "a reversal that would reopen a line that was in default goes by due date alone" {
+  with_server(() => {
+    cable = set_up_two_calls()
+    expect cable.let_cy_default(cover_due_on: "2027-05-01").int_at("id") == 3
+    _ = (pay(cable.al, 125, call_id: 3), pay(cable.bo, 75, call_id: 3))
+    id = pay(cable.cy, 200).int_at("id")
+    _ = pay(cable.cy, 400, call_id: 2)
+    expect post_reversal(id).body == "\{}"
+    expect owed_on_both(cable.cy) == [0, 200] and not is_in_default(cable.cy)
   })
 }
