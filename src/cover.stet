@@ -1,6 +1,11 @@
 // Calling for cover, which asks a segment's other owners for what's owed on a line in default.
 // There are three occasions for it. Each finds the amounts that need cover, and `call` does the
 // rest. The caller then has to settle the books, since the owners' credit may pay their new lines.
+//
+//   Occasion   What needs cover      Divided by   Excused, besides defaulters   If all are excused
+//   default    all that's owed       shares       nobody                        it stays uncovered
+//   dispute    the withdrawn stake   shares       whoever's cover is withdrawn  it's refused
+//   reversal   what's owed again     shortfalls   whoever's cover is withdrawn  it's refused
 import error
 import time { Date }
 import server/db { Tx }
