@@ -182,15 +182,9 @@ fn by_shortfalls(need: Need, owners: [Share], present: Map<Int, Money>) -> List<
   claim meets(result, need, owners) and stays_within_shares(result, need.amount, owners, present)
 
   theirs = owners.map(share => present.get(share.member_id) else 0)
-  spec whole = owners.sum(share => share.percent.units)
   spec total = need.amount.units + owners.sum(share => (present.get(share.member_id) else 0).units)
   prove need.amount.units + theirs.sum().units == total
   portions = money.even_up(need.amount, owners, theirs)
-  prove every i in 0..owners.size {
-    mine = (present.get(portions[i].member_id) else 0).units + portions[i].amount.units
-    portions[i].amount == 0 or money.is_within_share(mine, total, owners[i].percent.units, whole)
-  }
-
   new_cover(need.line, portions)
 }
 

@@ -118,7 +118,6 @@ fn Ledger.release_and_shrink_cover_by_stakes(edit self, id: Int, amount: Money) 
   }
 
   prove cover_ids.sum(cover_id => @stake(cover_id)) == stakes.sum().units
-  prove if was_exact and @has_cover(id) { parts.sum() == amount }
   for i, cover_id in cover_ids {
     invariant changes_only_cover(once_released, self, id)
     invariant keeps_advances(once_released, self)
@@ -138,7 +137,6 @@ fn Ledger.release_and_shrink_cover_by_stakes(edit self, id: Int, amount: Money) 
 
     unpaid = min(parts[i], @lines[cover_id].owed())
     spec before = self
-    prove 0 <= parts[i] <= amount
     @give_back(cover_id, parts[i] - unpaid)
     prove changes_only_cover(before, self, id)
     spec once_returned = self
